@@ -1,0 +1,35 @@
+// Small seasons for tests. Each field holds a file's rows, with semicolons between them.
+import time
+import ./input { Sheet }
+import ./season { Season }
+
+pub data Sample {
+  yards: Text = "Home,100",
+  quarantines: Text = "",
+  contracts: Text = "Almonds,Grove,2027-03-10,2027-03-20,100,1",
+  trucks: Text = "Flatbed,100,Home,30,30",
+  travel: Text = "Home,Grove,60",
+  nights: Text = "2027-03-01,20:00,06:00",
+  limits: Text = "2,6,3,3",
+}
+
+pub fn Sample.text_of(self, sheet: Sheet) -> Text {
+  rows = match sheet {
+    :yards => "yard,hives;{@yards}"
+    :quarantines => "yard,first_day,last_day;{@quarantines}"
+    :contracts => "contract,orchard,first_day,last_day,hives,priority;{@contracts}"
+    :trucks => "truck,capacity,base,load_minutes,unload_minutes;{@trucks}"
+    :travel => "from,to,minutes;{@travel}"
+    :nights => "from,dusk,dawn;{@nights}"
+    :limits => "rest_nights,max_moves,days_early,days_late;{@limits}"
+  }
+
+  rows.replace(";", "\n")
+}
+
+pub fn Sample.season(self) -> Season { input.read_season(sheet => @text_of(sheet)) }
+
+// The number of this day of March 2027. It may run over into the months around it.
+pub fn march(day: Int) -> Int {
+  time.Date { year: 2027, month: 3, day: 1 }.day_number() + day - 1
+}

@@ -1,0 +1,62 @@
+// Everything that the beekeeper has said about one season.
+import csv
+import ./calendar { Hours, Span }
+import ./roads { Roads }
+
+// Any number in the input. The limit only keeps sums from overflowing.
+pub type Count = Int where 0 <= it <= 1_000_000_000
+pub type PositiveCount = Int where 1 <= it <= 1_000_000_000
+
+pub type SiteId = index of Season.sites
+pub type TruckId = index of Season.trucks
+pub type ContractId = index of Season.contracts
+
+pub type SiteKind = yard | orchard
+
+pub data Site {
+  name: Text,
+  kind: SiteKind,
+  hives: Count = 0,              // how many start the season here, and so are "from" this yard
+  quarantines: List<Span> = [],  // the nights that touch a quarantined day
+}
+
+pub data Truck {
+  name: Text,
+  capacity: PositiveCount,
+  base: SiteId,
+  load_minutes: Count,
+  unload_minutes: Count,
+}
+
+pub data Contract { name: Text, orchard: SiteId, days: Span, hives: PositiveCount }
+
+pub data Limits {
+  rest_nights: Count,  // whole nights that a hive stays put between two moves
+  max_moves: Count,    // trips for one hive in the season
+  days_early: Count,   // days that a hive may stand in an orchard before the bloom
+  days_late: Count,    // and after it
+}
+
+pub Limits is csv.Csv
+
+pub data Season {
+  sites: List<Site>,
+  junctions: List<Text>,  // `roads` numbers these after the sites
+  roads: Roads,
+  trucks: List<Truck>,
+  contracts: List<Contract>,  // the most important first
+  hours: List<Hours>,         // in order of date, with no gaps, from the first night for good
+  limits: Limits,
+}
+
+pub fn Season.drive_minutes(self, from: SiteId, to: SiteId) -> Int? {
+  @roads.minutes(Int(from), Int(to))
+}
+
+// The first dusk, when every truck is at its base.
+pub fn Season.first_minute(self) -> Int { @hours[0].dusk_on(@hours[0].nights.first) }
+
+// The time from the start of loading to the end of unloading.
+pub fn Truck.trip_minutes(self, drive_minutes: Int) -> Int {
+  @load_minutes + drive_minutes + @unload_minutes
+}
