@@ -121,7 +121,7 @@ fn read_yards(text: Str) -> List<Site> {
 fn read_quarantines(text: Str, edit sites: List<Site>) {
   each_row<QuarantineRow>(:quarantines, text, row => {
     yard = find_yard(sites, row.yard)
-    sites[yard].quarantines.push(days_between(row.first_day, row.last_day).touching_nights())
+    sites[yard].quarantines.push(days_between(row.first_day, row.last_day))
   })
 }
 

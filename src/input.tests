@@ -17,10 +17,10 @@ test "contracts are ranked by priority, and then by their order in the file" {
   expect season.contracts.map(contract => contract.name) == ["B", "A", "C"]
 }
 
-test "a quarantine includes the night before its first day, and may have no end" {
+test "a quarantine may have no end" {
   season = Sample { quarantines: "Home,2027-03-05,2027-03-06;Home,2027-03-20," }.season()
   expect season.sites[0].quarantines
-    == [Span { first: march(4), last: march(6) }, Span { first: march(19), last: far_future }]
+    == [Span { first: march(5), last: march(6) }, Span { first: march(20), last: far_future }]
 }
 
 test "each row of night hours lasts until the next" {

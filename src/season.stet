@@ -17,7 +17,7 @@ pub data Site {
   name: Text,
   kind: SiteKind,
   hives: Count = 0,              // how many start the season here, and so are "from" this yard
-  quarantines: List<Span> = [],  // the nights that touch a quarantined day
+  quarantines: List<Span> = [],  // the days of each
 }
 
 pub data Truck {

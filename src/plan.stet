@@ -1,0 +1,41 @@
+// What the trucks and the hives do in a season.
+import ./calendar { Span, far_future, far_past }
+import ./season { ContractId, PositiveCount, SiteId, TruckId }
+
+// One load. Loading begins at the minute `start`, and unloading is over at `end`.
+pub data Trip { truck: TruckId, from: SiteId, to: SiteId, night: Int, start: Int, end: Int }
+
+// Hives of one yard that stay together all season. A yard's hives are numbered from 1.
+pub data Lot {
+  yard: SiteId,
+  first_hive: PositiveCount,
+  count: PositiveCount,
+  trips: List<Trip>,
+  contracts: List<ContractId>,
+}
+
+// The trips are in the order that they start.
+pub data Plan { trips: List<Trip>, lots: List<Lot> }
+
+// `nights` includes the night of arrival and the night of departure.
+pub data Stay { site: SiteId, nights: Span }
+
+pub fn Lot.last_hive(self) -> Int { @first_hive + @count - 1 }
+
+// Where the lot stands after this many of its trips.
+pub fn Lot.stay(self, trips_done: Size) -> Stay {
+  require trips_done <= @trips.size
+
+  site = if trips_done == 0 { @yard } else { @trips[trips_done - 1].to }
+  first = if trips_done == 0 { far_past } else { @trips[trips_done - 1].night }
+  last = if trips_done == @trips.size { far_future } else { @trips[trips_done].night }
+  Stay { site, nights: Span { first, last } }
+}
+
+pub fn Plan.hives_on(self, trip: Trip) -> Int {
+  @lots.sum(lot => if lot.trips.has(trip) { Int(lot.count) } else { 0 })
+}
+
+pub fn Plan.hives_for(self, contract: ContractId) -> Int {
+  @lots.sum(lot => if lot.contracts.has(contract) { Int(lot.count) } else { 0 })
+}

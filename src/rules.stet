@@ -1,0 +1,127 @@
+// The rules that every plan has to keep. The planner proposes, and this module decides, so it's
+// written to be read and shares none of the search's bookkeeping.
+import ./plan { Lot, Plan, Stay, Trip }
+import ./season { Contract, Season, Site, SiteId }
+
+// Only `approve` makes one of these, and only one of these can be printed.
+pub type Approved { pub readonly season: Season, pub readonly plan: Plan }
+  claim keeps_every_rule(@season, @plan)
+
+pub fn approve(take season: Season, take plan: Plan) -> Approved? {
+  if keeps_every_rule(season, plan) { Approved { season, plan } } else { none }
+}
+
+fn keeps_every_rule(season: Season, plan: Plan) -> Bool {
+  hives_exist_once(season, plan)
+    and journeys_connect(plan)
+    and hives_rest(season, plan)
+    and trips_fit_nights(season, plan)
+    and trucks_arrive_in_time(season, plan)
+    and loads_fit(season, plan)
+    and quarantines_hold(season, plan)
+    and hives_stay_for_bloom(season, plan)
+}
+
+fn hives_exist_once(season: Season, plan: Plan) -> Bool {
+  every at, lot in plan.lots {
+    lot.last_hive() <= season.sites[lot.yard].hives and every earlier in 0..at {
+      plan.lots[earlier].yard != lot.yard or plan.lots[earlier].last_hive() < lot.first_hive
+    }
+  }
+}
+
+// Each of a lot's trips is on the schedule, and collects the lot from where it is.
+fn journeys_connect(plan: Plan) -> Bool {
+  plan.lots.all(lot => {
+    every at, trip in lot.trips { plan.trips.has(trip) and trip.from == lot.stay(at).site }
+  })
+}
+
+fn hives_rest(season: Season, plan: Plan) -> Bool {
+  plan.lots.all(lot => {
+    lot.trips.size <= season.limits.max_moves and every at, trip in lot.trips {
+      every earlier in 0..at {
+        trip.night - lot.trips[earlier].night > season.limits.rest_nights
+      }
+    }
+  })
+}
+
+fn trips_fit_nights(season: Season, plan: Plan) -> Bool {
+  plan.trips.all(trip => is_long_enough(season, trip) and is_in_the_dark(season, trip))
+}
+
+fn is_long_enough(season: Season, trip: Trip) -> Bool {
+  truck = season.trucks[trip.truck]
+  drive = season.drive_minutes(trip.from, trip.to) else return false
+  drive > 0 and trip.end - trip.start >= truck.load_minutes + drive + truck.unload_minutes
+}
+
+fn is_in_the_dark(season: Season, trip: Trip) -> Bool {
+  season.hours.any(hours => {
+    hours.nights.has(trip.night)
+      and hours.dusk_on(trip.night) <= trip.start
+      and trip.end <= hours.dawn_on(trip.night)
+  })
+}
+
+fn trucks_arrive_in_time(season: Season, plan: Plan) -> Bool {
+  every at, trip in plan.trips {
+    can_reach(season, season.trucks[trip.truck].base, season.first_minute(), trip)
+      and every earlier in 0..at { can_follow(season, plan.trips[earlier], trip) }
+  }
+}
+
+fn can_follow(season: Season, earlier: Trip, trip: Trip) -> Bool {
+  earlier.truck != trip.truck or can_reach(season, earlier.to, earlier.end, trip)
+}
+
+fn can_reach(season: Season, from: SiteId, free_at: Int, trip: Trip) -> Bool {
+  drive = season.drive_minutes(from, trip.from) else return false
+  0 <= drive <= trip.start - free_at
+}
+
+fn loads_fit(season: Season, plan: Plan) -> Bool {
+  plan.trips.all(trip => plan.hives_on(trip) <= season.trucks[trip.truck].capacity)
+}
+
+// Lots that share a trip also share the site where it ends, so this covers trucks too.
+fn quarantines_hold(season: Season, plan: Plan) -> Bool {
+  plan.lots.all(lot => {
+    season.sites[lot.yard].quarantines.is_empty() or plan.lots.all(other => {
+      other.yard == lot.yard or keeps_apart(season.sites[lot.yard], lot, other)
+    })
+  })
+}
+
+fn keeps_apart(yard: Site, lot: Lot, other: Lot) -> Bool {
+  every ours in 0..=lot.trips.size {
+    every theirs in 0..=other.trips.size {
+      not meet_in_quarantine(yard, lot.stay(ours), other.stay(theirs))
+    }
+  }
+}
+
+fn meet_in_quarantine(yard: Site, ours: Stay, theirs: Stay) -> Bool {
+  ours.site == theirs.site and yard.quarantines.any(days => {
+    ours.nights.intersect(theirs.nights).overlaps(days.touching_nights())
+  })
+}
+
+// A lot counts toward one contract at a time, and only if it's there for the whole window.
+fn hives_stay_for_bloom(season: Season, plan: Plan) -> Bool {
+  plan.lots.all(lot => {
+    every at, id in lot.contracts {
+      stays_for(lot, season.contracts[id]) and every earlier in 0..at {
+        season.contracts[lot.contracts[earlier]].days.last < season.contracts[id].days.first
+      }
+    }
+  })
+}
+
+fn stays_for(lot: Lot, contract: Contract) -> Bool {
+  any at in 0..=lot.trips.size {
+    lot.stay(at).site == contract.orchard
+      and lot.stay(at).nights.covers(contract.days.touching_nights())
+  }
+}

@@ -1,0 +1,114 @@
+// Each test breaks one rule in a good plan, by as little as it can.
+import ./samples { Sample, march }
+import ./season { ContractId, TruckId }
+
+const home = SiteId(0)
+const creek = SiteId(1)
+const grove = SiteId(2)
+
+// The good plan meets every one of these limits exactly.
+fn tight() -> Sample {
+  Sample {
+    yards: "Home,60;Creek,40",
+    trucks: "Flatbed,60,Home,30,30",
+    travel: "Home,Grove,60;Creek,Grove,60",
+    nights: "2027-03-09,20:00,01:00",
+    limits: "10,2,0,0",
+  }
+}
+
+fn trip(from: SiteId, to: SiteId, day: Int, hour: Int) -> Trip {
+  start = march(day) * 1440 + hour * 60
+  Trip { truck: TruckId(0), from, to, night: march(day), start, end: start + 120 }
+}
+
+fn good_plan() -> Plan {
+  trips: List<Trip> = [
+    trip(home, grove, 9, 20),
+    trip(creek, grove, 9, 23),
+    trip(grove, home, 20, 20),
+    trip(grove, creek, 20, 23),
+  ]
+  contracts: List<ContractId> = [ContractId(0)]
+  lots: List<Lot> = [
+    Lot { yard: home, first_hive: 1, count: 60, trips: [trips[0], trips[2]], contracts },
+    Lot { yard: creek, first_hive: 1, count: 40, trips: [trips[1], trips[3]], contracts },
+  ]
+  Plan { trips, lots }
+}
+
+fn passes(sample: Sample) -> Bool { approve(sample.season(), good_plan()) is not none }
+fn is_refused(plan: Plan) -> Bool { approve(tight().season(), plan) is none }
+
+test "a plan that's exactly at every limit is approved" { expect passes(tight()) }
+
+test "one hive too many on a truck" {
+  expect not passes(Sample { ..tight(), trucks: "Flatbed,59,Home,30,30" })
+}
+
+test "a minute of daylight, or a trip before the first night" {
+  nights = each("2027-03-09,20:01,01:00", "2027-03-09,20:00,00:59", "2027-03-10,20:00,01:00")
+  expect not passes(Sample { ..tight(), nights })
+}
+
+test "a truck that hasn't the time to load, or to come from its base" {
+  trucks = each("Flatbed,60,Home,31,30", "Flatbed,60,Home,30,31", "Flatbed,60,Creek,30,30")
+  expect not passes(Sample { ..tight(), trucks })
+}
+
+test "a truck that hasn't the time to drive between two trips" {
+  var plan = good_plan()
+  plan.trips[1].start -= 1
+  plan.lots[1].trips[0].start -= 1
+  expect is_refused(plan)
+}
+
+test "too little rest, or too many moves" {
+  expect not passes(Sample { ..tight(), limits: each("11,2,0,0", "10,1,0,0") })
+}
+
+test "a hive that the yard doesn't have" {
+  expect not passes(Sample { ..tight(), yards: "Home,59;Creek,40" })
+}
+
+test "a hive that both travels and stays at home" {
+  var plan = good_plan()
+  plan.lots.push(Lot { yard: home, first_hive: 60, count: 1, trips: [], contracts: [] })
+  expect is_refused(plan)
+}
+
+test "hives that are collected from where they aren't" {
+  var plan = good_plan()
+  plan.trips[1].from = home
+  plan.lots[1].trips[0].from = home
+  expect is_refused(plan)
+}
+
+test "a trip that no truck is scheduled to make" {
+  var plan = good_plan()
+  plan.trips.truncate(3)
+  expect is_refused(plan)
+}
+
+test "yards may not meet on any night that touches a quarantined day" {
+  yard = each("Home", "Creek")
+  expect passes(Sample {
+    ..tight(),
+    quarantines: "{yard},2027-03-01,2027-03-08;{yard},2027-03-22,",
+  })
+
+  expect not passes(Sample { ..tight(), quarantines: "{yard},2027-03-01,2027-03-09" })
+  expect not passes(Sample { ..tight(), quarantines: "{yard},2027-03-21," })
+}
+
+test "hives that miss a day of the bloom" {
+  days = each("2027-03-09,2027-03-20", "2027-03-10,2027-03-21")
+  expect not passes(Sample { ..tight(), contracts: "Almonds,Grove,{days},100,1" })
+}
+
+test "hives that count toward two contracts at once" {
+  contracts = "A,Grove,2027-03-10,2027-03-15,100,1;B,Grove,2027-03-15,2027-03-20,60,1"
+  var plan = good_plan()
+  plan.lots[0].contracts.push(ContractId(1))
+  expect approve(Sample { ..tight(), contracts }.season(), plan) is none
+}
