@@ -14,6 +14,7 @@ pub const far_future = 1 << 40
 // The days or nights from `first` to `last`, including both.
 pub data Span { first: Int, last: Int }
 
+pub fn Span.only(day: Int) -> Span { Span { first: day, last: day } }
 pub fn Span.is_empty(self) -> Bool { @first > @last }
 pub fn Span.has(self, day: Int) -> Bool { @first <= day <= @last }
 pub fn Span.covers(self, other: Span) -> Bool { @first <= other.first and other.last <= @last }

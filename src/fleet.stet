@@ -1,0 +1,168 @@
+// The trucks' schedules while a plan is being made. Empty trucks may drive at any hour.
+import ./calendar { Span }
+import ./plan { Trip }
+import ./season { Season, SiteId, TruckId }
+
+// Hives to carry, on any one of `nights`.
+pub data Haul { from: SiteId, to: SiteId, nights: Span, hives: Int }
+
+// A way to make a haul: by joining the run at `position` of a schedule, or by a new run there.
+pub type Offer {
+  pub readonly night: Int,
+  truck: TruckId,
+  position: Size,
+  is_new: Bool,
+  extra_minutes: Int,
+}
+
+// Room on a run. The run keeps its night, but its hours shift as others are booked and canceled.
+pub type Ticket { pub readonly to: SiteId, pub readonly night: Int, truck: TruckId, run_id: Int }
+
+data Run { id: Int, trip: Trip, hives: Int }
+
+// Each schedule is in order of time, and each run starts as early in its night as it can.
+pub type Fleet { schedules: SideTable<TruckId, List<Run>>, next_run_id: Int = 0 }
+
+// Where and when a truck is next free.
+data Parked { site: SiteId, minute: Int }
+
+pub fn Fleet.new(season: Season) -> Fleet {
+  Fleet { schedules: SideTable<TruckId, List<Run>>.filled(season.trucks, []) }
+}
+
+// The offer on the earliest night, and of those the one that adds the least driving.
+pub fn Fleet.earliest_offer(self, season: Season, haul: Haul) -> Offer? {
+  var best = @shared_offer(season, haul)
+  for truck: TruckId, details in season.trucks {
+    if haul.hives > details.capacity { continue }
+    runs = @schedules[truck]
+    for position in runs.partition_point(run => run.trip.night < haul.nights.first)..=runs.size {
+      last_night = best?.night else haul.nights.last
+      if position > 0 and runs[position - 1].trip.night > last_night { break }
+      offer = @new_run_offer(season, haul, truck, position) else continue
+      if best is some(rival) and rival.cost() <= offer.cost() { continue }
+      best = offer
+    }
+  }
+
+  best
+}
+
+fn Offer.cost(self) -> (Int, Int) { (@night, @extra_minutes) }
+
+// The earliest run that already goes this way and has room.
+pub fn Fleet.shared_offer(self, season: Season, haul: Haul) -> Offer? {
+  var best: Offer? = none, last_night = haul.nights.last
+  for truck: TruckId, details in season.trucks {
+    runs = @schedules[truck]
+    for position in runs.partition_point(run => run.trip.night < haul.nights.first)..runs.size {
+      trip = runs[position].trip
+      if trip.night > last_night { break }
+      has_room = runs[position].hives + haul.hives <= details.capacity
+      if trip.from == haul.from and trip.to == haul.to and has_room {
+        best = Offer { night: trip.night, truck, position, is_new: false, extra_minutes: 0 }
+        last_night = trip.night - 1
+      }
+    }
+  }
+
+  best
+}
+
+fn Fleet.new_run_offer(self, season: Season, haul: Haul, truck: TruckId, position: Size) -> Offer? {
+  before = @parked_before(season, truck, position)
+  trip = try earliest_trip(season, truck, before, haul.from, haul.to, haul.nights)
+  later_runs = @schedules[truck][position..]
+
+  // The later runs may be delayed, but not past dawn.
+  var previous = trip
+  for run in later_runs {
+    previous = try retimed(season, parked_after(previous), run.trip)
+    if previous == run.trip { break }
+  }
+
+  var extra_minutes = (try season.drive_minutes(before.site, haul.from))
+    + (try season.drive_minutes(haul.from, haul.to))
+  if later_runs.first() is some(next) {
+    extra_minutes += try season.drive_minutes(haul.to, next.trip.from)
+    extra_minutes -= try season.drive_minutes(before.site, next.trip.from)
+  }
+
+  Offer { night: trip.night, truck, position, is_new: true, extra_minutes }
+}
+
+// The offer has to be one for this haul, made since the fleet last changed.
+pub fn Fleet.book(edit self, season: Season, haul: Haul, offer: Offer) -> Ticket {
+  Offer { night, truck, position, is_new, .. } = offer
+  if is_new {
+    before = @parked_before(season, truck, position)
+    trip = earliest_trip(season, truck, before, haul.from, haul.to, Span.only(night))
+      else panic("an offer fits its night")
+    @schedules[truck].insert(position, Run { id: @next_run_id, trip, hives: 0 })
+    @next_run_id += 1
+    @retime_from(season, truck, position + 1)
+  }
+
+  edit run = @schedules[truck][position]
+  run.hives += haul.hives
+  Ticket { to: haul.to, night, truck, run_id: run.id }
+}
+
+// Takes these hives off the ticket's run, and drops the run if that empties it.
+pub fn Fleet.cancel(edit self, season: Season, ticket: Ticket, hives: Int) {
+  position = @position_of(ticket)
+  edit runs = @schedules[ticket.truck]
+  runs[position].hives -= hives
+  if runs[position].hives > 0 { return }
+  _ = runs.remove(position)
+  @retime_from(season, ticket.truck, position)
+}
+
+pub fn Fleet.trip_of(self, ticket: Ticket) -> Trip {
+  @schedules[ticket.truck][@position_of(ticket)].trip
+}
+
+// Every trip, in the order that they start.
+pub fn Fleet.trips(self) -> List<Trip> {
+  @schedules.items.flat_map(runs => runs.map(run => run.trip)).sorted_by(trip => trip.start)
+}
+
+fn Fleet.position_of(self, ticket: Ticket) -> Size {
+  @schedules[ticket.truck].find_where(run => run.id == ticket.run_id)
+    else panic("a run lasts as long as its tickets")
+}
+
+fn Fleet.retime_from(edit self, season: Season, truck: TruckId, first: Size) {
+  for position in first..@schedules[truck].size {
+    before = @parked_before(season, truck, position)
+    edit run = @schedules[truck][position]
+    trip = retimed(season, before, run.trip) else panic("no change pushes a run past dawn")
+    if trip == run.trip { return }
+    run.trip = trip
+  }
+}
+
+fn Fleet.parked_before(self, season: Season, truck: TruckId, position: Size) -> Parked {
+  if position > 0 { return parked_after(@schedules[truck][position - 1].trip) }
+  Parked { site: season.trucks[truck].base, minute: season.first_minute() }
+}
+
+fn parked_after(trip: Trip) -> Parked { Parked { site: trip.to, minute: trip.end } }
+
+fn retimed(season: Season, before: Parked, trip: Trip) -> Trip? {
+  earliest_trip(season, trip.truck, before, trip.from, trip.to, Span.only(trip.night))
+}
+
+fn earliest_trip(
+  season: Season,
+  truck: TruckId,
+  before: Parked,
+  from: SiteId,
+  to: SiteId,
+  nights: Span,
+) -> Trip? {
+  ready = before.minute + (try season.drive_minutes(before.site, from))
+  minutes = season.trucks[truck].trip_minutes(try season.drive_minutes(from, to))
+  slot = try calendar.first_slot(season.hours, nights, ready, minutes)
+  Trip { truck, from, to, night: slot.night, start: slot.start, end: slot.end }
+}

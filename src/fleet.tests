@@ -1,0 +1,65 @@
+import ./samples { Sample, march }
+
+const home = SiteId(0)
+const grove = SiteId(1)
+
+// With the sample's truck, each of these takes two hours, and the drive back takes one.
+fn outward(hives: Int, first_day: Int = 5, last_day: Int = 5) -> Haul {
+  Haul {
+    from: home,
+    to: grove,
+    nights: Span { first: march(first_day), last: march(last_day) },
+    hives,
+  }
+}
+
+fn Fleet.book_earliest(edit self, season: Season, haul: Haul) -> Ticket {
+  offer = @earliest_offer(season, haul) else panic("the test leaves room")
+  @book(season, haul, offer)
+}
+
+fn Fleet.start_times(self) -> List<Text> { @trips().map(trip => calendar.clock_text(trip.start)) }
+
+test "hives share a run until it's full" {
+  season = Sample {}.season()
+  var fleet = Fleet(season)
+  for hives in [60, 40] { _ = fleet.book_earliest(season, outward(hives)) }
+  expect fleet.start_times() == ["20:00"]
+  _ = fleet.book_earliest(season, outward(1))
+  expect fleet.start_times() == ["20:00", "23:00"]
+}
+
+test "a run that would end after dawn waits for the next night" {
+  season = Sample {}.season()
+  var fleet = Fleet(season)
+  for _ in 0..3 { _ = fleet.book_earliest(season, outward(100)) }
+  expect fleet.earliest_offer(season, outward(1)) is none
+  expect fleet.book_earliest(season, outward(1, 5, 9)).night == march(6)
+}
+
+test "no offer is made without a road or a large enough truck" {
+  (season, hives) = each((Sample { travel: "" }.season(), 1), (Sample {}.season(), 101))
+  expect Fleet(season).earliest_offer(season, outward(hives)) is none
+}
+
+test "the nearest truck is chosen" {
+  season = Sample {
+    yards: "Home,1;Far,0",
+    trucks: "A,9,Far,0,0;B,9,Home,0,0",
+    travel: "Home,Grove,60;Far,Home,5",
+  }.season()
+
+  haul = Haul { ..outward(1), to: SiteId(2) }
+  expect Fleet(season).earliest_offer(season, haul)?.truck == TruckId(1)
+}
+
+test "a run is dropped with its last hive, and the next one starts sooner" {
+  season = Sample {}.season()
+  var fleet = Fleet(season)
+  out = fleet.book_earliest(season, outward(100))
+  back = fleet.book_earliest(season, Haul { ..outward(100), from: grove, to: home })
+  fleet.cancel(season, out, 99)
+  expect fleet.start_times() == ["20:00", "22:00"]
+  fleet.cancel(season, out, 1)
+  expect fleet.start_times() == ["20:00"] and fleet.trips() == [fleet.trip_of(back)]
+}
