@@ -60,3 +60,9 @@ pub fn Season.first_minute(self) -> Int { @hours[0].dusk_on(@hours[0].nights.fir
 pub fn Truck.trip_minutes(self, drive_minutes: Int) -> Int {
   @load_minutes + drive_minutes + @unload_minutes
 }
+
+// The nights on which this contract's hives may be in its orchard.
+pub fn Season.welcome_nights(self, contract: Contract) -> Span {
+  bloom = contract.days.touching_nights()
+  Span { first: bloom.first - @limits.days_early, last: bloom.last + @limits.days_late }
+}
