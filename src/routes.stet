@@ -23,7 +23,7 @@ data Search {
 }
 
 // An opening at a site. By then the hives have been delivered to `served` of their contracts.
-data Stop { site: SiteId, nights: Span, served: Int }
+data Stop { site: SiteId, nights: Span, arrive_by: Int, stay_until: Int, served: Int }
 
 // A stop that may be reachable from the arrival numbered `after`.
 data Candidate { stop: Stop, after: Int, moves: Int, driving: Int, rank: (Int, Bool, Int) }
@@ -96,7 +96,9 @@ fn Search.yard_stops(self) -> List<Stop> {
   var stops = List<Stop>()
   for site: SiteId, details in @season.sites {
     if details.kind is not :yard { continue }
-    for nights in @openings(site) { stops.push(Stop { site, nights, served: 0 }) }
+    for nights in @openings(site) {
+      stops.push(Stop { site, nights, arrive_by: nights.last, stay_until: far_past, served: 0 })
+    }
   }
 
   stops
@@ -111,7 +113,13 @@ fn Search.orchard_stops(self) -> List<Stop>? {
     openings = @openings(contract.orchard)
     opening = try openings.first_where(nights => nights.covers(bloom))
     nights = opening.intersect(@season.welcome_nights(contract))
-    stops.push(Stop { site: contract.orchard, nights, served: at + 1 })
+    stops.push(Stop {
+      site: contract.orchard,
+      nights,
+      arrive_by: bloom.first,
+      stay_until: bloom.last,
+      served: at + 1,
+    })
   }
 
   stops
@@ -156,22 +164,19 @@ fn Search.next_arrival(
     Candidate { stop, after, moves, driving, .. } = try candidates.pop(ranks_before)
     from = arrivals[after]
     to_beat = soonest_free.get(stop) else far_future
-    var free_from = max(from.free_from, @working_until(stop)), haul: Haul? = none
+    var free_from = max(from.free_from, stop.stay_until), haul: Haul? = none
     if stop.site == from.stop.site {
       // The hives stay on for the same orchard's next contract.
       if not from.stop.nights.overlaps(stop.nights) { continue }
     } else {
       rest = if @respects(:rest) { Int(@season.limits.rest_nights) } else { 0 }
-      last = min(from.stop.nights.last, to_beat - rest - 2)
-      nights = Span { first: from.free_from, last }.intersect(stop.nights)
-      if nights.is_empty() or free_from >= to_beat { continue }
-      wanted = Haul { from: from.stop.site, to: stop.site, nights, hives: @journey.hives }
+      first = max(from.free_from, stop.nights.first)
+      last = min(from.stop.nights.last, stop.arrive_by)
+      useful = Span { first, last: min(last, to_beat - rest - 2) }
+      if useful.is_empty() or free_from >= to_beat { continue }
+      wanted = Haul { from: from.stop.site, to: stop.site, nights: useful, hives: @journey.hives }
       night = @earliest_night(wanted) else continue
-      haul = Haul {
-        ..wanted,
-        nights: from.stop.nights.intersect(Span { ..stop.nights, first: night }),
-      }
-
+      haul = Haul { ..wanted, nights: Span { first: night, last } }
       free_from = max(free_from, night + rest + 1)
     }
 
@@ -179,12 +184,6 @@ fn Search.next_arrival(
       return Arrival { stop, after, moves, driving, haul, free_from }
     }
   }
-}
-
-// The last day of the contract that's served at this stop.
-fn Search.working_until(self, stop: Stop) -> Int {
-  if @season.sites[stop.site].kind is :yard { return far_past }
-  @season.contracts[@journey.contracts[stop.served - 1]].days.last
 }
 
 fn Search.earliest_night(self, haul: Haul) -> Int? {

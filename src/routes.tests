@@ -48,3 +48,8 @@ test "a constraint only stops a search that respects it" {
   expect route(Sample { limits: "2,1,3,3" }, :move_limit) is none
   expect route(Sample { limits: "2,1,3,3" }, :rest) is not none
 }
+
+test "hives have to arrive before the bloom begins" {
+  expect route(Sample { nights: "2027-03-09,20:00,06:00" }) == "Grove 9, Home 20"
+  expect route(Sample { nights: "2027-03-10,20:00,06:00" }) is none
+}
