@@ -1,0 +1,63 @@
+import ./rules
+import ./samples { Sample }
+
+// How many hives each contract gets, in order of priority.
+fn placed(sample: Sample) -> List<Int> {
+  season = sample.season()
+  made = plan(season).plan()
+  expect rules.approve(season, made) is not none
+  List.filled_by(season.contracts.size, at => made.hives_for(ContractId(at)))
+}
+
+fn valley(yards: Str, contracts: Str, quarantines: Str = "") -> Sample {
+  Sample { yards, contracts, quarantines, travel: "Home,Grove,60;Creek,Grove,30;Grove,Hill,30" }
+}
+
+test "the same hives serve one bloom after another, whichever matters more" {
+  contracts = "A,Grove,2027-03-10,2027-03-20,100,2;B,Hill,2027-03-21,2027-03-28,100,{each(1, 3)}"
+  expect placed(valley("Home,100", contracts)) == [100, 100]
+}
+
+test "blooms that share a day can't share hives, and the higher priority wins" {
+  contracts = "A,Grove,2027-03-10,2027-03-20,70,2;B,Hill,2027-03-20,2027-03-28,80,1"
+  expect placed(valley("Home,100", contracts)) == [80, 20]
+}
+
+test "a contract that can't be covered doesn't starve one that can" {
+  contracts = "A,Grove,2027-03-10,2027-03-20,101,1;B,Hill,2027-03-10,2027-03-20,80,2"
+  expect placed(valley("Home,100", contracts)) == [20, 80]
+}
+
+test "healthy yards make up a contract together, but not with a quarantined one" {
+  contract = "A,Grove,2027-03-10,2027-03-20,100,1"
+  yards = "Home,60;Creek,40"
+  expect placed(valley(yards, contract)) == [100]
+  expect placed(valley(yards, contract, "Creek,2027-02-01,2027-03-08")) == [100]
+  expect placed(valley(yards, contract, "Creek,2027-03-15,2027-03-15")) == [60]
+  expect placed(valley(yards, contract, "Home,2027-03-01,;Creek,2027-03-01,")) == [60]
+}
+
+test "a quarantined yard fills a contract by itself" {
+  contracts = "A,Grove,2027-03-10,2027-03-20,40,1;B,Hill,2027-03-10,2027-03-20,60,2"
+  expect placed(valley("Home,60;Creek,40", contracts, "Creek,2027-03-01,")) == [40, 60]
+}
+
+test "a drive that exactly fills the night is made" {
+  expect placed(Sample { travel: "Home,Grove,540" }) == [100]
+}
+
+test "a small truck spreads a contract over several nights" {
+  expect placed(Sample { trucks: "Pickup,9,Home,30,30" }) == [100]
+  expect placed(Sample { trucks: "Pickup,8,Home,30,30" }) == [96]
+}
+
+test "dates and limits may be as large as the files allow" {
+  most = 1_000_000_000
+  expect placed(Sample {
+    yards: "Home,{most}",
+    contracts: "A,Grove,0001-01-02,0001-01-02,{most},1;B,Grove,9999-12-01,9999-12-31,{most},1",
+    trucks: "T,{most},Home,0,0;Slow,1,Home,{most},{most}",
+    nights: "0001-01-01,20:00,06:00",
+    limits: "0,{most},{most},{most}",
+  }) == [most, most]
+}
