@@ -1,0 +1,44 @@
+// Explains a shortfall, by accounting for every hive that doesn't serve the contract.
+import ./draft { Draft, Group }
+import ./routes { Constraint }
+import ./season { ContractId, Season, SiteId }
+
+pub type Reason = no_road | too_soon | no_trucks | breaks(Constraint)
+
+pub data Blockers {
+  working: Map<ContractId, Int> = Map(),        // hives on other contracts during this bloom
+  idle: Map<Reason, Map<SiteId, Int>> = Map(),  // hives that are free but can't go, by yard
+}
+
+// The draft has to be a finished one, to which no hive can be added.
+pub fn explain(season: Season, draft: Draft, contract: ContractId) -> Blockers {
+  var blockers = Blockers {}
+  for group in draft.groups {
+    if group.contracts.has(contract) { continue }
+    if group.clash(season, contract) is some(other) {
+      blockers.working.get_or_insert(other, 0) += group.hives
+    } else {
+      edit by_yard = blockers.idle.get_or_insert(why_idle(season, draft, group, contract), Map())
+      by_yard.get_or_insert(group.yard, 0) += group.hives
+    }
+  }
+
+  blockers
+}
+
+// Adds the constraints one at a time, and blames the first that leaves a hive with no route.
+fn why_idle(season: Season, draft: Draft, group: Group, contract: ContractId) -> Reason {
+  wanted = season.contracts[contract]
+  if season.drive_minutes(group.yard, wanted.orchard) is none { return :no_road }
+  if wanted.days.first <= season.hours[0].nights.first { return :too_soon }
+  if season.trucks.is_empty() { return :no_trucks }
+
+  journey = group.journey_with(season, contract, 1)
+  for constraint in [Constraint.night_length, :rest, :move_limit, :quarantine] {
+    route = routes.find(season, draft.fleet, draft.occupancy, journey, constraint)
+    if route is none { return :breaks(constraint) }
+  }
+
+  // The planner has already failed to book this journey.
+  :breaks(:trucks)
+}

@@ -1,0 +1,43 @@
+import ./planner
+import ./samples { Sample }
+
+fn blockers_of_last(sample: Sample) -> Blockers {
+  season = sample.season()
+  explain(season, planner.plan(season), ContractId(season.contracts.size - 1))
+}
+
+fn only_idle(reason: Reason, hives: Int, yard: Size = 0) -> Blockers {
+  Blockers { idle: Map.of_pairs([(reason, Map.of_pairs([(SiteId(yard), hives)]))]) }
+}
+
+test "each limit is named when it's the one in the way" {
+  cases: List<(Sample, Reason)> = [
+    (Sample { travel: "" }, :no_road),
+    (Sample { nights: "2027-03-10,20:00,06:00" }, :too_soon),
+    (Sample { trucks: "" }, :no_trucks),
+    (Sample { travel: "Home,Grove,541" }, :breaks(:night_length)),
+    (Sample { nights: "2027-03-01,20:00,06:00;2027-03-15,23:00,00:59" }, :breaks(:night_length)),
+    (Sample { limits: "17,6,3,3" }, :breaks(:rest)),
+    (Sample { limits: "2,1,3,3" }, :breaks(:move_limit)),
+  ]
+  for (sample, reason) in cases { expect blockers_of_last(sample) == only_idle(reason, 100) }
+}
+
+test "hives that the trucks can't fit in" {
+  expect blockers_of_last(Sample { trucks: "Pickup,8,Home,30,30" })
+    == only_idle(:breaks(:trucks), 4)
+}
+
+test "hives that a quarantine keeps away" {
+  expect blockers_of_last(Sample {
+    yards: "Home,60;Creek,40",
+    quarantines: "Creek,2027-03-15,2027-03-15",
+    travel: "Home,Grove,60;Creek,Grove,30",
+  }) == only_idle(:breaks(:quarantine), 40, yard: 1)
+}
+
+test "hives that are working elsewhere" {
+  contracts = "A,Grove,2027-03-10,2027-03-20,70,1;B,Grove,2027-03-20,2027-03-28,80,2"
+  expect blockers_of_last(Sample { contracts })
+    == Blockers { working: Map.of_pairs([(ContractId(0), 70)]) }
+}
