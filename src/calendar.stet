@@ -11,6 +11,8 @@ pub const noon = 720
 pub const far_past = -(1 << 40)
 pub const far_future = 1 << 40
 
+pub const last_writable_day: Int = time.Date { year: 9999, month: 12, day: 31 }.day_number()
+
 // The days or nights from `first` to `last`, including both.
 pub data Span { first: Int, last: Int }
 

@@ -206,7 +206,7 @@ fn read_nights(text: Str) -> List<Hours> {
       earlier.nights.last = first - 1
     }
 
-    schedule.push(Hours { nights: Span { first, last: far_future }, dusk, dawn })
+    schedule.push(Hours { nights: Span { first, last: calendar.last_writable_day }, dusk, dawn })
   })
 
   if schedule.is_empty() {

@@ -26,7 +26,11 @@ test "a quarantine may have no end" {
 test "each row of night hours lasts until the next" {
   expect Sample { nights: "2027-03-01,20:00,06:00;2027-03-15,00:30,05:00" }.season().hours == [
     Hours { nights: Span { first: march(1), last: march(14) }, dusk: 1200, dawn: 1800 },
-    Hours { nights: Span { first: march(15), last: far_future }, dusk: 1470, dawn: 1740 },
+    Hours {
+      nights: Span { first: march(15), last: calendar.last_writable_day },
+      dusk: 1470,
+      dawn: 1740,
+    },
   ]
 }
 

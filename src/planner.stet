@@ -71,9 +71,7 @@ fn pools(season: Season, contract: ContractId) -> List<Pool> {
 
 fn pool_of(season: Season, yard: SiteId, contract: ContractId) -> Pool {
   bloom = season.contracts[contract].days.touching_nights()
-  is_quarantined =
-    season.sites[yard].quarantines.any(days => days.touching_nights().overlaps(bloom))
-  if is_quarantined { :quarantined(yard) } else { :healthy }
+  if season.sites[yard].is_quarantined_on(bloom) { :quarantined(yard) } else { :healthy }
 }
 
 // The positions of the pool's groups that have no other work during the bloom, best first.

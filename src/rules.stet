@@ -1,7 +1,7 @@
 // The rules that every plan has to keep. The planner proposes, and this module decides, so it's
 // written to be read and shares none of the search's bookkeeping.
 import ./plan { Lot, Plan, Stay, Trip }
-import ./season { Contract, Season, Site, SiteId }
+import ./season { Contract, ContractId, Season, Site, SiteId }
 
 // Only `approve` makes one of these, and only one of these can be printed.
 pub type Approved { pub readonly season: Season, pub readonly plan: Plan }
@@ -9,6 +9,11 @@ pub type Approved { pub readonly season: Season, pub readonly plan: Plan }
 
 pub fn approve(take season: Season, take plan: Plan) -> Approved? {
   if keeps_every_rule(season, plan) { Approved { season, plan } } else { none }
+}
+
+// How many more hives the contract needs. It's covered if that's 0.
+pub fn Approved.shortfall(self, id: ContractId) -> Int {
+  max(@season.contracts[id].hives - @plan.hives_for(id), 0)
 }
 
 fn keeps_every_rule(season: Season, plan: Plan) -> Bool {

@@ -45,7 +45,7 @@ pub data Season {
   roads: Roads,
   trucks: List<Truck>,
   contracts: List<Contract>,  // the most important first
-  hours: List<Hours>,         // in order of date, with no gaps, from the first night for good
+  hours: List<Hours>,         // in order of date, with no gaps
   limits: Limits,
 }
 
@@ -65,4 +65,15 @@ pub fn Truck.trip_minutes(self, drive_minutes: Int) -> Int {
 pub fn Season.welcome_nights(self, contract: Contract) -> Span {
   bloom = contract.days.touching_nights()
   Span { first: bloom.first - @limits.days_early, last: bloom.last + @limits.days_late }
+}
+
+pub fn Site.is_quarantined_on(self, nights: Span) -> Bool {
+  @quarantines.any(days => days.touching_nights().overlaps(nights))
+}
+
+pub fn Season.hive_count(self) -> Int { @sites.sum(site => Int(site.hives)) }
+
+// The name of a site or a junction, by its number in `roads`.
+pub fn Season.place_name(self, place: Int) -> Text {
+  if place < @sites.size { @sites[place].name } else { @junctions[place - @sites.size] }
 }

@@ -1,0 +1,2 @@
+rest_nights,max_moves,days_early,days_late
+5,6,3,3

@@ -1,0 +1,89 @@
+// These tests run the real main on a simulated machine.
+import server/scenarios { CommandResult, run_command, write_file }
+import ./samples { Sample }
+
+fn with_season(sample: Sample, scene: fn(), without: input.Sheet? = none) {
+  texts = input.Sheet.all
+    .filter(sheet => sheet != without)
+    .map(sheet => ("season/{sheet.file_name()}", sample.text_of(sheet)))
+  files = texts.map(((path, text)) => (path[..], text.bytes))
+  scenarios.run(main, autostart: false, files: files, scene)
+}
+
+test "a covered season prints its schedule and exits with 0" with scenarios {
+  stdout = """
+    SCHEDULE
+
+    Night of 2027-03-09, dusk 20:00 to dawn 06:00
+      Flatbed  20:00-22:00  Home -> Grove via Fork  1 hive    Home 1
+      Flatbed  by 23:00     Grove -> Home via Fork  empty     1h00 drive
+      Flatbed  23:00-01:00  Home -> Grove via Fork  99 hives  Home 2-100
+
+    Night of 2027-03-20, dusk 20:00 to dawn 06:00
+      Flatbed  20:00-22:00  Grove -> Home via Fork  1 hive    Home 1 (quarantined)
+      Flatbed  by 23:00     Home -> Grove via Fork  empty     1h00 drive
+      Flatbed  23:00-01:00  Grove -> Home via Fork  99 hives  Home 2-100 (quarantined)
+
+    COVERAGE
+
+    Contract  Orchard  Bloom                     Needs  Gets  Status   Hives
+    Almonds   Grove    2027-03-10 to 2027-03-20    100   100  covered  Home 1-100
+
+    1 of 1 contract covered, with 4 trips.
+
+    """
+  sample = Sample {
+    trucks: "Flatbed,99,Home,30,30",
+    travel: "Home,Fork,20;Fork,Grove,40",
+    quarantines: "Home,2027-03-21,",
+  }
+
+  with_season(sample, () => { expect run_command("season") == CommandResult { stdout } })
+}
+
+test "a shortfall is explained, and exits with 1" with scenarios {
+  ending = """
+    SHORTFALLS
+
+    B is short by 120 hives.
+      Your yards have only 100 hives in all.
+      Working elsewhere during this bloom: 70 on A
+      No road in travel.csv leads to the orchard: 30 of Home
+
+    1 of 2 contracts covered, with 2 trips.
+
+    """
+  contracts = "A,Grove,2027-03-10,2027-03-20,70,1;B,Island,2027-03-20,2027-03-28,120,2"
+  with_season(Sample { contracts }, () => {
+    outcome = run_command("season")
+    expect outcome.exit_code == 1 and outcome.stdout.contains("  SHORT 120\n")
+    expect outcome.stdout.ends_with(ending)
+  })
+}
+
+test "an empty season has nothing to do" with scenarios {
+  with_season(Sample { yards: "", contracts: "", trucks: "", travel: "" }, () => {
+    outcome = run_command("season")
+    expect outcome.exit_code == 0 and outcome.stdout.contains("No hives move.")
+  })
+}
+
+test "no trip is planned after the last date that can be written" with scenarios {
+  sample = Sample { contracts: "A,Grove,9999-12-20,9999-12-31,100,1", trucks: "T,10,Home,30,30" }
+  with_season(sample, () => { expect run_command("season").stdout.contains("SHORT 70") })
+}
+
+test "a mistake in a file exits with 2" with scenarios {
+  with_season(Sample {}, () => {
+    write_file("season/yards.csv", "name,hives\nHome,100\n")
+    stderr = "hiveplan: yards.csv: the first line needs a column named yard\n"
+    expect run_command("season") == CommandResult { exit_code: 2, stderr }
+  })
+}
+
+test "a missing file of quarantines isn't taken to mean that there are none" with scenarios {
+  stderr = "hiveplan: \"season/quarantines.csv\": no such file or folder\n"
+  with_season(Sample {}, () => {
+    expect run_command("season") == CommandResult { exit_code: 2, stderr }
+  }, without: :quarantines)
+}

@@ -1,0 +1,156 @@
+// Writes an approved plan for people to read.
+import unicode
+import ./blockers { Blockers, Reason }
+import ./calendar { Span, clock_text, date_text }
+import ./plan { Lot, Trip }
+import ./rules { Approved }
+import ./season { ContractId, Season, SiteId, TruckId }
+
+// `shortfalls` explains each contract that isn't covered.
+pub fn text(approved: Approved, shortfalls: Map<ContractId, Blockers>) -> Text {
+  var out = "SCHEDULE\n{schedule(approved)}\nCOVERAGE\n\n{coverage(approved)}"
+  if not shortfalls.is_empty() { out.add("\nSHORTFALLS\n") }
+  for id, blockers in shortfalls { out.add("\n{shortfall(approved, id, blockers)}") }
+  contracts = approved.season.contracts.size
+  trips = approved.plan.trips.size.with_noun("trip", "trips")
+  covered = "{contracts - shortfalls.size} of {contracts.with_noun("contract", "contracts")}"
+  out + "\n{covered} covered, with {trips}.\n"
+}
+
+fn schedule(approved: Approved) -> Text {
+  season = approved.season
+  if approved.plan.trips.is_empty() { return "\nNo hives move.\n" }
+  var out = "", parked_at = SideTable<TruckId, SiteId>.filled_by(season.trucks, truck => truck.base)
+  for trips in approved.plan.trips.chunks_by(trip => trip.night) {
+    var rows = List<List<Text>>()
+    for trip in trips.sorted_by(each => Int(each.truck)) {
+      if parked_at[trip.truck] != trip.from {
+        rows.push(empty_row(season, parked_at[trip.truck], trip))
+      }
+
+      rows.push(loaded_row(approved, trip))
+      parked_at[trip.truck] = trip.to
+    }
+
+    out.add("\n{night_heading(season, trips[0].night)}\n")
+    table_text = unicode.format_table(rows, [])
+    for line in table_text.lines() { out.add("  {line}\n") }
+  }
+
+  out
+}
+
+fn night_heading(season: Season, night: Int) -> Text {
+  hours = season.hours.first_where(each => each.nights.has(night))
+    else panic("an approved trip is on a listed night")
+  "Night of {date_text(night)}, dusk {clock_text(hours.dusk)} to dawn {clock_text(hours.dawn)}"
+}
+
+// The drive that brings an empty truck to the start of `next`.
+fn empty_row(season: Season, from: SiteId, next: Trip) -> List<Text> {
+  minutes = season.drive_minutes(from, next.from) else panic("an approved truck has a road")
+  [
+    season.trucks[next.truck].name,
+    "by {clock_text(next.start)}",
+    way(season, from, next.from),
+    "empty",
+    "{minutes / 60}h{(minutes % 60).zero_pad(2)} drive",
+  ]
+}
+
+fn loaded_row(approved: Approved, trip: Trip) -> List<Text> {
+  season = approved.season
+  lots = approved.plan.lots.filter(lot => lot.trips.has(trip))
+  is_quarantined = lots.any(lot => season.sites[lot.yard].is_quarantined_on(Span.only(trip.night)))
+  [
+    season.trucks[trip.truck].name,
+    "{clock_text(trip.start)}-{clock_text(trip.end)}",
+    way(season, trip.from, trip.to),
+    hives_text(approved.plan.hives_on(trip)),
+    hive_numbers(season, lots) + if is_quarantined { " (quarantined)" } else { "" },
+  ]
+}
+
+fn way(season: Season, from: SiteId, to: SiteId) -> Text {
+  passed = season.roads.passed(Int(from), Int(to)) else panic("an approved truck has a road")
+  ends = "{season.sites[from].name} -> {season.sites[to].name}"
+  if passed.is_empty() { return ends }
+  "{ends} via {passed.map(place => season.place_name(place)).join(", ")}"
+}
+
+// Such as "Home 1-40, Home 61, Creek 1-20".
+fn hive_numbers(season: Season, lots: [Lot]) -> Text {
+  var runs = List<(SiteId, Int, Int)>()
+  for lot in lots {
+    if edit runs.last() is some(run) and run.0 == lot.yard and run.2 + 1 == lot.first_hive {
+      run.2 = lot.last_hive()
+    } else {
+      runs.push((lot.yard, lot.first_hive, lot.last_hive()))
+    }
+  }
+
+  texts = runs.map(((yard, first, last)) => {
+    name = season.sites[yard].name
+    if first == last { "{name} {first}" } else { "{name} {first}-{last}" }
+  })
+
+  texts.join(", ")
+}
+
+fn hives_text(hives: Int) -> Text { hives.with_noun("hive", "hives") }
+
+fn coverage(approved: Approved) -> Text {
+  season = approved.season
+  var rows: List<List<Text>> = [
+    ["Contract", "Orchard", "Bloom", "Needs", "Gets", "Status", "Hives"],
+  ]
+  for id: ContractId, contract in season.contracts {
+    missing = approved.shortfall(id)
+    rows.push([
+      contract.name,
+      season.sites[contract.orchard].name,
+      "{date_text(contract.days.first)} to {date_text(contract.days.last)}",
+      "{contract.hives}",
+      "{approved.plan.hives_for(id)}",
+      if missing == 0 { "covered" } else { "SHORT {missing}" },
+      hive_numbers(season, approved.plan.lots.filter(lot => lot.contracts.has(id))),
+    ])
+  }
+
+  unicode.format_table(rows, [:left, :left, :left, :right, :right])
+}
+
+fn shortfall(approved: Approved, id: ContractId, blockers: Blockers) -> Text {
+  season = approved.season
+  contract = season.contracts[id]
+  var out = "{contract.name} is short by {hives_text(approved.shortfall(id))}.\n"
+  owned = season.hive_count()
+  if owned < contract.hives {
+    out.add("  Your yards have only {hives_text(owned)} in all.\n")
+  }
+
+  if not blockers.working.is_empty() {
+    counts = blockers.working.map((other, hives) => "{hives} on {season.contracts[other].name}")
+    out.add("  Working elsewhere during this bloom: {counts.join(", ")}\n")
+  }
+
+  for reason, by_yard in blockers.idle {
+    counts = by_yard.map((yard, hives) => "{hives} of {season.sites[yard].name}")
+    out.add("  {reason_text(reason)}: {counts.join(", ")}\n")
+  }
+
+  out
+}
+
+fn reason_text(reason: Reason) -> Text {
+  match reason {
+    :no_road => "No road in travel.csv leads to the orchard"
+    :too_soon => "The bloom begins before the first night in nights.csv"
+    :no_trucks => "No truck is listed in trucks.csv"
+    :breaks(:night_length) => "A trip there or away again is longer than the night"
+    :breaks(:rest) => "They would get fewer than rest_nights between moves"
+    :breaks(:move_limit) => "They would move more than max_moves times"
+    :breaks(:quarantine) => "A quarantine bars them from the orchard, or from a site on their way"
+    :breaks(:trucks) => "No truck has the room or the time to take them there and away again"
+  }
+}
