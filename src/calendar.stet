@@ -44,7 +44,8 @@ pub data Slot { night: Int, start: Int, end: Int }
 // The earliest slot of this length that's all dark, begins no sooner than the minute `ready`, and
 // is on one of `nights`. `schedule` is in order of date.
 pub fn first_slot(schedule: [Hours], nights: Span, ready: Int, minutes: Int) -> Slot? {
-  for hours in schedule {
+  for hours in schedule[schedule.partition_point(each => each.nights.last < nights.first)..] {
+    if hours.nights.first > nights.last { break }
     if minutes > hours.dawn - hours.dusk { continue }
     allowed = hours.nights.intersect(nights)
     night = max(allowed.first, (ready + minutes - hours.dawn).ceil_div(minutes_per_day))
