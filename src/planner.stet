@@ -1,29 +1,103 @@
 // Decides which hives serve which contracts.
 import ./draft { Draft, Group }
-import ./season { ContractId, Season, SiteId }
+import ./season { Contract, ContractId, Season, SiteId }
 
 // Hives that may stand together through one bloom.
 type Pool = quarantined(yard: SiteId) | healthy
 
+// One greedy pass, which takes the contracts in this order.
+data Strategy { order: List<ContractId>, prefers_quarantined: Bool }
+
+// `covered` has a flag for each contract, the most important first. So of two such lists, the
+// greater is the better: no number of lesser contracts makes up for a more important one.
+data Attempt { strategy: Strategy, draft: Draft, covered: List<Bool> }
+
+// The retries of one run take up no more than this many contracts in all, so a large season gets
+// fewer of them. It's a count and not a time, so that the same files always give the same plan.
+const retry_budget = 3000
+
 pub fn plan(season: Season) -> Draft {
-  var draft = Draft(season)
-  for contract: ContractId, _ in season.contracts { cover_or_skip(edit draft, season, contract) }
+  var draft = best_attempt(season).draft
   send_leftovers(edit draft, season)
   draft
 }
 
-// A contract that can't be covered takes no hives from one that can.
-fn cover_or_skip(edit draft: Draft, season: Season, contract: ContractId) {
-  for pool in pools(season, contract) {
+// Takes the contracts by priority. If some are left short, it tries them by date, and then tries
+// giving each short one the first pick.
+fn best_attempt(season: Season) -> Attempt {
+  by_priority = List.filled_by(season.contracts.size, at => ContractId(at))
+  var best = attempt(season, Strategy { order: by_priority, prefers_quarantined: true })
+  var budget = retry_budget
+  retry(edit best, edit budget, season, by_priority)
+  by_date = by_priority.sorted_by(id => season.contracts[id].days.first)
+  retry(edit best, edit budget, season, by_date)
+  for contract in by_priority {
+    if best.covered[Int(contract)] or is_outnumbered(season, best.covered, contract) { continue }
+    order = [contract] + best.strategy.order.filter(other => other != contract)
+    retry(edit best, edit budget, season, order)
+  }
+
+  best
+}
+
+fn retry(edit best: Attempt, edit budget: Int, season: Season, order: List<ContractId>) {
+  for prefers_quarantined in [true, false] {
+    if budget < order.size or not best.covered.has(false) { return }
+    strategy = Strategy { order, prefers_quarantined }
+    if strategy != best.strategy {
+      budget -= order.size
+      rival = attempt(season, strategy)
+      if rival.covered > best.covered { best = rival }
+    }
+
+    if season.sites.all(site => site.quarantines.is_empty()) { return }
+  }
+}
+
+// Whether on some day the covered contracts that matter more leave too few hives for this one.
+fn is_outnumbered(season: Season, covered: [Bool], contract: ContractId) -> Bool {
+  wanted = season.contracts[contract]
+  var rivals: List<Contract> = [wanted]
+  for at, other in season.contracts[..Int(contract)] {
+    if covered[at] and other.days.overlaps(wanted.days) { rivals.push(other) }
+  }
+
+  rivals.any(starting => {
+    in_bloom = rivals.filter(other => other.days.has(starting.days.first))
+    in_bloom.sum(other => Int(other.hives)) > season.hive_count()
+  })
+}
+
+fn attempt(season: Season, take strategy: Strategy) -> Attempt {
+  var draft = Draft(season), covered = List.filled(season.contracts.size, false)
+  for contract in strategy.order {
+    covered[Int(contract)] = cover(edit draft, season, contract, strategy.prefers_quarantined)
+  }
+
+  Attempt { strategy, draft, covered }
+}
+
+// Returns whether it could. A contract that can't be covered takes no hives from one that can.
+fn cover(
+  edit draft: Draft,
+  season: Season,
+  contract: ContractId,
+  prefers_quarantined: Bool,
+) -> Bool {
+  var choices = pools(season, contract)
+  if not prefers_quarantined { choices.reverse() }
+  for pool in choices {
     free = free_groups(draft, season, contract, pool)
     free_hives = free.sum(position => draft.groups[position].hives)
     if free_hives < season.contracts[contract].hives { continue }
     trial = filled(draft, season, contract, free)
     if trial.shortfall(season, contract) == 0 {
       draft = trial
-      return
+      return true
     }
   }
+
+  false
 }
 
 // Gives short contracts what's left. Rerouting hives can free a truck or a site for a contract

@@ -61,3 +61,23 @@ test "dates and limits may be as large as the files allow" {
     limits: "0,{most},{most},{most}",
   }) == [most, most]
 }
+
+test "quarantined hives aren't sent where they'd shut out another contract's" {
+  contracts = "A,Grove,2027-03-10,2027-03-20,40,1;B,Grove,2027-03-15,2027-03-25,60,2"
+  expect placed(valley("Home,100;Creek,40", contracts, "Creek,2027-03-01,")) == [40, 60]
+}
+
+test "a contract gives up its nearest hives to one that can reach no others" {
+  expect placed(Sample {
+    yards: "Home,50;Creek,50",
+    contracts: "A,Grove,2027-03-10,2027-03-20,50,1;B,Hill,2027-03-11,2027-03-20,50,2",
+    travel: "Hill,Home,500;Home,Grove,60;Grove,Creek,100",
+    limits: "2,2,3,3",
+  }) == [50, 50]
+}
+
+test "two lesser contracts don't displace a more important one" {
+  dates = "2027-03-09,2027-03-20"
+  contracts = "A,Grove,2027-03-10,2027-03-20,100,1;B,Hill,{dates},50,2;C,Hill,{dates},50,2"
+  expect placed(valley("Home,100", contracts)) == [100, 0, 0]
+}
