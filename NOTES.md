@@ -5,6 +5,7 @@
 - **Which colonies are "from" a yard?** Those that start the season there, wherever they are when the quarantine begins. Other colonies are never parked in a yard whose quarantine is running or still to come, so none can become "from" it by visiting.
 - **May quarantined colonies leave their yard?** The spec only forbids mixing, so they may, and they can fill a contract by themselves. If the law forbids moving them, list that yard with 0 hives.
 - **Is driving past a site sharing it?** No. A trip may follow roads through other named places, and doesn't stop there.
+- **When does a bloom window begin and end?** At dawn on its first day and dusk on its last, since bees work by day. Hives may arrive the night before, and leave the night after.
 
 ## Rules that must always hold
 1. Colonies from a quarantined yard never share a truck or a site with colonies from another yard.

@@ -1,7 +1,10 @@
 // The rules that every plan has to keep. The planner proposes, and this module decides, so it's
 // written to be read and shares none of the search's bookkeeping.
+part guarantees
+
+import ./calendar { Span, far_future, far_past }
 import ./plan { Lot, Plan, Stay, Trip }
-import ./season { Contract, ContractId, Season, Site, SiteId }
+import ./season { Contract, ContractId, Season, Site, SiteId, TruckId }
 
 // Only `approve` makes one of these, and only one of these can be printed.
 pub type Approved { pub readonly season: Season, pub readonly plan: Plan }
@@ -13,18 +16,22 @@ pub fn approve(take season: Season, take plan: Plan) -> Approved? {
 
 // How many more hives the contract needs. It's covered if that's 0.
 pub fn Approved.shortfall(self, id: ContractId) -> Int {
+  spec counted = @plan.lots.sum(lot => if lot.contracts.has(id) { Int(lot.count) } else { 0 })
+  claim (result == 0) == (counted >= @season.contracts[id].hives)
+  claim result == 0 or counted + result == @season.contracts[id].hives
+
   max(@season.contracts[id].hives - @plan.hives_for(id), 0)
 }
 
 fn keeps_every_rule(season: Season, plan: Plan) -> Bool {
   hives_exist_once(season, plan)
-    and journeys_connect(plan)
-    and hives_rest(season, plan)
+    and plan.lots.all(lot => journey_connects(plan, lot))
+    and plan.lots.all(lot => rests_enough(season, lot))
+    and plan.lots.all(lot => keeps_quarantine(season, plan, lot))
+    and plan.lots.all(lot => serves_its_contracts(season, lot))
     and trips_fit_nights(season, plan)
     and trucks_arrive_in_time(season, plan)
     and loads_fit(season, plan)
-    and quarantines_hold(season, plan)
-    and hives_stay_for_bloom(season, plan)
 }
 
 fn hives_exist_once(season: Season, plan: Plan) -> Bool {
@@ -36,20 +43,16 @@ fn hives_exist_once(season: Season, plan: Plan) -> Bool {
 }
 
 // Each of a lot's trips is on the schedule, and collects the lot from where it is.
-fn journeys_connect(plan: Plan) -> Bool {
-  plan.lots.all(lot => {
-    every at, trip in lot.trips { plan.trips.has(trip) and trip.from == lot.stay(at).site }
-  })
+fn journey_connects(plan: Plan, lot: Lot) -> Bool {
+  every at, trip in lot.trips { plan.trips.has(trip) and trip.from == lot.stay(at).site }
 }
 
-fn hives_rest(season: Season, plan: Plan) -> Bool {
-  plan.lots.all(lot => {
-    lot.trips.size <= season.limits.max_moves and every at, trip in lot.trips {
-      every earlier in 0..at {
-        trip.night - lot.trips[earlier].night > season.limits.rest_nights
-      }
+fn rests_enough(season: Season, lot: Lot) -> Bool {
+  lot.trips.size <= season.limits.max_moves and every at, trip in lot.trips {
+    every earlier in 0..at {
+      trip.night - lot.trips[earlier].night > season.limits.rest_nights
     }
-  })
+  }
 }
 
 fn trips_fit_nights(season: Season, plan: Plan) -> Bool {
@@ -91,12 +94,10 @@ fn loads_fit(season: Season, plan: Plan) -> Bool {
 }
 
 // Lots that share a trip also share the site where it ends, so this covers trucks too.
-fn quarantines_hold(season: Season, plan: Plan) -> Bool {
-  plan.lots.all(lot => {
-    season.sites[lot.yard].quarantines.is_empty() or plan.lots.all(other => {
-      other.yard == lot.yard or keeps_apart(season.sites[lot.yard], lot, other)
-    })
-  })
+fn keeps_quarantine(season: Season, plan: Plan, lot: Lot) -> Bool {
+  yard = season.sites[lot.yard]
+  yard.quarantines.is_empty()
+    or plan.lots.all(other => other.yard == lot.yard or keeps_apart(yard, lot, other))
 }
 
 fn keeps_apart(yard: Site, lot: Lot, other: Lot) -> Bool {
@@ -114,14 +115,12 @@ fn meet_in_quarantine(yard: Site, ours: Stay, theirs: Stay) -> Bool {
 }
 
 // A lot counts toward one contract at a time, and only if it's there for the whole window.
-fn hives_stay_for_bloom(season: Season, plan: Plan) -> Bool {
-  plan.lots.all(lot => {
-    every at, id in lot.contracts {
-      stays_for(lot, season.contracts[id]) and every earlier in 0..at {
-        season.contracts[lot.contracts[earlier]].days.last < season.contracts[id].days.first
-      }
+fn serves_its_contracts(season: Season, lot: Lot) -> Bool {
+  every at, id in lot.contracts {
+    stays_for(lot, season.contracts[id]) and every earlier in 0..at {
+      season.contracts[lot.contracts[earlier]].days.last < season.contracts[id].days.first
     }
-  })
+  }
 }
 
 fn stays_for(lot: Lot, contract: Contract) -> Bool {

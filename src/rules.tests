@@ -1,6 +1,5 @@
 // Each test breaks one rule in a good plan, by as little as it can.
 import ./samples { Sample, march }
-import ./season { TruckId }
 
 const home = SiteId(0)
 const creek = SiteId(1)

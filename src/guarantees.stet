@@ -1,0 +1,288 @@
+// The harms that an approved plan can't do. The rules compare nights and lists, but these are
+// stated as a beekeeper would see them, minute by minute.
+part of rules
+
+spec fn is_under_way(trip: Trip, minute: Int) -> Bool { trip.start <= minute < trip.end }
+
+spec fn is_on_truck(lot: Lot, truck: TruckId, minute: Int) -> Bool {
+  any trip in lot.trips { trip.truck == truck and is_under_way(trip, minute) }
+}
+
+spec fn is_during(days: Span, minute: Int) -> Bool {
+  days.first * 1440 <= minute < (days.last + 1) * 1440
+}
+
+// Within three billion years of now.
+spec fn is_on_calendar(minute: Int) -> Bool { (far_past + 2) * 1440 <= minute < far_future * 1440 }
+
+spec fn is_site_after(lot: Lot, done: Int, site: SiteId) -> Bool {
+  0 <= done <= lot.trips.size and site == if done == 0 { lot.yard } else { lot.trips[done - 1].to }
+}
+
+// The lot has finished `done` trips, and hasn't begun the next.
+spec fn is_standing(lot: Lot, done: Int, minute: Int) -> Bool {
+  0 <= done <= lot.trips.size
+    and (done == 0 or lot.trips[done - 1].end <= minute)
+    and (done == lot.trips.size or minute < lot.trips[done].start)
+}
+
+// The same, but it may also be arriving or leaving.
+spec fn is_visiting(lot: Lot, done: Int, minute: Int) -> Bool {
+  0 <= done <= lot.trips.size
+    and (done == 0 or lot.trips[done - 1].start <= minute)
+    and (done == lot.trips.size or minute < lot.trips[done].end)
+}
+
+spec fn must_be_apart(approved: Approved, lot: Lot, other: Lot, days: Span, minute: Int) -> Bool {
+  approved.plan.lots.has(lot)
+    and approved.plan.lots.has(other)
+    and lot.yard != other.yard
+    and Int(lot.yard) < approved.season.sites.size
+    and approved.season.sites[lot.yard].quarantines.has(days)
+    and is_during(days, minute)
+    and is_on_calendar(minute)
+}
+
+pub proof fn quarantined_hives_share_no_site(
+  approved: Approved,
+  lot: Lot,
+  ours: Size,
+  other: Lot,
+  theirs: Size,
+  site: SiteId,
+  days: Span,
+  minute: Int,
+) {
+  require must_be_apart(approved, lot, other, days, minute)
+  require is_visiting(lot, ours, minute), is_visiting(other, theirs, minute)
+  claim not (is_site_after(lot, ours, site) and is_site_after(other, theirs, site))
+
+  lot_is_sound(approved, lot)
+  lot_is_sound(approved, other)
+  spec yard = approved.season.sites[lot.yard]
+  prove keeps_quarantine(approved.season, approved.plan, lot)
+  prove keeps_apart(yard, lot, other)
+  prove not meet_in_quarantine(yard, lot.stay(ours), other.stay(theirs))
+  spec night = (minute - 720).floor_div(1440)
+  prove lot.stay(ours).nights.first <= night <= lot.stay(ours).nights.last
+  prove other.stay(theirs).nights.first <= night <= other.stay(theirs).nights.last
+  prove days.first - 1 <= night <= days.last
+}
+
+pub proof fn quarantined_hives_share_no_truck(
+  approved: Approved,
+  lot: Lot,
+  other: Lot,
+  truck: TruckId,
+  days: Span,
+  minute: Int,
+) {
+  require must_be_apart(approved, lot, other, days, minute)
+  claim not (is_on_truck(lot, truck, minute) and is_on_truck(other, truck, minute))
+
+  lot_is_sound(approved, lot)
+  lot_is_sound(approved, other)
+  ours =
+    lot.trips.find_where(trip => trip.truck == truck and is_under_way(trip, minute)) else return
+  theirs =
+    other.trips.find_where(trip => trip.truck == truck and is_under_way(trip, minute)) else return
+  truck_makes_one_trip_at_a_time(approved, lot.trips[ours], other.trips[theirs], minute)
+  site = lot.trips[ours].to
+  quarantined_hives_share_no_site(approved, lot, ours + 1, other, theirs + 1, site, days, minute)
+}
+
+pub proof fn no_truck_is_overloaded(approved: Approved, truck: TruckId, minute: Int) {
+  require Int(truck) < approved.season.trucks.size
+  claim approved.plan.lots.sum(lot => if is_on_truck(lot, truck, minute) {
+    Int(lot.count)
+  } else {
+    0
+  }) <= approved.season.trucks[truck].capacity
+
+  lots = approved.plan.lots
+  trips = approved.plan.trips
+  if trips.first_where(trip => trip.truck == truck and is_under_way(trip, minute)) is some(trip) {
+    prove every lot in lots {
+      if is_on_truck(lot, truck, minute) { lot.trips.has(trip) }
+    } by {
+      lot_is_sound(approved, lot)
+      if lot.trips.first_where(own => own.truck == truck and is_under_way(own, minute))
+          is some(own) {
+        truck_makes_one_trip_at_a_time(approved, own, trip, minute)
+      }
+    }
+
+    sum_le(
+      lots,
+      lot => if is_on_truck(lot, truck, minute) { Int(lot.count) } else { 0 },
+      lot => if lot.trips.has(trip) { Int(lot.count) } else { 0 },
+    )
+    prove loads_fit(approved.season, approved.plan)
+    prove approved.plan.hives_on(trip) <= approved.season.trucks[truck].capacity
+  } else {
+    prove every lot in lots { not is_on_truck(lot, truck, minute) } by {
+      lot_is_sound(approved, lot)
+    }
+  }
+}
+
+pub proof fn hives_travel_only_in_the_dark(
+  approved: Approved,
+  lot: Lot,
+  truck: TruckId,
+  minute: Int,
+) {
+  require approved.plan.lots.has(lot), is_on_truck(lot, truck, minute)
+  claim any trip in lot.trips {
+    any hours in approved.season.hours {
+      hours.nights.first <= trip.night <= hours.nights.last
+        and hours.dusk <= minute - trip.night * 1440 < hours.dawn
+    }
+  }
+
+  lot_is_sound(approved, lot)
+  if lot.trips.first_where(trip => is_under_way(trip, minute)) is some(trip) {
+    trip_is_sound(approved, trip)
+  }
+}
+
+pub proof fn no_hive_is_invented_or_planned_twice(
+  approved: Approved,
+  one: Size,
+  other: Size,
+  hive: Int,
+) {
+  spec lots = approved.plan.lots
+
+  require one < lots.size, other < lots.size, lots[one].yard == lots[other].yard
+  require 0 <= hive - lots[one].first_hive < lots[one].count
+  require 0 <= hive - lots[other].first_hive < lots[other].count
+
+  claim one == other and 1 <= hive <= approved.season.sites[lots[one].yard].hives
+}
+
+pub proof fn no_lot_is_in_two_places(
+  approved: Approved,
+  lot: Lot,
+  one: Size,
+  other: Size,
+  minute: Int,
+) {
+  require approved.plan.lots.has(lot)
+  claim if is_standing(lot, one, minute) and is_standing(lot, other, minute) { one == other }
+  claim if one < lot.trips.size and is_under_way(lot.trips[one], minute) {
+    is_site_after(lot, one, lot.trips[one].from)
+      and not is_standing(lot, other, minute)
+      and (other == one or other >= lot.trips.size or not is_under_way(lot.trips[other], minute))
+  }
+
+  lot_is_sound(approved, lot)
+}
+
+// Hives may arrive in the small hours of the first day, and leave on the evening of the last. So
+// this runs from noon to noon, and `hives_travel_only_in_the_dark` speaks for the daylight outside.
+pub proof fn counted_hives_never_leave_the_bloom(
+  approved: Approved,
+  lot: Lot,
+  id: ContractId,
+  minute: Int,
+) {
+  require approved.plan.lots.has(lot),
+    lot.contracts.has(id),
+    Int(id) < approved.season.contracts.size
+
+  spec days = approved.season.contracts[id].days
+
+  require days.first * 1440 + 719 <= minute < days.last * 1440 + 720
+
+  claim any done in 0..=lot.trips.size {
+    is_standing(lot, done, minute)
+      and is_site_after(lot, done, approved.season.contracts[id].orchard)
+  }
+
+  lot_is_sound(approved, lot)
+  prove serves_its_contracts(approved.season, lot)
+  prove stays_for(lot, approved.season.contracts[id])
+}
+
+pub proof fn no_hive_is_counted_twice_in_a_day(
+  approved: Approved,
+  lot: Lot,
+  one: ContractId,
+  other: ContractId,
+  day: Int,
+) {
+  spec contracts = approved.season.contracts
+
+  require Int(one) < contracts.size, Int(other) < contracts.size
+  require approved.plan.lots.has(lot), lot.contracts.has(one), lot.contracts.has(other)
+  require contracts[one].days.first <= day <= contracts[one].days.last
+  require contracts[other].days.first <= day <= contracts[other].days.last
+
+  claim one == other
+
+  prove serves_its_contracts(approved.season, lot)
+}
+
+pub proof fn no_hive_moves_too_often(approved: Approved, lot: Lot, earlier: Size, later: Size) {
+  spec limits = approved.season.limits
+
+  require approved.plan.lots.has(lot)
+
+  claim lot.trips.size <= limits.max_moves
+  claim if earlier < later < lot.trips.size {
+    lot.trips[later].start - lot.trips[earlier].end > limits.rest_nights * 1440
+  }
+
+  lot_is_sound(approved, lot)
+  prove rests_enough(approved.season, lot)
+}
+
+// A trip takes time, and lies between one noon and the next.
+spec fn is_within_its_night(trip: Trip) -> Bool {
+  trip.night * 1440 + 720 <= trip.start < trip.end < (trip.night + 1) * 1440 + 720
+}
+
+proof fn trip_is_sound(approved: Approved, trip: Trip) {
+  require approved.plan.trips.has(trip)
+  claim is_within_its_night(trip)
+  claim any hours in approved.season.hours {
+    hours.nights.first <= trip.night <= hours.nights.last
+      and trip.night * 1440 + hours.dusk <= trip.start
+      and trip.end <= trip.night * 1440 + hours.dawn
+  }
+
+  prove trips_fit_nights(approved.season, approved.plan)
+  prove is_long_enough(approved.season, trip)
+  prove is_in_the_dark(approved.season, trip)
+}
+
+proof fn lot_is_sound(approved: Approved, lot: Lot) {
+  require approved.plan.lots.has(lot)
+  claim every at, trip in lot.trips {
+    approved.plan.trips.has(trip)
+      and is_within_its_night(trip)
+      and is_site_after(lot, at, trip.from)
+  }
+
+  claim every at, trip in lot.trips {
+    every earlier in 0..at { lot.trips[earlier].night < trip.night }
+  }
+
+  prove journey_connects(approved.plan, lot)
+  prove rests_enough(approved.season, lot)
+  prove every at, trip in lot.trips {
+    approved.plan.trips.has(trip) and trip.from == lot.stay(at).site
+  }
+
+  prove every trip in lot.trips { is_within_its_night(trip) } by { trip_is_sound(approved, trip) }
+}
+
+proof fn truck_makes_one_trip_at_a_time(approved: Approved, one: Trip, other: Trip, minute: Int) {
+  require approved.plan.trips.has(one), approved.plan.trips.has(other)
+  claim if one.truck == other.truck and is_under_way(one, minute) and is_under_way(other, minute) {
+    one == other
+  }
+
+  prove trucks_arrive_in_time(approved.season, approved.plan)
+}
