@@ -57,16 +57,9 @@ pub proof fn quarantined_hives_share_no_site(
   require is_visiting(lot, ours, minute), is_visiting(other, theirs, minute)
   claim not (is_site_after(lot, ours, site) and is_site_after(other, theirs, site))
 
-  lot_is_sound(approved, lot)
   lot_is_sound(approved, other)
   spec yard = approved.season.sites[lot.yard]
-  prove keeps_quarantine(approved.season, approved.plan, lot)
-  prove keeps_apart(yard, lot, other)
   prove not meet_in_quarantine(yard, lot.stay(ours), other.stay(theirs))
-  spec night = (minute - 720).floor_div(1440)
-  prove lot.stay(ours).nights.first <= night <= lot.stay(ours).nights.last
-  prove other.stay(theirs).nights.first <= night <= other.stay(theirs).nights.last
-  prove days.first - 1 <= night <= days.last
 }
 
 pub proof fn quarantined_hives_share_no_truck(
@@ -86,7 +79,6 @@ pub proof fn quarantined_hives_share_no_truck(
     lot.trips.find_where(trip => trip.truck == truck and is_under_way(trip, minute)) else return
   theirs =
     other.trips.find_where(trip => trip.truck == truck and is_under_way(trip, minute)) else return
-  truck_makes_one_trip_at_a_time(approved, lot.trips[ours], other.trips[theirs], minute)
   site = lot.trips[ours].to
   quarantined_hives_share_no_site(approved, lot, ours + 1, other, theirs + 1, site, days, minute)
 }
@@ -106,22 +98,6 @@ pub proof fn no_truck_is_overloaded(approved: Approved, truck: TruckId, minute: 
       if is_on_truck(lot, truck, minute) { lot.trips.has(trip) }
     } by {
       lot_is_sound(approved, lot)
-      if lot.trips.first_where(own => own.truck == truck and is_under_way(own, minute))
-          is some(own) {
-        truck_makes_one_trip_at_a_time(approved, own, trip, minute)
-      }
-    }
-
-    sum_le(
-      lots,
-      lot => if is_on_truck(lot, truck, minute) { Int(lot.count) } else { 0 },
-      lot => if lot.trips.has(trip) { Int(lot.count) } else { 0 },
-    )
-    prove loads_fit(approved.season, approved.plan)
-    prove approved.plan.hives_on(trip) <= approved.season.trucks[truck].capacity
-  } else {
-    prove every lot in lots { not is_on_truck(lot, truck, minute) } by {
-      lot_is_sound(approved, lot)
     }
   }
 }
@@ -138,11 +114,6 @@ pub proof fn hives_travel_only_in_the_dark(
       hours.nights.first <= trip.night <= hours.nights.last
         and hours.dusk <= minute - trip.night * 1440 < hours.dawn
     }
-  }
-
-  lot_is_sound(approved, lot)
-  if lot.trips.first_where(trip => is_under_way(trip, minute)) is some(trip) {
-    trip_is_sound(approved, trip)
   }
 }
 
@@ -175,8 +146,6 @@ pub proof fn no_lot_is_in_two_places(
       and not is_standing(lot, other, minute)
       and (other == one or other >= lot.trips.size or not is_under_way(lot.trips[other], minute))
   }
-
-  lot_is_sound(approved, lot)
 }
 
 // Hives may arrive in the small hours of the first day, and leave on the evening of the last. So
@@ -201,8 +170,6 @@ pub proof fn counted_hives_never_leave_the_bloom(
   }
 
   lot_is_sound(approved, lot)
-  prove serves_its_contracts(approved.season, lot)
-  prove stays_for(lot, approved.season.contracts[id])
 }
 
 pub proof fn no_hive_is_counted_twice_in_a_day(
@@ -220,8 +187,6 @@ pub proof fn no_hive_is_counted_twice_in_a_day(
   require contracts[other].days.first <= day <= contracts[other].days.last
 
   claim one == other
-
-  prove serves_its_contracts(approved.season, lot)
 }
 
 pub proof fn no_hive_moves_too_often(approved: Approved, lot: Lot, earlier: Size, later: Size) {
@@ -234,27 +199,12 @@ pub proof fn no_hive_moves_too_often(approved: Approved, lot: Lot, earlier: Size
     lot.trips[later].start - lot.trips[earlier].end > limits.rest_nights * 1440
   }
 
-  lot_is_sound(approved, lot)
   prove rests_enough(approved.season, lot)
 }
 
 // A trip takes time, and lies between one noon and the next.
 spec fn is_within_its_night(trip: Trip) -> Bool {
   trip.night * 1440 + 720 <= trip.start < trip.end < (trip.night + 1) * 1440 + 720
-}
-
-proof fn trip_is_sound(approved: Approved, trip: Trip) {
-  require approved.plan.trips.has(trip)
-  claim is_within_its_night(trip)
-  claim any hours in approved.season.hours {
-    hours.nights.first <= trip.night <= hours.nights.last
-      and trip.night * 1440 + hours.dusk <= trip.start
-      and trip.end <= trip.night * 1440 + hours.dawn
-  }
-
-  prove trips_fit_nights(approved.season, approved.plan)
-  prove is_long_enough(approved.season, trip)
-  prove is_in_the_dark(approved.season, trip)
 }
 
 proof fn lot_is_sound(approved: Approved, lot: Lot) {
@@ -269,20 +219,5 @@ proof fn lot_is_sound(approved: Approved, lot: Lot) {
     every earlier in 0..at { lot.trips[earlier].night < trip.night }
   }
 
-  prove journey_connects(approved.plan, lot)
   prove rests_enough(approved.season, lot)
-  prove every at, trip in lot.trips {
-    approved.plan.trips.has(trip) and trip.from == lot.stay(at).site
-  }
-
-  prove every trip in lot.trips { is_within_its_night(trip) } by { trip_is_sound(approved, trip) }
-}
-
-proof fn truck_makes_one_trip_at_a_time(approved: Approved, one: Trip, other: Trip, minute: Int) {
-  require approved.plan.trips.has(one), approved.plan.trips.has(other)
-  claim if one.truck == other.truck and is_under_way(one, minute) and is_under_way(other, minute) {
-    one == other
-  }
-
-  prove trucks_arrive_in_time(approved.season, approved.plan)
 }
