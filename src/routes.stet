@@ -44,9 +44,14 @@ pub fn find(
 
 fn Search.respects(self, constraint: Constraint) -> Bool { Int(constraint) <= Int(@strictest) }
 
+fn Search.rest_nights(self) -> Int {
+  if @respects(:rest) { @season.limits.rest_nights } else { 0 }
+}
+
 fn Search.run(self) -> List<Haul>? {
   orchards = try @orchard_stops()
   yards = @yard_stops()
+  if not @has_ways_in_and_out(orchards, yards) { return none }
   home = yards.first_where(stop => stop.site == @journey.yard and stop.nights.has(far_past))
     else panic("hives may start in their own yard")
 
@@ -65,9 +70,11 @@ fn Search.run(self) -> List<Haul>? {
     soonest_free[arrival.stop] = arrival.free_from
     served = arrival.stop.served
     if orchards.get(served) is some(orchard) { @propose(arrivals, orchard, edit candidates) }
+    deadline = orchards.get(served)?.arrive_by else far_future
     for yard in yards {
-      if yard.site != arrival.stop.site {
-        @propose(arrivals, Stop { ..yard, served }, edit candidates)
+      arrive_by = min(yard.arrive_by, deadline - @rest_nights() - 1)
+      if yard.site != arrival.stop.site and arrival.free_from <= arrive_by {
+        @propose(arrivals, Stop { ..yard, arrive_by, served }, edit candidates)
       }
     }
 
@@ -125,6 +132,25 @@ fn Search.orchard_stops(self) -> List<Stop>? {
   stops
 }
 
+// Looks at each orchard alone. When trucks are scarce most searches fail, and this fails them
+// before they've tried every way of wandering among the yards.
+fn Search.has_ways_in_and_out(self, orchards: [Stop], yards: [Stop]) -> Bool {
+  for at, stop in orchards {
+    delivery = Span { first: stop.nights.first, last: stop.arrive_by }
+    collection = Span { first: stop.stay_until, last: stop.nights.last }
+    origins = orchards[..at].last_items(1) + yards
+    destinations = orchards[at + 1..].first_items(1) + yards
+    if not origins.any(from => @can_go(from.site, stop.site, delivery)) { return false }
+    if not destinations.any(to => @can_go(stop.site, to.site, collection)) { return false }
+  }
+
+  true
+}
+
+fn Search.can_go(self, from: SiteId, to: SiteId, nights: Span) -> Bool {
+  from == to or @earliest_night(Haul { from, to, nights, hives: @journey.hives }) is not none
+}
+
 fn ranks_before(one: Candidate, other: Candidate) -> Bool { one.rank < other.rank }
 
 // Proposes going from the latest arrival to `stop`. Fewer moves rank first, then ending the season
@@ -169,7 +195,7 @@ fn Search.next_arrival(
       // The hives stay on for the same orchard's next contract.
       if not from.stop.nights.overlaps(stop.nights) { continue }
     } else {
-      rest = if @respects(:rest) { Int(@season.limits.rest_nights) } else { 0 }
+      rest = @rest_nights()
       first = max(from.free_from, stop.nights.first)
       last = min(from.stop.nights.last, stop.arrive_by)
       useful = Span { first, last: min(last, to_beat - rest - 2) }
