@@ -14,3 +14,14 @@
 4. No hive is in two places at once, and no hive is planned that I don't own.
 5. No hive moves more often than I allow.
 6. A contract is called covered only if enough hives stay for its whole window. Otherwise I'm told the shortfall and what blocked it.
+
+## Other rules that a user would notice
+- A hive is only sent out if it can also be brought back to a yard, and that trip counts as a move. It ends the season in its own yard, unless another takes fewer moves or its own can't be reached.
+- A drive that's too long for one night may be broken at a yard. Each leg is a move, with the usual rest between.
+- Contracts that can be covered come first. The short ones then get the hives that are left, in order of priority.
+- No number of lesser contracts outweighs a more important one.
+- A quarantine also binds on the night before its first day and the night after its last. Hives that it keeps apart don't use one site on the same night, even hours apart.
+- Hives leave a yard for an orchard as late as they can, and are collected as soon as they can, unless they can join a trip that's going anyway.
+- Empty trucks may drive by day, and wait wherever they last unloaded. Drivers' hours, and the room in a yard, have no limit.
+- Clocks are taken never to change. For the night when they go forward, give nights.csv a row whose dawn is on the old time, as example/ does.
+- No name is both a yard and an orchard. Numbers may be as large as a billion.
