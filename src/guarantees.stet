@@ -117,6 +117,50 @@ pub proof fn hives_travel_only_in_the_dark(
   }
 }
 
+spec fn has_time_to_drive(season: Season, from: SiteId, to: SiteId, leaves: Int, due: Int) -> Bool {
+  season.drive_minutes(from, to) is some(drive) and leaves <= leaves + drive <= due
+}
+
+// The next two guarantees speak of the schedule, so no hive may travel by a trip that isn't on it.
+pub proof fn hives_travel_only_on_the_schedule(approved: Approved, lot: Lot, trip: Trip) {
+  require approved.plan.lots.has(lot), lot.trips.has(trip)
+  claim approved.plan.trips.has(trip)
+}
+
+pub proof fn every_trip_is_loaded_driven_and_unloaded_in_one_night(approved: Approved, trip: Trip) {
+  spec season = approved.season
+
+  require approved.plan.trips.has(trip)
+
+  spec loaded = trip.start + season.trucks[trip.truck].load_minutes
+  spec unloading = trip.end - season.trucks[trip.truck].unload_minutes
+
+  claim has_time_to_drive(season, trip.from, trip.to, loaded, unloading)
+  claim any hours in season.hours {
+    hours.nights.first <= trip.night <= hours.nights.last
+      and trip.night * 1440 + hours.dusk <= trip.start
+      and trip.end <= trip.night * 1440 + hours.dawn
+  }
+}
+
+// A truck can get to each trip from its base, which it leaves no sooner than the first dusk, and
+// from the end of any other trip that it has begun by then, wherever that is in the list.
+pub proof fn every_truck_has_time_to_get_there(approved: Approved, at: Size, other_at: Size) {
+  spec season = approved.season
+  spec trips = approved.plan.trips
+
+  require at < trips.size, other_at < trips.size
+
+  spec trip = trips[at]
+  spec other = trips[other_at]
+  spec first_dusk = season.hours[0].nights.first * 1440 + season.hours[0].dusk
+
+  claim has_time_to_drive(season, season.trucks[trip.truck].base, trip.from, first_dusk, trip.start)
+  claim if other_at != at and other.truck == trip.truck and other.start <= trip.start {
+    has_time_to_drive(season, other.to, trip.from, other.end, trip.start)
+  }
+}
+
 pub proof fn no_hive_is_invented_or_planned_twice(
   approved: Approved,
   one: Size,

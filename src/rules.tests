@@ -62,6 +62,21 @@ test "a truck that hasn't the time to drive between two trips" {
   expect is_refused(plan)
 }
 
+test "a drive that's a minute slower in one direction, or has no road" {
+  travel = each(
+    "Home,Grove,61;Grove,Home,60;Creek,Grove,60",
+    "Home,Grove,60;Grove,Home,61;Creek,Grove,60",
+    "Home,Grove,60",
+  )
+  expect not passes(Sample { ..tight(), travel })
+}
+
+test "a truck that makes two trips at once" {
+  var plan = good_plan()
+  plan.trips.insert(each(1, 4), plan.trips[0])
+  expect is_refused(plan)
+}
+
 test "too little rest, or too many moves" {
   expect not passes(Sample { ..tight(), limits: each("11,2,0,0", "10,1,0,0") })
 }
