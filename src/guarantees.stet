@@ -176,6 +176,16 @@ pub proof fn no_hive_is_invented_or_planned_twice(
   claim one == other and 1 <= hive <= approved.season.sites[lots[one].yard].hives
 }
 
+// So what's guaranteed of every lot is guaranteed of every hive.
+pub proof fn every_hive_is_in_a_lot(approved: Approved, yard: SiteId, hive: Size) {
+  require Int(yard) < approved.season.sites.size, 1 <= hive <= approved.season.sites[yard].hives
+  claim any lot in approved.plan.lots {
+    lot.yard == yard and 0 <= hive - lot.first_hive < lot.count
+  }
+
+  if hive > 1 { every_hive_is_in_a_lot(approved, yard, hive - 1) }
+}
+
 pub proof fn no_lot_is_in_two_places(
   approved: Approved,
   lot: Lot,

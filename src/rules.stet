@@ -25,6 +25,7 @@ pub fn Approved.shortfall(self, id: ContractId) -> Int {
 
 fn keeps_every_rule(season: Season, plan: Plan) -> Bool {
   hives_exist_once(season, plan)
+    and leaves_no_hive_out(season, plan)
     and plan.lots.all(lot => journey_connects(plan, lot))
     and plan.lots.all(lot => rests_enough(season, lot))
     and plan.lots.all(lot => keeps_quarantine(season, plan, lot))
@@ -40,6 +41,17 @@ fn hives_exist_once(season: Season, plan: Plan) -> Bool {
       plan.lots[earlier].yard != lot.yard or plan.lots[earlier].last_hive() < lot.first_hive
     }
   }
+}
+
+// The other rules only see lots, so hives that stay at home have to be in one too.
+fn leaves_no_hive_out(season: Season, plan: Plan) -> Bool {
+  plan.lots.all(lot => numbering_continues(season, plan, lot.yard, lot.last_hive()))
+    and every yard in 0..season.sites.size { numbering_continues(season, plan, SiteId(yard), 0) }
+}
+
+fn numbering_continues(season: Season, plan: Plan, yard: SiteId, hive: Int) -> Bool {
+  hive >= season.sites[yard].hives
+    or plan.lots.any(lot => lot.yard == yard and lot.first_hive - 1 == hive)
 }
 
 // Each of a lot's trips is on the schedule, and collects the lot from where it is.

@@ -91,6 +91,15 @@ test "a hive that both travels and stays at home" {
   expect is_refused(plan)
 }
 
+test "a hive that the plan leaves out, and so hides from the other rules" {
+  expect not passes(Sample { ..tight(), yards: "Home,61;Creek,40" })
+
+  var without_creek = good_plan(), without_first_hive = good_plan()
+  without_creek.lots.truncate(1)
+  without_first_hive.lots[0] = Lot { ..good_plan().lots[0], first_hive: 2, count: 59 }
+  expect is_refused(without_creek) and is_refused(without_first_hive)
+}
+
 test "hives that are collected from where they aren't" {
   var plan = good_plan()
   plan.trips[1].from = home
