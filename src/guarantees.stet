@@ -83,6 +83,23 @@ pub proof fn quarantined_hives_share_no_truck(
   quarantined_hives_share_no_site(approved, lot, ours + 1, other, theirs + 1, site, days, minute)
 }
 
+pub proof fn no_visitor_enters_a_yard_until_its_quarantine_is_over(
+  approved: Approved,
+  lot: Lot,
+  done: Size,
+  yard: SiteId,
+  days: Span,
+  minute: Int,
+) {
+  require approved.plan.lots.has(lot), lot.yard != yard
+  require Int(yard) < approved.season.sites.size, approved.season.sites[yard].quarantines.has(days)
+  require is_visiting(lot, done, minute), is_site_after(lot, done, yard)
+
+  claim minute >= (days.last + 1) * 1440 + 720  // noon on the day after the last
+
+  lot_is_sound(approved, lot)
+}
+
 pub proof fn no_truck_is_overloaded(approved: Approved, truck: TruckId, minute: Int) {
   require Int(truck) < approved.season.trucks.size
   claim approved.plan.lots.sum(lot => if is_on_truck(lot, truck, minute) {

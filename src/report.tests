@@ -128,6 +128,10 @@ fn World.read_loads(self, printed: Str) -> List<Load> {
   loads
 }
 
+fn World.takes_visitors(self, site: Int, night: Int) -> Bool {
+  not @closures.any(ban => ban.yard == site and night <= ban.last)
+}
+
 // A night runs into the next day.
 fn World.expect_no_mixing(self, together: [Hive], night: Int) {
   for ban in @closures {
@@ -161,6 +165,7 @@ fn World.replay(self, loads: [Load]) -> List<List<Int>> {
         edit hive = hives[at]
         expect hive.site == load.from and hive.moved_on.size < @max_moves
         expect hive.moved_on.all(earlier => night - earlier > @rest)
+        expect hive.yard == load.to or @takes_visitors(load.to, night)
         hive.site = load.to
         hive.moved_on.push(night)
       }

@@ -29,6 +29,7 @@ fn keeps_every_rule(season: Season, plan: Plan) -> Bool {
     and plan.lots.all(lot => journey_connects(plan, lot))
     and plan.lots.all(lot => rests_enough(season, lot))
     and plan.lots.all(lot => keeps_quarantine(season, plan, lot))
+    and plan.lots.all(lot => avoids_quarantined_yards(season, lot))
     and plan.lots.all(lot => serves_its_contracts(season, lot))
     and trips_fit_nights(season, plan)
     and trucks_arrive_in_time(season, plan)
@@ -123,6 +124,13 @@ fn keeps_apart(yard: Site, lot: Lot, other: Lot) -> Bool {
 fn meet_in_quarantine(yard: Site, ours: Stay, theirs: Stay) -> Bool {
   ours.site == theirs.site and yard.quarantines.any(days => {
     ours.nights.intersect(theirs.nights).overlaps(days.touching_nights())
+  })
+}
+
+// Visitors wait until a yard's last quarantine is over, even while its own hives are away.
+fn avoids_quarantined_yards(season: Season, lot: Lot) -> Bool {
+  lot.trips.all(trip => {
+    trip.to == lot.yard or season.sites[trip.to].quarantines.all(days => days.last < trip.night)
   })
 }
 

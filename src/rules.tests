@@ -124,6 +124,42 @@ test "yards may not meet on any night that touches a quarantined day" {
   expect not passes(Sample { ..tight(), quarantines: "{yard},2027-03-21," })
 }
 
+// Home's hives end the season at Creek, and Creek's at Ridge, so the two last meet on the 20th.
+fn passes_with_visitors_at_creek(quarantines: Str) -> Bool {
+  ridge = SiteId(2)
+  orchard = SiteId(3)
+  trips: List<Trip> = [
+    trip(home, orchard, 9, 20),
+    trip(creek, orchard, 9, 23),
+    trip(orchard, home, 20, 20),
+    trip(orchard, ridge, 20, 23),
+    trip(home, creek, 25, 20),
+  ]
+  var plan = Plan { ..good_plan(), trips }
+  plan.lots[0].trips = [trips[0], trips[2], trips[4]]
+  plan.lots[1].trips = [trips[1], trips[3]]
+  sample = Sample {
+    ..tight(),
+    yards: "Home,60;Creek,40;Ridge,0",
+    quarantines,
+    travel: "Home,Grove,60;Creek,Grove,60;Ridge,Grove,60;Home,Creek,60",
+    limits: "0,3,0,0",
+  }
+
+  approve(sample.season(), plan) is not none
+}
+
+test "visitors in an empty yard whose quarantine is running or still to come" {
+  expect passes_with_visitors_at_creek("Creek,2027-03-22,2027-03-24;Home,2027-03-22,")
+  expect not passes_with_visitors_at_creek(
+    each(
+      "Creek,2027-03-22,2027-03-25",
+      "Creek,2027-03-22,",
+      "Creek,2027-03-22,2027-03-24;Creek,9999-12-31,9999-12-31",
+    )
+  )
+}
+
 test "hives that miss a day of the bloom" {
   days = each("2027-03-09,2027-03-20", "2027-03-10,2027-03-21")
   expect not passes(Sample { ..tight(), contracts: "Almonds,Grove,{days},100,1" })
