@@ -260,6 +260,43 @@ pub proof fn no_hive_is_counted_twice_in_a_day(
   claim one == other
 }
 
+pub proof fn every_hive_ends_in_a_yard(approved: Approved, lot: Lot, site: SiteId) {
+  require approved.plan.lots.has(lot), is_site_after(lot, lot.trips.size, site)
+  claim approved.season.sites[site].kind is :yard
+
+  prove leaves_orchards_in_time(approved.season, lot)
+  prove lot.stay(lot.trips.size).site == site
+}
+
+// The lot serves a bloom at this orchard that's within days_early or days_late of the day.
+spec fn is_near_its_bloom(season: Season, lot: Lot, orchard: SiteId, day: Int) -> Bool {
+  any id in lot.contracts {
+    Int(id) < season.contracts.size
+      and season.contracts[id].orchard == orchard
+      and season.contracts[id].days.first - day <= season.limits.days_early
+      and day - season.contracts[id].days.last <= season.limits.days_late
+  }
+}
+
+// Hives spend a day where they stand at 11:59, which is after the latest dawn and before any dusk.
+pub proof fn no_hive_is_in_an_orchard_too_early_or_too_late(
+  approved: Approved,
+  lot: Lot,
+  done: Size,
+  site: SiteId,
+  day: Int,
+) {
+  require approved.plan.lots.has(lot)
+  require is_standing(lot, done, day * 1440 + 719), is_site_after(lot, done, site)
+  require Int(site) < approved.season.sites.size, approved.season.sites[site].kind is :orchard
+
+  claim is_near_its_bloom(approved.season, lot, site, day)
+
+  lot_is_sound(approved, lot)
+  prove leaves_orchards_in_time(approved.season, lot)
+  every_day_is_welcome(approved.season, lot, lot.stay(done), day)
+}
+
 pub proof fn no_hive_moves_too_often(approved: Approved, lot: Lot, earlier: Size, later: Size) {
   spec limits = approved.season.limits
 
@@ -291,4 +328,12 @@ proof fn lot_is_sound(approved: Approved, lot: Lot) {
   }
 
   prove rests_enough(approved.season, lot)
+}
+
+proof fn every_day_is_welcome(season: Season, lot: Lot, stay: Stay, day: Int) {
+  require is_welcome_throughout(season, lot, stay), stay.nights.first < day <= stay.nights.last
+  claim is_near_its_bloom(season, lot, stay.site, day)
+  decreases day - stay.nights.first
+
+  if day > stay.nights.first + 1 { every_day_is_welcome(season, lot, stay, day - 1) }
 }

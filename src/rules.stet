@@ -31,6 +31,7 @@ fn keeps_every_rule(season: Season, plan: Plan) -> Bool {
     and plan.lots.all(lot => keeps_quarantine(season, plan, lot))
     and plan.lots.all(lot => avoids_quarantined_yards(season, lot))
     and plan.lots.all(lot => serves_its_contracts(season, lot))
+    and plan.lots.all(lot => leaves_orchards_in_time(season, lot))
     and trips_fit_nights(season, plan)
     and trucks_arrive_in_time(season, plan)
     and loads_fit(season, plan)
@@ -148,4 +149,30 @@ fn stays_for(lot: Lot, contract: Contract) -> Bool {
     lot.stay(at).site == contract.orchard
       and lot.stay(at).nights.covers(contract.days.touching_nights())
   }
+}
+
+fn leaves_orchards_in_time(season: Season, lot: Lot) -> Bool {
+  every at in 0..=lot.trips.size {
+    season.sites[lot.stay(at).site].kind is :yard
+      or (0 < at < lot.trips.size and is_welcome_throughout(season, lot, lot.stay(at)))
+  }
+}
+
+// A stay may span several contracts. If it has unwelcome days, the first is either the day after
+// the hives arrive, or the day after one contract's welcome runs out.
+fn is_welcome_throughout(season: Season, lot: Lot, stay: Stay) -> Bool {
+  days = Span { first: stay.nights.first + 1, last: stay.nights.last }
+  is_welcome(season, lot, stay.site, days.first) and lot.contracts.all(id => {
+    day_after = season.contracts[id].days.last + season.limits.days_late + 1
+    not days.has(day_after) or is_welcome(season, lot, stay.site, day_after)
+  })
+}
+
+fn is_welcome(season: Season, lot: Lot, orchard: SiteId, day: Int) -> Bool {
+  lot.contracts.any(id => {
+    contract = season.contracts[id]
+    contract.orchard == orchard
+      and contract.days.first - season.limits.days_early <= day
+      and day <= contract.days.last + season.limits.days_late
+  })
 }

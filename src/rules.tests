@@ -165,9 +165,44 @@ test "hives that miss a day of the bloom" {
   expect not passes(Sample { ..tight(), contracts: "Almonds,Grove,{days},100,1" })
 }
 
-test "hives that count toward two contracts at once" {
-  contracts = "A,Grove,2027-03-10,2027-03-15,100,1;B,Grove,2027-03-15,2027-03-20,60,1"
+// Home's hives serve A and then B. Creek's have a contract that lasts for their whole stay.
+fn passes_with_two_blooms(a_ends: Int, b_begins: Int, limits: Str = "10,2,0,0") -> Bool {
+  contracts = [
+    "A,Grove,2027-03-10,2027-03-{a_ends},60,1",
+    "B,Grove,2027-03-{b_begins},2027-03-20,60,1",
+    "C,Grove,2027-03-10,2027-03-20,40,1",
+  ].join(";")
+
   var plan = good_plan()
-  plan.lots[0].contracts.push(ContractId(1))
-  expect approve(Sample { ..tight(), contracts }.season(), plan) is none
+  plan.lots[0].contracts = [ContractId(0), ContractId(1)]
+  plan.lots[1].contracts = [ContractId(2)]
+  approve(Sample { ..tight(), contracts, limits }.season(), plan) is not none
+}
+
+test "hives that count toward two contracts at once" {
+  expect passes_with_two_blooms(14, 15) and not passes_with_two_blooms(15, 15)
+}
+
+test "hives that wait a day too long between two blooms in one orchard" {
+  expect passes_with_two_blooms(12, 16, "10,2,1,2")
+  expect not passes_with_two_blooms(12, 17, "10,2,1,2")
+}
+
+test "hives that come a day too early, or leave a day too late" {
+  sample = Sample { ..tight(), contracts: "Almonds,Grove,2027-03-11,2027-03-18,100,1" }
+  expect passes(Sample { ..sample, limits: each("10,2,1,2", "10,2,1000000000,1000000000") })
+  expect not passes(Sample { ..sample, limits: each("10,2,0,2", "10,2,1,1") })
+}
+
+test "hives in an orchard where they have no contract" {
+  var plan = good_plan()
+  plan.lots[1].contracts = []
+  expect is_refused(plan)
+}
+
+test "hives that are left in an orchard for good, however late they may stay" {
+  var plan = good_plan()
+  plan.trips.truncate(3)
+  plan.lots[1].trips.truncate(1)
+  expect approve(Sample { ..tight(), limits: "10,2,0,1000000000" }.season(), plan) is none
 }
