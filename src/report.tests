@@ -1,90 +1,10 @@
 // Plans random seasons, and replays each printed schedule one hive and one night at a time. The
 // replay is written from SPEC.md, reads only the text, and calls none of the program's code.
-import random
 import time
 import ./planner
-import ./samples { Sample }
+import ./worlds { Job, Terrain, World, link_minutes, site_count, yard_count }
 
-// Sites are S0, S1 and so on, with the yards first, along one straight road. Days count from
-// 1970-01-01.
-const yard_count = 3
-const site_count = 7
 const last_night = 60
-
-data Closure { yard: Int, first: Int, last: Int }
-data Job { orchard: Int, first: Int, last: Int, hives: Int, priority: Int }
-data Vehicle { capacity: Int, base: Int, handling: Int }
-
-data World {
-  mileposts: List<Int>,  // in minutes
-  hives: List<Int>,
-  closures: List<Closure>,
-  jobs: List<Job>,
-  vehicles: List<Vehicle>,
-  short_nights_from: Int,
-  rest: Int,
-  max_moves: Int,
-  early: Int,
-  late: Int,
-}
-
-fn random_world(seed: u64) -> World {
-  var rng = random.new(seed)
-  spread = 1 + rng.below(120)
-  World {
-    mileposts: List.filled_by(site_count, site => rng.below(spread) * site_count + site),
-    hives: List.filled_by(yard_count, _ => rng.below(12)),
-    closures: List.filled_by(rng.below(4), _ => {
-      first = rng.below(35)
-      Closure { yard: rng.below(yard_count), first, last: first + rng.below(20) }
-    }),
-    jobs: List.filled_by(1 + rng.below(8), _ => {
-      first = rng.below(35)
-      orchard = yard_count + rng.below(site_count - yard_count)
-      Job {
-        orchard,
-        first,
-        last: first + rng.below(9),
-        hives: 1 + rng.below(12),
-        priority: rng.below(3),
-      }
-    }),
-    vehicles: List.filled_by(1 + rng.below(3), _ => {
-      Vehicle { capacity: 1 + rng.below(8), base: rng.below(yard_count), handling: rng.below(90) }
-    }),
-    short_nights_from: 1 + rng.below(50),
-    rest: rng.below(5),
-    max_moves: 2 + rng.below(6),
-    early: rng.below(4),
-    late: rng.below(4),
-  }
-}
-
-fn date(day: Int) -> time.Date { time.Date.from_day_number(day) }
-
-fn rows<T>(items: [T], row: fn(Int, T) -> Text) -> Text {
-  List.filled_by(items.size, at => row(at, items[at])).join(";")
-}
-
-fn World.drive(self, from: Int, to: Int) -> Int { (@mileposts[from] - @mileposts[to]).abs() }
-
-fn World.sample(self) -> Sample {
-  along = List.filled_by(site_count, site => site).sorted_by(site => @mileposts[site])
-  Sample {
-    yards: rows(@hives, (at, hives) => "S{at},{hives}"),
-    quarantines: rows(@closures, (_, ban) => "S{ban.yard},{date(ban.first)},{date(ban.last)}"),
-    contracts: rows(@jobs, (at, job) => {
-      "C{at},S{job.orchard},{date(job.first)},{date(job.last)},{job.hives},{job.priority}"
-    }),
-    trucks: rows(
-      @vehicles,
-      (at, truck) => "T{at},{truck.capacity},S{truck.base},{truck.handling},5",
-    ),
-    travel: rows(along[1..], (at, site) => "S{along[at]},S{site},{@drive(along[at], site)}"),
-    nights: "{date(0)},20:00,06:00;{date(@short_nights_from)},22:00,04:00",
-    limits: "{@rest},{@max_moves},{@early},{@late}",
-  }
-}
 
 data Hive { yard: Int, site: Int, moved_on: List<Int> = [] }
 data Load { night: Int, truck: Int, start: Int, end: Int, from: Int, to: Int, hives: List<Int> }
@@ -128,19 +48,14 @@ fn World.read_loads(self, printed: Str) -> List<Load> {
   loads
 }
 
-fn World.takes_visitors(self, site: Int, night: Int) -> Bool {
-  not @closures.any(ban => ban.yard == site and night <= ban.last)
+fn World.expect_no_mixing(self, together: [Hive], night: Int) {
+  if together.first_where(hive => @is_quarantined(hive.yard, night)) is some(sick) {
+    expect together.all(hive => hive.yard == sick.yard)
+  }
 }
 
-// A night runs into the next day.
-fn World.expect_no_mixing(self, together: [Hive], night: Int) {
-  for ban in @closures {
-    if ban.first <= night + 1
-        and night <= ban.last
-        and together.any(hive => hive.yard == ban.yard) {
-      expect together.all(hive => hive.yard == ban.yard)
-    }
-  }
+fn World.driven(self, from: Int, to: Int) -> Int {
+  @drive(from, to) else panic("a truck went where no road does")
 }
 
 // Returns where each hive is on each day.
@@ -151,14 +66,14 @@ fn World.replay(self, loads: [Load]) -> List<List<Int>> {
   var days: List<List<Int>> = [hives.map(hive => hive.site)]
   expect loads.all(load => 0 <= load.night <= last_night)
   for night in 0..=last_night {
-    (dusk, dawn) = if night < @short_nights_from { (20, 30) } else { (22, 28) }
+    (dusk, dawn) = @dark(night)
     for load in loads.filter(each => each.night == night).sorted_by(each => each.start) {
       truck = @vehicles[load.truck]
       (parked_at, free_at) = parked[load.truck]
       expect load.hives.size <= truck.capacity
-      expect (night * 24 + dusk) * 60 <= load.start and load.end <= (night * 24 + dawn) * 60
-      expect load.end - load.start == truck.handling + @drive(load.from, load.to) + 5
-      expect free_at + @drive(parked_at, load.from) <= load.start
+      expect dusk <= load.start and load.end <= dawn
+      expect load.end - load.start == truck.loading + @driven(load.from, load.to) + truck.unloading
+      expect free_at + @driven(parked_at, load.from) <= load.start
       parked[load.truck] = (load.to, load.end)
       @expect_no_mixing(load.hives.map(at => hives[at]), night)
       for at in load.hives {
@@ -227,15 +142,38 @@ fn printed_for(world: World) -> Text {
   text(approved, shortfalls)
 }
 
-test "a printed schedule keeps every rule when it's replayed" (seed: u64) {
-  world = random_world(seed)
+test "a printed schedule keeps every rule when it's replayed" (terrain: Terrain, seed: u64) {
+  world = worlds.draw(terrain, seed)
   world.expect_sound(printed_for(world))
 }
 
-test "so do the schedules of a thousand fixed seasons" {
+test "so do the schedules of a thousand fixed seasons on each terrain" {
   set_time_limit(120s)
+  terrain = each(Terrain.all)
   for seed in 0..1000 {
-    world = random_world(u64(seed))
+    world = worlds.draw(terrain, u64(seed))
     world.expect_sound(printed_for(world))
   }
+}
+
+// Otherwise a change to how seasons are drawn could leave the replay with nothing hard to check.
+test "hives on the drawn networks meet every kind of road and quarantine" {
+  var seen = Set<Text>()
+  for seed in 0..100 {
+    world = worlds.draw(:network, u64(seed))
+    for load in world.read_loads(printed_for(world)) {
+      minutes = world.driven(load.from, load.to)
+      direct = link_minutes(world.links, load.from, load.to)
+      if direct is none { seen.add("a junction") }
+      if direct is some(slower) and slower > minutes { seen.add("a loop") }
+      if world.driven(load.to, load.from) > minutes { seen.add("a slower way back") }
+      if world.jobs.any(job => world.drive(load.from, job.orchard) is none) { seen.add("no road") }
+      if world.closures.any(ban => ban.yard == load.from and ban.last is none) {
+        seen.add("no last day")
+      }
+    }
+  }
+
+  expect seen.keys().sorted()
+    == ["a junction", "a loop", "a slower way back", "no last day", "no road"]
 }

@@ -1,0 +1,169 @@
+// Random seasons for tests, as plain numbers that none of the program's code has touched.
+//
+// Places are S0, S1 and so on: the yards, then the orchards, then the junctions. Contracts are C0
+// and so on, and trucks T0. Days count from 1970-01-01, whose night is the first.
+import random
+import time
+import ./samples { Sample }
+
+pub const yard_count = 3
+pub const site_count = 7
+const place_count = 10
+
+pub data Closure { yard: Int, first: Int, last: Int? }
+pub data Job { orchard: Int, first: Int, last: Int, hives: Int, priority: Int }
+pub data Vehicle { capacity: Int, base: Int, loading: Int, unloading: Int = 5 }
+
+pub data World {
+  links: Map<(Int, Int), Int>,  // the rows of travel.csv
+  drives: List<List<Int?>>,     // the quickest from each place to each
+  hives: List<Int>,
+  closures: List<Closure>,
+  jobs: List<Job>,
+  vehicles: List<Vehicle>,
+  short_nights_from: Int,
+  rest: Int,
+  max_moves: Int,
+  early: Int,
+  late: Int,
+}
+
+pub type Terrain = straight_road | network
+
+pub fn draw(terrain: Terrain, seed: u64) -> World {
+  var rng = random.new(seed)
+  world = along_one_road(edit rng)
+  match terrain {
+    :straight_road => world
+    :network => on_a_network(world, edit rng)
+  }
+}
+
+fn along_one_road(edit rng: random.Rng) -> World {
+  spread = 1 + rng.below(120)
+  mileposts = List.filled_by(site_count, site => rng.below(spread) * site_count + site)
+  along = List.filled_by(site_count, site => site).sorted_by(site => mileposts[site])
+  var links = Map<(Int, Int), Int>()
+  for at, site in along[1..] {
+    links[(along[at], site)] = mileposts[site] - mileposts[along[at]]
+  }
+
+  World {
+    links,
+    drives: quickest_drives(links),
+    hives: List.filled_by(yard_count, _ => rng.below(12)),
+    closures: List.filled_by(rng.below(4), _ => {
+      first = rng.below(35)
+      Closure { yard: rng.below(yard_count), first, last: first + rng.below(20) }
+    }),
+    jobs: List.filled_by(1 + rng.below(8), _ => {
+      first = rng.below(35)
+      orchard = yard_count + rng.below(site_count - yard_count)
+      Job {
+        orchard,
+        first,
+        last: first + rng.below(9),
+        hives: 1 + rng.below(12),
+        priority: rng.below(3),
+      }
+    }),
+    vehicles: List.filled_by(1 + rng.below(3), _ => {
+      Vehicle { capacity: 1 + rng.below(8), base: rng.below(yard_count), loading: rng.below(90) }
+    }),
+    short_nights_from: 1 + rng.below(50),
+    rest: rng.below(5),
+    max_moves: 2 + rng.below(6),
+    early: rng.below(4),
+    late: rng.below(4),
+  }
+}
+
+// Roads join any two places, and the way back may take days. Some quarantines never end, and a few
+// seasons have no truck, or too few moves to go anywhere.
+fn on_a_network(take world: World, edit rng: random.Rng) -> World {
+  longest = rng.between(1, 600)
+  world.links = Map()
+  for _ in 0..rng.between(6, 24) {
+    (from, to) = (rng.below(place_count), rng.below(place_count))
+    if from == to { continue }
+    minutes = rng.between(1, longest)
+    world.links[(from, to)] = minutes
+    if rng.chance(0.3) { world.links[(to, from)] = minutes + rng.below(6 * longest) }
+  }
+
+  world.drives = quickest_drives(world.links)
+  for edit ban in world.closures {
+    if rng.chance(0.3) { ban.last = none }
+  }
+
+  for edit truck in world.vehicles { truck.unloading = rng.below(60) }
+  if rng.chance(0.01) { world.vehicles.clear() }
+  if rng.chance(0.01) { world.max_moves = rng.below(2) }
+  world
+}
+
+// The time on the one road between two places.
+pub fn link_minutes(links: Map<(Int, Int), Int>, from: Int, to: Int) -> Int? {
+  if from == to { 0 } else { links.get((from, to)) else links.get((to, from)) }
+}
+
+// This is the Floyd-Warshall algorithm.
+fn quickest_drives(links: Map<(Int, Int), Int>) -> List<List<Int?>> {
+  var drives = List.filled_by(place_count, from => {
+    List.filled_by(place_count, to => link_minutes(links, from, to))
+  })
+
+  for via in 0..place_count {
+    for from in 0..place_count {
+      for to in 0..place_count {
+        minutes = (drives[from][via] else continue) + (drives[via][to] else continue)
+        drives[from][to] = min(minutes, drives[from][to] else minutes)
+      }
+    }
+  }
+
+  drives
+}
+
+pub fn World.drive(self, from: Int, to: Int) -> Int? { @drives[from][to] }
+
+// Dusk and dawn, in minutes from the start of day 0.
+pub fn World.dark(self, night: Int) -> (Int, Int) {
+  (dusk, dawn) = if night < @short_nights_from { (20, 30) } else { (22, 28) }
+  ((night * 24 + dusk) * 60, (night * 24 + dawn) * 60)
+}
+
+fn Closure.is_over(self, night: Int) -> Bool { @last is some(last) and last < night }
+
+// A night runs into the next day.
+pub fn World.is_quarantined(self, yard: Int, night: Int) -> Bool {
+  @closures.any(ban => ban.yard == yard and ban.first <= night + 1 and not ban.is_over(night))
+}
+
+pub fn World.takes_visitors(self, site: Int, night: Int) -> Bool {
+  @closures.all(ban => ban.yard != site or ban.is_over(night))
+}
+
+fn date(day: Int) -> Text { "{time.Date.from_day_number(day)}" }
+
+fn rows<T>(items: [T], row: fn(Int, T) -> Text) -> Text {
+  List.filled_by(items.size, at => row(at, items[at])).join(";")
+}
+
+pub fn World.sample(self) -> Sample {
+  Sample {
+    yards: rows(@hives, (at, hives) => "S{at},{hives}"),
+    quarantines: rows(@closures, (_, ban) => {
+      "S{ban.yard},{date(ban.first)},{ban.last.map(day => date(day)) else ""}"
+    }),
+    contracts: rows(@jobs, (at, job) => {
+      "C{at},S{job.orchard},{date(job.first)},{date(job.last)},{job.hives},{job.priority}"
+    }),
+    trucks: rows(@vehicles, (at, truck) => {
+      "T{at},{truck.capacity},S{truck.base},{truck.loading},{truck.unloading}"
+    }),
+    travel: @links.map((ends, minutes) => "S{ends.0},S{ends.1},{minutes}").join(";"),
+    nights: "{date(0)},20:00,06:00;{date(@short_nights_from)},22:00,04:00",
+    limits: "{@rest},{@max_moves},{@early},{@late}",
+  }
+}
