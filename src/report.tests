@@ -1,52 +1,12 @@
 // Plans random seasons, and replays each printed schedule one hive and one night at a time. The
 // replay is written from SPEC.md, reads only the text, and calls none of the program's code.
-import time
 import ./planner
+import ./printouts { Load, number, read_loads }
 import ./worlds { Job, Terrain, World, link_minutes, site_count, yard_count }
 
 const last_night = 60
 
 data Hive { yard: Int, site: Int, moved_on: List<Int> = [] }
-data Load { night: Int, truck: Int, start: Int, end: Int, from: Int, to: Int, hives: List<Int> }
-
-fn number(text: Str) -> Int {
-  text.trim_chars(ascii_set("STC,")).to_int() else panic("a number")
-}
-
-fn minute(night: Int, clock: Str) -> Int {
-  hour = number(clock[..2])
-  (night * 24 + if hour < 12 { hour + 24 } else { hour }) * 60 + number(clock[3..])
-}
-
-// Reads lines such as "T0  20:00-22:00  S0 -> S3 via S1  3 hives  S0 1-2, S1 7".
-fn World.read_loads(self, printed: Str) -> List<Load> {
-  var loads = List<Load>(), night = 0
-  for line in printed.lines() {
-    words = line.words().list()
-    if line.starts_with("Night of") {
-      night = (time.Date.parse(words[2][..10]) else panic("a date")).day_number()
-    }
-
-    if not line.contains(" -> ") or words.has("empty") { continue }
-    noun = words.find_where(word => word.starts_with("hive")) else panic("a load")
-    var hives = List<Int>()
-    for at in noun + 1..words.size - 1 by 2 {
-      yard = number(words[at])
-      (first, last) = words[at + 1].cut('-')
-      for hive in number(first)..=number(last else first) {
-        expect 1 <= hive <= @hives[yard]
-        hives.push(@hives[..yard].sum() + hive - 1)
-      }
-    }
-
-    expect hives.size == number(words[noun - 1]) and hives.size > 0
-    (start, end) = (minute(night, words[1][..5]), minute(night, words[1][6..]))
-    (truck, from, to) = (number(words[0]), number(words[2]), number(words[4]))
-    loads.push(Load { night, truck, start, end, from, to, hives })
-  }
-
-  loads
-}
 
 fn World.expect_no_mixing(self, together: [Hive], night: Int) {
   if together.first_where(hive => @is_quarantined(hive.yard, night)) is some(sick) {
@@ -56,6 +16,24 @@ fn World.expect_no_mixing(self, together: [Hive], night: Int) {
 
 fn World.driven(self, from: Int, to: Int) -> Int {
   @drive(from, to) else panic("a truck went where no road does")
+}
+
+// The time that it takes to follow the printed directions, road by road.
+fn World.minutes_along(self, way: [Int]) -> Int? {
+  var minutes = 0
+  for at, place in way[1..] { minutes += try link_minutes(@links, way[at], place) }
+  minutes
+}
+
+// The crew is told of each drive that the truck has to make, by a quickest way, and of no other.
+fn World.expect_right_directions(self, parked_at: Int, load: Load) {
+  expect @minutes_along(load.way) == @driven(load.from, load.to)
+  expect (load.approach is none) == (parked_at == load.from)
+  empty = load.approach else return
+  expect empty.truck == load.truck and empty.due == load.start
+  expect empty.way.first() == parked_at and empty.way.last() == load.from
+  expect empty.minutes == @driven(parked_at, load.from)
+  expect @minutes_along(empty.way) == empty.minutes
 }
 
 // Returns where each hive is on each day.
@@ -74,6 +52,8 @@ fn World.replay(self, loads: [Load]) -> List<List<Int>> {
       expect dusk <= load.start and load.end <= dawn
       expect load.end - load.start == truck.loading + @driven(load.from, load.to) + truck.unloading
       expect free_at + @driven(parked_at, load.from) <= load.start
+      @expect_right_directions(parked_at, load)
+      expect load.is_marked == load.hives.any(at => @is_quarantined(hives[at].yard, night))
       parked[load.truck] = (load.to, load.end)
       @expect_no_mixing(load.hives.map(at => hives[at]), night)
       for at in load.hives {
@@ -99,7 +79,7 @@ fn World.replay(self, loads: [Load]) -> List<List<Int>> {
 }
 
 fn World.expect_sound(self, printed: Str) {
-  days = @replay(@read_loads(printed))
+  days = @replay(read_loads(self, printed))
   for day, sites in days {
     for site in sites {
       expect site < yard_count
@@ -161,7 +141,7 @@ test "hives on the drawn networks meet every kind of road and quarantine" {
   var seen = Set<Text>()
   for seed in 0..100 {
     world = worlds.draw(:network, u64(seed))
-    for load in world.read_loads(printed_for(world)) {
+    for load in read_loads(world, printed_for(world)) {
       minutes = world.driven(load.from, load.to)
       direct = link_minutes(world.links, load.from, load.to)
       if direct is none { seen.add("a junction") }

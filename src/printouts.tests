@@ -1,0 +1,119 @@
+// Reads back what the program printed for a drawn season, as a crew would.
+import time
+import ./worlds { World }
+
+// A `way` is every place from one end of a drive to the other.
+pub data EmptyDrive { truck: Int, way: List<Int>, due: Int, minutes: Int }
+
+// `approach` is the empty drive in the row above. Hives are numbered from 0 through all the yards.
+pub data Load {
+  night: Int,
+  truck: Int,
+  start: Int,
+  end: Int,
+  from: Int,
+  to: Int,
+  way: List<Int>,
+  hives: List<Int>,
+  is_marked: Bool,
+  approach: EmptyDrive?,
+}
+
+pub fn number(text: Str) -> Int {
+  text.trim_chars(ascii_set("STC,")).to_int() else panic("a number")
+}
+
+fn day(text: Str) -> Int { (time.Date.parse(text) else panic("a date")).day_number() }
+
+fn minute(night: Int, clock: Str) -> Int {
+  hour = number(clock[..2])
+  (night * 24 + if hour < 12 { hour + 24 } else { hour }) * 60 + number(clock[3..])
+}
+
+fn cells(line: Str) -> List<Str> {
+  line.split_text("  ").map(cell => cell.trim()).filter(cell => not cell.is_empty())
+}
+
+// The lines under a heading that aren't blank. The very last line is the summary.
+fn section(printed: Str, heading: Str) -> List<Text> {
+  var found = List<Text>(), is_inside = false
+  lines = printed.lines()
+  for line in lines[..lines.size - 1] {
+    if line is "SCHEDULE" | "COVERAGE" | "SHORTFALLS" {
+      is_inside = line == heading
+    } else if is_inside and not line.is_empty() {
+      found.push(line)
+    }
+  }
+
+  found
+}
+
+// Reads "S0 -> S3 via S1, S8".
+fn read_way(text: Str) -> List<Int> {
+  (ends, via) = text.cut_text(" via ")
+  (from, some(to)) = ends.cut_text(" -> ") else panic("two ends")
+  [number(from)] + (via else "").words().map(place => number(place)) + [number(to)]
+}
+
+// Reads "S0 1-2, S1 7".
+fn read_hives(world: World, text: Str) -> List<Int> {
+  var hives = List<Int>()
+  words = text.words().list()
+  for run in words.chunks(2) {
+    yard = number(run[0])
+    (first, last) = run[1].cut('-')
+    for hive in number(first)..=number(last else first) {
+      expect 1 <= hive <= world.hives[yard]
+      hives.push(world.hives[..yard].sum() + hive - 1)
+    }
+  }
+
+  expect Set.of(hives).size == hives.size
+  hives
+}
+
+pub fn read_loads(world: World, printed: Str) -> List<Load> {
+  lines = section(printed, "SCHEDULE")
+  if lines == ["No hives move."] { return [] }
+
+  var loads = List<Load>(), night = -1, approach: EmptyDrive? = none
+  for line in lines {
+    words = line.words().list()
+    if words is ["Night", "of", date, "dusk", dusk, "to", "dawn", dawn] {
+      expect day(date[..10]) > night and approach is none
+      night = day(date[..10])
+      expect (minute(night, dusk), minute(night, dawn)) == world.dark(night)
+      continue
+    }
+
+    row = cells(line)
+    [name, times, places, cargo, details] = row else panic("a row of the schedule")
+    (truck, way) = (number(name), read_way(places))
+    if cargo == "empty" {
+      expect approach is none
+      (hours, some(minutes)) = details.trim_suffix(" drive").cut('h') else panic("a drive")
+      due = minute(night, times.trim_prefix("by "))
+      approach = EmptyDrive { truck, way, due, minutes: number(hours) * 60 + number(minutes) }
+      continue
+    }
+
+    hives = read_hives(world, details.trim_suffix(" (quarantined)"))
+    expect hives.size == number(cargo.cut(' ').0) and hives.size > 0
+    loads.push(Load {
+      night,
+      truck,
+      start: minute(night, times[..5]),
+      end: minute(night, times[6..]),
+      from: way[0],
+      to: way[way.size - 1],
+      way,
+      hives,
+      is_marked: details.ends_with(" (quarantined)"),
+      approach: approach.take(),
+    })
+  }
+
+  expect approach is none and not loads.is_empty()
+  loads
+}
