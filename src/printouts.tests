@@ -19,7 +19,10 @@ pub data Load {
   approach: EmptyDrive?,
 }
 
-pub fn number(text: Str) -> Int {
+// A row under COVERAGE.
+pub data Cover { job: Int, hives: List<Int> }
+
+fn number(text: Str) -> Int {
   text.trim_chars(ascii_set("STC,")).to_int() else panic("a number")
 }
 
@@ -116,4 +119,21 @@ pub fn read_loads(world: World, printed: Str) -> List<Load> {
 
   expect approach is none and not loads.is_empty()
   loads
+}
+
+pub fn read_coverage(world: World, printed: Str) -> List<Cover> {
+  lines = section(printed, "COVERAGE")
+  lines[1..].map(line => {
+    row = cells(line)
+    [name, orchard, bloom, needs, gets, status, ..] = row else panic("a row of coverage")
+    job = world.jobs[number(name)]
+    expect number(orchard) == job.orchard and number(needs) == job.hives
+    expect (day(bloom[..10]), day(bloom[14..])) == (job.first, job.last)
+
+    hives = read_hives(world, row.get(6) else "")
+    missing = job.hives - hives.size
+    expect number(gets) == hives.size and missing >= 0
+    expect status == if missing == 0 { "covered" } else { "SHORT {missing}" }
+    Cover { job: number(name), hives }
+  })
 }

@@ -1,8 +1,8 @@
 // Plans random seasons, and replays each printed schedule one hive and one night at a time. The
 // replay is written from SPEC.md, reads only the text, and calls none of the program's code.
 import ./planner
-import ./printouts { Load, number, read_loads }
-import ./worlds { Job, Terrain, World, link_minutes, site_count, yard_count }
+import ./printouts { Cover, Load, read_coverage, read_loads }
+import ./worlds { Terrain, World, link_minutes, site_count, yard_count }
 
 const last_night = 60
 
@@ -78,36 +78,46 @@ fn World.replay(self, loads: [Load]) -> List<List<Int>> {
   days
 }
 
-fn World.expect_sound(self, printed: Str) {
-  days = @replay(read_loads(self, printed))
-  for day, sites in days {
-    for site in sites {
-      expect site < yard_count
-        or @jobs.any(job => job.orchard == site and job.first - @early <= day <= job.last + @late)
+// The very hives that a row names stay for the whole bloom, and count toward nothing else then.
+fn World.expect_true_coverage(self, coverage: [Cover], days: [List<Int>]) {
+  var counted = Set<(Int, Int)>()
+  for cover in coverage {
+    job = @jobs[cover.job]
+    for hive in cover.hives {
+      for day in job.first..=job.last {
+        expect days[day][hive] == job.orchard and not counted.has((day, hive))
+        counted.add((day, hive))
+      }
     }
   }
+}
 
-  var covered = List<Job>()
-  for at, job in @jobs {
-    lines = printed.lines()
-    line = lines.first_where(each => each.starts_with("C{at} ")) else panic("a row of coverage")
-    gets = number(line.words().list()[6])
-    stayed = List.filled_by(@hives.sum(), hive => {
-      days[job.first..job.last + 1].all(sites => sites[hive] == job.orchard)
-    })
+fn World.expect_no_overstay(self, coverage: [Cover], days: [List<Int>]) {
+  for hive in 0..@hives.sum() {
+    jobs = coverage.filter(cover => cover.hives.has(hive)).map(cover => @jobs[cover.job])
+    for day, sites in days { expect @is_welcome(jobs, sites[hive], day) }
+    expect days[days.size - 1][hive] < yard_count
+  }
+}
 
-    expect gets <= job.hives and gets <= stayed.count(did_stay => did_stay)
-    expect line.contains("covered") == (gets == job.hives)
-    expect printed.contains("C{at} is short by {job.hives - gets} ") == (gets < job.hives)
-    if gets == job.hives { covered.push(job) }
+fn World.expect_sound(self, printed: Str) {
+  loads = read_loads(self, printed)
+  coverage = read_coverage(self, printed)
+  days = @replay(loads)
+  @expect_true_coverage(coverage, days)
+  @expect_no_overstay(coverage, days)
+
+  by_priority = List.filled_by(@jobs.size, at => at).sorted_by(at => @jobs[at].priority)
+  expect coverage.map(cover => cover.job) == by_priority
+  for cover in coverage {
+    missing = @jobs[cover.job].hives - cover.hives.size
+    expect printed.contains("C{cover.job} is short by {missing} ") == (missing > 0)
   }
 
-  // Contracts at one orchard don't count the same hives.
-  for job in covered {
-    running =
-      covered.filter(each => each.orchard == job.orchard and each.first <= job.first <= each.last)
-    expect running.sum(each => each.hives) <= days[job.first].count(site => site == job.orchard)
-  }
+  covered = coverage.count(cover => cover.hives.size == @jobs[cover.job].hives)
+  contracts = @jobs.size.with_noun("contract", "contracts")
+  trips = loads.size.with_noun("trip", "trips")
+  expect printed.ends_with("\n{covered} of {contracts} covered, with {trips}.\n")
 }
 
 fn printed_for(world: World) -> Text {

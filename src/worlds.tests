@@ -144,6 +144,12 @@ pub fn World.takes_visitors(self, site: Int, night: Int) -> Bool {
   @closures.all(ban => ban.yard != site or ban.is_over(night))
 }
 
+// Whether a hive that serves these jobs may spend this day at this site.
+pub fn World.is_welcome(self, jobs: [Job], site: Int, day: Int) -> Bool {
+  site < yard_count
+    or jobs.any(job => job.orchard == site and job.first - @early <= day <= job.last + @late)
+}
+
 fn date(day: Int) -> Text { "{time.Date.from_day_number(day)}" }
 
 fn rows<T>(items: [T], row: fn(Int, T) -> Text) -> Text {
