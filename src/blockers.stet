@@ -10,10 +10,22 @@ pub data Blockers {
   idle: Map<Reason, Map<SiteId, Int>> = Map(),  // hives that are free but can't go, by yard
 }
 
+spec fn Blockers.hives(self) -> Int {
+  @working.values().sum() + @idle.values().sum(by_yard => by_yard.values().sum())
+}
+
+spec fn hives_not_serving(groups: [Group], contract: ContractId) -> Int {
+  groups.sum(group => if group.contracts.has(contract) { 0 } else { group.hives })
+}
+
 // The draft has to be a finished one, to which no hive can be added.
 pub fn explain(season: Season, draft: Draft, contract: ContractId) -> Blockers {
+  claim result.hives() == hives_not_serving(draft.groups, contract)
+
   var blockers = Blockers {}
-  for group in draft.groups {
+  for at, group in draft.groups {
+    invariant blockers.hives() == hives_not_serving(draft.groups[..at], contract)
+
     if group.contracts.has(contract) { continue }
     if group.clash(season, contract) is some(other) {
       blockers.working.get_or_insert(other, 0) += group.hives

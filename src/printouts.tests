@@ -5,7 +5,7 @@ import ./worlds { World }
 // A `way` is every place from one end of a drive to the other.
 pub data EmptyDrive { truck: Int, way: List<Int>, due: Int, minutes: Int }
 
-// `approach` is the empty drive in the row above. Hives are numbered from 0 through all the yards.
+// `approach` is the empty drive in the row above.
 pub data Load {
   night: Int,
   truck: Int,
@@ -21,6 +21,26 @@ pub data Load {
 
 // A row under COVERAGE.
 pub data Cover { job: Int, hives: List<Int> }
+
+pub table Excuse | words: Str {
+  no_road        | "No road in travel.csv leads to the orchard"
+  too_soon       | "The bloom begins before the first night in nights.csv"
+  no_trucks      | "No truck is listed in trucks.csv"
+  night_length   | "A trip there or away again is longer than the night"
+  rest           | "They would get fewer than rest_nights between moves"
+  move_limit     | "They would move more than max_moves times"
+  quarantine     | "A quarantine bars them from the orchard, or from a site on their way"
+  trucks         | "No truck has the room or the time to take them there and away again"
+}
+
+// A paragraph under SHORTFALLS.
+pub data Shortfall {
+  job: Int,
+  missing: Int,
+  owned: Int? = none,
+  working: Map<Int, Int> = Map(),         // by job
+  idle: Map<(Excuse, Int), Int> = Map(),  // by excuse and yard
+}
 
 fn number(text: Str) -> Int {
   text.trim_chars(ascii_set("STC,")).to_int() else panic("a number")
@@ -136,4 +156,40 @@ pub fn read_coverage(world: World, printed: Str) -> List<Cover> {
     expect status == if missing == 0 { "covered" } else { "SHORT {missing}" }
     Cover { job: number(name), hives }
   })
+}
+
+// Reads " 3 on C1, 4 on C2" or " 3 of S0".
+fn read_counts(text: Str) -> List<(Int, Int)> {
+  words = text.words().list()
+  words.chunks(3).map(count => (number(count[2]), number(count[0])))
+}
+
+pub fn read_shortfalls(printed: Str) -> List<Shortfall> {
+  var shortfalls = List<Shortfall>()
+  for line in section(printed, "SHORTFALLS") {
+    words = line.words().list()
+    if words is [name, "is", "short", "by", missing, _] {
+      shortfalls.push(Shortfall { job: number(name), missing: number(missing) })
+      continue
+    }
+
+    edit shortfall = shortfalls.last() else panic("a contract comes first")
+    if words is ["Your", "yards", "have", "only", owned, _, "in", "all."] {
+      shortfall.owned = number(owned)
+      continue
+    }
+
+    (reason, some(counts)) = line.trim().cut(':') else panic("a reason")
+    for (subject, hives) in read_counts(counts) {
+      expect hives > 0
+      if reason == "Working elsewhere during this bloom" {
+        shortfall.working.get_or_insert(subject, 0) += hives
+      } else {
+        excuse = Excuse.all.first_where(each => each.words == reason) else panic("a known reason")
+        shortfall.idle.get_or_insert((excuse, subject), 0) += hives
+      }
+    }
+  }
+
+  shortfalls
 }

@@ -1,7 +1,7 @@
 // Plans random seasons, and replays each printed schedule one hive and one night at a time. The
 // replay is written from SPEC.md, reads only the text, and calls none of the program's code.
 import ./planner
-import ./printouts { Cover, Load, read_coverage, read_loads }
+import ./printouts { Cover, Load, Shortfall, read_coverage, read_loads, read_shortfalls }
 import ./worlds { Terrain, World, link_minutes, site_count, yard_count }
 
 const last_night = 60
@@ -100,6 +100,30 @@ fn World.expect_no_overstay(self, coverage: [Cover], days: [List<Int>]) {
   }
 }
 
+// Each hive serves the contract, or is working elsewhere, or is given a reason.
+fn World.expect_every_hive_accounted_for(self, coverage: [Cover], short: Cover, said: Shortfall) {
+  wanted = @jobs[short.job]
+  owned = @hives.sum()
+  expect said.job == short.job and said.missing == wanted.hives - short.hives.size
+  expect said.owned == if owned < wanted.hives { owned } else { none }
+
+  rivals = coverage
+    .filter(cover => @jobs[cover.job].overlaps(wanted))
+    .sorted_by(cover => @jobs[cover.job].first)
+  var working = Map<Int, Int>(), unexplained = List.filled(yard_count, 0)
+  for hive in 0..owned {
+    if short.hives.has(hive) { continue }
+    if rivals.first_where(cover => cover.hives.has(hive)) is some(rival) {
+      working.increment(rival.job)
+    } else {
+      unexplained[@yard_of(hive)] += 1
+    }
+  }
+
+  for (_, yard), hives in said.idle { unexplained[yard] -= hives }
+  expect said.working == working and unexplained.all(hives => hives == 0)
+}
+
 fn World.expect_sound(self, printed: Str) {
   loads = read_loads(self, printed)
   coverage = read_coverage(self, printed)
@@ -109,12 +133,12 @@ fn World.expect_sound(self, printed: Str) {
 
   by_priority = List.filled_by(@jobs.size, at => at).sorted_by(at => @jobs[at].priority)
   expect coverage.map(cover => cover.job) == by_priority
-  for cover in coverage {
-    missing = @jobs[cover.job].hives - cover.hives.size
-    expect printed.contains("C{cover.job} is short by {missing} ") == (missing > 0)
-  }
+  short = coverage.filter(cover => cover.hives.size < @jobs[cover.job].hives)
+  shortfalls = read_shortfalls(printed)
+  expect shortfalls.size == short.size
+  for at, said in shortfalls { @expect_every_hive_accounted_for(coverage, short[at], said) }
 
-  covered = coverage.count(cover => cover.hives.size == @jobs[cover.job].hives)
+  covered = @jobs.size - short.size
   contracts = @jobs.size.with_noun("contract", "contracts")
   trips = loads.size.with_noun("trip", "trips")
   expect printed.ends_with("\n{covered} of {contracts} covered, with {trips}.\n")

@@ -127,11 +127,20 @@ fn quickest_drives(links: Map<(Int, Int), Int>) -> List<List<Int?>> {
 
 pub fn World.drive(self, from: Int, to: Int) -> Int? { @drives[from][to] }
 
+// Hives are numbered from 0 through all the yards.
+pub fn World.yard_of(self, hive: Int) -> Int {
+  var yard = 0
+  while @hives[..yard + 1].sum() <= hive { yard += 1 }
+  yard
+}
+
 // Dusk and dawn, in minutes from the start of day 0.
 pub fn World.dark(self, night: Int) -> (Int, Int) {
   (dusk, dawn) = if night < @short_nights_from { (20, 30) } else { (22, 28) }
   ((night * 24 + dusk) * 60, (night * 24 + dawn) * 60)
 }
+
+pub fn Job.overlaps(self, other: Job) -> Bool { @first <= other.last and other.first <= @last }
 
 fn Closure.is_over(self, night: Int) -> Bool { @last is some(last) and last < night }
 
