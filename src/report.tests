@@ -1,10 +1,9 @@
 // Plans random seasons, and replays each printed schedule one hive and one night at a time. The
 // replay is written from SPEC.md, reads only the text, and calls none of the program's code.
+import ./lone_hive
 import ./planner
-import ./printouts { Cover, Load, Shortfall, read_coverage, read_loads, read_shortfalls }
-import ./worlds { Terrain, World, link_minutes, site_count, yard_count }
-
-const last_night = 60
+import ./printouts { Cover, Excuse, Load, Shortfall, read_coverage, read_loads, read_shortfalls }
+import ./worlds { Job, Terrain, World, last_night, link_minutes, site_count, yard_count }
 
 data Hive { yard: Int, site: Int, moved_on: List<Int> = [] }
 
@@ -92,9 +91,13 @@ fn World.expect_true_coverage(self, coverage: [Cover], days: [List<Int>]) {
   }
 }
 
+fn World.jobs_of(self, coverage: [Cover], hive: Int) -> List<Job> {
+  coverage.filter(cover => cover.hives.has(hive)).map(cover => @jobs[cover.job])
+}
+
 fn World.expect_no_overstay(self, coverage: [Cover], days: [List<Int>]) {
   for hive in 0..@hives.sum() {
-    jobs = coverage.filter(cover => cover.hives.has(hive)).map(cover => @jobs[cover.job])
+    jobs = @jobs_of(coverage, hive)
     for day, sites in days { expect @is_welcome(jobs, sites[hive], day) }
     expect days[days.size - 1][hive] < yard_count
   }
@@ -124,6 +127,26 @@ fn World.expect_every_hive_accounted_for(self, coverage: [Cover], short: Cover, 
   expect said.working == working and unexplained.all(hives => hives == 0)
 }
 
+fn World.expect_true_reasons(
+  self,
+  loads: [Load],
+  days: [List<Int>],
+  coverage: [Cover],
+  said: Shortfall,
+) {
+  wanted = @jobs[said.job]
+  var idle = Map<(Excuse, Int), Int>()
+  for hive in 0..@hives.sum() {
+    own = @jobs_of(coverage, hive)
+    if own.any(job => job.overlaps(wanted)) { continue }
+    excuse =
+      lone_hive.obstacle(self, loads, days, hive, own, wanted) else panic("nothing is in the way")
+    idle.increment((excuse, @yard_of(hive)))
+  }
+
+  expect said.idle == idle
+}
+
 fn World.expect_sound(self, printed: Str) {
   loads = read_loads(self, printed)
   coverage = read_coverage(self, printed)
@@ -136,7 +159,10 @@ fn World.expect_sound(self, printed: Str) {
   short = coverage.filter(cover => cover.hives.size < @jobs[cover.job].hives)
   shortfalls = read_shortfalls(printed)
   expect shortfalls.size == short.size
-  for at, said in shortfalls { @expect_every_hive_accounted_for(coverage, short[at], said) }
+  for at, said in shortfalls {
+    @expect_every_hive_accounted_for(coverage, short[at], said)
+    @expect_true_reasons(loads, days, coverage, said)
+  }
 
   covered = @jobs.size - short.size
   contracts = @jobs.size.with_noun("contract", "contracts")

@@ -10,6 +10,9 @@ pub const yard_count = 3
 pub const site_count = 7
 const place_count = 10
 
+// By then every bloom is long over, and no quarantine is still to begin or end.
+pub const last_night = 60
+
 pub data Closure { yard: Int, first: Int, last: Int? }
 pub data Job { orchard: Int, first: Int, last: Int, hives: Int, priority: Int }
 pub data Vehicle { capacity: Int, base: Int, loading: Int, unloading: Int = 5 }
