@@ -3,7 +3,7 @@ import ./draft { Draft, Group }
 import ./routes { Constraint }
 import ./season { ContractId, Season, SiteId }
 
-pub type Reason = no_road | too_soon | no_trucks | breaks(Constraint)
+pub type Reason = no_road | too_soon | no_trucks | trucks_cut_off | breaks(Constraint)
 
 pub data Blockers {
   working: Map<ContractId, Int> = Map(),        // hives on other contracts during this bloom
@@ -44,6 +44,9 @@ fn why_idle(season: Season, draft: Draft, group: Group, contract: ContractId) ->
   if season.drive_minutes(group.yard, wanted.orchard) is none { return :no_road }
   if wanted.days.first <= season.hours[0].nights.first { return :too_soon }
   if season.trucks.is_empty() { return :no_trucks }
+  if season.trucks.all(truck => season.drive_minutes(truck.base, group.yard) is none) {
+    return :trucks_cut_off
+  }
 
   journey = group.journey_with(season, contract, 1)
   for constraint in [Constraint.night_length, :rest, :move_limit, :quarantine] {

@@ -15,6 +15,7 @@ test "each limit is named when it's the one in the way" {
     (Sample { travel: "" }, :no_road),
     (Sample { nights: "2027-03-10,20:00,06:00" }, :too_soon),
     (Sample { trucks: "" }, :no_trucks),
+    (Sample { yards: "Home,100;Island,0", trucks: "Flatbed,100,Island,30,30" }, :trucks_cut_off),
     (Sample { travel: "Home,Grove,541" }, :breaks(:night_length)),
     (Sample { nights: "2027-03-01,20:00,06:00;2027-03-15,23:00,00:59" }, :breaks(:night_length)),
     (Sample { limits: "17,6,3,3" }, :breaks(:rest)),

@@ -28,6 +28,7 @@ pub fn obstacle(
   if world.drive(yard, wanted.orchard) is none { return :no_road }
   if wanted.first == 0 { return :too_soon }
   if world.vehicles.is_empty() { return :no_trucks }
+  if world.vehicles.all(truck => world.drive(truck.base, yard) is none) { return :trucks_cut_off }
 
   var runs = List.filled(world.vehicles.size, List<Run>())
   for load in loads {

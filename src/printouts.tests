@@ -26,6 +26,7 @@ pub table Excuse | words: Str {
   no_road        | "No road in travel.csv leads to the orchard"
   too_soon       | "The bloom begins before the first night in nights.csv"
   no_trucks      | "No truck is listed in trucks.csv"
+  trucks_cut_off | "No road in travel.csv leads to them from any truck's base"
   night_length   | "A trip there or away again is longer than the night"
   rest           | "They would get fewer than rest_nights between moves"
   move_limit     | "They would move more than max_moves times"

@@ -147,6 +147,7 @@ fn reason_text(reason: Reason) -> Text {
     :no_road => "No road in travel.csv leads to the orchard"
     :too_soon => "The bloom begins before the first night in nights.csv"
     :no_trucks => "No truck is listed in trucks.csv"
+    :trucks_cut_off => "No road in travel.csv leads to them from any truck's base"
     :breaks(:night_length) => "A trip there or away again is longer than the night"
     :breaks(:rest) => "They would get fewer than rest_nights between moves"
     :breaks(:move_limit) => "They would move more than max_moves times"
