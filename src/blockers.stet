@@ -3,7 +3,13 @@ import ./draft { Draft, Group }
 import ./routes { Constraint }
 import ./season { ContractId, Season, SiteId }
 
-pub type Reason = no_road | too_soon | no_trucks | trucks_cut_off | breaks(Constraint)
+pub type Reason =
+  | no_road
+  | too_soon
+  | no_trucks
+  | trucks_cut_off
+  | breaks(Constraint)
+  | not_booked  // each trip fits alone, but the planner didn't fit them together
 
 pub data Blockers {
   working: Map<ContractId, Int> = Map(),        // hives on other contracts during this bloom
@@ -38,7 +44,7 @@ pub fn explain(season: Season, draft: Draft, contract: ContractId) -> Blockers {
   blockers
 }
 
-// Adds the constraints one at a time, and blames the first that leaves a hive with no route.
+// Drops the constraints one at a time, and blames the one whose loss gives a hive a route.
 fn why_idle(season: Season, draft: Draft, group: Group, contract: ContractId) -> Reason {
   wanted = season.contracts[contract]
   if season.drive_minutes(group.yard, wanted.orchard) is none { return :no_road }
@@ -49,11 +55,12 @@ fn why_idle(season: Season, draft: Draft, group: Group, contract: ContractId) ->
   }
 
   journey = group.journey_with(season, contract, 1)
-  for constraint in [Constraint.night_length, :rest, :move_limit, :quarantine] {
-    route = routes.find(season, draft.fleet, draft.occupancy, journey, constraint)
-    if route is none { return :breaks(constraint) }
+  fleet = draft.fleet_without(season, group, 1)
+  var reason = Reason.not_booked
+  for _, constraint in reverse Constraint.all {
+    if routes.find(season, fleet, draft.occupancy, journey, constraint) is not none { break }
+    reason = :breaks(constraint)
   }
 
-  // The planner has already failed to book this journey.
-  :breaks(:trucks)
+  reason
 }

@@ -29,6 +29,17 @@ test "hives that the trucks can't fit in" {
     == only_idle(:breaks(:trucks), 4)
 }
 
+// The truck could deliver on the 9th, serve A on the 10th and collect on the 12th. But the planner
+// books the collection first, for the 11th, and then the delivery would make the truck late for it.
+test "the trucks aren't blamed when it's the search that gave up" {
+  expect blockers_of_last(Sample {
+    yards: "Home,100;Far,100",
+    contracts: "A,Hill,2027-03-11,2027-03-20,100,1;B,Grove,2027-03-10,2027-03-11,100,2",
+    travel: "Home,Grove,480;Grove,Far,1200;Far,Hill,60",
+    limits: "0,6,0,1",
+  }).idle == only_idle(:not_booked, 100).idle
+}
+
 test "hives that a quarantine keeps away" {
   expect blockers_of_last(Sample {
     yards: "Home,60;Creek,40",

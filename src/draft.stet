@@ -63,6 +63,13 @@ pub fn Draft.send_load(edit self, season: Season, position: Size, contract: Cont
   true
 }
 
+// The fleet as it would be if this many of the group's hives gave up their trips.
+pub fn Draft.fleet_without(self, season: Season, group: Group, hives: Int) -> Fleet {
+  var fleet = @fleet
+  for ticket in group.tickets { fleet.cancel(season, ticket, hives) }
+  fleet
+}
+
 pub fn Draft.drop_empty_groups(edit self) { @groups.retain(group => group.hives > 0) }
 
 fn Draft.add(edit self, take group: Group) {
@@ -111,8 +118,7 @@ fn Draft.rebook(
   contract: ContractId,
   hives: Int,
 ) -> Rebooking? {
-  var fleet = @fleet
-  for ticket in group.tickets { fleet.cancel(season, ticket, hives) }
+  var fleet = @fleet_without(season, group, hives)
   journey = group.journey_with(season, contract, hives)
   hauls = try routes.find(season, fleet, @occupancy, journey)
 

@@ -14,8 +14,8 @@ data Question {
   is_open: List<List<Bool>>,  // for each night, the sites that quarantines leave open to the hive
 }
 
-// What stops the hive from serving `wanted` as well as `own`, or none if nothing seems to. `days`
-// says where each hive is on each day.
+// What stops the hive from serving `wanted` as well as `own`. `days` says where each hive is on
+// each day.
 pub fn obstacle(
   world: World,
   loads: [Load],
@@ -23,7 +23,7 @@ pub fn obstacle(
   hive: Int,
   own: [Job],
   wanted: Job,
-) -> Excuse? {
+) -> Excuse {
   yard = world.yard_of(hive)
   if world.drive(yard, wanted.orchard) is none { return :no_road }
   if wanted.first == 0 { return :too_soon }
@@ -45,7 +45,10 @@ pub fn obstacle(
     if not question.has_route(limits) { return limit }
   }
 
-  none
+  // Each trip fits alone. One night's can only spoil another's if some drive outlasts the daylight,
+  // so on any other roads the planner should have sent this hive.
+  expect world.drives.any(row => row.any(drive => drive is some(minutes) and minutes > 14 * 60))
+  :not_booked
 }
 
 fn open_sites(world: World, days: [List<Int>], yard: Int) -> List<List<Bool>> {

@@ -139,8 +139,7 @@ fn World.expect_true_reasons(
   for hive in 0..@hives.sum() {
     own = @jobs_of(coverage, hive)
     if own.any(job => job.overlaps(wanted)) { continue }
-    excuse =
-      lone_hive.obstacle(self, loads, days, hive, own, wanted) else panic("nothing is in the way")
+    excuse = lone_hive.obstacle(self, loads, days, hive, own, wanted)
     idle.increment((excuse, @yard_of(hive)))
   }
 
