@@ -216,3 +216,17 @@ test "hives on the drawn networks meet every kind of road and quarantine" {
   expect seen.keys().sorted()
     == ["a junction", "a loop", "a slower way back", "no last day", "no road"]
 }
+
+test "the fixed seasons give every reason for a shortfall" {
+  set_time_limit(120s)
+  var given = Set<Excuse>()
+  for terrain in Terrain.all {
+    for seed in 0..1000 {
+      for shortfall in read_shortfalls(printed_for(worlds.draw(terrain, u64(seed)))) {
+        for (excuse, _), _ in shortfall.idle { given.add(excuse) }
+      }
+    }
+  }
+
+  expect given == Set.of(Excuse.all)
+}

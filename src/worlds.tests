@@ -31,7 +31,7 @@ pub data World {
   late: Int,
 }
 
-pub type Terrain = straight_road | network
+pub type Terrain = straight_road | network | two_valleys
 
 pub fn draw(terrain: Terrain, seed: u64) -> World {
   var rng = random.new(seed)
@@ -39,6 +39,7 @@ pub fn draw(terrain: Terrain, seed: u64) -> World {
   match terrain {
     :straight_road => world
     :network => on_a_network(world, edit rng)
+    :two_valleys => in_two_valleys(world, edit rng)
   }
 }
 
@@ -102,6 +103,22 @@ fn on_a_network(take world: World, edit rng: random.Rng) -> World {
   for edit truck in world.vehicles { truck.unloading = rng.below(60) }
   if rng.chance(0.01) { world.vehicles.clear() }
   if rng.chance(0.01) { world.max_moves = rng.below(2) }
+  world
+}
+
+// The odd and the even sites are about a day's drive apart, and one truck serves short blooms in
+// both. So what it does on one night limits what it can do on the next.
+fn in_two_valleys(take world: World, edit rng: random.Rng) -> World {
+  world.links = Map.of_pairs([((0, 1), rng.between(600, 1300))])
+  for site in 2..site_count { world.links[(site % 2, site)] = rng.between(1, 400) }
+  world.drives = quickest_drives(world.links)
+  world.vehicles.truncate(1)
+  world.rest = rng.below(2)
+  for edit job in world.jobs {
+    job.first = rng.between(1, 10)
+    job.last = job.first + rng.below(3)
+  }
+
   world
 }
 
