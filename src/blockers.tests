@@ -31,13 +31,27 @@ test "hives that the trucks can't fit in" {
 
 // The truck could deliver on the 9th, serve A on the 10th and collect on the 12th. But the planner
 // books the collection first, for the 11th, and then the delivery would make the truck late for it.
-test "the trucks aren't blamed when it's the search that gave up" {
-  expect blockers_of_last(Sample {
+fn hard_to_book() -> Sample {
+  Sample {
     yards: "Home,100;Far,100",
     contracts: "A,Hill,2027-03-11,2027-03-20,100,1;B,Grove,2027-03-10,2027-03-11,100,2",
     travel: "Home,Grove,480;Grove,Far,1200;Far,Hill,60",
     limits: "0,6,0,1",
-  }).idle == only_idle(:not_booked, 100).idle
+  }
+}
+
+test "the trucks aren't blamed when it's the search that gave up" {
+  expect blockers_of_last(hard_to_book()).idle == only_idle(:not_booked, 100).idle
+}
+
+test "nor for being busy with a ride home that the hive would no longer need" {
+  sample = hard_to_book()
+  expect blockers_of_last(Sample {
+    ..sample,
+    yards: "Home,1;Far,100",
+    contracts: "{sample.contracts};Earlier,Vale,2027-03-05,2027-03-09,1,1",
+    travel: "{sample.travel};Home,Vale,480;Vale,Grove,480;Home,Far,1200",
+  }).idle == only_idle(:not_booked, 1).idle
 }
 
 test "hives that a quarantine keeps away" {
