@@ -46,11 +46,19 @@ A season of 90,000 hives, 800 contracts and 30 trucks takes a few seconds. Scarc
 
 The search isn't proved. Its plan is **checked on every run** (src/rules.stet), and if the check failed the program would stop and print no plan. It's **proved** (src/guarantees.stet) that in any plan that passes:
 
+- Every hive that you own is in the plan exactly once, even if it stays at home, and no other hive is.
 - On a quarantined day, that yard's hives are never at the same site or on the same truck as another yard's.
+- No hive is brought to another yard whose quarantine is running or still to come, even an empty one.
 - No truck carries more than its capacity at any minute.
-- Hives are only on a truck between dusk and dawn.
-- No hive is in two places at once, or is collected from where it isn't, and no yard supplies more hives than it has.
+- Hives only travel on scheduled trips. Each lies between one dusk and the next dawn, and is long enough to load, drive and unload.
+- A truck has time to drive to each trip from its base, leaving no sooner than the first dusk, and from the end of each of its earlier trips.
+- No hive is in two places at once, or is collected from where it isn't.
 - No hive moves more than max_moves times, or with less than rest_nights between moves.
+- A hive only spends a day in an orchard during a bloom that it serves there, or within days_early before it or days_late after it. Every hive ends the season in a yard.
 - A contract's shortfall is 0 exactly when enough hives count toward it. Those hives stand in its orchard from noon on its first day to noon on its last, and count toward no other contract on those days. Since they only travel in the dark, that spans both days' daylight.
 
-The rest is **only tested**: reading the files, finding drive times, the check that a truck has time for each drive, that the search finds good plans, the reasons for a shortfall, days_early and days_late, and printing. One test replays the printed schedules of a thousand random seasons, hive by hive.
+It's also proved (src/blockers.stet) that the counts in a shortfall's reasons add up to the hives that, in the search's own records, don't serve that contract.
+
+The proofs begin after the files are read and the drive times are worked out, and they stop before anything is printed. So these are **only tested**: reading the files, the drive times, that the search's plan passes the check and is a good one, that each reason for a shortfall is true, and printing.
+
+The largest test (src/report.tests) plans 3,000 random seasons: on a straight road, in two valleys a day apart, and on networks with loops, junctions, slower ways back, sites with no road and quarantines with no end. It reads back what's printed and replays it hive by hive, including the empty drives, the directions, the "(quarantined)" marks and the hive numbers under COVERAGE. A shortfall has to account for every hive, with the reason that a slow model finds by trying every move on every night (src/lone_hive.tests). Those seasons are small: up to 33 hives, 8 contracts and 3 trucks, over two months.
