@@ -96,8 +96,6 @@ pub proof fn no_visitor_enters_a_yard_until_its_quarantine_is_over(
   require is_visiting(lot, done, minute), is_site_after(lot, done, yard)
 
   claim minute >= (days.last + 1) * 1440 + 720  // noon on the day after the last
-
-  lot_is_sound(approved, lot)
 }
 
 pub proof fn no_truck_is_overloaded(approved: Approved, truck: TruckId, minute: Int) {
@@ -263,9 +261,6 @@ pub proof fn no_hive_is_counted_twice_in_a_day(
 pub proof fn every_hive_ends_in_a_yard(approved: Approved, lot: Lot, site: SiteId) {
   require approved.plan.lots.has(lot), is_site_after(lot, lot.trips.size, site)
   claim approved.season.sites[site].kind is :yard
-
-  prove leaves_orchards_in_time(approved.season, lot)
-  prove lot.stay(lot.trips.size).site == site
 }
 
 // The lot serves a bloom at this orchard that's within days_early or days_late of the day.
@@ -293,7 +288,6 @@ pub proof fn no_hive_is_in_an_orchard_too_early_or_too_late(
   claim is_near_its_bloom(approved.season, lot, site, day)
 
   lot_is_sound(approved, lot)
-  prove leaves_orchards_in_time(approved.season, lot)
   every_day_is_welcome(approved.season, lot, lot.stay(done), day)
 }
 
@@ -306,8 +300,6 @@ pub proof fn no_hive_moves_too_often(approved: Approved, lot: Lot, earlier: Size
   claim if earlier < later < lot.trips.size {
     lot.trips[later].start - lot.trips[earlier].end > limits.rest_nights * 1440
   }
-
-  prove rests_enough(approved.season, lot)
 }
 
 // A trip takes time, and lies between one noon and the next.
