@@ -2,43 +2,9 @@
 # Plans a season as large as the largest beekeepers' with the built program, $PROGRAM: 90,000 hives
 # in 50 yards, 800 contracts and 30 trucks. Then it checks the other exit codes.
 set -eu
+. "$(dirname "$0")/seasons.sh"
 
-mkdir season
-cd season
-awk '
-  function date(day) { return sprintf("2027-%02d-%02d", 2 + int(day / 28), 1 + day % 28) }
-  BEGIN {
-    print "yard,hives" > "yards.csv"
-    print "yard,first_day,last_day" > "quarantines.csv"
-    print "from,to,minutes" > "travel.csv"
-    print "contract,orchard,first_day,last_day,hives,priority" > "contracts.csv"
-    print "truck,capacity,base,load_minutes,unload_minutes" > "trucks.csv"
-    OFS = ","
-    for (i = 0; i < 50; i++) {
-      print "Y" i, 1800 > "yards.csv"
-      print "Y" i, "Y" (i + 1) % 50, 8 > "travel.csv"
-      if (i % 5 == 0) print "Y" i, date(2 * i), date(2 * i + 30) > "quarantines.csv"
-    }
-    for (i = 0; i < 800; i++) {
-      first = 5 + i * 37 % 120
-      print "O" i, "Y" i % 50, 10 + i % 47 > "travel.csv"
-      print "C" i, "O" i, date(first), date(first + 10 + i % 19), 40 + i * 53 % 700, i % 3 > "contracts.csv"
-    }
-    for (i = 0; i < 30; i++) print "T" i, 120 + i % 3 * 144, "Y" i, 45, 40 > "trucks.csv"
-  }'
-printf 'from,dusk,dawn\n2027-02-01,19:00,05:30\n' > nights.csv
-printf 'rest_nights,max_moves,days_early,days_late\n4,8,3,3\n' > limits.csv
-cd ..
-
-expect_run() {
-  code=0
-  "$PROGRAM" season > out 2>&1 || code=$?
-  if [ "$code" != "$1" ] || ! grep -qF -- "$2" out; then
-    echo "expected exit code $1 and '$2', but got $code and: $(tail -n 3 out)"
-    exit 1
-  fi
-}
-
+write_season 800 30 4,8,3,3
 expect_run 0 '800 of 800 contracts covered'
 
 echo 'Offshore,Island,2027-03-01,2027-03-10,50,9' >> season/contracts.csv
