@@ -6,3 +6,9 @@ set -eu
 
 write_season 800 30 4,3,3,3
 expect_run 1 'They would move more than max_moves times'
+
+write_season 400 30 30,8,3,3
+expect_run 1 'They would get fewer than rest_nights between moves'
+
+write_season 400 2 4,8,3,3
+expect_run 1 'No truck has the room or the time'
