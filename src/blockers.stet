@@ -48,7 +48,7 @@ pub fn explain(season: Season, draft: Draft, contract: ContractId) -> Blockers {
 fn why_idle(season: Season, draft: Draft, group: Group, contract: ContractId) -> Reason {
   wanted = season.contracts[contract]
   if season.drive_minutes(group.yard, wanted.orchard) is none { return :no_road }
-  if wanted.days.first <= season.hours[0].nights.first { return :too_soon }
+  if wanted.days.first <= season.first_night() { return :too_soon }
   if season.trucks.is_empty() { return :no_trucks }
   if season.trucks.all(truck => season.drive_minutes(truck.base, group.yard) is none) {
     return :trucks_cut_off

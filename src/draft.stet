@@ -13,6 +13,7 @@ pub type Draft {
   pub readonly groups: List<Group>,
   pub readonly fleet: Fleet,
   pub readonly occupancy: Occupancy,
+  sent: SideTable<ContractId, Int>,
 }
 
 // The fleet as it would be if some hives made this journey in place of their old one.
@@ -20,7 +21,13 @@ data Rebooking { journey: Journey, fleet: Fleet, tickets: List<Ticket> }
 
 // Every hive stays at home.
 pub fn Draft.new(season: Season) -> Draft {
-  var draft = Draft { groups: [], fleet: Fleet(season), occupancy: Occupancy(season) }
+  var draft = Draft {
+    groups: [],
+    fleet: Fleet(season),
+    occupancy: Occupancy(season),
+    sent: SideTable<ContractId, Int>.filled(season.contracts, 0),
+  }
+
   for yard: SiteId, site in season.sites {
     if site.hives > 0 {
       draft.add(Group { yard, hives: site.hives, contracts: [], tickets: [] })
@@ -31,8 +38,7 @@ pub fn Draft.new(season: Season) -> Draft {
 }
 
 pub fn Draft.shortfall(self, season: Season, contract: ContractId) -> Int {
-  sent = @groups.sum(group => if group.contracts.has(contract) { group.hives } else { 0 })
-  season.contracts[contract].hives - sent
+  season.contracts[contract].hives - @sent[contract]
 }
 
 // A contract of this group's that shares a day with `contract`.
@@ -57,6 +63,7 @@ pub fn Draft.send_load(edit self, season: Season, position: Size, contract: Cont
     @largest_rebooking(season, group, contract, most) else return false
 
   @fleet = fleet
+  @sent[contract] += journey.hives
   @occupancy.add(group.yard, group.stays(), -journey.hives)
   @groups[position].hives -= journey.hives
   @add(Group { yard: journey.yard, hives: journey.hives, contracts: journey.contracts, tickets })

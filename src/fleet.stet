@@ -69,6 +69,21 @@ pub fn Fleet.shared_offer(self, season: Season, haul: Haul) -> Offer? {
   best
 }
 
+// If this is false, there's no offer for any haul to or from the site on these nights. A detour is
+// never quicker, so a truck with time for such a haul has time to load and unload on the spot.
+pub fn Fleet.can_call_at(self, season: Season, site: SiteId, nights: Span, hives: Int) -> Bool {
+  for truck: TruckId, details in season.trucks {
+    runs = @schedules[truck]
+    for run in runs[runs.partition_point(each => each.trip.night < nights.first)..] {
+      if run.trip.night > nights.last { break }
+      is_calling = run.trip.from == site or run.trip.to == site
+      if is_calling and run.hives + hives <= details.capacity { return true }
+    }
+  }
+
+  @earliest_offer(season, Haul { from: site, to: site, nights, hives }) is not none
+}
+
 fn Fleet.new_run_offer(self, season: Season, haul: Haul, truck: TruckId, position: Size) -> Offer? {
   before = @parked_before(season, truck, position)
   trip = try earliest_trip(season, truck, before, haul.from, haul.to, haul.nights)

@@ -1,4 +1,6 @@
+import ./planner
 import ./samples { Sample, march }
+import ./worlds { Terrain }
 
 const home = SiteId(0)
 const grove = SiteId(1)
@@ -62,4 +64,18 @@ test "a run is dropped with its last hive, and the next one starts sooner" {
   expect fleet.start_times() == ["20:00", "22:00"]
   fleet.cancel(season, out, 1)
   expect fleet.start_times() == ["20:00"] and fleet.trips() == [fleet.trip_of(back)]
+}
+
+test "a truck can call at both ends of any haul that has an offer" (terrain: Terrain, seed: u64) {
+  season = worlds.draw(terrain, seed).sample().season()
+  fleet = planner.plan(season).fleet
+  for from: SiteId, _ in season.sites {
+    for to: SiteId, _ in season.sites {
+      for night in 0..worlds.last_night {
+        haul = Haul { from, to, nights: Span.only(night), hives: 1 + night % 3 }
+        if from == to or fleet.earliest_offer(season, haul) is none { continue }
+        expect [from, to].all(site => fleet.can_call_at(season, site, haul.nights, haul.hives))
+      }
+    }
+  }
 }

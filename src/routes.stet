@@ -22,11 +22,13 @@ data Search {
   strictest: Constraint,
 }
 
-// An opening at a site. By then the hives have been delivered to `served` of their contracts.
+// An opening at a site. By then the hives have been delivered to `served` of their contracts. No
+// route lets them leave before the night `stay_until`.
 data Stop { site: SiteId, nights: Span, arrive_by: Int, stay_until: Int, served: Int }
 
-// A stop that may be reachable from the arrival numbered `after`.
-data Candidate { stop: Stop, after: Int, moves: Int, driving: Int, rank: (Int, Bool, Int) }
+// A stop that may be reachable from the arrival numbered `after`. With no stop, it stands for all
+// the yards, which are only proposed one by one if the search gets as far as needing them.
+data Candidate { stop: Stop?, after: Int, moves: Int, driving: Int, rank: (Int, Bool, Int) }
 
 // A stop that has been reached. The hives may move again from the night `free_from`.
 data Arrival { stop: Stop, after: Int?, moves: Int, driving: Int, haul: Haul?, free_from: Int }
@@ -48,12 +50,19 @@ fn Search.rest_nights(self) -> Int {
   if @respects(:rest) { @season.limits.rest_nights } else { 0 }
 }
 
+fn Search.allows_moves(self, moves: Int) -> Bool {
+  not @respects(:move_limit) or moves <= @season.limits.max_moves
+}
+
+// When moves or trucks are scarce most searches fail, so the quickest ways to fail come first.
 fn Search.run(self) -> List<Haul>? {
+  if not @allows_moves(@fewest_moves_from(@journey.yard, 0)) { return none }
   orchards = try @orchard_stops()
+  if @respects(:trucks) and not @trucks_can_call_at(orchards) { return none }
   yards = @yard_stops()
-  if not @has_ways_in_and_out(orchards, yards) { return none }
   home = yards.first_where(stop => stop.site == @journey.yard and stop.nights.has(far_past))
     else panic("hives may start in their own yard")
+  if not @has_ways_in_and_out(home, orchards, yards) { return none }
 
   var arrivals = List<Arrival>(), candidates = Heap<Candidate>(), soonest_free = Map<Stop, Int>()
   var arrival = Arrival {
@@ -69,16 +78,22 @@ fn Search.run(self) -> List<Haul>? {
     arrivals.push(arrival)
     soonest_free[arrival.stop] = arrival.free_from
     served = arrival.stop.served
-    if orchards.get(served) is some(orchard) { @propose(arrivals, orchard, edit candidates) }
-    deadline = orchards.get(served)?.arrive_by else far_future
-    for yard in yards {
-      arrive_by = min(yard.arrive_by, deadline - @rest_nights() - 1)
-      if yard.site != arrival.stop.site and arrival.free_from <= arrive_by {
-        @propose(arrivals, Stop { ..yard, arrive_by, served }, edit candidates)
-      }
+
+    // If nothing could free the hives sooner, the other ways to this contract lead nowhere new.
+    if arrival.free_from == arrival.stop.stay_until {
+      candidates.retain(candidate => arrivals[candidate.after].stop.served >= served, ranks_before)
     }
 
-    arrival = try @next_arrival(arrivals, soonest_free, edit candidates)
+    after = arrivals.size - 1
+    if orchards.get(served) is some(orchard) { @propose(arrivals, after, orchard, edit candidates) }
+    fewest_moves = arrival.moves + 1 + @fewest_moves_from(@journey.yard, served)
+    if @allows_moves(fewest_moves) {
+      rank = (fewest_moves, false, arrival.driving)
+      Arrival { moves, driving, .. } = arrival
+      candidates.push(Candidate { stop: none, after, moves, driving, rank }, ranks_before)
+    }
+
+    arrival = try @next_arrival(arrivals, yards, soonest_free, edit candidates)
   }
 
   var hauls = List<Haul>()
@@ -120,11 +135,16 @@ fn Search.orchard_stops(self) -> List<Stop>? {
     openings = @openings(contract.orchard)
     opening = try openings.first_where(nights => nights.covers(bloom))
     nights = opening.intersect(@season.welcome_nights(contract))
+
+    // Hives that come by truck also have to rest there, however early they come.
+    free_from = stops.last()?.stay_until else @season.first_night()
+    may_stay_on = stops.last()?.site == contract.orchard
+    rested = if may_stay_on { free_from } else { max(free_from, nights.first) + @rest_nights() + 1 }
     stops.push(Stop {
       site: contract.orchard,
       nights,
       arrive_by: bloom.first,
-      stay_until: bloom.last,
+      stay_until: max(bloom.last, rested),
       served: at + 1,
     })
   }
@@ -132,62 +152,133 @@ fn Search.orchard_stops(self) -> List<Stop>? {
   stops
 }
 
-// Looks at each orchard alone. When trucks are scarce most searches fail, and this fails them
-// before they've tried every way of wandering among the yards.
-fn Search.has_ways_in_and_out(self, orchards: [Stop], yards: [Stop]) -> Bool {
+// Hives that stay on in the same orchard need no truck between its contracts.
+fn Search.trucks_can_call_at(self, orchards: [Stop]) -> Bool {
   for at, stop in orchards {
     delivery = Span { first: stop.nights.first, last: stop.arrive_by }
     collection = Span { first: stop.stay_until, last: stop.nights.last }
-    origins = orchards[..at].last_items(1) + yards
-    destinations = orchards[at + 1..].first_items(1) + yards
-    if not origins.any(from => @can_go(from.site, stop.site, delivery)) { return false }
-    if not destinations.any(to => @can_go(stop.site, to.site, collection)) { return false }
+    for (neighbor, nights) in [(at - 1, delivery), (at + 1, collection)] {
+      if orchards.get(neighbor)?.site == stop.site { continue }
+      if not @fleet.can_call_at(@season, stop.site, nights, @journey.hives) { return false }
+    }
   }
 
   true
 }
 
-fn Search.can_go(self, from: SiteId, to: SiteId, nights: Span) -> Bool {
-  from == to or @earliest_night(Haul { from, to, nights, hives: @journey.hives }) is not none
+// Looks at each orchard alone, so as to fail before trying every way of wandering among the yards.
+fn Search.has_ways_in_and_out(self, home: Stop, orchards: [Stop], yards: [Stop]) -> Bool {
+  for at, stop in orchards {
+    previous = orchards.get(at - 1) else home
+    stay_until = max(previous.stay_until, @season.first_night()) + @rest_nights() + 1
+    has_way_in =
+      @can_go(previous, stop) or yards.any(yard => @can_go(Stop { ..yard, stay_until }, stop))
+    if not has_way_in { return false }
+
+    next = orchards.get(at + 1)
+    arrive_by = (next?.arrive_by else far_future) - @rest_nights() - 1
+    has_way_out = (next is some(to) and @can_go(stop, to))
+      or yards.any(yard => @can_go(stop, Stop { ..yard, arrive_by }))
+    if not has_way_out { return false }
+  }
+
+  true
+}
+
+fn Search.can_go(self, from: Stop, to: Stop) -> Bool {
+  open_nights = from.nights.intersect(to.nights)
+  if from.site == to.site { return not open_nights.is_empty() }
+  nights = open_nights.intersect(Span { first: from.stay_until, last: to.arrive_by })
+  haul = Haul { from: from.site, to: to.site, nights, hives: @journey.hives }
+  not nights.is_empty() and @earliest_night(haul) is not none
 }
 
 fn ranks_before(one: Candidate, other: Candidate) -> Bool { one.rank < other.rank }
 
-// Proposes going from the latest arrival to `stop`. Fewer moves rank first, then ending the season
-// at home, and then less driving.
-fn Search.propose(self, arrivals: [Arrival], stop: Stop, edit candidates: Heap<Candidate>) {
-  after = arrivals.size - 1
+// Proposes going from the arrival numbered `after` to `stop`. Fewer moves rank first, then ending
+// the season at home, and then less driving.
+fn Search.propose(
+  self,
+  arrivals: [Arrival],
+  after: Int,
+  stop: Stop,
+  edit candidates: Heap<Candidate>,
+) {
   from = arrivals[after]
   drive = @season.drive_minutes(from.stop.site, stop.site) else return
   moves = if stop.site == from.stop.site { from.moves } else { from.moves + 1 }
-  fewest_moves = moves + @fewest_moves_after(stop)
-  if @respects(:move_limit) and fewest_moves > @season.limits.max_moves { return }
+  fewest_moves = moves + @fewest_moves_from(stop.site, stop.served)
+  if not @allows_moves(fewest_moves) { return }
   driving = from.driving + drive
   ends_away = @is_finish(stop) and stop.site != @journey.yard
   rank = (fewest_moves, ends_away, driving)
   candidates.push(Candidate { stop, after, moves, driving, rank }, ranks_before)
 }
 
-fn Search.fewest_moves_after(self, stop: Stop) -> Int {
-  var site = stop.site, moves = 0
-  for id in @journey.contracts[stop.served..] {
-    orchard = @season.contracts[id].orchard
-    if orchard != site { moves += 1 }
+// Proposes each other yard where the hives could rest in time, and be free sooner than so far.
+fn Search.propose_yards(
+  self,
+  arrivals: [Arrival],
+  after: Int,
+  yards: [Stop],
+  soonest_free: Map<Stop, Int>,
+  edit candidates: Heap<Candidate>,
+) {
+  from = arrivals[after]
+  served = from.stop.served
+  rest = @rest_nights()
+  deadline =
+    @journey.contracts.get(served).map(id => @season.contracts[id].days.first - 1) else far_future
+  free_from = max(from.free_from, @season.first_night()) + rest + 1
+  for yard in yards {
+    stop = Stop { ..yard, arrive_by: min(yard.arrive_by, deadline - rest - 1), served }
+    if stop.site == from.stop.site or from.free_from > stop.arrive_by { continue }
+    if free_from < (soonest_free.get(stop) else far_future) {
+      @propose(arrivals, after, stop, edit candidates)
+    }
+  }
+}
+
+// The moves still to make, at the least, from `start` once this many contracts have been served.
+fn Search.fewest_moves_from(self, start: SiteId, served: Size) -> Int {
+  var site = start, moves = 0
+  for at in served..@journey.contracts.size {
+    orchard = @season.contracts[@journey.contracts[at]].orchard
+    if @season.sites[site].kind is :orchard and @must_wait_in_a_yard_before(at) {
+      moves += 2
+    } else if orchard != site {
+      moves += 1
+    }
+
     site = orchard
   }
 
   if @season.sites[site].kind is :yard { moves } else { moves + 1 }
 }
 
+// Whether the hives' welcome for the contract before this one runs out before this one's begins.
+fn Search.must_wait_in_a_yard_before(self, at: Size) -> Bool {
+  earlier = @season.contracts[@journey.contracts[at - 1]]
+  later = @season.contracts[@journey.contracts[at]]
+  not @season.welcome_nights(earlier).overlaps(@season.welcome_nights(later))
+}
+
 // The best candidate that can be reached, and frees the hives sooner than any better way there.
 fn Search.next_arrival(
   self,
   arrivals: [Arrival],
+  yards: [Stop],
   soonest_free: Map<Stop, Int>,
   edit candidates: Heap<Candidate>,
 ) -> Arrival? {
   loop {
-    Candidate { stop, after, moves, driving, .. } = try candidates.pop(ranks_before)
+    candidate = try candidates.pop(ranks_before)
+    Candidate { after, moves, driving, .. } = candidate
+    stop = candidate.stop else {
+      @propose_yards(arrivals, after, yards, soonest_free, edit candidates)
+      continue
+    }
+
     from = arrivals[after]
     to_beat = soonest_free.get(stop) else far_future
     var free_from = max(from.free_from, stop.stay_until), haul: Haul? = none

@@ -53,6 +53,9 @@ pub fn Season.drive_minutes(self, from: SiteId, to: SiteId) -> Int? {
   @roads.minutes(Int(from), Int(to))
 }
 
+// The first night on which anything can move.
+pub fn Season.first_night(self) -> Int { @hours[0].nights.first }
+
 // The first dusk, when every truck is at its base.
 pub fn Season.first_minute(self) -> Int { @hours[0].dusk_on(@hours[0].nights.first) }
 
