@@ -81,3 +81,12 @@ test "two lesser contracts don't displace a more important one" {
   contracts = "A,Grove,2027-03-10,2027-03-20,100,1;B,Hill,{dates},50,2;C,Hill,{dates},50,2"
   expect placed(valley("Home,100", contracts)) == [100, 0, 0]
 }
+
+// A's hives can't rest and leave in time, so they have to be the ones that stay on for B.
+test "a lesser contract doesn't take the only hives that could serve a more important one" {
+  both = "A,Grove,2027-03-02,2027-03-02,100,1;B,Grove,2027-03-07,2027-03-16,100,2"
+  sample = Sample { ..valley("Home,100", both), limits: "4,6,3,3" }
+  expect placed(sample) == [100, 100]
+  expect placed(Sample { ..sample, contracts: "{both};C,Hill,2027-03-02,2027-03-04,100,3" })
+    == [100, 100, 0]
+}
