@@ -1,5 +1,6 @@
 import ./rules
 import ./samples { Sample }
+import ./worlds { Terrain, World }
 
 // How many hives each contract gets, in order of priority.
 fn placed(sample: Sample) -> List<Int> {
@@ -89,4 +90,33 @@ test "a lesser contract doesn't take the only hives that could serve a more impo
   expect placed(sample) == [100, 100]
   expect placed(Sample { ..sample, contracts: "{both};C,Hill,2027-03-02,2027-03-04,100,3" })
     == [100, 100, 0]
+}
+
+// Whether each contract is covered, in order of priority.
+fn covered(season: Season) -> List<Bool> {
+  made = plan(season).plan()
+  List.filled_by(season.contracts.size, at => {
+    made.hives_for(ContractId(at)) == season.contracts[ContractId(at)].hives
+  })
+}
+
+// Of two lists of flags, the greater is the one that covers the first contract where they differ.
+fn expect_no_gain_from_dropping_lesser_contracts(world: World) {
+  season = world.sample().season()
+  with_all = covered(season)
+  for kept in 1..season.contracts.size {
+    expect with_all[..kept] >= covered(Season { ..season, contracts: season.contracts[..kept] })
+  }
+}
+
+test "lesser contracts never cost a more important one its cover" (terrain: Terrain, seed: u64) {
+  expect_no_gain_from_dropping_lesser_contracts(worlds.draw(terrain, seed))
+}
+
+test "nor do they in a thousand fixed seasons on each terrain" {
+  set_time_limit(120s)
+  terrain = each(Terrain.all)
+  for seed in 0..1000 {
+    expect_no_gain_from_dropping_lesser_contracts(worlds.draw(terrain, u64(seed)))
+  }
 }
