@@ -20,8 +20,8 @@
 ## Other rules that a user would notice
 - A hive is only sent out if it can also be brought back to a yard, and that trip counts as a move. It ends the season in its own yard, unless another takes fewer moves or its own can't be reached.
 - A drive that's too long for one night may be broken at a yard. Each leg is a move, with the usual rest between.
-- Contracts that can be covered come first. The short ones then get the hives that are left, in order of priority.
-- No number of lesser contracts outweighs a more important one.
+- Contracts that can be covered come first. The short ones then get the hives that are left, in order of priority. They get them sooner if that covers one of them after all.
+- No number of lesser contracts outweighs a more important one, so adding lesser ones doesn't cost it its cover. With more than 20 contracts, there may be an exception for one that only leftovers would cover.
 - A shortfall gives one reason for each hive that doesn't serve the contract. A hive with other work during the bloom is listed under the earliest such contract. Any other gets the first of these that would stop it, going alone: no road to the orchard, too early a bloom, no truck, no road from a truck's base, the night's length, rest_nights, max_moves, a quarantine, and the trucks' room and time. Other hives keep their trucks and nights. If none of those stops it, I'm told that the search didn't fit its trips in.
 - A load is marked "(quarantined)" if its hives' own yard is quarantined that night, wherever the load begins.
 - A quarantine also binds on the night before its first day and the night after its last. Hives that it keeps apart don't use one site on the same night, even hours apart.

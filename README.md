@@ -38,7 +38,7 @@ The folder holds seven CSV files, each with a first line that names its columns.
 
 ## How good the plan is
 
-The search is greedy, and retries in other orders when a contract is short. It may miss a better plan, so a shortfall says what's in the way in this plan, and not that no plan exists. Each trip has one pickup and one drop.
+The search is greedy. It takes the contracts by priority, and when one is short, it retries that one and the more important ones in other orders. It may miss a better plan, so a shortfall says what's in the way in this plan, and not that no plan exists. Each trip has one pickup and one drop.
 
 A season of 90,000 hives, 800 contracts and 30 trucks takes a few seconds. Scarce trucks make it slower: with 8, it takes a little over a minute.
 

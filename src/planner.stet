@@ -1,80 +1,94 @@
 // Decides which hives serve which contracts.
 import ./draft { Draft, Group }
-import ./season { Contract, ContractId, Season, SiteId }
+import ./season { ContractId, Season, SiteId }
 
 // Hives that may stand together through one bloom.
 type Pool = quarantined(yard: SiteId) | healthy
 
-// One greedy pass, which takes the contracts in this order.
-data Strategy { order: List<ContractId>, prefers_quarantined: Bool }
+// A draft, and the contracts that it covers, in the order that they picked their hives.
+data Attempt { order: List<ContractId>, prefers_quarantined: Bool, draft: Draft }
 
-// `covered` has a flag for each contract, the most important first. So of two such lists, the
-// greater is the better: no number of lesser contracts makes up for a more important one.
-data Attempt { strategy: Strategy, draft: Draft, covered: List<Bool> }
+// The retries of one run take up no more than this many contracts in all, and so do the rescues.
+// It's a count and not a time, so that the same files always give the same plan. The more important
+// contracts spend it first, and in a large season the lesser ones get none.
+const effort = 3000
 
-// The retries of one run take up no more than this many contracts in all, so a large season gets
-// fewer of them. It's a count and not a time, so that the same files always give the same plan.
-const retry_budget = 3000
-
+// Finishes with each contract before it looks at a lesser one, and never gives up one that it has
+// covered. So lesser contracts have no say in whether a more important one is covered.
 pub fn plan(season: Season) -> Draft {
-  var draft = best_attempt(season).draft
-  send_leftovers(edit draft, season)
-  draft
-}
-
-// Takes the contracts by priority. If some are left short, it tries them by date, and then tries
-// giving each short one the first pick.
-fn best_attempt(season: Season) -> Attempt {
-  by_priority = List.filled_by(season.contracts.size, at => ContractId(at))
-  var best = attempt(season, Strategy { order: by_priority, prefers_quarantined: true })
-  var budget = retry_budget
-  retry(edit best, edit budget, season, by_priority)
-  by_date = by_priority.sorted_by(id => season.contracts[id].days.first)
-  retry(edit best, edit budget, season, by_date)
-  for contract in by_priority {
-    if best.covered[Int(contract)] or is_outnumbered(season, best.covered, contract) { continue }
-    order = [contract] + best.strategy.order.filter(other => other != contract)
-    retry(edit best, edit budget, season, order)
-  }
-
-  best
-}
-
-fn retry(edit best: Attempt, edit budget: Int, season: Season, order: List<ContractId>) {
-  for prefers_quarantined in [true, false] {
-    if budget < order.size or not best.covered.has(false) { return }
-    strategy = Strategy { order, prefers_quarantined }
-    if strategy != best.strategy {
-      budget -= order.size
-      rival = attempt(season, strategy)
-      if rival.covered > best.covered { best = rival }
+  var best = Attempt { order: [], prefers_quarantined: true, draft: Draft(season) }
+  var short = List<ContractId>(), retry_budget = effort, rescue_budget = effort
+  for contract: ContractId, _ in season.contracts {
+    if not best.add(season, contract) {
+      if retry(season, best, contract, edit retry_budget) is some(rival) {
+        best = rival
+      } else {
+        short.push(contract)
+      }
     }
 
-    if season.sites.all(site => site.quarantines.is_empty()) { return }
+    // Each short contract looks through hives that all the others have split into groups.
+    rescue_budget -= short.size * (best.order.size + short.size)
+    if rescue_budget >= 0 { best.rescue(season, edit short) }
   }
+
+  with_leftovers(best.draft, season, short)
 }
 
-// Whether on some day the covered contracts that matter more leave too few hives for this one.
-fn is_outnumbered(season: Season, covered: [Bool], contract: ContractId) -> Bool {
-  wanted = season.contracts[contract]
-  var rivals: List<Contract> = [wanted]
-  for at, other in season.contracts[..Int(contract)] {
-    if covered[at] and other.days.overlaps(wanted.days) { rivals.push(other) }
+// Hives may only be able to serve one bloom on their way to another. If the leftovers would now
+// cover a short contract, they're sent before a lesser one can take them.
+fn Attempt.rescue(edit self, season: Season, edit short: List<ContractId>) {
+  if short.is_empty() { return }
+  trial = with_leftovers(@draft, season, short)
+  rescued = short.filter(id => trial.shortfall(season, id) == 0)
+  if rescued.is_empty() { return }
+  short.retain(id => not rescued.has(id))
+  @order += rescued
+  @draft = trial
+}
+
+// Returns whether it could cover the contract.
+fn Attempt.add(edit self, season: Season, contract: ContractId) -> Bool {
+  is_covered = cover(edit @draft, season, contract, @prefers_quarantined)
+  if is_covered { @order.push(contract) }
+  is_covered
+}
+
+// Starts afresh in other orders, to cover this contract as well as all that `best` does.
+fn retry(season: Season, best: Attempt, contract: ContractId, edit budget: Int) -> Attempt? {
+  if is_outnumbered(season, best.order, contract) { return none }
+  last_pick = best.order + [contract]
+  by_date = last_pick.sorted_by(id => season.contracts[id].days.first)
+  first_pick = [contract] + best.order
+  has_quarantines = season.sites.any(site => not site.quarantines.is_empty())
+  preferences: List<Bool> = if has_quarantines { [true, false] } else { [true] }
+  var tried = Set.of([(last_pick, best.prefers_quarantined)])
+  for order in [last_pick, by_date, first_pick] {
+    for prefers_quarantined in preferences {
+      if budget < order.size or not tried.add((order, prefers_quarantined)) { continue }
+      var rival = Attempt { order: [], prefers_quarantined, draft: Draft(season) }
+      for id in order {
+        budget -= 1
+        if not rival.add(season, id) { break }
+      }
+
+      if rival.order == order { return rival }
+    }
   }
 
+  none
+}
+
+// Whether on some day the covered contracts leave too few hives for this one.
+fn is_outnumbered(season: Season, covered: [ContractId], contract: ContractId) -> Bool {
+  wanted = season.contracts[contract]
+  rivals = ([contract] + covered)
+    .map(id => season.contracts[id])
+    .filter(other => other.days.overlaps(wanted.days))
   rivals.any(starting => {
     in_bloom = rivals.filter(other => other.days.has(starting.days.first))
     in_bloom.sum(other => Int(other.hives)) > season.hive_count()
   })
-}
-
-fn attempt(season: Season, take strategy: Strategy) -> Attempt {
-  var draft = Draft(season), covered = List.filled(season.contracts.size, false)
-  for contract in strategy.order {
-    covered[Int(contract)] = cover(edit draft, season, contract, strategy.prefers_quarantined)
-  }
-
-  Attempt { strategy, draft, covered }
 }
 
 // Returns whether it could. A contract that can't be covered takes no hives from one that can.
@@ -102,11 +116,11 @@ fn cover(
 
 // Gives short contracts what's left. Rerouting hives can free a truck or a site for a contract
 // that was passed over, so this goes on until no hive can be added anywhere.
-fn send_leftovers(edit draft: Draft, season: Season) {
+fn with_leftovers(take draft: Draft, season: Season, short: [ContractId]) -> Draft {
   var has_changed = true
   while has_changed {
     has_changed = false
-    for contract: ContractId, _ in season.contracts {
+    for contract in short {
       shortfall = draft.shortfall(season, contract)
       if shortfall == 0 { continue }
       trials = pools(season, contract)
@@ -119,6 +133,8 @@ fn send_leftovers(edit draft: Draft, season: Season) {
       }
     }
   }
+
+  draft
 }
 
 // Sends hives from each of these groups in turn, until the contract has enough.
