@@ -120,3 +120,11 @@ test "nor do they in a thousand fixed seasons on each terrain" {
     expect_no_gain_from_dropping_lesser_contracts(worlds.draw(terrain, u64(seed)))
   }
 }
+
+test "a few hives that are near don't take the one trip that could bring enough" {
+  expect placed(Sample {
+    yards: "Home,130;Creek,10",
+    travel: "Home,Grove,300;Creek,Grove,280",
+    limits: "2,6,0,0",
+  }) == [100]
+}
