@@ -128,3 +128,18 @@ test "a few hives that are near don't take the one trip that could bring enough"
     limits: "2,6,0,0",
   }) == [100]
 }
+
+test "a lone contract gets at least the truckload that any one yard could send it" {
+  set_time_limit(120s)
+  terrain = each(Terrain.all)
+  for seed in 0..1000 {
+    drawn = worlds.draw(terrain, u64(seed))
+    truck = drawn.vehicles.first() else continue
+    world = World { ..drawn, jobs: drawn.jobs[..1], vehicles: [truck], closures: [] }
+    got = placed(world.sample())[0]
+    for yard, count in world.hives {
+      hives = List.filled_by(world.hives.size, at => if at == yard { count } else { 0 })
+      expect got >= min(placed(World { ..world, hives }.sample())[0], truck.capacity)
+    }
+  }
+}
