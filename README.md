@@ -61,4 +61,4 @@ It's also proved (src/blockers.stet) that the counts in a shortfall's reasons ad
 
 The proofs begin after the files are read and the drive times are worked out, and they stop before anything is printed. So these are **only tested**: reading the files, the drive times, that the search's plan passes the check and is a good one, that each reason for a shortfall is true, and printing.
 
-The largest test (src/report.tests) plans 3,000 random seasons: on a straight road, in two valleys a day apart, and on networks with loops, junctions, slower ways back, sites with no road and quarantines with no end. It reads back what's printed and replays it hive by hive, including the empty drives, the directions, the "(quarantined)" marks and the hive numbers under COVERAGE. A shortfall has to account for every hive, with the reason that a slow model finds by trying every move on every night (src/lone_hive.tests). Those seasons are small: up to 33 hives, 8 contracts and 3 trucks, over two months.
+The largest test (src/report.tests) plans 4,000 random seasons: on a straight road, in two valleys a day apart, and on networks with loops, junctions, slower ways back, sites with no road and quarantines with no end. It reads back what's printed and replays it hive by hive, including the empty drives, the directions, the "(quarantined)" marks and the hive numbers under COVERAGE. A shortfall has to account for every hive, with the reason that a slow model finds by trying every move on every night (src/lone_hive.tests). Those seasons are small: up to 33 hives, 8 contracts and 3 trucks, over two months.

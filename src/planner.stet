@@ -104,7 +104,7 @@ fn cover(
     free = free_groups(draft, season, contract, pool)
     free_hives = free.sum(position => draft.groups[position].hives)
     if free_hives < season.contracts[contract].hives { continue }
-    trial = filled(draft, season, contract, free)
+    trial = best_filled(draft, season, contract, free)
     if trial.shortfall(season, contract) == 0 {
       draft = trial
       return true
@@ -123,8 +123,9 @@ fn with_leftovers(take draft: Draft, season: Season, short: [ContractId]) -> Dra
     for contract in short {
       shortfall = draft.shortfall(season, contract)
       if shortfall == 0 { continue }
-      trials = pools(season, contract)
-        .map(pool => filled(draft, season, contract, free_groups(draft, season, contract, pool)))
+      trials = pools(season, contract).map(
+        pool => best_filled(draft, season, contract, free_groups(draft, season, contract, pool))
+      )
       best = trials.min_by(trial => trial.shortfall(season, contract))
         else panic("there's always the healthy pool")
       if best.shortfall(season, contract) < shortfall {
@@ -135,6 +136,18 @@ fn with_leftovers(take draft: Draft, season: Season, short: [ContractId]) -> Dra
   }
 
   draft
+}
+
+// Takes the groups in this order, or else the largest first, since small loads can use up the
+// trucks' time.
+fn best_filled(draft: Draft, season: Season, contract: ContractId, positions: [Size]) -> Draft {
+  in_order = filled(draft, season, contract, positions)
+  missing = in_order.shortfall(season, contract)
+  if missing == 0 or missing == draft.shortfall(season, contract) { return in_order }
+  largest_first = positions.sorted_by(position => -draft.groups[position].hives)
+  if largest_first == positions { return in_order }
+  by_size = filled(draft, season, contract, largest_first)
+  if by_size.shortfall(season, contract) < missing { by_size } else { in_order }
 }
 
 // Sends hives from each of these groups in turn, until the contract has enough.

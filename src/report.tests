@@ -186,10 +186,15 @@ test "a printed schedule keeps every rule when it's replayed" (terrain: Terrain,
   world.expect_sound(printed_for(world))
 }
 
-test "so do the schedules of a thousand fixed seasons on each terrain" {
+// Trips that fit alone but not together are rare, and it takes two valleys to see them.
+fn fixed_seasons(terrain: Terrain) -> Int {
+  if terrain is :two_valleys { 2000 } else { 1000 }
+}
+
+test "so do the schedules of the fixed seasons on each terrain" {
   set_time_limit(120s)
   terrain = each(Terrain.all)
-  for seed in 0..1000 {
+  for seed in 0..fixed_seasons(terrain) {
     world = worlds.draw(terrain, u64(seed))
     world.expect_sound(printed_for(world))
   }
@@ -221,7 +226,7 @@ test "the fixed seasons give every reason for a shortfall" {
   set_time_limit(120s)
   var given = Set<Excuse>()
   for terrain in Terrain.all {
-    for seed in 0..1000 {
+    for seed in 0..fixed_seasons(terrain) {
       for shortfall in read_shortfalls(printed_for(worlds.draw(terrain, u64(seed)))) {
         for (excuse, _), _ in shortfall.idle { given.add(excuse) }
       }
