@@ -40,14 +40,14 @@ The folder holds seven CSV files, each with a first line that names its columns.
 
 The search is greedy. It takes the contracts by priority, and when one is short, it retries that one and the more important ones in other orders. It may miss a better plan, so a shortfall says what's in the way in this plan, and not that no plan exists. Each trip has one pickup and one drop.
 
-A season of 90,000 hives, 800 contracts and 30 trucks takes a few seconds. Scarce trucks make it slower: with 8, it takes a little over a minute.
+A season of 90,000 hives, 800 contracts and 30 trucks takes about a second. It's slower when hundreds of contracts are short: with 4 trucks, it takes about 25 seconds. Many yards add to that, and one truck for 300 yards can take a minute.
 
 ## What's proved, and what's tested
 
 The search isn't proved. Its plan is **checked on every run** (src/rules.stet), and if the check failed the program would stop and print no plan. It's **proved** (src/guarantees.stet) that in any plan that passes:
 
 - Every hive that you own is in the plan exactly once, even if it stays at home, and no other hive is.
-- On a quarantined day, that yard's hives are never at the same site or on the same truck as another yard's.
+- On a quarantined day, that yard's hives are never at a site or on a truck at the same time as another yard's. One truck may carry both in turn, even in one night.
 - No hive is brought to another yard whose quarantine is running or still to come, even an empty one.
 - No truck carries more than its capacity at any minute.
 - Hives only travel on scheduled trips. Each lies between one dusk and the next dawn, and is long enough to load, drive and unload.
