@@ -1,17 +1,8 @@
 # Notes
 
 ## Open questions about the spec
-- **How long does a quarantine bind?** The spec says "never", and also gives quarantines dates. Colonies are kept apart on those dates only. A quarantine with no last day binds for good.
-- **Which colonies are "from" a yard?** Those that start the season there, wherever they are when the quarantine begins. Other colonies are never parked in a yard whose quarantine is running or still to come, so none can become "from" it by visiting.
-- **May quarantined colonies leave their yard?** The spec only forbids mixing, so they may, and they can fill a contract by themselves. If the law forbids moving them, list that yard with 0 hives.
 - **Is using the same truck later sharing it?** No. A truck may unload quarantined hives and load another yard's the same night, with no time set aside for cleaning. The alternative is to keep a truck to one yard's hives for the night, or for the whole quarantine.
-- **May quarantined colonies stand in a healthy yard?** Yes, while its own hives are away, and those may come back the night after they leave. The alternative is to let them rest only in their own yard.
-- **Is driving past a site sharing it?** No. A trip may follow roads through other named places, and doesn't stop there.
-- **When does a bloom window begin and end?** At dawn on its first day and dusk on its last, since bees work by day. Hives may arrive the night before, and leave the night after.
 - **Should a misspelled name in travel.csv be refused?** It's taken for a junction, with no warning. If that row gave a slower way back, the trip is planned with the quicker time, and could really run past dawn. Refusing dead ends would catch it, but would also refuse roads to orchards with no contract this year.
-- **Should the program know when the clocks change?** It doesn't. Without a row in nights.csv for the night when they go forward, a trip can end an hour after dawn. The alternative is to ask for a time zone.
-- **Is a better search needed for very long drives?** When a truck has to drive for longer than the daylight lasts, it may have time for trips that the search fails to book together. The shortfall says so. The alternative is a slower search that goes back on its bookings.
-- **Is it worth extra trips to bring hives home?** They aren't made. A load that no one truck can take home ends the season in another yard, even if two smaller trucks could take it.
 
 ## Rules that must always hold
 1. Colonies from a quarantined yard never share a truck or a site with colonies from another yard.
@@ -24,14 +15,20 @@
 8. No hive is in an orchard but for a bloom that it serves, give or take days_early and days_late, and every hive ends the season in a yard.
 
 ## Other rules that a user would notice
-- A hive is only sent out if it can also be brought back to a yard, and that trip counts as a move. It ends the season in its own yard, unless another takes fewer moves or no truck could take its whole load home when that was planned.
+- A bloom runs from dawn on its first day to dusk on its last. Hives may arrive the night before, and leave the night after.
+- A hive is only sent out if it can also be brought back to a yard, and that trip counts as a move. It ends the season in its own yard, unless another takes fewer moves or no truck could take its whole load home when that was planned. A load isn't split, and no extra trip is made, to bring it home.
 - A drive that's too long for one night may be broken at a yard. Each leg is a move, with the usual rest between.
+- When a truck has to drive for longer than the daylight lasts, it may have time for trips that the search fails to book together. The shortfall says so.
 - Contracts that can be covered come first. The short ones then get the hives that are left, in order of priority. They get them sooner if that covers one of them after all.
 - No number of lesser contracts outweighs a more important one, so adding lesser ones doesn't cost it its cover. With more than 20 contracts, there may be an exception for one that only leftovers would cover.
 - A shortfall gives one reason for each hive that doesn't serve the contract. A hive with other work during the bloom is listed under the earliest such contract. Any other gets the first of these that would stop it, going alone: no road to the orchard, too early a bloom, no truck, no road from a truck's base, the night's length, rest_nights, max_moves, a quarantine, and the trucks' room and time. Other hives keep their trucks and nights. If none of those stops it, I'm told that the search didn't fit its trips in.
+- Colonies are "from" the yard where they start the season, wherever they are when its quarantine begins.
+- Quarantined colonies may leave their yard, and can fill a contract by themselves. If the law forbids moving them, list that yard with 0 hives.
+- Quarantined colonies may stand in a healthy yard while its own hives are away, and those may come back the night after they leave.
+- Driving past a site isn't sharing it. A trip may follow roads through other named places, and doesn't stop there.
 - A load is marked "(quarantined)" if its hives' own yard is quarantined that night, wherever the load begins.
-- A quarantine also binds on the night before its first day and the night after its last. Hives that it keeps apart don't use one site on the same night, even hours apart.
+- A quarantine binds only on its dates, on the night before its first day and on the night after its last. With no last day, it binds for good. Hives that it keeps apart don't use one site on the same night, even hours apart.
 - Hives leave a yard for an orchard as late as they can, and are collected as soon as they can, unless they can join a trip that's going anyway.
 - Empty trucks may drive by day, and wait wherever they last unloaded. Drivers' hours, and the room in a yard, have no limit.
-- Clocks are taken never to change. For the night when they go forward, give nights.csv a row whose dawn is on the old time, as example/ does.
+- Clocks are taken never to change, so a trip can end an hour after dawn on the night when they go forward, unless nights.csv has the row that README.md describes.
 - No name is both a yard and an orchard. Numbers may be as large as a billion.

@@ -36,6 +36,15 @@ The folder holds seven CSV files, each with a first line that names its columns.
 | nights.csv | from, dusk, dawn | Each row lasts until the next. The first is the first night on which anything can move. |
 | limits.csv | rest_nights, max_moves, days_early, days_late | One row: the whole nights that a hive stays put between moves, its most moves in the season, and the days that it may stand in an orchard before and after the bloom. |
 
+### When the clocks go forward
+
+The program doesn't know that clocks change, and that night is an hour shorter than it looks. So give it a row of its own in nights.csv, with both dusk and dawn on the old time, and begin the new time with a row for the next night. If the clocks go forward early on 2027-03-14, and dawn that day is at 06:30 by the new time:
+
+    2027-03-13,19:00,05:30
+    2027-03-14,20:00,06:00
+
+All of that night's times are printed on the old time, so tell the crew to change their watches when they've finished. An empty drive on the day after has an hour less than the plan supposes.
+
 ## How good the plan is
 
 The search is greedy. It takes the contracts by priority, and when one is short, it retries that one and the more important ones in other orders. It may miss a better plan, so a shortfall says what's in the way in this plan, and not that no plan exists. Each trip has one pickup and one drop.
