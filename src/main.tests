@@ -61,6 +61,48 @@ test "a shortfall is explained, and exits with 1" with scenarios {
   })
 }
 
+// One truck, and two blooms whose hives can only travel on the nights of the 10th and the 21st.
+fn two_blooms() -> Sample {
+  Sample {
+    yards: "Home,100;Creek,40",
+    quarantines: "Creek,2027-02-01,2027-03-03",
+    contracts: "Almonds,Alvarez,2027-02-11,2027-02-21,100,1;Plums,Baker,2027-02-11,2027-02-21,40,2",
+    travel: "Home,Alvarez,60;Home,Creek,20;Creek,Baker,30",
+    nights: "2027-02-01,20:00,06:00",
+    limits: "2,4,0,0",
+  }
+}
+
+test "a truck doesn't carry quarantined and healthy hives in turn on one night" with scenarios {
+  stdout = """
+    SCHEDULE
+
+    Night of 2027-02-10, dusk 20:00 to dawn 06:00
+      Flatbed  20:00-22:00  Home -> Alvarez  100 hives  Home 1-100
+
+    Night of 2027-02-21, dusk 20:00 to dawn 06:00
+      Flatbed  20:00-22:00  Alvarez -> Home  100 hives  Home 1-100
+
+    COVERAGE
+
+    Contract  Orchard  Bloom                     Needs  Gets  Status    Hives
+    Almonds   Alvarez  2027-02-11 to 2027-02-21    100   100  covered   Home 1-100
+    Plums     Baker    2027-02-11 to 2027-02-21     40     0  SHORT 40
+
+    SHORTFALLS
+
+    Plums is short by 40 hives.
+      Working elsewhere during this bloom: 100 on Almonds
+      A quarantine bars them from every truck that has the room and the time: 40 of Creek
+
+    1 of 2 contracts covered, with 2 trips.
+
+    """
+  with_season(two_blooms(), () => {
+    expect run_command("season") == CommandResult { exit_code: 1, stdout }
+  })
+}
+
 test "an empty season has nothing to do" with scenarios {
   with_season(Sample { yards: "", contracts: "", trucks: "", travel: "" }, () => {
     outcome = run_command("season")
