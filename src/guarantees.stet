@@ -83,6 +83,32 @@ pub proof fn quarantined_hives_share_no_truck(
   quarantined_hives_share_no_site(approved, lot, ours + 1, other, theirs + 1, site, days, minute)
 }
 
+// From the noon before the night to the noon after it.
+spec fn is_in_night(night: Int, minute: Int) -> Bool {
+  night * 1440 + 720 <= minute < (night + 1) * 1440 + 720
+}
+
+// Nobody washes a truck down in the dark. So if any minute from one noon to the next is in a
+// quarantine, no truck carries that yard's hives and another's in that time, even in turn.
+pub proof fn quarantined_hives_have_their_truck_all_night(
+  approved: Approved,
+  lot: Lot,
+  ours: Int,
+  other: Lot,
+  theirs: Int,
+  truck: TruckId,
+  days: Span,
+  minute: Int,
+  night: Int,
+) {
+  require must_be_apart(approved, lot, other, days, minute), is_in_night(night, minute)
+  require is_in_night(night, ours), is_in_night(night, theirs)
+  claim not (is_on_truck(lot, truck, ours) and is_on_truck(other, truck, theirs))
+
+  lot_is_sound(approved, lot)
+  lot_is_sound(approved, other)
+}
+
 pub proof fn no_visitor_enters_a_yard_until_its_quarantine_is_over(
   approved: Approved,
   lot: Lot,

@@ -44,6 +44,7 @@ fn World.replay(self, loads: [Load]) -> List<List<Int>> {
   expect loads.all(load => 0 <= load.night <= last_night)
   for night in 0..=last_night {
     (dusk, dawn) = @dark(night)
+    var carried = List.filled(@vehicles.size, List<Hive>())  // by each truck, all night long
     for load in loads.filter(each => each.night == night).sorted_by(each => each.start) {
       truck = @vehicles[load.truck]
       (parked_at, free_at) = parked[load.truck]
@@ -54,7 +55,7 @@ fn World.replay(self, loads: [Load]) -> List<List<Int>> {
       @expect_right_directions(parked_at, load)
       expect load.is_marked == load.hives.any(at => @is_quarantined(hives[at].yard, night))
       parked[load.truck] = (load.to, load.end)
-      @expect_no_mixing(load.hives.map(at => hives[at]), night)
+      carried[load.truck] += load.hives.map(at => hives[at])
       for at in load.hives {
         edit hive = hives[at]
         expect hive.site == load.from and hive.moved_on.size < @max_moves
@@ -67,6 +68,7 @@ fn World.replay(self, loads: [Load]) -> List<List<Int>> {
       @expect_no_mixing(hives.filter(hive => hive.site == load.to), night)
     }
 
+    for cargo in carried { @expect_no_mixing(cargo, night) }
     for site in 0..site_count {
       @expect_no_mixing(hives.filter(hive => hive.site == site), night)
     }
