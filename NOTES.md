@@ -1,16 +1,15 @@
 # Notes
 
 ## Open questions about the spec
-- **Is using the same truck later sharing it?** No. A truck may unload quarantined hives and load another yard's the same night, with no time set aside for cleaning. The alternative is to keep a truck to one yard's hives for the night, or for the whole quarantine.
 - **Should a misspelled name in travel.csv be refused?** It's taken for a junction, with no warning. If that row gave a slower way back, the trip is planned with the quicker time, and could really run past dawn. Refusing dead ends would catch it, but would also refuse roads to orchards with no contract this year.
 
 ## Rules that must always hold
-1. Colonies from a quarantined yard never share a truck or a site with colonies from another yard.
+1. Colonies from a quarantined yard never share a truck or a site with colonies from another yard. On a night when a yard is quarantined, no truck carries both that yard's hives and another yard's, at once or in turn.
 2. No truck carries more hives than it can hold.
 3. Every trip is loaded, driven and unloaded between dusk and dawn, by a truck that had time to get there.
 4. No hive is in two places at once, and no hive is planned that I don't own.
 5. No hive moves more often than I allow.
-6. A contract is called covered only if enough hives stay for its whole window. Otherwise I'm told the shortfall and what blocked it.
+6. A contract is called covered only if enough hives stay for its whole window. Otherwise I'm told the shortfall and what blocked it. Each reason is true, and the reasons account for every hive.
 7. No hive is brought to another yard whose quarantine is running or still to come.
 8. No hive is in an orchard but for a bloom that it serves, give or take days_early and days_late, and every hive ends the season in a yard.
 
@@ -21,11 +20,12 @@
 - When a truck has to drive for longer than the daylight lasts, it may have time for trips that the search fails to book together. The shortfall says so.
 - Contracts that can be covered come first. The short ones then get the hives that are left, in order of priority. They get them sooner if that covers one of them after all.
 - No number of lesser contracts outweighs a more important one, so adding lesser ones doesn't cost it its cover. With more than 20 contracts, there may be an exception for one that only leftovers would cover.
-- A shortfall gives one reason for each hive that doesn't serve the contract. A hive with other work during the bloom is listed under the earliest such contract. Any other gets the first of these that would stop it, going alone: no road to the orchard, too early a bloom, no truck, no road from a truck's base, the night's length, rest_nights, max_moves, a quarantine, and the trucks' room and time. Other hives keep their trucks and nights. If none of those stops it, I'm told that the search didn't fit its trips in.
+- A shortfall gives one reason for each hive that doesn't serve the contract. A hive with other work during the bloom is listed under the earliest such contract. Any other gets the first of these that would stop it, going alone: no road to the orchard, too early a bloom, no truck, no road from a truck's base, the night's length, rest_nights, max_moves, a quarantine at a site, the trucks' room and time, and a quarantine on the trucks that have both. Other hives keep their trucks and nights. If none of those stops it, I'm told that the search didn't fit its trips in.
 - Colonies are "from" the yard where they start the season, wherever they are when its quarantine begins.
 - Quarantined colonies may leave their yard, and can fill a contract by themselves. If the law forbids moving them, list that yard with 0 hives.
 - Quarantined colonies may stand in a healthy yard while its own hives are away, and those may come back the night after they leave.
 - Driving past a site isn't sharing it. A trip may follow roads through other named places, and doesn't stop there.
+- A truck that carries a quarantined yard's hives may carry more of them that night, and may drive anywhere empty. It's free again the next night. Another quarantined yard counts as another yard.
 - A load is marked "(quarantined)" if its hives' own yard is quarantined that night, wherever the load begins.
 - A quarantine binds only on its dates, on the night before its first day and on the night after its last. With no last day, it binds for good. Hives that it keeps apart don't use one site on the same night, even hours apart.
 - Hives leave a yard for an orchard as late as they can, and are collected as soon as they can, unless they can join a trip that's going anyway.

@@ -56,7 +56,8 @@ A season of 90,000 hives, 800 contracts and 30 trucks takes about a second. It's
 The search isn't proved. Its plan is **checked on every run** (src/rules.stet), and if the check failed the program would stop and print no plan. It's **proved** (src/guarantees.stet) that in any plan that passes:
 
 - Every hive that you own is in the plan exactly once, even if it stays at home, and no other hive is.
-- On a quarantined day, that yard's hives are never at a site or on a truck at the same time as another yard's. One truck may carry both in turn, even in one night.
+- On a quarantined day, that yard's hives are never at a site at the same time as another yard's.
+- On a night before or after a quarantined day, no truck carries both that yard's hives and another yard's, at once or in turn.
 - No hive is brought to another yard whose quarantine is running or still to come, even an empty one.
 - No truck carries more than its capacity at any minute.
 - Hives only travel on scheduled trips. Each lies between one dusk and the next dawn, and is long enough to load, drive and unload.

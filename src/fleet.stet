@@ -1,10 +1,17 @@
 // The trucks' schedules while a plan is being made. Empty trucks may drive at any hour.
 import ./calendar { Span }
 import ./plan { Trip }
-import ./season { Season, SiteId, TruckId }
+import ./season { Pool, Season, SiteId, TruckId }
 
-// Hives to carry, on any one of `nights`.
-pub data Haul { from: SiteId, to: SiteId, nights: Span, hives: Int }
+// Some of a yard's hives to carry, on any one of `nights`.
+pub data Haul {
+  from: SiteId,
+  to: SiteId,
+  nights: Span,
+  yard: SiteId,
+  hives: Int,
+  heeds_quarantines: Bool = true,  // false only to ask what stops a hive, and never to book
+}
 
 // A way to make a haul: by joining the run at `position` of a schedule, or by a new run there.
 pub type Offer {
@@ -18,9 +25,15 @@ pub type Offer {
 // Room on a run. The run keeps its night, but its hours shift as others are booked and canceled.
 pub type Ticket { pub readonly to: SiteId, pub readonly night: Int, truck: TruckId, run_id: Int }
 
-data Run { id: Int, trip: Trip, hives: Int }
+data Run { id: Int, trip: Trip, pool: Pool, hives: Int }
 
-// Each schedule is in order of time, and each run starts as early in its night as it can.
+// Whether a quarantine keeps the haul off this run's truck for the whole of the run's night.
+fn Run.bars(self, season: Season, haul: Haul) -> Bool {
+  haul.heeds_quarantines and @pool != season.pool_of(haul.yard, Span.only(@trip.night))
+}
+
+// Each schedule is in order of time, and each run starts as early in its night as it can. All of a
+// truck's runs on one night carry the same pool.
 pub type Fleet { schedules: SideTable<TruckId, List<Run>>, next_run_id: Int = 0 }
 
 // Where and when a truck is next free.
@@ -59,7 +72,8 @@ pub fn Fleet.shared_offer(self, season: Season, haul: Haul) -> Offer? {
       trip = runs[position].trip
       if trip.night > last_night { break }
       has_room = runs[position].hives + haul.hives <= details.capacity
-      if trip.from == haul.from and trip.to == haul.to and has_room {
+      is_same_way = trip.from == haul.from and trip.to == haul.to
+      if is_same_way and has_room and not runs[position].bars(season, haul) {
         best = Offer { night: trip.night, truck, position, is_new: false, extra_minutes: 0 }
         last_night = trip.night - 1
       }
@@ -69,24 +83,30 @@ pub fn Fleet.shared_offer(self, season: Season, haul: Haul) -> Offer? {
   best
 }
 
-// If this is false, there's no offer for any haul to or from the site on these nights. A detour is
-// never quicker, so a truck with time for such a haul has time to load and unload on the spot.
-pub fn Fleet.can_call_at(self, season: Season, site: SiteId, nights: Span, hives: Int) -> Bool {
+// `call` is a haul from a site to itself. If this is false, there's no offer to take its hives to
+// or from the site on its nights. A detour is never quicker, so a truck with time for such a haul
+// has time to load and unload on the spot.
+pub fn Fleet.can_call(self, season: Season, call: Haul) -> Bool {
+  require call.from == call.to
+
+  Haul { from: site, nights, hives, .. } = call
   for truck: TruckId, details in season.trucks {
     runs = @schedules[truck]
     for run in runs[runs.partition_point(each => each.trip.night < nights.first)..] {
       if run.trip.night > nights.last { break }
       is_calling = run.trip.from == site or run.trip.to == site
-      if is_calling and run.hives + hives <= details.capacity { return true }
+      has_room = run.hives + hives <= details.capacity
+      if is_calling and has_room and not run.bars(season, call) { return true }
     }
   }
 
-  @earliest_offer(season, Haul { from: site, to: site, nights, hives }) is not none
+  @earliest_offer(season, call) is not none
 }
 
 fn Fleet.new_run_offer(self, season: Season, haul: Haul, truck: TruckId, position: Size) -> Offer? {
   before = @parked_before(season, truck, position)
-  trip = try earliest_trip(season, truck, before, haul.from, haul.to, haul.nights)
+  nights = @unbarred_nights(season, haul, truck, position)
+  trip = try earliest_trip(season, truck, before, haul.from, haul.to, nights)
   later_runs = @schedules[truck][position..]
 
   // The later runs may be delayed, but not past dawn.
@@ -106,14 +126,33 @@ fn Fleet.new_run_offer(self, season: Season, haul: Haul, truck: TruckId, positio
   Offer { night: trip.night, truck, position, is_new: true, extra_minutes }
 }
 
+// The haul's nights that quarantines leave for a new run at this position. It can only share its
+// night with other runs if it shares it with the one before it or the one after.
+fn Fleet.unbarred_nights(self, season: Season, haul: Haul, truck: TruckId, position: Size) -> Span {
+  runs = @schedules[truck]
+  var nights = haul.nights
+  if runs.get(position - 1) is some(previous) and previous.bars(season, haul) {
+    nights.first = max(nights.first, previous.trip.night + 1)
+  }
+
+  if runs.get(position) is some(next) and next.bars(season, haul) {
+    nights.last = min(nights.last, next.trip.night - 1)
+  }
+
+  nights
+}
+
 // The offer has to be one for this haul, made since the fleet last changed.
 pub fn Fleet.book(edit self, season: Season, haul: Haul, offer: Offer) -> Ticket {
+  require haul.heeds_quarantines
+
   Offer { night, truck, position, is_new, .. } = offer
   if is_new {
     before = @parked_before(season, truck, position)
     trip = earliest_trip(season, truck, before, haul.from, haul.to, Span.only(night))
       else panic("an offer fits its night")
-    @schedules[truck].insert(position, Run { id: @next_run_id, trip, hives: 0 })
+    pool = season.pool_of(haul.yard, Span.only(night))
+    @schedules[truck].insert(position, Run { id: @next_run_id, trip, pool, hives: 0 })
     @next_run_id += 1
     @retime_from(season, truck, position + 1)
   }

@@ -11,6 +11,7 @@ fn outward(hives: Int, first_day: Int = 5, last_day: Int = 5) -> Haul {
     from: home,
     to: grove,
     nights: Span { first: march(first_day), last: march(last_day) },
+    yard: home,
     hives,
   }
 }
@@ -69,12 +70,13 @@ test "a run is dropped with its last hive, and the next one starts sooner" {
 test "a truck can call at both ends of any haul that has an offer" (terrain: Terrain, seed: u64) {
   season = worlds.draw(terrain, seed).sample().season()
   fleet = planner.plan(season).fleet
+  yard = SiteId(each(0..worlds.yard_count))
   for from: SiteId, _ in season.sites {
     for to: SiteId, _ in season.sites {
       for night in 0..worlds.last_night {
-        haul = Haul { from, to, nights: Span.only(night), hives: 1 + night % 3 }
+        haul = Haul { from, to, nights: Span.only(night), yard, hives: 1 + night % 3 }
         if from == to or fleet.earliest_offer(season, haul) is none { continue }
-        expect [from, to].all(site => fleet.can_call_at(season, site, haul.nights, haul.hives))
+        expect [from, to].all(site => fleet.can_call(season, Haul { ..haul, from: site, to: site }))
       }
     }
   }

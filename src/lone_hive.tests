@@ -12,6 +12,7 @@ data Question {
   jobs: List<Job>,            // in order of date
   runs: List<List<Run>>,      // for each truck, in order
   is_open: List<List<Bool>>,  // for each night, the sites that quarantines leave open to the hive
+  barred: Set<(Int, Int)>,    // the trucks that quarantines keep it off, each with a night
 }
 
 // What stops the hive from serving `wanted` as well as `own`. `days` says where each hive is on
@@ -38,9 +39,18 @@ pub fn obstacle(
   }
 
   jobs = (own + [wanted]).sorted_by(job => job.first)
-  question = Question { world, yard, jobs, runs, is_open: open_sites(world, days, yard) }
+  is_open = open_sites(world, days, yard)
+  question = Question {
+    world,
+    yard,
+    jobs,
+    runs,
+    is_open,
+    barred: barred_trucks(world, loads, yard),
+  }
+
   var limits = List<Excuse>()
-  for limit in [Excuse.night_length, :rest, :move_limit, :quarantine, :trucks] {
+  for limit in [Excuse.night_length, :rest, :move_limit, :quarantine, :trucks, :shared_truck] {
     limits.push(limit)
     if not question.has_route(limits) { return limit }
   }
@@ -65,6 +75,19 @@ fn open_sites(world: World, days: [List<Int>], yard: Int) -> List<List<Bool>> {
 
     is_open
   })
+}
+
+fn barred_trucks(world: World, loads: [Load], yard: Int) -> Set<(Int, Int)> {
+  var barred = Set<(Int, Int)>()
+  for load in loads {
+    for other in load.hives {
+      its_yard = world.yard_of(other)
+      is_risky = [yard, its_yard].any(either => world.is_quarantined(either, load.night))
+      if its_yard != yard and is_risky { barred.add((load.truck, load.night)) }
+    }
+  }
+
+  barred
 }
 
 fn Question.has_route(self, limits: [Excuse]) -> Bool {
@@ -129,6 +152,7 @@ fn Question.can_ride(self, run: Run, limits: [Excuse]) -> Bool {
   any truck, vehicle in @world.vehicles {
     vehicle.loading + drive + vehicle.unloading <= dawn - dusk
       and (not limits.has(:trucks) or @can_fit_in(truck, run))
+      and (not limits.has(:shared_truck) or not @barred.has((truck, run.night)))
   }
 }
 

@@ -22,8 +22,7 @@ pub fn Occupancy.add(edit self, yard: SiteId, stays: [Stay], hives: Int) {
   }
 }
 
-// The runs of nights on which hives from `yard` may be at `site`, in order. Hives that share a
-// truck share the sites at its ends, so this keeps them off each other's trucks too.
+// The runs of nights on which hives from `yard` may be at `site`, in order.
 pub fn Occupancy.openings(self, season: Season, yard: SiteId, site: SiteId) -> List<Span> {
   var closed = List<Span>()
   if site != yard {

@@ -1,9 +1,6 @@
 // Decides which hives serve which contracts.
 import ./draft { Draft, Group }
-import ./season { ContractId, Season, SiteId }
-
-// Hives that may stand together through one bloom.
-type Pool = quarantined(yard: SiteId) | healthy
+import ./season { ContractId, Pool, Season, SiteId }
 
 // A draft, and the contracts that it covers, in the order that they picked their hives.
 data Attempt { order: List<ContractId>, prefers_quarantined: Bool, draft: Draft }
@@ -173,8 +170,7 @@ fn pools(season: Season, contract: ContractId) -> List<Pool> {
 }
 
 fn pool_of(season: Season, yard: SiteId, contract: ContractId) -> Pool {
-  bloom = season.contracts[contract].days.touching_nights()
-  if season.sites[yard].is_quarantined_on(bloom) { :quarantined(yard) } else { :healthy }
+  season.pool_of(yard, season.contracts[contract].days.touching_nights())
 }
 
 // The positions of the pool's groups that have no other work during the bloom, best first.

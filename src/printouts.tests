@@ -32,6 +32,7 @@ pub table Excuse | words: Str {
   move_limit     | "They would move more than max_moves times"
   quarantine     | "A quarantine bars them from the orchard, or from a site on their way"
   trucks         | "No truck has the room or the time to take them there and away again"
+  shared_truck   | "A quarantine bars them from every truck that has the room and the time"
   not_booked     | "A truck has time for each of their trips, but the search didn't fit them all in"
 }
 

@@ -153,6 +153,8 @@ fn reason_text(reason: Reason) -> Text {
     :breaks(:move_limit) => "They would move more than max_moves times"
     :breaks(:quarantine) => "A quarantine bars them from the orchard, or from a site on their way"
     :breaks(:trucks) => "No truck has the room or the time to take them there and away again"
+    :breaks(:truck_quarantine) =>
+      "A quarantine bars them from every truck that has the room and the time"
     :not_booked => "A truck has time for each of their trips, but the search didn't fit them all in"
   }
 }

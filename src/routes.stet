@@ -9,7 +9,7 @@ import ./occupancy { Occupancy }
 import ./season { Contract, ContractId, Season, SiteId }
 
 // What a route has to respect. A search that respects one of these respects all before it too.
-pub type Constraint = night_length | rest | move_limit | quarantine | trucks
+pub type Constraint = night_length | rest | move_limit | quarantine | trucks | truck_quarantine
 
 // The contracts are in order of date, and don't overlap.
 pub data Journey { yard: SiteId, hives: Int, contracts: List<ContractId> }
@@ -39,7 +39,7 @@ pub fn find(
   fleet: Fleet,
   occupancy: Occupancy,
   journey: Journey,
-  strictest: Constraint = :trucks,
+  strictest: Constraint = :truck_quarantine,
 ) -> List<Haul>? {
   Search { season, fleet, occupancy, journey, strictest }.run()
 }
@@ -52,6 +52,11 @@ fn Search.rest_nights(self) -> Int {
 
 fn Search.allows_moves(self, moves: Int) -> Bool {
   not @respects(:move_limit) or moves <= @season.limits.max_moves
+}
+
+fn Search.haul(self, from: SiteId, to: SiteId, nights: Span) -> Haul {
+  Journey { yard, hives, .. } = @journey
+  Haul { from, to, nights, yard, hives, heeds_quarantines: @respects(:truck_quarantine) }
 }
 
 // When moves or trucks are scarce most searches fail, so the quickest ways to fail come first.
@@ -159,7 +164,7 @@ fn Search.trucks_can_call_at(self, orchards: [Stop]) -> Bool {
     collection = Span { first: stop.stay_until, last: stop.nights.last }
     for (neighbor, nights) in [(at - 1, delivery), (at + 1, collection)] {
       if orchards.get(neighbor)?.site == stop.site { continue }
-      if not @fleet.can_call_at(@season, stop.site, nights, @journey.hives) { return false }
+      if not @fleet.can_call(@season, @haul(stop.site, stop.site, nights)) { return false }
     }
   }
 
@@ -189,8 +194,7 @@ fn Search.can_go(self, from: Stop, to: Stop) -> Bool {
   open_nights = from.nights.intersect(to.nights)
   if from.site == to.site { return not open_nights.is_empty() }
   nights = open_nights.intersect(Span { first: from.stay_until, last: to.arrive_by })
-  haul = Haul { from: from.site, to: to.site, nights, hives: @journey.hives }
-  not nights.is_empty() and @earliest_night(haul) is not none
+  not nights.is_empty() and @earliest_night(@haul(from.site, to.site, nights)) is not none
 }
 
 fn ranks_before(one: Candidate, other: Candidate) -> Bool { one.rank < other.rank }
@@ -291,7 +295,7 @@ fn Search.next_arrival(
       last = min(from.stop.nights.last, stop.arrive_by)
       useful = Span { first, last: min(last, to_beat - rest - 2) }
       if useful.is_empty() or free_from >= to_beat { continue }
-      wanted = Haul { from: from.stop.site, to: stop.site, nights: useful, hives: @journey.hives }
+      wanted = @haul(from.stop.site, stop.site, useful)
       night = @earliest_night(wanted) else continue
       haul = Haul { ..wanted, nights: Span { first: night, last } }
       free_from = max(free_from, night + rest + 1)

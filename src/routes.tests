@@ -1,7 +1,7 @@
 import ./samples { Sample, march }
 
 // The route of one of the first yard's hives through every contract, as sites and days of March.
-fn route(sample: Sample, strictest: Constraint = :trucks) -> Text? {
+fn route(sample: Sample, strictest: Constraint = :truck_quarantine) -> Text? {
   season = sample.season()
   contracts = List.filled_by(season.contracts.size, at => ContractId(at))
   journey = Journey { yard: SiteId(0), hives: 1, contracts }

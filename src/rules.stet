@@ -107,11 +107,19 @@ fn loads_fit(season: Season, plan: Plan) -> Bool {
   plan.trips.all(trip => plan.hives_on(trip) <= season.trucks[trip.truck].capacity)
 }
 
-// Lots that share a trip also share the site where it ends, so this covers trucks too.
 fn keeps_quarantine(season: Season, plan: Plan, lot: Lot) -> Bool {
   yard = season.sites[lot.yard]
-  yard.quarantines.is_empty()
-    or plan.lots.all(other => other.yard == lot.yard or keeps_apart(yard, lot, other))
+  yard.quarantines.is_empty() or plan.lots.all(other => {
+    other.yard == lot.yard or (keeps_apart(yard, lot, other) and shares_no_truck(yard, lot, other))
+  })
+}
+
+// A truck isn't washed between two loads on one night.
+fn shares_no_truck(yard: Site, lot: Lot, other: Lot) -> Bool {
+  lot.trips.all(ours => {
+    not yard.is_quarantined_on(Span.only(ours.night))
+      or other.trips.all(theirs => theirs.truck != ours.truck or theirs.night != ours.night)
+  })
 }
 
 fn keeps_apart(yard: Site, lot: Lot, other: Lot) -> Bool {

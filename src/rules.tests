@@ -124,6 +124,35 @@ test "yards may not meet on any night that touches a quarantined day" {
   expect not passes(Sample { ..tight(), quarantines: "{yard},2027-03-21," })
 }
 
+// The good plan, but Creek's hives work at Hill, so the two yards only ever share the truck.
+fn passes_with_one_truck_for_two_orchards(quarantines: Str) -> Bool {
+  hill = SiteId(3)
+  var plan = good_plan()
+  plan.trips[1].to = hill
+  plan.trips[3].from = hill
+  plan.lots[1].trips = [plan.trips[1], plan.trips[3]]
+  plan.lots[1].contracts = [ContractId(1)]
+  sample = Sample {
+    ..tight(),
+    quarantines,
+    contracts: "A,Grove,2027-03-10,2027-03-20,60,1;B,Hill,2027-03-10,2027-03-20,40,1",
+    travel: "Home,Grove,60;Creek,Grove,60;Creek,Hill,60;Home,Hill,60",
+  }
+
+  approve(sample.season(), plan) is not none
+}
+
+test "nor take turns on a truck on such a night, whichever goes first" {
+  yard = each("Home", "Creek")
+  expect passes_with_one_truck_for_two_orchards(
+    each("{yard},2027-03-01,2027-03-08", "{yard},2027-03-12,2027-03-19", "{yard},2027-03-22,")
+  )
+
+  expect not passes_with_one_truck_for_two_orchards(
+    each("{yard},2027-03-01,2027-03-09", "{yard},2027-03-21,", "Home,2027-03-01,;Creek,2027-03-01,")
+  )
+}
+
 // Home's hives end the season at Creek, and Creek's at Ridge, so the two last meet on the 20th.
 fn passes_with_visitors_at_creek(quarantines: Str) -> Bool {
   ridge = SiteId(2)

@@ -74,6 +74,14 @@ pub fn Site.is_quarantined_on(self, nights: Span) -> Bool {
   @quarantines.any(days => days.touching_nights().overlaps(nights))
 }
 
+// Hives that may share a site or a truck.
+pub type Pool = quarantined(yard: SiteId) | healthy
+
+// The pool that this yard's hives keep to, if they're to be with others on all these nights.
+pub fn Season.pool_of(self, yard: SiteId, nights: Span) -> Pool {
+  if @sites[yard].is_quarantined_on(nights) { :quarantined(yard) } else { :healthy }
+}
+
 pub fn Season.hive_count(self) -> Int { @sites.sum(site => Int(site.hives)) }
 
 // The name of a site or a junction, by its number in `roads`.
