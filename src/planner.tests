@@ -143,3 +143,14 @@ test "a lone contract gets at least the truckload that any one yard could send i
     }
   }
 }
+
+test "a contract doesn't spread over both trucks, when a quarantine leaves another needing one" {
+  expect placed(Sample {
+    yards: "Home,100;Creek,100",
+    quarantines: "Creek,2027-03-01,",
+    contracts: "A,Grove,2027-03-10,2027-03-20,100,1;B,Hill,2027-03-10,2027-03-20,100,2",
+    trucks: "Ford,50,Home,30,30;Isuzu,50,Home,30,30",
+    travel: "Home,Grove,60;Home,Creek,20;Creek,Hill,30",
+    limits: "2,4,0,0",
+  }) == [100, 100]
+}
