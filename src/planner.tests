@@ -1,3 +1,4 @@
+import random
 import ./rules
 import ./samples { Sample }
 import ./worlds { Terrain, World }
@@ -153,4 +154,37 @@ test "a contract doesn't spread over both trucks, when a quarantine leaves anoth
     travel: "Home,Grove,60;Home,Creek,20;Creek,Hill,30",
     limits: "2,4,0,0",
   }) == [100, 100]
+}
+
+// Two yards, each with a contract for all of its hives on the same days, and two trucks alike.
+test "yards that a quarantine keeps apart cover all that they could with a truck each" {
+  var seasons_tried = 0
+  for seed in 0..500 {
+    var rng = random.new(u64(seed))
+    (home, creek) = (rng.between(1, 200), rng.between(1, 200))
+    (a, b) = ("A,Grove,2027-03-10,2027-03-20,{home},1", "B,Hill,2027-03-10,2027-03-20,{creek},2")
+    truck = "{rng.between(30, 100)},{["Home", "Creek"][rng.below(2)]},30,30"
+    roads = ["Home,Grove", "Home,Creek", "Creek,Hill"]
+    one_truck = Sample {
+      quarantines: ["Home,2027-03-01,", "Creek,2027-03-01,"][rng.below(2)],
+      trucks: "Ford,{truck}",
+      travel: roads.map(ends => "{ends},{rng.between(1, 120)}").join(";"),
+      limits: "2,2,{rng.below(2)},{rng.below(2)}",
+    }
+
+    if placed(Sample { ..one_truck, yards: "Home,{home};Creek,0", contracts: a }) != [home]
+        or placed(Sample { ..one_truck, yards: "Home,0;Creek,{creek}", contracts: b }) != [creek] {
+      continue
+    }
+
+    seasons_tried += 1
+    expect placed(Sample {
+      ..one_truck,
+      yards: "Home,{home};Creek,{creek}",
+      contracts: "{a};{b}",
+      trucks: "Ford,{truck};Isuzu,{truck}",
+    }) == [home, creek]
+  }
+
+  expect seasons_tried > 250
 }
