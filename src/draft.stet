@@ -20,10 +20,10 @@ pub type Draft {
 data Rebooking { journey: Journey, fleet: Fleet, tickets: List<Ticket> }
 
 // Every hive stays at home.
-pub fn Draft.new(season: Season) -> Draft {
+pub fn Draft.new(season: Season, spares_trucks: Bool = false) -> Draft {
   var draft = Draft {
     groups: [],
-    fleet: Fleet(season),
+    fleet: Fleet(season, spares_trucks),
     occupancy: Occupancy(season),
     sent: SideTable<ContractId, Int>.filled(season.contracts, 0),
   }

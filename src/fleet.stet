@@ -19,6 +19,7 @@ pub type Offer {
   truck: TruckId,
   position: Size,
   is_new: Bool,
+  ties_up_a_truck: Bool = false,  // this only counts in a fleet that spares trucks
   extra_minutes: Int,
 }
 
@@ -34,16 +35,23 @@ fn Run.bars(self, season: Season, haul: Haul) -> Bool {
 
 // Each schedule is in order of time, and each run starts as early in its night as it can. All of a
 // truck's runs on one night carry the same pool.
-pub type Fleet { schedules: SideTable<TruckId, List<Run>>, next_run_id: Int = 0 }
+pub type Fleet {
+  schedules: SideTable<TruckId, List<Run>>,
+  spares_trucks: Bool,
+  next_run_id: Int = 0,
+}
 
 // Where and when a truck is next free.
 data Parked { site: SiteId, minute: Int }
 
-pub fn Fleet.new(season: Season) -> Fleet {
-  Fleet { schedules: SideTable<TruckId, List<Run>>.filled(season.trucks, []) }
+// A fleet that spares trucks would rather drive further than use one more truck in a night. That
+// leaves the others free for hives that a quarantine keeps apart.
+pub fn Fleet.new(season: Season, spares_trucks: Bool = false) -> Fleet {
+  Fleet { schedules: SideTable<TruckId, List<Run>>.filled(season.trucks, []), spares_trucks }
 }
 
-// The offer on the earliest night, and of those the one that adds the least driving.
+// The offer on the earliest night, and of those the one that adds the least driving. A fleet that
+// spares trucks first looks for a truck that's already working that night.
 pub fn Fleet.earliest_offer(self, season: Season, haul: Haul) -> Offer? {
   var best = @shared_offer(season, haul)
   for truck: TruckId, details in season.trucks {
@@ -61,7 +69,7 @@ pub fn Fleet.earliest_offer(self, season: Season, haul: Haul) -> Offer? {
   best
 }
 
-fn Offer.cost(self) -> (Int, Int) { (@night, @extra_minutes) }
+fn Offer.cost(self) -> (Int, Bool, Int) { (@night, @ties_up_a_truck, @extra_minutes) }
 
 // The earliest run that already goes this way and has room.
 pub fn Fleet.shared_offer(self, season: Season, haul: Haul) -> Offer? {
@@ -123,7 +131,9 @@ fn Fleet.new_run_offer(self, season: Season, haul: Haul, truck: TruckId, positio
     extra_minutes -= try season.drive_minutes(before.site, next.trip.from)
   }
 
-  Offer { night: trip.night, truck, position, is_new: true, extra_minutes }
+  ties_up_a_truck = @spares_trucks
+    and [position - 1, position].all(at => @schedules[truck].get(at)?.trip.night != trip.night)
+  Offer { night: trip.night, truck, position, is_new: true, ties_up_a_truck, extra_minutes }
 }
 
 // The haul's nights that quarantines leave for a new run at this position. It can only share its

@@ -2,8 +2,15 @@
 import ./draft { Draft, Group }
 import ./season { ContractId, Pool, Season, SiteId }
 
+// Choices that only matter in a season with quarantines.
+data Tactics { prefers_quarantined: Bool = true, spares_trucks: Bool = false }
+
 // A draft, and the contracts that it covers, in the order that they picked their hives.
-data Attempt { order: List<ContractId>, prefers_quarantined: Bool, draft: Draft }
+data Attempt { order: List<ContractId>, tactics: Tactics, draft: Draft }
+
+fn Attempt.new(season: Season, tactics: Tactics) -> Attempt {
+  Attempt { order: [], tactics, draft: Draft(season, tactics.spares_trucks) }
+}
 
 // The retries of one run take up no more than this many contracts in all, and so do the rescues.
 // It's a count and not a time, so that the same files always give the same plan. The more important
@@ -13,7 +20,7 @@ const effort = 3000
 // Finishes with each contract before it looks at a lesser one, and never gives up one that it has
 // covered. So lesser contracts have no say in whether a more important one is covered.
 pub fn plan(season: Season) -> Draft {
-  var best = Attempt { order: [], prefers_quarantined: true, draft: Draft(season) }
+  var best = Attempt(season, Tactics {})
   var short = List<ContractId>(), retry_budget = effort, rescue_budget = effort
   for contract: ContractId, _ in season.contracts {
     if not best.add(season, contract) {
@@ -46,7 +53,7 @@ fn Attempt.rescue(edit self, season: Season, edit short: List<ContractId>) {
 
 // Returns whether it could cover the contract.
 fn Attempt.add(edit self, season: Season, contract: ContractId) -> Bool {
-  is_covered = cover(edit @draft, season, contract, @prefers_quarantined)
+  is_covered = cover(edit @draft, season, contract, @tactics.prefers_quarantined)
   if is_covered { @order.push(contract) }
   is_covered
 }
@@ -57,23 +64,34 @@ fn retry(season: Season, best: Attempt, contract: ContractId, edit budget: Int) 
   last_pick = best.order + [contract]
   by_date = last_pick.sorted_by(id => season.contracts[id].days.first)
   first_pick = [contract] + best.order
-  has_quarantines = season.sites.any(site => not site.quarantines.is_empty())
-  preferences: List<Bool> = if has_quarantines { [true, false] } else { [true] }
-  var tried = Set.of([(last_pick, best.prefers_quarantined)])
-  for order in [last_pick, by_date, first_pick] {
-    for prefers_quarantined in preferences {
-      if budget < order.size or not tried.add((order, prefers_quarantined)) { continue }
-      var rival = Attempt { order: [], prefers_quarantined, draft: Draft(season) }
-      for id in order {
-        budget -= 1
-        if not rival.add(season, id) { break }
-      }
-
-      if rival.order == order { return rival }
+  var tried = Set.of([(last_pick, best.tactics)])
+  for (order, tactics) in with_each_tactic(season, [last_pick, by_date, first_pick]) {
+    if budget < order.size or not tried.add((order, tactics)) { continue }
+    var rival = Attempt(season, tactics)
+    for id in order {
+      budget -= 1
+      if not rival.add(season, id) { break }
     }
+
+    if rival.order == order { return rival }
   }
 
   none
+}
+
+// Sparing trucks comes last, since it makes for more driving and longer nights.
+fn with_each_tactic(
+  season: Season,
+  orders: [List<ContractId>],
+) -> List<(List<ContractId>, Tactics)> {
+  has_quarantines = season.sites.any(site => not site.quarantines.is_empty())
+  preferences: List<Bool> = if has_quarantines { [true, false] } else { [true] }
+  tries = orders.flat_map(order => {
+    preferences.map(prefers_quarantined => (order, Tactics { prefers_quarantined }))
+  })
+
+  if not has_quarantines or season.trucks.size < 2 { return tries }
+  tries + tries.map(((order, tactics)) => (order, Tactics { ..tactics, spares_trucks: true }))
 }
 
 // Whether on some day the covered contracts leave too few hives for this one.
