@@ -255,6 +255,62 @@ test "no trip is planned after the last date that can be written" with scenarios
   with_season(sample, () => { expect run_command("season").stdout.contains("SHORT 70") })
 }
 
+fn almonds_by(travel: Str) -> Sample {
+  contracts = "Almonds,Alvarez,2027-02-11,2027-02-21,100,1"
+  Sample { ..two_blooms(), yards: "Home,100", quarantines: "", contracts, travel }
+}
+
+test "a misspelled name in travel.csv gets a warning, and the plan is still made" with scenarios {
+  stdout = """
+    SCHEDULE
+
+    Night of 2027-02-10, dusk 20:00 to dawn 06:00
+      Flatbed  20:00-03:40  Home -> Alvarez  100 hives  Home 1-100
+
+    Night of 2027-02-21, dusk 20:00 to dawn 06:00
+      Flatbed  20:00-03:40  Alvarez -> Home  100 hives  Home 1-100
+
+    COVERAGE
+
+    Contract  Orchard  Bloom                     Needs  Gets  Status   Hives
+    Almonds   Alvarez  2027-02-11 to 2027-02-21    100   100  covered  Home 1-100
+
+    1 of 1 contract covered, with 2 trips.
+
+    """
+  stderr =
+    "hiveplan: travel.csv: line 3: warning: Hmoe is a dead end, and isn't a yard or an orchard\n"
+  expect_prints(almonds_by("Home,Alvarez,400;Alvarez,Hmoe,600"), CommandResult { stdout, stderr })
+}
+
+test "a dead end may have a row each way, and a fork isn't one" with scenarios {
+  stdout = """
+    SCHEDULE
+
+    No hives move.
+
+    COVERAGE
+
+    Contract  Orchard  Bloom                     Needs  Gets  Status     Hives
+    Almonds   Alvarez  2027-02-11 to 2027-02-21    100     0  SHORT 100
+
+    SHORTFALLS
+
+    Almonds is short by 100 hives.
+      No road in travel.csv leads to the orchard: 100 of Home
+
+    0 of 1 contract covered, with 0 trips.
+
+    """
+  stderr =
+    "hiveplan: travel.csv: line 4: warning: Alvares is a dead end, and isn't a yard or an orchard\n"
+  sample = almonds_by("Home,Fork,20;Fork,Creek,15;Fork,Alvares,40;alvares,Fork,45")
+  expect_prints(
+    Sample { ..sample, yards: "Home,100;Creek,0" },
+    CommandResult { exit_code: 1, stdout, stderr },
+  )
+}
+
 test "a mistake in a file exits with 2" with scenarios {
   with_season(Sample {}, () => {
     write_file("season/yards.csv", "name,hives\nHome,100\n")
