@@ -1,4 +1,5 @@
 // These tests run the real main on a simulated machine.
+import random
 import server/scenarios { CommandResult, run_command, write_file }
 import ./samples { Sample }
 
@@ -309,6 +310,59 @@ test "a dead end may have a row each way, and a fork isn't one" with scenarios {
     Sample { ..sample, yards: "Home,100;Creek,0" },
     CommandResult { exit_code: 1, stdout, stderr },
   )
+}
+
+// Two ways to write each place. The first two places are yards, and the third is an orchard.
+const spellings: List<List<Text>> = [
+  ["Home", "HOME"],
+  ["Creek", "creek"],
+  ["Grove", "gRoVe"],
+  ["Fork", "fork"],
+  ["Hmoe", "hmoe"],
+  ["Old Mill", "OLD MILL"],
+  ["École", "école"],
+  ["Ecole", "ECOLE"],
+]
+
+test "every dead end gets one warning, and no other name does" (seed: u64) with scenarios {
+  var rng = random.new(seed), lines = List<Text>(), roads = Set<(Int, Int)>()
+  var first_seen = Map<Int, (Int, Text)>()  // the line number and the spelling, for each place
+  for _ in 0..rng.below(12) {
+    (from, to) = (rng.below(spellings.size), rng.below(spellings.size))
+    if from == to or not roads.add((from, to)) {
+      lines.push(["", ",,"][rng.below(2)])
+      continue
+    }
+
+    names = [from, to].map(place => spellings[place][rng.below(2)])
+    lines.push("{names[0]}, {names[1]} ,30")
+    for at, place in [from, to] {
+      _ = first_seen.get_or_insert(place, (lines.size + 1, names[at]))
+    }
+  }
+
+  var expected = ""
+  for place, (line, name) in first_seen {
+    neighbors =
+      first_seen.count((other, _) => roads.has((place, other)) or roads.has((other, place)))
+    if place >= 3 and neighbors == 1 {
+      expected.add("hiveplan: travel.csv: line {line}: warning: ")
+      expected.add("{name} is a dead end, and isn't a yard or an orchard\n")
+    }
+  }
+
+  with_season(Sample { yards: "Home,100;Creek,0", travel: lines.join(";") }, () => {
+    expect run_command("season").stderr == expected
+  })
+}
+
+test "input that's refused gets only its mistake, even after a dead end" with scenarios {
+  travel = "Home,Grove,60;Grove,Hmoe,90"
+  (sample, mistake) = each(
+    (Sample { travel: "{travel};A,a,1" }, "travel.csv: line 4: from and to are the same place"),
+    (Sample { travel, limits: "" }, "limits.csv: it needs exactly one row"),
+  )
+  expect_prints(sample, CommandResult { exit_code: 2, stderr: "hiveplan: {mistake}\n" })
 }
 
 test "a mistake in a file exits with 2" with scenarios {
