@@ -1,7 +1,7 @@
 # Notes
 
 ## Open questions about the spec
-- **Should a misspelled name in travel.csv be refused?** It's taken for a junction, with no warning. If that row gave a slower way back, the trip is planned with the quicker time, and could really run past dawn. Refusing dead ends would catch it, but would also refuse roads to orchards with no contract this year.
+None.
 
 ## Rules that must always hold
 1. Colonies from a quarantined yard never share a truck or a site with colonies from another yard. On a night when a yard is quarantined, no truck carries both that yard's hives and another yard's, at once or in turn.
@@ -12,6 +12,7 @@
 6. A contract is called covered only if enough hives stay for its whole window. Otherwise I'm told the shortfall and what blocked it. Each reason is true, and the reasons account for every hive.
 7. No hive is brought to another yard whose quarantine is running or still to come.
 8. No hive is in an orchard but for a bloom that it serves, give or take days_early and days_late, and every hive ends the season in a yard.
+9. I'm warned of every dead end in travel.csv, and of no other name.
 
 ## Other rules that a user would notice
 - A bloom runs from dawn on its first day to dusk on its last. Hives may arrive the night before, and leave the night after.

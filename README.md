@@ -36,6 +36,16 @@ The folder holds seven CSV files, each with a first line that names its columns.
 | nights.csv | from, dusk, dawn | Each row lasts until the next. The first is the first night on which anything can move. |
 | limits.csv | rest_nights, max_moves, days_early, days_late | One row: the whole nights that a hive stays put between moves, its most moves in the season, and the days that it may stand in an orchard before and after the bloom. |
 
+### Misspelled names in travel.csv
+
+A name that's neither a yard nor an orchard is a dead end if travel.csv joins it to only one other place, by one row or two. Each gets a line on standard error, with the line number and the spelling of its first appearance, and in that order:
+
+    hiveplan: travel.csv: line 3: warning: Hmoe is a dead end, and isn't a yard or an orchard
+
+If it's a road to an orchard with no contract this year, there's nothing to do. If it's a misspelling, mend it before you use the plan: the row may have given a slower way back, and the real trip could run past dawn. A warning changes neither the plan nor the exit code, and input that's refused gets only its mistake.
+
+A name that's misspelled the same way in rows to two places still passes for a junction, with no warning.
+
 ### When the clocks go forward
 
 The program doesn't know that clocks change, and that night is an hour shorter than it looks. So give it a row of its own in nights.csv, with both dusk and dawn on the old time, and begin the new time with a row for the next night. If the clocks go forward early on 2027-03-14, and dawn that day is at 06:30 by the new time:
@@ -69,6 +79,6 @@ The search isn't proved. Its plan is **checked on every run** (src/rules.stet), 
 
 It's also proved (src/blockers.stet) that the counts in a shortfall's reasons add up to the hives that, in the search's own records, don't serve that contract.
 
-The proofs begin after the files are read and the drive times are worked out, and they stop before anything is printed. So these are **only tested**: reading the files, the drive times, that the search's plan passes the check and is a good one, that each reason for a shortfall is true, and printing.
+The proofs begin after the files are read and the drive times are worked out, and they stop before anything is printed. So these are **only tested**: reading the files, the warnings of dead ends, the drive times, that the search's plan passes the check and is a good one, that each reason for a shortfall is true, and printing.
 
 The largest test (src/report.tests) plans 4,000 random seasons: on a straight road, in two valleys a day apart, and on networks with loops, junctions, slower ways back, sites with no road and quarantines with no end. It reads back what's printed and replays it hive by hive, including the empty drives, the directions, the "(quarantined)" marks and the hive numbers under COVERAGE. A shortfall has to account for every hive, with the reason that a slow model finds by trying every move on every night (src/lone_hive.tests). Those seasons are small: up to 33 hives, 8 contracts and 3 trucks, over two months.

@@ -4,7 +4,7 @@ import time
 import unicode
 import ./calendar { Hours, NightTime, Span, far_future }
 import ./roads { Road, Roads }
-import ./season { Contract, Count, Limits, PositiveCount, Season, Site, SiteId, Truck }
+import ./season { Contract, Count, Junction, Limits, PositiveCount, Season, Site, SiteId, Truck }
 
 // Each of these is a file, such as yards.csv.
 pub type Sheet = yards | quarantines | contracts | trucks | travel | nights | limits
@@ -63,6 +63,14 @@ pub fn read_season<E>(text_of: fn(Sheet) -> Text fails E) -> Season {
 }
 
 fn each_row<Row: csv.Csv + Owned>(sheet: Sheet, text: Str, handle: fn(Row) fails RowError) {
+  each_row_and_line<Row>(sheet, text, (row, _) => handle(row))
+}
+
+fn each_row_and_line<Row: csv.Csv + Owned>(
+  sheet: Sheet,
+  text: Str,
+  handle: fn(Row, Int) fails RowError,
+) {
   {
     var reader = csv.named_reader(text, ',')
     reader.rename_columns(name => name.trim().lower_ascii())
@@ -78,7 +86,7 @@ fn each_row<Row: csv.Csv + Owned>(sheet: Sheet, text: Str, handle: fn(Row) fails
         fail InputError { sheet, message: "line {e.line}: {e.column}: {e.message}" }
       }
 
-      handle(row) catch e {
+      handle(row, reader.line) catch e {
         fail InputError { sheet, message: "line {reader.line}: {e.message}" }
       }
     }
@@ -162,29 +170,37 @@ fn read_trucks(text: Str, sites: [Site]) -> List<Truck> {
 }
 
 // Also returns the names that are neither yards nor orchards, which are junctions.
-fn read_travel(text: Str, sites: [Site]) -> (Roads, List<Text>) {
-  var places = Map<Text, Int>(), junctions = List<Text>()
+fn read_travel(text: Str, sites: [Site]) -> (Roads, List<Junction>) {
+  var places = Map<Text, Int>(), junctions = List<Junction>()
   for at, site in sites { places[unicode.name_key(site.name)] = at }
 
   var listed = List<Road>(), directions = Set<(Int, Int)>()
-  each_row<TravelRow>(:travel, text, row => {
-    from = number_place(row.from, edit places, edit junctions)
-    to = number_place(row.to, edit places, edit junctions)
+  each_row_and_line<TravelRow>(:travel, text, (row, line) => {
+    from = number_place(row.from, line, edit places, edit junctions)
+    to = number_place(row.to, line, edit places, edit junctions)
     if from == to { fail RowError { message: "from and to are the same place" } }
     if not directions.add((from, to)) {
       fail RowError { message: "{row.from} to {row.to} is listed twice" }
     }
 
     listed.push(Road { from, to, minutes: u32(row.minutes) })
+    for (place, neighbor) in [(from, to), (to, from)] {
+      if place >= sites.size { junctions[place - sites.size].neighbors.add(neighbor) }
+    }
   })
 
   (Roads(sites.size, places.size, listed), junctions)
 }
 
-fn number_place(name: Str, edit places: Map<Text, Int>, edit junctions: List<Text>) -> Int {
+fn number_place(
+  name: Str,
+  line: Int,
+  edit places: Map<Text, Int>,
+  edit junctions: List<Junction>,
+) -> Int {
   unused = places.size
   number = places.get_or_insert(unicode.name_key(name), unused)
-  if number == unused { junctions.push(name) }
+  if number == unused { junctions.push(Junction { name, line }) }
   number
 }
 

@@ -7,7 +7,8 @@ fn refusal(sample: Sample) -> Text {
 
 test "names match whatever their case and the spaces around them" {
   season = Sample { travel: " HOME , Fork,20;fork,grove,25;,," }.season()
-  expect season.sites.map(site => site.name) == ["Home", "Grove"] and season.junctions == ["Fork"]
+  expect season.sites.map(site => site.name) == ["Home", "Grove"]
+  expect season.junctions.map(junction => junction.name) == ["Fork"]
   expect season.drive_minutes(SiteId(1), SiteId(0)) == 45
 }
 

@@ -29,6 +29,12 @@ fn main() -> u8 {
     return io.report(2, "hiveplan: {system.unquoted_line(message)}")
   }
 
+  for junction in season.junctions {
+    if not junction.is_dead_end() { continue }
+    warning = "{junction.name} is a dead end, and isn't a yard or an orchard"
+    io.print_error("hiveplan: travel.csv: line {junction.line}: warning: {warning}")
+  }
+
   draft = planner.plan(season)
   approved = rules.approve(season, draft.plan()) else panic("the planner broke a rule")
   var shortfalls = Map<ContractId, Blockers>()

@@ -20,6 +20,13 @@ pub data Site {
   quarantines: List<Span> = [],  // the days of each
 }
 
+// A place in travel.csv that's neither a yard nor an orchard, as it first appears there.
+// `neighbors` are the places that rows join it to, by their numbers in `Season.roads`.
+pub data Junction { name: Text, line: Int, neighbors: Set<Int> = Set() }
+
+// No trip can pass through a dead end, so its name may be a misspelling.
+pub fn Junction.is_dead_end(self) -> Bool { @neighbors.size == 1 }
+
 pub data Truck {
   name: Text,
   capacity: PositiveCount,
@@ -41,7 +48,7 @@ pub Limits is csv.Csv
 
 pub data Season {
   sites: List<Site>,
-  junctions: List<Text>,  // `roads` numbers these after the sites
+  junctions: List<Junction>,  // `roads` numbers these after the sites
   roads: Roads,
   trucks: List<Truck>,
   contracts: List<Contract>,  // the most important first
@@ -86,5 +93,5 @@ pub fn Season.hive_count(self) -> Int { @sites.sum(site => Int(site.hives)) }
 
 // The name of a site or a junction, by its number in `roads`.
 pub fn Season.place_name(self, place: Int) -> Text {
-  if place < @sites.size { @sites[place].name } else { @junctions[place - @sites.size] }
+  if place < @sites.size { @sites[place].name } else { @junctions[place - @sites.size].name }
 }
