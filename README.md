@@ -57,7 +57,7 @@ All of that night's times are printed on the old time, so tell the crew to chang
 
 ## How good the plan is
 
-The search is greedy. It takes the contracts by priority, and when one is short, it retries that one and the more important ones in other orders. In a season with quarantines, it then tries them on as few trucks a night as it can, to leave a truck for the hives that must be kept apart. It may miss a better plan, so a shortfall says what's in the way in this plan, and not that no plan exists. Each trip has one pickup and one drop.
+The search is greedy. It takes the contracts by priority, and when one is short, it retries that one and the more important ones in other orders. In a season with quarantines, it then tries them again with each load on a truck that's already out that night, where one has time, to leave a truck for the hives that must be kept apart. It may miss a better plan, so a shortfall says what's in the way in this plan, and not that no plan exists. Each trip has one pickup and one drop.
 
 A season of 90,000 hives, 800 contracts and 30 trucks takes about a second. It's slower when hundreds of contracts are short: with 4 trucks, it takes about 25 seconds. Many yards add to that, and one truck for 300 yards can take a minute.
 
