@@ -1,7 +1,8 @@
 # Notes
 
 ## Open questions about the spec
-None.
+- Should quarantined hives still leave in mid-bloom if that can't shorten the breach, because the other yard's hives go first or the quarantine ends first? For now they do, as the ticket says, even though it costs their contract.
+- Should healthy hives be taken from a site where quarantined ones have no way out? For now they aren't, and only the quarantined ones are named in the alert.
 
 ## Rules that must always hold
 1. Colonies from a quarantined yard never share a truck or a site with colonies from another yard. On a night when a yard is quarantined, no truck carries both that yard's hives and another yard's, at once or in turn.
@@ -13,6 +14,9 @@ None.
 7. No hive is brought to another yard whose quarantine is running or still to come.
 8. No hive is in an orchard but for a bloom that it serves, give or take days_early and days_late, and every hive ends the season in a yard.
 9. I'm warned of every dead end in travel.csv, and of no other name.
+10. A replan never changes the past: every hive and truck goes on from where moves.csv leaves it.
+11. In a replan, every new trip keeps every rule, and none brings together hives that a quarantine keeps apart. What's driven is fact, even if it broke a rule.
+12. A plan breaks a rule (1 or 8) only by leaving hives where moves.csv put them. I'm alerted to each such breach, and to no other.
 
 ## Other rules that a user would notice
 - A bloom runs from dawn on its first day to dusk on its last. Hives may arrive the night before, and leave the night after.
@@ -20,8 +24,8 @@ None.
 - A drive that's too long for one night may be broken at a yard. Each leg is a move, with the usual rest between.
 - When a truck has to drive for longer than the daylight lasts, it may have time for trips that the search fails to book together. The shortfall says so.
 - Contracts that can be covered come first. The short ones then get the hives that are left, in order of priority. They get them sooner if that covers one of them after all.
-- No number of lesser contracts outweighs a more important one, so adding lesser ones doesn't cost it its cover. With more than 20 contracts, there may be an exception for one that only leftovers would cover.
-- A shortfall gives one reason for each hive that doesn't serve the contract. A hive with other work during the bloom is listed under the earliest such contract. Any other gets the first of these that would stop it, going alone: no road to the orchard, too early a bloom, no truck, no road from a truck's base, the night's length, rest_nights, max_moves, a quarantine at a site, the trucks' room and time, and a quarantine on the trucks that have both. Other hives keep their trucks and nights. If none of those stops it, I'm told that the search didn't fit its trips in.
+- Apart from hives that a replan finds in place, no number of lesser contracts outweighs a more important one, so adding lesser ones doesn't cost it its cover. With more than 20 contracts, there may be an exception for one that only leftovers would cover.
+- A shortfall gives one reason for each hive that doesn't serve the contract. A hive with other work during the bloom is listed under the earliest such contract. Any other gets the first of these that would stop it, going alone: no road to the orchard, too early a bloom, a bloom that it has already missed part of, no truck, no road from a truck's base, the night's length, rest_nights, max_moves, a quarantine at a site, the trucks' room and time, and a quarantine on the trucks that have both. Other hives keep their trucks and nights. If none of those stops it, I'm told that the search didn't fit its trips in.
 - Colonies are "from" the yard where they start the season, wherever they are when its quarantine begins.
 - Quarantined colonies may leave their yard, and can fill a contract by themselves. If the law forbids moving them, list that yard with 0 hives.
 - Quarantined colonies may stand in a healthy yard while its own hives are away, and those may come back the night after they leave.
@@ -33,3 +37,10 @@ None.
 - Empty trucks may drive by day, and wait wherever they last unloaded. Drivers' hours, and the room in a yard, have no limit.
 - Clocks are taken never to change, so a trip can end an hour after dawn on the night when they go forward, unless nights.csv has the row that README.md describes.
 - No name is both a yard and an orchard. Numbers may be as large as a billion.
+- A row of moves.csv that's dated on or after the `--from` night is ignored whatever it names, but it still needs a date and the right number of cells.
+- A name from travel.csv that's in a row that counts is an orchard, so it gets no warning as a dead end.
+- A bloom has begun if its first day is the `--from` date or earlier. It's due if its first day is at most days_early after that date.
+- If hives in place could count toward either of two blooms, one that has begun comes before one that's due. Hives beyond a contract's need have no contract to serve.
+- Hives that would break a quarantine get the trucks before hives that would overstay. Hives that can't leave until a bloom is over count toward it.
+- Hives that leave a site on a night when a quarantine binds were there on that night, so they get an alert.
+- `--csv` writes the rows that count with their names spelled as in the other files, and their hives in order. Its exit code and its alerts are the report's.
