@@ -1,13 +1,19 @@
 // Turns the text of a season's CSV files into a Season, or says what's wrong and where.
+part moves
+
 import csv
 import time
 import unicode
-import ./calendar { Hours, NightTime, Span, far_future }
+import ./calendar { Hours, NightTime, Span, far_future, far_past }
+import ./history
 import ./roads { Road, Roads }
-import ./season { Contract, Count, Junction, Limits, PositiveCount, Season, Site, SiteId, Truck }
+import ./season {
+  Contract, Count, HiveRange, Junction, Limits, PositiveCount, Season, Shipment, Site, SiteId,
+  Truck, TruckId,
+}
 
 // Each of these is a file, such as yards.csv.
-pub type Sheet = yards | quarantines | contracts | trucks | travel | nights | limits
+pub type Sheet = yards | quarantines | contracts | trucks | travel | nights | limits | moves
 
 pub fn Sheet.file_name(self) -> Text { "{@name}.csv" }
 
@@ -51,15 +57,26 @@ NightRow is csv.Csv
 ContractRow is csv.Csv
 TruckRow is csv.Csv
 
-pub fn read_season<E>(text_of: fn(Sheet) -> Text fails E) -> Season {
+// moves.csv is only read if there's a night to replan from.
+pub fn read_season<E>(text_of: fn(Sheet) -> Text fails E, from: Int? = none) -> Season {
   var sites = read_yards(text_of(:yards))
   read_quarantines(text_of(:quarantines), edit sites)
   contracts = read_contracts(text_of(:contracts), edit sites)
   trucks = read_trucks(text_of(:trucks), sites)
-  (roads, junctions) = read_travel(text_of(:travel), sites)
+  travel = text_of(:travel)
+  var network = read_travel(travel, sites)
   hours = read_nights(text_of(:nights))
   limits = read_limits(text_of(:limits))
-  Season { sites, junctions, roads, trucks, contracts, hours, limits }
+  rows = if from is some(night) { read_move_rows(text_of(:moves), night) } else { [] }
+
+  // Sites are numbered before junctions, so the roads change with them.
+  if add_former_orchards(rows, network.1, edit sites) { network = read_travel(travel, sites) }
+  (roads, junctions) = network
+  driven = read_shipments(rows, sites, trucks)
+  cohorts = history.cohorts(sites, driven) catch e { fail move_error(rows[e.row].line, e.message) }
+
+  from_night = from else far_past
+  Season { sites, junctions, roads, trucks, contracts, hours, limits, from_night, driven, cohorts }
 }
 
 fn each_row<Row: csv.Csv + Owned>(sheet: Sheet, text: Str, handle: fn(Row) fails RowError) {

@@ -80,14 +80,98 @@ test "a quarantine with no header above it isn't mistaken for the header" {
 }
 
 test "a damaged file is read or refused, with no panic" (damaged: Sheet, position: u8, byte: u8) {
-  sample = Sample { quarantines: "Home,2027-03-05,2027-03-06" }
+  moves = `2027-03-09,Flatbed,Home,Grove,"Home 1-20, Home 70"`
+  sample = Sample { quarantines: "Home,2027-03-05,2027-03-06", moves }
   var bytes = sample.text_of(damaged).into_bytes()
   bytes[Int(position) % bytes.size] = byte
-  _ = read_season(sheet => if sheet == damaged {
-    bytes.utf8_lossy()
-  } else {
-    sample.text_of(sheet)
-  }) catch e {
+  _ = read_season(
+    sheet => if sheet == damaged { bytes.utf8_lossy() } else { sample.text_of(sheet) },
+    from: march(15),
+  ) catch e {
     expect not e.message.is_empty()
   }
+}
+
+fn after(moves: Str) -> Sample {
+  Sample {
+    yards: "Home,100;Creek,40",
+    travel: "Home,Grove,60;Grove,Hill,30;Hill,Fork,5",
+    moves,
+    from: "2027-03-15",
+  }
+}
+
+// Each cohort as its numbers, and then its moves by day of March.
+fn pasts(sample: Sample) -> List<Text> {
+  season = sample.season()
+  season.cohorts.map(cohort => {
+    numbers = cohort.numbers.map(range => "{range.first}-{range.last}")
+    moves = cohort.past.map(move => "{season.sites[move.to].name} {move.night - march(0)}")
+    ([season.sites[cohort.yard].name] + numbers + moves).join(" ")
+  })
+}
+
+test "moves count in order of night, and hives with the same past are kept together" {
+  moves = [
+    "2027-03-12,flatbed,grove,CREEK,home 7",
+    `2027-03-09,Flatbed,Home,Grove," Home 61-100 ,Home  1-20"`,
+  ].join(";")
+  expect pasts(after(moves))
+    == ["Home 1-6 8-20 61-100 Grove 9", "Home 7-7 Grove 9 Creek 12", "Home 21-60", "Creek 1-40"]
+}
+
+test "a row from the --from night on is ignored, whatever it names" {
+  sample = after(each("2027-03-15,Flatbed,Home,Hill,Home 1", "2027-03-16,Sold,Gone,,many"))
+  season = sample.season()
+  expect season.driven.is_empty() and season.sites == after("").season().sites
+}
+
+test "a place that's known only from travel.csv is an orchard" {
+  season = after("2027-03-09,Flatbed,Home,HILL,Home 1").season()
+  expect season.sites[3] == Site { name: "Hill", kind: :orchard }
+  expect season.junctions.map(junction => junction.name) == ["Fork"]
+  expect season.drive_minutes(SiteId(3), SiteId(0)) == 90
+}
+
+test "a yard's name may have commas and numbers in it" {
+  expect pasts(Sample {
+    ..after(
+      `2027-03-09,Flatbed,Home,Grove,Home 1;2027-03-09,Flatbed,"Home 2, east",Home,"Home 2, east 3-4, Home 2, east 6"`
+    ),
+    yards: `Home,2;"Home 2, east",6`,
+  }) == ["Home 1-1 Grove 9", "Home 2-2", "Home 2, east 1-2 5-5", "Home 2, east 3-4 6-6 Home 9"]
+}
+
+test "a load that can't have been driven is refused, with its line" {
+  malformed = "hives: must be yards and numbers, such as Home 1-20, Creek 7"
+  cases: List<(Text, Text)> = [
+    ("Ford,Home,Grove,Home 50", "Ford isn't in trucks.csv"),
+    ("Flatbed,Home,Vale,Home 50", "Vale isn't in yards.csv, contracts.csv or travel.csv"),
+    ("Flatbed,,Grove,Home 50", "from: must be a name, with no control characters"),
+    ("Flatbed,Home,home,Home 50", "from and to are the same place"),
+    ("Flatbed,Home,Grove,Grove 1", "Grove isn't in yards.csv"),
+    ("Flatbed,Home,Grove,Hmoe 1", "Hmoe isn't in yards.csv"),
+    ("Flatbed,Home,Grove,Home 0-50", "Home has no hive 0"),
+    ("Flatbed,Home,Grove,Home 50-101", "Home has no hive 101"),
+    ("Flatbed,Home,Grove,", malformed),
+    ("Flatbed,Home,Grove,Home", malformed),
+    ("Flatbed,Home,Grove,Home 60-50", malformed),
+    ("Flatbed,Home,Grove,Home 50-99999999999999999999", malformed),
+    (`Flatbed,Home,Grove,"Home 50,"`, malformed),
+    (`Flatbed,Home,Grove,"Home 50-60, Home 60"`, "Home 60 moves twice in one night"),
+    ("Flatbed,Grove,Hill,Home 20", "Home 20 moves twice in one night"),
+    ("Flatbed,Grove,Hill,Home 21", "Home 21 is at Home, not at Grove"),
+  ]
+  for (row, mistake) in cases {
+    expect refusal(after("2027-03-09,Flatbed,Home,Grove,Home 1-20;;2027-03-09,{row}"))
+      == "moves.csv: line 4: {mistake}"
+  }
+
+  row = each("soon,Flatbed,Home,Grove,Home 1", "2027-03-09,Flatbed,Home,Grove,Home 1, Home 3")
+  expect refusal(after(row)).starts_with("moves.csv: line 2: ")
+}
+
+test "the line is the file's, even if the rows are out of order" {
+  moves = "2027-03-12,Flatbed,Home,Hill,Home 5;2027-03-09,Flatbed,Home,Grove,Home 1-20"
+  expect refusal(after(moves)) == "moves.csv: line 2: Home 5 is at Grove, not at Home"
 }

@@ -1,19 +1,21 @@
-// hiveplan FOLDER
+// hiveplan FOLDER [--csv]
 //
 // Exits with 0 if every contract is covered, 1 if some are short, and 2 if the input is wrong.
 import cli
 import io
 import system
-import ./blockers { Blockers }
+import ./blockers
 import ./input
 import ./planner
 import ./report
 import ./rules
-import ./season { ContractId }
 
 // Plans nightly truck moves to cover pollination contracts. FOLDER holds yards.csv,
 // quarantines.csv, contracts.csv, trucks.csv, travel.csv, nights.csv and limits.csv.
-data Options { folder: cli.File }
+data Options {
+  folder: cli.File,
+  csv: Bool,  // print the loads in the form of moves.csv, in place of the report
+}
 
 Options is cli.Cli { folder as "FOLDER" }
 
@@ -37,14 +39,16 @@ fn main() -> u8 {
 
   draft = planner.plan(season)
   approved = rules.approve(season, draft.plan()) else panic("the planner broke a rule")
-  var shortfalls = Map<ContractId, Blockers>()
-  for id: ContractId, _ in season.contracts {
-    if approved.shortfall(id) > 0 { shortfalls[id] = blockers.explain(season, draft, id) }
+  short = season.contract_ids().filter(id => approved.shortfall(id) > 0)
+  output = if options.csv {
+    report.moves_csv(approved)
+  } else {
+    report.text(approved, Map.of(short, id => (id, blockers.explain(season, draft, id))))
   }
 
-  io.write_stdout(report.text(approved, shortfalls)) catch e {
+  io.write_stdout(output) catch e {
     return io.report(3, "hiveplan: the output is incomplete: {e}")
   }
 
-  if shortfalls.is_empty() { 0 } else { 1 }
+  if short.is_empty() { 0 } else { 1 }
 }

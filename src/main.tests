@@ -379,3 +379,27 @@ test "a missing file of quarantines isn't taken to mean that there are none" wit
     expect run_command("season") == CommandResult { exit_code: 2, stderr }
   }, without: :quarantines)
 }
+
+test "--csv prints the loads truck by truck, and exits as the report does" with scenarios {
+  stdout = """
+    night,truck,from,to,hives
+    2027-03-09,Flatbed,"Home, east",Grove,"Home, east 1-40"
+    2027-03-09,Flatbed,"Home, east",Grove,"Home, east 41-100"
+    2027-03-09,Isuzu,Creek,Grove,Creek 1
+    2027-03-20,Flatbed,Grove,"Home, east","Home, east 1-40"
+    2027-03-20,Flatbed,Grove,"Home, east","Home, east 41-100"
+    2027-03-20,Flatbed,Grove,Creek,Creek 1
+
+    """
+  (hives, exit_code) = each((101, 0), (102, 1))
+  sample = Sample {
+    yards: `"Home, east",100;Creek,1`,
+    contracts: "Almonds,Grove,2027-03-10,2027-03-20,{hives},1",
+    trucks: `Flatbed,60,"Home, east",30,30;Isuzu,1,Creek,30,30`,
+    travel: `"Home, east",Grove,60;Creek,Grove,90`,
+  }
+
+  with_season(sample, () => {
+    expect run_command("season --csv") == CommandResult { exit_code, stdout }
+  })
+}

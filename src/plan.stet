@@ -1,6 +1,6 @@
 // What the trucks and the hives do in a season.
 import ./calendar { Span, far_future, far_past }
-import ./season { ContractId, PositiveCount, SiteId, TruckId }
+import ./season { ContractId, HiveRange, PositiveCount, SiteId, TruckId }
 
 // One load. Loading begins at the minute `start`, and unloading is over at `end`.
 pub data Trip { truck: TruckId, from: SiteId, to: SiteId, night: Int, start: Int, end: Int }
@@ -21,6 +21,10 @@ pub data Plan { trips: List<Trip>, lots: List<Lot> }
 pub data Stay { site: SiteId, nights: Span }
 
 pub fn Lot.last_hive(self) -> Int { @first_hive + @count - 1 }
+
+pub fn Lot.numbers(self) -> HiveRange {
+  HiveRange { yard: @yard, first: @first_hive, last: @last_hive() }
+}
 
 // Where the lot stands after this many of its trips.
 pub fn Lot.stay(self, trips_done: Size) -> Stay {

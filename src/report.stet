@@ -1,10 +1,11 @@
-// Writes an approved plan for people to read.
+// Writes an approved plan for people to read, or in the form of moves.csv.
+import csv
 import unicode
 import ./blockers { Blockers, Reason }
 import ./calendar { Span, clock_text, date_text }
-import ./plan { Lot, Trip }
+import ./plan { Trip }
 import ./rules { Approved }
-import ./season { ContractId, Season, SiteId, TruckId }
+import ./season { ContractId, HiveRange, Shipment, Season, SiteId, TruckId }
 
 // `shortfalls` explains each contract that isn't covered.
 pub fn text(approved: Approved, shortfalls: Map<ContractId, Blockers>) -> Text {
@@ -17,13 +18,42 @@ pub fn text(approved: Approved, shortfalls: Map<ContractId, Blockers>) -> Text {
   out + "\n{covered} covered, with {trips}.\n"
 }
 
+pub fn moves_csv(approved: Approved) -> Text {
+  season = approved.season
+  var out = "night,truck,from,to,hives\n"
+  for load in new_loads(approved) {
+    row: List<Text> = [
+      date_text(load.night),
+      season.trucks[load.truck].name,
+      season.sites[load.from].name,
+      season.sites[load.to].name,
+      hive_numbers(season, load.hives),
+    ]
+    csv.add_exact_row(edit out, row, ',', line_ending: :lf)
+  }
+
+  out
+}
+
+fn new_loads(approved: Approved) -> List<Shipment> {
+  in_schedule_order(approved.plan.trips).map(trip => {
+    hives = approved.plan.lots.filter(lot => lot.trips.has(trip)).map(lot => lot.numbers())
+    Shipment { night: trip.night, truck: trip.truck, from: trip.from, to: trip.to, hives }
+  })
+}
+
+fn in_schedule_order(trips: [Trip]) -> List<Trip> {
+  trips.sorted_by(trip => (trip.night, Int(trip.truck), trip.start))
+}
+
 fn schedule(approved: Approved) -> Text {
   season = approved.season
   if approved.plan.trips.is_empty() { return "\nNo hives move.\n" }
   var out = "", parked_at = SideTable<TruckId, SiteId>.filled_by(season.trucks, truck => truck.base)
-  for trips in approved.plan.trips.chunks_by(trip => trip.night) {
+  ordered = in_schedule_order(approved.plan.trips)
+  for trips in ordered.chunks_by(trip => trip.night) {
     var rows = List<List<Text>>()
-    for trip in trips.sorted_by(each => Int(each.truck)) {
+    for trip in trips {
       if parked_at[trip.truck] != trip.from {
         rows.push(empty_row(season, parked_at[trip.truck], trip))
       }
@@ -67,7 +97,8 @@ fn loaded_row(approved: Approved, trip: Trip) -> List<Text> {
     "{clock_text(trip.start)}-{clock_text(trip.end)}",
     way(season, trip.from, trip.to),
     hives_text(approved.plan.hives_on(trip)),
-    hive_numbers(season, lots) + if is_quarantined { " (quarantined)" } else { "" },
+    hive_numbers(season, lots.map(lot => lot.numbers()))
+      + if is_quarantined { " (quarantined)" } else { "" },
   ]
 }
 
@@ -79,17 +110,18 @@ fn way(season: Season, from: SiteId, to: SiteId) -> Text {
 }
 
 // Such as "Home 1-40, Home 61, Creek 1-20".
-fn hive_numbers(season: Season, lots: [Lot]) -> Text {
-  var runs = List<(SiteId, Int, Int)>()
-  for lot in lots {
-    if edit runs.last() is some(run) and run.0 == lot.yard and run.2 + 1 == lot.first_hive {
-      run.2 = lot.last_hive()
+fn hive_numbers(season: Season, ranges: [HiveRange]) -> Text {
+  var runs = List<HiveRange>()
+  for range in ranges {
+    if edit runs.last() is some(run) and run.yard == range.yard and run.last + 1 == range.first {
+      run.last = range.last
     } else {
-      runs.push((lot.yard, lot.first_hive, lot.last_hive()))
+      runs.push(range)
     }
   }
 
-  texts = runs.map(((yard, first, last)) => {
+  texts = runs.map(run => {
+    HiveRange { yard, first, last } = run
     name = season.sites[yard].name
     if first == last { "{name} {first}" } else { "{name} {first}-{last}" }
   })
@@ -106,6 +138,7 @@ fn coverage(approved: Approved) -> Text {
   ]
   for id: ContractId, contract in season.contracts {
     missing = approved.shortfall(id)
+    lots = approved.plan.lots.filter(lot => lot.contracts.has(id))
     rows.push([
       contract.name,
       season.sites[contract.orchard].name,
@@ -113,7 +146,7 @@ fn coverage(approved: Approved) -> Text {
       "{contract.hives}",
       "{approved.plan.hives_for(id)}",
       if missing == 0 { "covered" } else { "SHORT {missing}" },
-      hive_numbers(season, approved.plan.lots.filter(lot => lot.contracts.has(id))),
+      hive_numbers(season, lots.map(lot => lot.numbers())),
     ])
   }
 

@@ -11,6 +11,8 @@ pub data Sample {
   travel: Text = "Home,Grove,60",
   nights: Text = "2027-03-01,20:00,06:00",
   limits: Text = "2,6,3,3",
+  moves: Text = "",
+  from: Text? = none,  // the night to replan from
 }
 
 pub fn Sample.text_of(self, sheet: Sheet) -> Text {
@@ -22,12 +24,16 @@ pub fn Sample.text_of(self, sheet: Sheet) -> Text {
     :travel => "from,to,minutes;{@travel}"
     :nights => "from,dusk,dawn;{@nights}"
     :limits => "rest_nights,max_moves,days_early,days_late;{@limits}"
+    :moves => "night,truck,from,to,hives;{@moves}"
   }
 
   rows.replace(";", "\n")
 }
 
-pub fn Sample.season(self) -> Season { input.read_season(sheet => @text_of(sheet)) }
+pub fn Sample.season(self) -> Season {
+  from = @from.map(date => (time.Date.parse(date) else panic("a date")).day_number())
+  input.read_season(sheet => @text_of(sheet), from)
+}
 
 // The number of this day of March 2027. It may run over into the months around it.
 pub fn march(day: Int) -> Int {

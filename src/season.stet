@@ -10,6 +10,7 @@ pub type PositiveCount = Int where 1 <= it <= 1_000_000_000
 pub type SiteId = index of Season.sites
 pub type TruckId = index of Season.trucks
 pub type ContractId = index of Season.contracts
+pub type CohortId = index of Season.cohorts
 
 pub type SiteKind = yard | orchard
 
@@ -46,6 +47,20 @@ pub data Limits {
 
 pub Limits is csv.Csv
 
+// Such as Home 1-20. A yard's hives are numbered from 1.
+pub data HiveRange { yard: SiteId, first: Int, last: Int }
+
+// A row of moves.csv. Its hives are in order of yard and number.
+pub data Shipment { night: Int, truck: TruckId, from: SiteId, to: SiteId, hives: List<HiveRange> }
+
+// One of a hive's moves in moves.csv.
+pub data Move { night: Int, to: SiteId }
+
+// Hives of one yard with the same past. No load that was driven splits any of the ranges.
+pub data Cohort { yard: SiteId, numbers: List<HiveRange>, past: List<Move> }
+
+pub fn Cohort.hives(self) -> Int { @numbers.sum(range => range.last - range.first + 1) }
+
 pub data Season {
   sites: List<Site>,
   junctions: List<Junction>,  // `roads` numbers these after the sites
@@ -54,6 +69,9 @@ pub data Season {
   contracts: List<Contract>,  // the most important first
   hours: List<Hours>,         // in order of date, with no gaps
   limits: Limits,
+  from_night: Int,         // the `--from` night, or else `far_past`
+  driven: List<Shipment>,  // the loads before that night, in the order that they count
+  cohorts: List<Cohort>,   // what those loads did with each hive
 }
 
 pub fn Season.drive_minutes(self, from: SiteId, to: SiteId) -> Int? {
@@ -87,6 +105,10 @@ pub type Pool = quarantined(yard: SiteId) | healthy
 // The pool that this yard's hives keep to, if they're to be with others on all these nights.
 pub fn Season.pool_of(self, yard: SiteId, nights: Span) -> Pool {
   if @sites[yard].is_quarantined_on(nights) { :quarantined(yard) } else { :healthy }
+}
+
+pub fn Season.contract_ids(self) -> List<ContractId> {
+  List.filled_by(@contracts.size, at => ContractId(at))
 }
 
 pub fn Season.hive_count(self) -> Int { @sites.sum(site => Int(site.hives)) }
