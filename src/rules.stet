@@ -4,7 +4,7 @@ part guarantees
 
 import ./calendar { Span, far_future, far_past }
 import ./plan { Lot, Plan, Stay, Trip }
-import ./season { Contract, ContractId, Season, Site, SiteId, TruckId }
+import ./season { Contract, ContractId, Move, Season, Shipment, Site, SiteId, TruckId }
 
 // Only `approve` makes one of these, and only one of these can be printed.
 pub type Approved { pub readonly season: Season, pub readonly plan: Plan }
@@ -23,9 +23,45 @@ pub fn Approved.shortfall(self, id: ContractId) -> Int {
   max(@season.contracts[id].hives - @plan.hives_for(id), 0)
 }
 
+// A rule that's broken by hives that still stand where moves.csv put them.
+pub type Breach = quarantine | overstay
+
+pub fn Approved.breach(self, lot: Lot) -> Breach? {
+  stay = stay_from(@season.from_night, lot)
+  if stay.site == lot.yard { return none }
+  if @season.sites[stay.site].is_quarantined_on(stay.nights)
+      or exposes_others(@season, @plan, lot) {
+    return :quarantine
+  }
+
+  if @season.sites[stay.site].kind is :yard { return none }
+  spends_a_day = stay.nights.first < stay.nights.last
+  if lot.trips.is_empty() or (spends_a_day and not is_welcome_throughout(@season, lot, stay)) {
+    return :overstay
+  }
+
+  none
+}
+
+// What's left on this night of the stay that the plan finds the lot in.
+fn stay_from(night: Int, lot: Lot) -> Stay {
+  stay = lot.stay(0)
+  Stay { ..stay, nights: Span { ..stay.nights, first: night } }
+}
+
+fn exposes_others(season: Season, plan: Plan, lot: Lot) -> Bool {
+  yard = season.sites[lot.yard]
+  ours = stay_from(season.from_night, lot)
+  not yard.quarantines.is_empty() and plan.lots.any(other => {
+    other.yard != lot.yard and meet_in_quarantine(yard, ours, stay_from(season.from_night, other))
+  })
+}
+
+// A lot's first stay is let off the rules on sites, since no plan chose it. `breach` judges it.
 fn keeps_every_rule(season: Season, plan: Plan) -> Bool {
   hives_exist_once(season, plan)
     and leaves_no_hive_out(season, plan)
+    and plan.lots.all(lot => keeps_the_past(season, lot))
     and plan.lots.all(lot => journey_connects(plan, lot))
     and plan.lots.all(lot => rests_enough(season, lot))
     and plan.lots.all(lot => keeps_quarantine(season, plan, lot))
@@ -56,21 +92,48 @@ fn numbering_continues(season: Season, plan: Plan, yard: SiteId, hive: Int) -> B
     or plan.lots.any(lot => lot.yard == yard and lot.first_hive - 1 == hive)
 }
 
+// Each load in moves.csv carried all of the lot or none of it, and the lot's past is those that
+// did.
+fn keeps_the_past(season: Season, lot: Lot) -> Bool {
+  carried = season.driven.filter(load => carries(load, lot.yard, lot.first_hive))
+  lot.past == carried.map(load => Move { night: load.night, to: load.to })
+    and season.driven.all(load => not splits(load, lot))
+    and lot.past.all(move => move.night < season.from_night)
+}
+
+fn carries(load: Shipment, yard: SiteId, hive: Int) -> Bool {
+  load.hives.any(range => range.yard == yard and range.first <= hive <= range.last)
+}
+
+fn splits(load: Shipment, lot: Lot) -> Bool {
+  load.hives.any(range => {
+    range.yard == lot.yard
+      and (lot.first_hive < range.first <= lot.last_hive()
+        or lot.first_hive <= range.last < lot.last_hive())
+  })
+}
+
 // Each of a lot's trips is on the schedule, and collects the lot from where it is.
 fn journey_connects(plan: Plan, lot: Lot) -> Bool {
   every at, trip in lot.trips { plan.trips.has(trip) and trip.from == lot.stay(at).site }
 }
 
 fn rests_enough(season: Season, lot: Lot) -> Bool {
-  lot.trips.size <= season.limits.max_moves and every at, trip in lot.trips {
-    every earlier in 0..at {
-      trip.night - lot.trips[earlier].night > season.limits.rest_nights
-    }
+  every at, trip in lot.trips {
+    lot.past.size + lot.trips.size <= season.limits.max_moves
+      and lot.past.all(move => trip.night - move.night > season.limits.rest_nights)
+      and every earlier in 0..at {
+        trip.night - lot.trips[earlier].night > season.limits.rest_nights
+      }
   }
 }
 
 fn trips_fit_nights(season: Season, plan: Plan) -> Bool {
-  plan.trips.all(trip => is_long_enough(season, trip) and is_in_the_dark(season, trip))
+  plan.trips.all(trip => {
+    trip.night >= season.from_night
+      and is_long_enough(season, trip)
+      and is_in_the_dark(season, trip)
+  })
 }
 
 fn is_long_enough(season: Season, trip: Trip) -> Bool {
@@ -89,7 +152,7 @@ fn is_in_the_dark(season: Season, trip: Trip) -> Bool {
 
 fn trucks_arrive_in_time(season: Season, plan: Plan) -> Bool {
   every at, trip in plan.trips {
-    can_reach(season, season.trucks[trip.truck].base, season.first_minute(), trip)
+    can_reach(season, season.start_of(trip.truck), season.first_minute(), trip)
       and every earlier in 0..at { can_follow(season, plan.trips[earlier], trip) }
   }
 }
@@ -125,7 +188,8 @@ fn shares_no_truck(yard: Site, lot: Lot, other: Lot) -> Bool {
 fn keeps_apart(yard: Site, lot: Lot, other: Lot) -> Bool {
   every ours in 0..=lot.trips.size {
     every theirs in 0..=other.trips.size {
-      not meet_in_quarantine(yard, lot.stay(ours), other.stay(theirs))
+      (ours == 0 and theirs == 0)
+        or not meet_in_quarantine(yard, lot.stay(ours), other.stay(theirs))
     }
   }
 }
@@ -153,16 +217,18 @@ fn serves_its_contracts(season: Season, lot: Lot) -> Bool {
 }
 
 fn stays_for(lot: Lot, contract: Contract) -> Bool {
-  any at in 0..=lot.trips.size {
-    lot.stay(at).site == contract.orchard
-      and lot.stay(at).nights.covers(contract.days.touching_nights())
-  }
+  (any at in 0..=lot.trips.size { spans(lot.stay(at), contract) })
+    or any at in 0..lot.past.size { spans(lot.stay_before(at), contract) }
+}
+
+fn spans(stay: Stay, contract: Contract) -> Bool {
+  stay.site == contract.orchard and stay.nights.covers(contract.days.touching_nights())
 }
 
 fn leaves_orchards_in_time(season: Season, lot: Lot) -> Bool {
-  every at in 0..=lot.trips.size {
+  every at in 1..=lot.trips.size {
     season.sites[lot.stay(at).site].kind is :yard
-      or (0 < at < lot.trips.size and is_welcome_throughout(season, lot, lot.stay(at)))
+      or (at < lot.trips.size and is_welcome_throughout(season, lot, lot.stay(at)))
   }
 }
 

@@ -235,3 +235,94 @@ test "hives that are left in an orchard for good, however late they may stay" {
   plan.lots[1].trips.truncate(1)
   expect approve(Sample { ..tight(), limits: "10,2,0,1000000000" }.season(), plan) is none
 }
+
+// The good plan's first two trips have been driven.
+fn resumed() -> Sample {
+  moves = "2027-03-09,Flatbed,Creek,Grove,Creek 1-40;2027-03-09,Flatbed,Home,Grove,Home 1-60"
+  Sample { ..tight(), moves, from: "2027-03-20" }
+}
+
+fn good_replan() -> Plan {
+  var plan = good_plan()
+  plan.trips = plan.trips[2..]
+  for edit lot in plan.lots {
+    lot.trips = lot.trips[1..]
+    lot.past = [Move { night: march(9), to: grove }]
+  }
+
+  plan
+}
+
+// Each lot's breach, or none if the plan is refused.
+fn breaches(sample: Sample, plan: Plan = good_replan()) -> List<Breach?>? {
+  approved = try approve(sample.season(), plan)
+  plan.lots.map(lot => approved.breach(lot))
+}
+
+const no_breaches: List<Breach?> = [none, none]
+
+test "a replan that's exactly at every limit is approved" {
+  expect breaches(resumed()) == no_breaches
+}
+
+test "a replan that forgets a move, or makes one up" {
+  expect breaches(Sample { ..resumed(), from: "2027-03-09" }) is none
+  expect breaches(resumed(), good_plan()) is none
+  hives = each("Home 1-59", "Home 2-60")
+  expect breaches(Sample { ..resumed(), moves: resumed().moves.replace("Home 1-60", hives) })
+    is none
+}
+
+test "past moves count toward rest_nights and max_moves" {
+  expect breaches(Sample { ..resumed(), limits: each("11,2,0,0", "10,1,0,0") }) is none
+}
+
+test "a trip before the --from night" {
+  expect breaches(Sample { ..resumed(), from: "2027-03-21" }) is none
+}
+
+test "a truck that hasn't the time to come from where it last unloaded" {
+  var plan = good_replan()
+  plan.trips.truncate(1)
+  plan.lots[1].trips = []
+  plan.lots[1].contracts = []
+  plan.lots[1].past.push(Move { night: march(10), to: creek })
+  moves = "{resumed().moves};2027-03-10,Flatbed,Grove,Creek,Creek 1-40"
+  expect breaches(Sample { ..resumed(), moves }, plan) is none
+  expect breaches(Sample { ..resumed(), moves, from: "2027-03-19" }, plan) == no_breaches
+
+  // Nor does a finished stay count for a bloom that it cut short.
+  plan.lots[1].contracts = [ContractId(0)]
+  expect breaches(Sample { ..resumed(), moves, from: "2027-03-19" }, plan) is none
+}
+
+test "quarantined hives that are found with others are a breach, on a night that's still to come" {
+  sample = Sample { ..resumed(), from: "2027-03-15" }
+  expect breaches(Sample { ..sample, quarantines: "Creek,2027-03-10,2027-03-14" }) == no_breaches
+  broken: List<Breach?> = [none, :quarantine]
+  expect breaches(Sample { ..sample, quarantines: "Creek,2027-03-10,2027-03-15" }) == broken
+}
+
+test "hives that are left in an orchard are a breach, on a day that's still to come" {
+  var plan = good_replan()
+  plan.lots[1].contracts = []
+  overstay: List<Breach?> = [none, :overstay]
+  expect breaches(resumed(), plan) == no_breaches
+  expect breaches(Sample { ..resumed(), from: "2027-03-19" }, plan) == overstay
+
+  plan = good_replan()
+  plan.trips.truncate(1)
+  plan.lots[1].trips = []
+  expect breaches(Sample { ..resumed(), limits: "10,2,0,1000000000" }, plan) == overstay
+}
+
+test "a new trip may not bring hives to quarantined ones that were left behind" {
+  var plan = good_plan()
+  plan.trips = plan.lots[0].trips
+  plan.lots[1].trips = []
+  plan.lots[1].past = [Move { night: march(1), to: grove }]
+  moves = "2027-03-01,Flatbed,Creek,Grove,Creek 1-40"
+  sample = Sample { ..tight(), nights: "2027-03-01,20:00,01:00", moves, from: "2027-03-02" }
+  expect breaches(Sample { ..sample, quarantines: "Creek,2027-03-22," }, plan) is not none
+  expect breaches(Sample { ..sample, quarantines: "Creek,2027-03-12,2027-03-12" }, plan) is none
+}

@@ -78,11 +78,20 @@ pub fn Season.drive_minutes(self, from: SiteId, to: SiteId) -> Int? {
   @roads.minutes(Int(from), Int(to))
 }
 
-// The first night on which anything can move.
-pub fn Season.first_night(self) -> Int { @hours[0].nights.first }
+// The first night on which a trip can be planned.
+pub fn Season.first_night(self) -> Int { max(@hours[0].nights.first, @from_night) }
 
-// The first dusk, when every truck is at its base.
-pub fn Season.first_minute(self) -> Int { @hours[0].dusk_on(@hours[0].nights.first) }
+// Dusk on that night, when the trucks may set out.
+pub fn Season.first_minute(self) -> Int {
+  night = @first_night()
+  hours = @hours.first_where(each => each.nights.has(night)) else panic("the hours have no gaps")
+  hours.dusk_on(night)
+}
+
+// Where the truck sets out from.
+pub fn Season.start_of(self, truck: TruckId) -> SiteId {
+  @driven.last_where(load => load.truck == truck)?.to else @trucks[truck].base
+}
 
 // The time from the start of loading to the end of unloading.
 pub fn Truck.trip_minutes(self, drive_minutes: Int) -> Int {
