@@ -4,10 +4,16 @@ import ./fleet { Fleet, Haul, Offer, Ticket }
 import ./occupancy { Occupancy }
 import ./plan { Lot, Plan, Stay }
 import ./routes { Journey }
-import ./season { ContractId, Season, SiteId }
+import ./season { CohortId, ContractId, HiveRange, Season, SiteId }
 
-// Hives of one yard with the same contracts and tickets, both in order of date.
-pub data Group { yard: SiteId, hives: Int, contracts: List<ContractId>, tickets: List<Ticket> }
+// Hives of one cohort with the same contracts and tickets, both in order of date.
+pub data Group {
+  cohort: CohortId,
+  yard: SiteId,
+  hives: Int,
+  contracts: List<ContractId>,
+  tickets: List<Ticket>,
+}
 
 pub type Draft {
   pub readonly groups: List<Group>,
@@ -19,7 +25,7 @@ pub type Draft {
 // The fleet as it would be if some hives made this journey in place of their old one.
 data Rebooking { journey: Journey, fleet: Fleet, tickets: List<Ticket> }
 
-// Every hive stays at home.
+// Every hive stays where it is.
 pub fn Draft.new(season: Season, spares_trucks: Bool = false) -> Draft {
   var draft = Draft {
     groups: [],
@@ -28,10 +34,14 @@ pub fn Draft.new(season: Season, spares_trucks: Bool = false) -> Draft {
     sent: SideTable<ContractId, Int>.filled(season.contracts, 0),
   }
 
-  for yard: SiteId, site in season.sites {
-    if site.hives > 0 {
-      draft.add(Group { yard, hives: site.hives, contracts: [], tickets: [] })
-    }
+  for id: CohortId, cohort in season.cohorts {
+    draft.add(season, Group {
+      cohort: id,
+      yard: cohort.yard,
+      hives: cohort.hives(),
+      contracts: [],
+      tickets: [],
+    })
   }
 
   draft
@@ -50,24 +60,36 @@ pub fn Group.clash(self, season: Season, contract: ContractId) -> ContractId? {
 
 pub fn Group.journey_with(self, season: Season, contract: ContractId, hives: Int) -> Journey {
   contracts = (@contracts + [contract]).sorted_by(id => season.contracts[id].days.first)
-  Journey { yard: @yard, hives, contracts }
+  Journey { cohort: @cohort, hives, contracts, leaving: @leaving() }
+}
+
+// The night on which the hives leave where they stand, which is `far_future` if they don't.
+pub fn Group.leaving(self) -> Int { @tickets.first()?.night else far_future }
+
+pub fn Group.has_missed(self, season: Season, contract: ContractId) -> Bool {
+  wanted = season.contracts[contract]
+  season.has_begun(wanted) and not season.cohorts[@cohort].is_in_place_for(wanted)
 }
 
 // Sends as many of a group's hives as the contract needs and one truck can take, and returns
 // whether any went. Their whole season is routed afresh. No group changes its position.
 pub fn Draft.send_load(edit self, season: Season, position: Size, contract: ContractId) -> Bool {
   group = @groups[position]
-  largest_truck = season.trucks.max_by(truck => truck.capacity) else return false
-  most = min(min(group.hives, @shortfall(season, contract)), largest_truck.capacity)
-  Rebooking { journey, fleet, tickets } =
-    @largest_rebooking(season, group, contract, most) else return false
-
-  @fleet = fleet
-  @sent[contract] += journey.hives
-  @occupancy.add(group.yard, group.stays(), -journey.hives)
-  @groups[position].hives -= journey.hives
-  @add(Group { yard: journey.yard, hives: journey.hives, contracts: journey.contracts, tickets })
+  if group.has_missed(season, contract) { return false }
+  most = min(group.hives, @shortfall(season, contract))
+  journey = group.journey_with(season, contract, most)
+  rebooking = @largest_rebooking(season, group, journey) else return false
+  @reroute(season, position, rebooking)
   true
+}
+
+fn Draft.reroute(edit self, season: Season, position: Size, take rebooking: Rebooking) {
+  Rebooking { journey, fleet, tickets } = take rebooking
+  group = @groups[position]
+  @fleet = fleet
+  @count(season, group, -journey.hives)
+  @groups[position].hives -= journey.hives
+  @add(season, Group { ..group, hives: journey.hives, contracts: journey.contracts, tickets })
 }
 
 // The fleet as it would be if this many of the group's hives gave up their trips.
@@ -79,13 +101,20 @@ pub fn Draft.fleet_without(self, season: Season, group: Group, hives: Int) -> Fl
 
 pub fn Draft.drop_empty_groups(edit self) { @groups.retain(group => group.hives > 0) }
 
-fn Draft.add(edit self, take group: Group) {
-  @occupancy.add(group.yard, group.stays(), group.hives)
+fn Draft.add(edit self, season: Season, take group: Group) {
+  @count(season, group, group.hives)
   @groups.push(group)
 }
 
-fn Group.stays(self) -> List<Stay> {
-  var stays = List<Stay>(), site = @yard, first = far_past
+// Counts this many hives at the group's sites and toward its contracts, or discounts them.
+fn Draft.count(edit self, season: Season, group: Group, hives: Int) {
+  @occupancy.add(group.yard, group.stays(season), hives)
+  for contract in group.contracts { @sent[contract] += hives }
+}
+
+fn Group.stays(self, season: Season) -> List<Stay> {
+  cohort = season.cohorts[@cohort]
+  var stays = List<Stay>(), site = cohort.site(), first = cohort.since()
   for ticket in @tickets {
     stays.push(Stay { site, nights: Span { first, last: ticket.night } })
     site = ticket.to
@@ -95,20 +124,17 @@ fn Group.stays(self) -> List<Stay> {
   stays + [Stay { site, nights: Span { first, last: far_future } }]
 }
 
-fn Draft.largest_rebooking(
-  self,
-  season: Season,
-  group: Group,
-  contract: ContractId,
-  most: Int,
-) -> Rebooking? {
+// For as many of the journey's hives as can make it together.
+fn Draft.largest_rebooking(self, season: Season, group: Group, journey: Journey) -> Rebooking? {
+  largest_truck = try season.trucks.max_by(truck => truck.capacity)
+  most = min(journey.hives, largest_truck.capacity)
   if most == 0 { return none }
-  if @rebook(season, group, contract, most) is some(whole) { return whole }
+  if @rebook(season, group, Journey { ..journey, hives: most }) is some(whole) { return whole }
 
-  var best = try @rebook(season, group, contract, 1), too_many = most
+  var best = try @rebook(season, group, Journey { ..journey, hives: 1 }), too_many = most
   while too_many - best.journey.hives > 1 {
     hives = (best.journey.hives + too_many) / 2
-    if @rebook(season, group, contract, hives) is some(larger) {
+    if @rebook(season, group, Journey { ..journey, hives }) is some(larger) {
       best = larger
     } else {
       too_many = hives
@@ -118,15 +144,8 @@ fn Draft.largest_rebooking(
   best
 }
 
-fn Draft.rebook(
-  self,
-  season: Season,
-  group: Group,
-  contract: ContractId,
-  hives: Int,
-) -> Rebooking? {
-  var fleet = @fleet_without(season, group, hives)
-  journey = group.journey_with(season, contract, hives)
+fn Draft.rebook(self, season: Season, group: Group, take journey: Journey) -> Rebooking? {
+  var fleet = @fleet_without(season, group, journey.hives)
   hauls = try routes.find(season, fleet, @occupancy, journey)
 
   // Booking the last haul first shows how long each earlier one can be put off.
@@ -157,25 +176,37 @@ fn preferred_offer(season: Season, fleet: Fleet, haul: Haul) -> Offer? {
   none
 }
 
-// Numbers the hives, so that those that travel together tend to have consecutive numbers.
-pub fn Draft.plan(self) -> Plan {
-  var lots = List<Lot>(), next_hive = Map<SiteId, Int>()
-  for group in @groups.sorted_by(group => (Int(group.yard), @departures(group))) {
-    if group.hives == 0 { continue }
-    edit first_hive = next_hive.get_or_insert(group.yard, 1)
+// Deals out each cohort's numbers, so that hives that travel together tend to have consecutive
+// ones.
+pub fn Draft.plan(self, season: Season) -> Plan {
+  var unused = SideTable<CohortId, List<HiveRange>>.filled_by(
+    season.cohorts,
+    cohort => cohort.numbers.reversed(),
+  )
+  var lots = List<Lot>()
+  for group in @groups.sorted_by(group => (Int(group.cohort), @departures(group))) {
     trips = group.tickets.map(ticket => @fleet.trip_of(ticket))
-    lots.push(Lot {
-      yard: group.yard,
-      first_hive,
-      count: group.hives,
-      trips,
-      contracts: group.contracts,
-    })
+    past = season.cohorts[group.cohort].past
+    var hives = group.hives
+    while hives > 0 {
+      range = unused[group.cohort].pop() else panic("a cohort's groups add up to it")
+      count = min(hives, range.last - range.first + 1)
+      lots.push(Lot {
+        yard: group.yard,
+        first_hive: range.first,
+        count,
+        trips,
+        contracts: group.contracts,
+        past,
+      })
 
-    first_hive += group.hives
+      hives -= count
+      rest = HiveRange { ..range, first: range.first + count }
+      if rest.first <= rest.last { unused[group.cohort].push(rest) }
+    }
   }
 
-  Plan { trips: @fleet.trips(), lots }
+  Plan { trips: @fleet.trips(), lots: lots.sorted_by(lot => (Int(lot.yard), lot.first_hive)) }
 }
 
 fn Draft.departures(self, group: Group) -> List<(Int, Int)> {

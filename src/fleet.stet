@@ -37,6 +37,7 @@ fn Run.bars(self, season: Season, haul: Haul) -> Bool {
 // truck's runs on one night carry the same pool.
 pub type Fleet {
   schedules: SideTable<TruckId, List<Run>>,
+  starts: SideTable<TruckId, Parked>,
   spares_trucks: Bool,
   next_run_id: Int = 0,
 }
@@ -47,7 +48,16 @@ data Parked { site: SiteId, minute: Int }
 // A fleet that spares trucks would rather drive further than use one more truck in a night. That
 // leaves the others free for hives that a quarantine keeps apart.
 pub fn Fleet.new(season: Season, spares_trucks: Bool = false) -> Fleet {
-  Fleet { schedules: SideTable<TruckId, List<Run>>.filled(season.trucks, []), spares_trucks }
+  var starts = SideTable<TruckId, Parked>()
+  for truck: TruckId, _ in season.trucks {
+    starts.push(Parked { site: season.start_of(truck), minute: season.first_minute() })
+  }
+
+  Fleet {
+    schedules: SideTable<TruckId, List<Run>>.filled(season.trucks, []),
+    starts,
+    spares_trucks,
+  }
 }
 
 // The offer on the earliest night, and of those the one that adds the least driving. A fleet that
@@ -112,7 +122,7 @@ pub fn Fleet.can_call(self, season: Season, call: Haul) -> Bool {
 }
 
 fn Fleet.new_run_offer(self, season: Season, haul: Haul, truck: TruckId, position: Size) -> Offer? {
-  before = @parked_before(season, truck, position)
+  before = @parked_before(truck, position)
   nights = @unbarred_nights(season, haul, truck, position)
   trip = try earliest_trip(season, truck, before, haul.from, haul.to, nights)
   later_runs = @schedules[truck][position..]
@@ -158,7 +168,7 @@ pub fn Fleet.book(edit self, season: Season, haul: Haul, offer: Offer) -> Ticket
 
   Offer { night, truck, position, is_new, .. } = offer
   if is_new {
-    before = @parked_before(season, truck, position)
+    before = @parked_before(truck, position)
     trip = earliest_trip(season, truck, before, haul.from, haul.to, Span.only(night))
       else panic("an offer fits its night")
     pool = season.pool_of(haul.yard, Span.only(night))
@@ -198,7 +208,7 @@ fn Fleet.position_of(self, ticket: Ticket) -> Size {
 
 fn Fleet.retime_from(edit self, season: Season, truck: TruckId, first: Size) {
   for position in first..@schedules[truck].size {
-    before = @parked_before(season, truck, position)
+    before = @parked_before(truck, position)
     edit run = @schedules[truck][position]
     trip = retimed(season, before, run.trip) else panic("no change pushes a run past dawn")
     if trip == run.trip { return }
@@ -206,9 +216,8 @@ fn Fleet.retime_from(edit self, season: Season, truck: TruckId, first: Size) {
   }
 }
 
-fn Fleet.parked_before(self, season: Season, truck: TruckId, position: Size) -> Parked {
-  if position > 0 { return parked_after(@schedules[truck][position - 1].trip) }
-  Parked { site: season.trucks[truck].base, minute: season.first_minute() }
+fn Fleet.parked_before(self, truck: TruckId, position: Size) -> Parked {
+  if position > 0 { parked_after(@schedules[truck][position - 1].trip) } else { @starts[truck] }
 }
 
 fn parked_after(trip: Trip) -> Parked { Parked { site: trip.to, minute: trip.end } }

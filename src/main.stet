@@ -38,7 +38,7 @@ fn main() -> u8 {
   }
 
   draft = planner.plan(season)
-  approved = rules.approve(season, draft.plan()) else panic("the planner broke a rule")
+  approved = rules.approve(season, draft.plan(season)) else panic("the planner broke a rule")
   short = season.contract_ids().filter(id => approved.shortfall(id) > 0)
   output = if options.csv {
     report.moves_csv(approved)

@@ -32,3 +32,17 @@ test "a quarantine with no end closes its yard for good" {
   season = season_with("Creek,2027-03-12,")
   expect Occupancy(season).openings(season, home, creek).is_empty()
 }
+
+test "of two yards that meet, it's the quarantined one that ought to leave" {
+  season = season_with("Creek,2027-03-12,2027-03-25")
+  var occupancy = Occupancy(season)
+  for yard in [home, creek] {
+    occupancy.add(yard, [Stay { site: grove, nights: any_night }], 9)
+  }
+
+  expect occupancy.first_breach(season, creek, grove) == march(11)
+  expect occupancy.first_breach(season, home, grove) is none
+  expect occupancy.first_clash(season, home, grove, march(25)) == march(25)
+  expect occupancy.first_clash(season, home, grove, march(26)) is none
+  expect occupancy.first_breach(season, home, creek) == march(11)
+}

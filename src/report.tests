@@ -174,7 +174,7 @@ fn World.expect_sound(self, printed: Str) {
 fn printed_for(world: World) -> Text {
   season = world.sample().season()
   draft = planner.plan(season)
-  approved = rules.approve(season, draft.plan()) else panic("the planner broke a rule")
+  approved = rules.approve(season, draft.plan(season)) else panic("the planner broke a rule")
   var shortfalls = Map<ContractId, Blockers>()
   for id: ContractId, _ in season.contracts {
     if approved.shortfall(id) > 0 { shortfalls[id] = blockers.explain(season, draft, id) }

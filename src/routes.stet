@@ -1,24 +1,32 @@
-// Finds a way through the season for some hives: from their yard to each of their contracts in
-// turn, resting in yards where they have to, and at last back to a yard.
+// Finds a way through the season for some hives: from where they stand to each of their contracts
+// in turn, resting in yards where they have to, and at last back to a yard.
 //
 // It's an A* search for the fewest moves. Quarantines cut each site's nights into openings. Within
 // one opening, arriving sooner never rules anything out, so only the earliest arrival is explored.
 import ./calendar { Span, far_future, far_past }
 import ./fleet { Fleet, Haul }
 import ./occupancy { Occupancy }
-import ./season { Contract, ContractId, Season, SiteId }
+import ./season { Cohort, CohortId, Contract, ContractId, Season, SiteId }
 
 // What a route has to respect. A search that respects one of these respects all before it too.
 pub type Constraint = night_length | rest | move_limit | quarantine | trucks | truck_quarantine
 
-// The contracts are in order of date, and don't overlap.
-pub data Journey { yard: SiteId, hives: Int, contracts: List<ContractId> }
+// The contracts are in order of date, and don't overlap. The hives have missed no part of any.
+pub data Journey {
+  cohort: CohortId,
+  hives: Int,
+  contracts: List<ContractId>,
+  leaving: Int = far_future,   // the night on which their present route leaves where they stand
+  deadline: Int = far_future,  // the last night on which this one may
+}
 
 data Search {
   season: read Season,
   fleet: read Fleet,
   occupancy: read Occupancy,
-  journey: read Journey,
+  cohort: read Cohort,
+  hives: Int,
+  contracts: [ContractId],  // those that the hives have to travel to
   strictest: Constraint,
 }
 
@@ -41,7 +49,46 @@ pub fn find(
   journey: Journey,
   strictest: Constraint = :truck_quarantine,
 ) -> List<Haul>? {
-  Search { season, fleet, occupancy, journey, strictest }.run()
+  Journey { hives, contracts, leaving, deadline, .. } = journey
+  cohort = season.cohorts[journey.cohort]
+  search = Search { season, fleet, occupancy, cohort, hives, contracts, strictest }
+  (start, served) = search.first_stop(leaving, deadline)
+  Search { ..search, contracts: contracts[served..] }.run(start)
+}
+
+// The stay that the plan finds the hives in, and how many of their contracts they've served by its
+// end. It may break a rule until they're `leaving`, but a new route only prolongs it within them.
+fn Search.first_stop(self, leaving: Int, deadline: Int) -> (Stop, Size) {
+  site = @cohort.site()
+  var last = min(deadline, @last_night_for_quarantines(leaving))
+  var stay_until = @cohort.rested_on(@rest_nights()), welcome_until = leaving, served = 0
+  for id in @contracts {
+    contract = @season.contracts[id]
+    if contract.days.last > @cohort.since() {
+      welcome = @season.welcome_nights(contract)
+      may_stay_on = welcome.first <= welcome_until and contract.days.last <= last
+      if not (@cohort.is_in_place_for(contract) and may_stay_on) { break }
+      stay_until = max(stay_until, contract.days.last)
+      welcome_until = max(welcome_until, welcome.last)
+    }
+
+    served += 1
+  }
+
+  if @season.sites[site].kind is :orchard { last = min(last, welcome_until) }
+  nights = Span { first: far_past, last }
+  (Stop { site, nights, arrive_by: last, stay_until, served: 0 }, served)
+}
+
+// Hives that break a quarantine by staying are never kept longer, even if it's over by then.
+fn Search.last_night_for_quarantines(self, leaving: Int) -> Int {
+  if leaving == far_future or not @respects(:quarantine) { return far_future }
+  (yard, site) = (@cohort.yard, @cohort.site())
+  if @occupancy.first_breach(@season, yard, site) is some(night) and night <= leaving {
+    return leaving
+  }
+
+  @occupancy.first_clash(@season, yard, site, leaving + 1).map(night => night - 1) else far_future
 }
 
 fn Search.respects(self, constraint: Constraint) -> Bool { Int(constraint) <= Int(@strictest) }
@@ -55,28 +102,27 @@ fn Search.allows_moves(self, moves: Int) -> Bool {
 }
 
 fn Search.haul(self, from: SiteId, to: SiteId, nights: Span) -> Haul {
-  Journey { yard, hives, .. } = @journey
-  Haul { from, to, nights, yard, hives, heeds_quarantines: @respects(:truck_quarantine) }
+  heeds_quarantines = @respects(:truck_quarantine)
+  Haul { from, to, nights, yard: @cohort.yard, hives: @hives, heeds_quarantines }
 }
 
 // When moves or trucks are scarce most searches fail, so the quickest ways to fail come first.
-fn Search.run(self) -> List<Haul>? {
-  if not @allows_moves(@fewest_moves_from(@journey.yard, 0)) { return none }
+fn Search.run(self, start: Stop) -> List<Haul>? {
+  if @is_finish(start) { return [] }
+  if not @allows_moves(@cohort.past.size + @fewest_moves_from(start.site, 0)) { return none }
   orchards = try @orchard_stops()
   if @respects(:trucks) and not @trucks_can_call_at(orchards) { return none }
   yards = @yard_stops()
-  home = yards.first_where(stop => stop.site == @journey.yard and stop.nights.has(far_past))
-    else panic("hives may start in their own yard")
-  if not @has_ways_in_and_out(home, orchards, yards) { return none }
+  if not @has_ways_in_and_out(start, orchards, yards) { return none }
 
   var arrivals = List<Arrival>(), candidates = Heap<Candidate>(), soonest_free = Map<Stop, Int>()
   var arrival = Arrival {
-    stop: home,
+    stop: start,
     after: none,
-    moves: 0,
+    moves: @cohort.past.size,
     driving: 0,
     haul: none,
-    free_from: far_past,
+    free_from: start.stay_until,
   }
 
   while not @is_finish(arrival.stop) {
@@ -90,8 +136,13 @@ fn Search.run(self) -> List<Haul>? {
     }
 
     after = arrivals.size - 1
-    if orchards.get(served) is some(orchard) { @propose(arrivals, after, orchard, edit candidates) }
-    fewest_moves = arrival.moves + 1 + @fewest_moves_from(@journey.yard, served)
+
+    // `first_stop` has taken every contract that the hives may stay on for from the start.
+    if orchards.get(served) is some(orchard) and (after > 0 or orchard.site != start.site) {
+      @propose(arrivals, after, orchard, edit candidates)
+    }
+
+    fewest_moves = arrival.moves + 1 + @fewest_moves_from(@cohort.yard, served)
     if @allows_moves(fewest_moves) {
       rank = (fewest_moves, false, arrival.driving)
       Arrival { moves, driving, .. } = arrival
@@ -111,12 +162,12 @@ fn Search.run(self) -> List<Haul>? {
 }
 
 fn Search.is_finish(self, stop: Stop) -> Bool {
-  stop.served == @journey.contracts.size and stop.nights.has(far_future)
+  stop.served == @contracts.size and stop.nights.has(far_future)
 }
 
 fn Search.openings(self, site: SiteId) -> List<Span> {
   if not @respects(:quarantine) { return [Span { first: far_past, last: far_future }] }
-  @occupancy.openings(@season, @journey.yard, site)
+  @occupancy.openings(@season, @cohort.yard, site)
 }
 
 fn Search.yard_stops(self) -> List<Stop> {
@@ -134,7 +185,7 @@ fn Search.yard_stops(self) -> List<Stop> {
 // A stop for each contract, or none if a quarantine shuts the hives out of some of a bloom.
 fn Search.orchard_stops(self) -> List<Stop>? {
   var stops = List<Stop>()
-  for at, id in @journey.contracts {
+  for at, id in @contracts {
     contract = @season.contracts[id]
     bloom = contract.days.touching_nights()
     openings = @openings(contract.orchard)
@@ -172,9 +223,9 @@ fn Search.trucks_can_call_at(self, orchards: [Stop]) -> Bool {
 }
 
 // Looks at each orchard alone, so as to fail before trying every way of wandering among the yards.
-fn Search.has_ways_in_and_out(self, home: Stop, orchards: [Stop], yards: [Stop]) -> Bool {
+fn Search.has_ways_in_and_out(self, start: Stop, orchards: [Stop], yards: [Stop]) -> Bool {
   for at, stop in orchards {
-    previous = orchards.get(at - 1) else home
+    previous = orchards.get(at - 1) else start
     stay_until = max(previous.stay_until, @season.first_night()) + @rest_nights() + 1
     has_way_in =
       @can_go(previous, stop) or yards.any(yard => @can_go(Stop { ..yard, stay_until }, stop))
@@ -214,7 +265,7 @@ fn Search.propose(
   fewest_moves = moves + @fewest_moves_from(stop.site, stop.served)
   if not @allows_moves(fewest_moves) { return }
   driving = from.driving + drive
-  ends_away = @is_finish(stop) and stop.site != @journey.yard
+  ends_away = @is_finish(stop) and stop.site != @cohort.yard
   rank = (fewest_moves, ends_away, driving)
   candidates.push(Candidate { stop, after, moves, driving, rank }, ranks_before)
 }
@@ -231,8 +282,7 @@ fn Search.propose_yards(
   from = arrivals[after]
   served = from.stop.served
   rest = @rest_nights()
-  deadline =
-    @journey.contracts.get(served).map(id => @season.contracts[id].days.first - 1) else far_future
+  deadline = @contracts.get(served).map(id => @season.contracts[id].days.first - 1) else far_future
   free_from = max(from.free_from, @season.first_night()) + rest + 1
   for yard in yards {
     stop = Stop { ..yard, arrive_by: min(yard.arrive_by, deadline - rest - 1), served }
@@ -246,8 +296,8 @@ fn Search.propose_yards(
 // The moves still to make, at the least, from `start` once this many contracts have been served.
 fn Search.fewest_moves_from(self, start: SiteId, served: Size) -> Int {
   var site = start, moves = 0
-  for at in served..@journey.contracts.size {
-    orchard = @season.contracts[@journey.contracts[at]].orchard
+  for at in served..@contracts.size {
+    orchard = @season.contracts[@contracts[at]].orchard
     if @season.sites[site].kind is :orchard and @must_wait_in_a_yard_before(at) {
       moves += 2
     } else if orchard != site {
@@ -262,8 +312,9 @@ fn Search.fewest_moves_from(self, start: SiteId, served: Size) -> Int {
 
 // Whether the hives' welcome for the contract before this one runs out before this one's begins.
 fn Search.must_wait_in_a_yard_before(self, at: Size) -> Bool {
-  earlier = @season.contracts[@journey.contracts[at - 1]]
-  later = @season.contracts[@journey.contracts[at]]
+  later = @season.contracts[@contracts[at]]
+  if at == 0 { return later.orchard == @cohort.site() }
+  earlier = @season.contracts[@contracts[at - 1]]
   not @season.welcome_nights(earlier).overlaps(@season.welcome_nights(later))
 }
 

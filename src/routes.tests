@@ -1,10 +1,17 @@
 import ./samples { Sample, march }
 
 // The route of one of the first yard's hives through every contract, as sites and days of March.
-fn route(sample: Sample, strictest: Constraint = :truck_quarantine) -> Text? {
+// Their present route is `leaving` on that day.
+fn route(sample: Sample, strictest: Constraint = :truck_quarantine, leaving: Int? = none) -> Text? {
   season = sample.season()
   contracts = List.filled_by(season.contracts.size, at => ContractId(at))
-  journey = Journey { yard: SiteId(0), hives: 1, contracts }
+  journey = Journey {
+    cohort: CohortId(0),
+    hives: 1,
+    contracts,
+    leaving: leaving.map(day => march(day)) else far_future,
+  }
+
   hauls = try find(season, Fleet(season), Occupancy(season), journey, strictest)
   hauls.map(haul => "{season.sites[haul.to].name} {haul.nights.first - march(0)}").join(", ")
 }
@@ -52,4 +59,26 @@ test "a constraint only stops a search that respects it" {
 test "hives have to arrive before the bloom begins" {
   expect route(Sample { nights: "2027-03-09,20:00,06:00" }) == "Grove 9, Home 20"
   expect route(Sample { nights: "2027-03-10,20:00,06:00" }) is none
+}
+
+// The hive came to Grove on the 9th, and this is the night of the 11th.
+fn resumed(sample: Sample) -> Sample {
+  Sample { ..sample, moves: "2027-03-09,Flatbed,Home,Grove,Home 1", from: "2027-03-11" }
+}
+
+test "hives go on from where they stand, with the rest and the moves that they have left" {
+  sample = resumed(followed_by("Hill", 19))
+  expect route(sample, leaving: 12) == "Hill 15, Home 28"
+  expect route(Sample { ..sample, limits: "7,3,3,3" }, leaving: 17) == "Hill 17, Home 28"
+  expect route(Sample { ..sample, limits: "2,2,3,3" }, leaving: 12) is none
+}
+
+test "they stay on for their orchard's next contract, unless they'd overstay for longer" {
+  expect route(resumed(followed_by("Grove", 19)), leaving: 12) == "Home 28"
+  expect route(resumed(followed_by("Grove", 20)), leaving: 12) == "Creek 12, Grove 16, Home 28"
+  expect route(resumed(followed_by("Grove", 20)), leaving: 16) == "Home 28"
+}
+
+test "hives that aren't leaving need no route to serve a bloom where they stand" {
+  expect route(Sample { ..resumed(followed_by("Grove", 20)), limits: "2,0,3,3" }) == ""
 }

@@ -1,6 +1,6 @@
 // Everything that the beekeeper has said about one season.
 import csv
-import ./calendar { Hours, Span }
+import ./calendar { Hours, Span, far_past }
 import ./roads { Roads }
 
 // Any number in the input. The limit only keeps sums from overflowing.
@@ -61,6 +61,20 @@ pub data Cohort { yard: SiteId, numbers: List<HiveRange>, past: List<Move> }
 
 pub fn Cohort.hives(self) -> Int { @numbers.sum(range => range.last - range.first + 1) }
 
+// Where moves.csv leaves them, and the night on which they came there.
+pub fn Cohort.site(self) -> SiteId { @past.last()?.to else @yard }
+pub fn Cohort.since(self) -> Int { @past.last()?.night else far_past }
+
+// The first night on which their past lets them move again.
+pub fn Cohort.rested_on(self, rest_nights: Int) -> Int {
+  if @past.last() is some(move) { move.night + rest_nights + 1 } else { far_past }
+}
+
+// Whether they stand in the contract's orchard, and came before its bloom.
+pub fn Cohort.is_in_place_for(self, contract: Contract) -> Bool {
+  @site() == contract.orchard and @since() < contract.days.first
+}
+
 pub data Season {
   sites: List<Site>,
   junctions: List<Junction>,  // `roads` numbers these after the sites
@@ -87,6 +101,9 @@ pub fn Season.first_minute(self) -> Int {
   hours = @hours.first_where(each => each.nights.has(night)) else panic("the hours have no gaps")
   hours.dusk_on(night)
 }
+
+// No new trip can bring hives in time for a bloom that has begun.
+pub fn Season.has_begun(self, contract: Contract) -> Bool { contract.days.first <= @from_night }
 
 // Where the truck sets out from.
 pub fn Season.start_of(self, truck: TruckId) -> SiteId {
