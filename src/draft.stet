@@ -22,6 +22,12 @@ pub type Draft {
   sent: SideTable<ContractId, Int>,
 }
 
+// A whole cohort, with no contracts or tickets.
+pub fn Group.new(season: Season, id: CohortId) -> Group {
+  cohort = season.cohorts[id]
+  Group { cohort: id, yard: cohort.yard, hives: cohort.hives(), contracts: [], tickets: [] }
+}
+
 // The fleet as it would be if some hives made this journey in place of their old one.
 data Rebooking { journey: Journey, fleet: Fleet, tickets: List<Ticket> }
 
@@ -34,15 +40,7 @@ pub fn Draft.new(season: Season, spares_trucks: Bool = false) -> Draft {
     sent: SideTable<ContractId, Int>.filled(season.contracts, 0),
   }
 
-  for id: CohortId, cohort in season.cohorts {
-    draft.add(season, Group {
-      cohort: id,
-      yard: cohort.yard,
-      hives: cohort.hives(),
-      contracts: [],
-      tickets: [],
-    })
-  }
+  for id: CohortId, _ in season.cohorts { draft.add(season, Group(season, id)) }
 
   draft
 }
@@ -59,8 +57,12 @@ pub fn Group.clash(self, season: Season, contract: ContractId) -> ContractId? {
 }
 
 pub fn Group.journey_with(self, season: Season, contract: ContractId, hives: Int) -> Journey {
-  contracts = (@contracts + [contract]).sorted_by(id => season.contracts[id].days.first)
+  contracts = @contracts_with(season, contract)
   Journey { cohort: @cohort, hives, contracts, leaving: @leaving() }
+}
+
+pub fn Group.contracts_with(self, season: Season, contract: ContractId) -> List<ContractId> {
+  (@contracts + [contract]).sorted_by(id => season.contracts[id].days.first)
 }
 
 // The night on which the hives leave where they stand, which is `far_future` if they don't.
@@ -129,12 +131,12 @@ fn Draft.largest_rebooking(self, season: Season, group: Group, journey: Journey)
   largest_truck = try season.trucks.max_by(truck => truck.capacity)
   most = min(journey.hives, largest_truck.capacity)
   if most == 0 { return none }
-  if @rebook(season, group, Journey { ..journey, hives: most }) is some(whole) { return whole }
+  if @rebook(season, group, journey, most) is some(whole) { return whole }
 
-  var best = try @rebook(season, group, Journey { ..journey, hives: 1 }), too_many = most
+  var best = try @rebook(season, group, journey, 1), too_many = most
   while too_many - best.journey.hives > 1 {
     hives = (best.journey.hives + too_many) / 2
-    if @rebook(season, group, Journey { ..journey, hives }) is some(larger) {
+    if @rebook(season, group, journey, hives) is some(larger) {
       best = larger
     } else {
       too_many = hives
@@ -144,8 +146,9 @@ fn Draft.largest_rebooking(self, season: Season, group: Group, journey: Journey)
   best
 }
 
-fn Draft.rebook(self, season: Season, group: Group, take journey: Journey) -> Rebooking? {
-  var fleet = @fleet_without(season, group, journey.hives)
+fn Draft.rebook(self, season: Season, group: Group, wanted: Journey, hives: Int) -> Rebooking? {
+  var fleet = @fleet_without(season, group, hives)
+  journey = Journey { ..wanted, hives }
   hauls = try routes.find(season, fleet, @occupancy, journey)
 
   // Booking the last haul first shows how long each earlier one can be put off.

@@ -102,6 +102,11 @@ pub fn Season.first_minute(self) -> Int {
   hours.dusk_on(night)
 }
 
+// Whether the bloom has begun, or is due within days_early.
+pub fn Season.is_at_hand(self, contract: Contract) -> Bool {
+  contract.days.first - @limits.days_early <= @from_night
+}
+
 // No new trip can bring hives in time for a bloom that has begun.
 pub fn Season.has_begun(self, contract: Contract) -> Bool { contract.days.first <= @from_night }
 

@@ -1,0 +1,118 @@
+// Decides which contracts the hives count toward by being where moves.csv put them.
+//
+// moves.csv doesn't say which contract a load was for, and an orchard may have several at once.
+import ./calendar { Span, far_future }
+import ./draft { Group }
+import ./season { CohortId, ContractId, Season, SiteId }
+
+// The groups that have been to one orchard. Those of `evicted` cohorts are about to leave it.
+data Orchard { season: read Season, evicted: read Set<CohortId>, groups: List<Group> }
+
+// Spreading the contracts gives the most hives a reason to be there. Packing them covers more.
+type Choice = spread | packed
+
+// Every hive, in groups with no tickets. `evicted` hives only count toward blooms that are over.
+pub fn in_place(season: Season, evicted: Set<CohortId>) -> List<Group> {
+  var groups = SideTable<CohortId, List<Group>>(), visitors = Map<SiteId, Set<CohortId>>()
+  for id: CohortId, cohort in season.cohorts {
+    groups.push([Group(season, id)])
+    for move in cohort.past { visitors.get_or_insert(move.to, Set()).add(id) }
+  }
+
+  for site, cohorts in visitors {
+    contracts = season.contract_ids().filter(id => {
+      season.contracts[id].orchard == site and season.is_at_hand(season.contracts[id])
+    })
+
+    var orchard = Orchard { season, evicted, groups: [] }
+    for id in cohorts { orchard.groups += replace(edit groups[id], []) }
+    orchard.share_out(contracts)
+    for group in orchard.groups { groups[group.cohort].push(group) }
+  }
+
+  groups.items.flat_map(of_cohort => copy of_cohort)
+}
+
+// Blooms that have begun come first, since no other hives can join them. Of those, the ones that
+// can be covered come before the short ones, and then it goes by priority.
+fn Orchard.share_out(edit self, contracts: [ContractId]) {
+  unshared = copy self
+  var covered = List<ContractId>(), short = List<ContractId>(), due = List<ContractId>()
+  for id in contracts {
+    if not @season.has_begun(@season.contracts[id]) {
+      due.push(id)
+    } else if @can_cover(id) {
+      @credit(id, :spread)
+      covered.push(id)
+    } else if unshared.can_cover(id) and unshared.packed_with(covered + [id]) is some(groups) {
+      @groups = groups
+      covered.push(id)
+    } else {
+      short.push(id)
+    }
+  }
+
+  for id in short + due { @credit(id, :spread) }
+}
+
+// The groups, if all of these contracts can be covered in order of date.
+fn Orchard.packed_with(self, contracts: [ContractId]) -> List<Group>? {
+  var trial = copy self
+  for id in contracts.sorted_by(each => @season.contracts[each].days.first) {
+    if not trial.can_cover(id) { return none }
+    trial.credit(id, :packed)
+  }
+
+  trial.groups
+}
+
+fn Orchard.can_cover(self, id: ContractId) -> Bool {
+  hives = @groups.sum(group => if @free_stay(group, id) is none { 0 } else { group.hives })
+  hives >= @season.contracts[id].hives
+}
+
+// Counts free hives toward the contract, up to its need.
+fn Orchard.credit(edit self, id: ContractId, choice: Choice) {
+  var ranked = List<((Bool, Int, Bool, Int), Size)>()
+  for position, group in @groups {
+    ranked.push((@rank(group, @free_stay(group, id) else continue, choice), position))
+  }
+
+  var needed = Int(@season.contracts[id].hives)
+  for (_, position) in ranked.sorted() {
+    if needed == 0 { break }
+    group = @groups[position]
+    credited = Group {
+      ..group,
+      hives: min(group.hives, needed),
+      contracts: group.contracts_with(@season, id),
+    }
+
+    needed -= credited.hives
+    @groups[position].hives -= credited.hives
+    @groups.push(credited)
+  }
+
+  @groups.retain(group => group.hives > 0)
+}
+
+// Hives that are left over have to leave, so those that would find it hardest rank first.
+fn Orchard.rank(self, group: Group, stay: Span, choice: Choice) -> (Bool, Int, Bool, Int) {
+  can_move = @season.cohorts[group.cohort].past.size < @season.limits.max_moves
+  has_work = group.contracts.any(own => stay.has(@season.contracts[own].days.last))
+  match choice {
+    :spread => (has_work, -stay.last, can_move, -stay.first)
+    :packed => (false, stay.last, can_move, -stay.first)
+  }
+}
+
+// The nights of the group's stay that spans the bloom, if it has one and no other work then.
+fn Orchard.free_stay(self, group: Group, id: ContractId) -> Span? {
+  if group.clash(@season, id) is not none { return none }
+  contract = @season.contracts[id]
+  past = @season.cohorts[group.cohort].past
+  at = try past.find_last_where(move => move.night < contract.days.first)
+  until = if @evicted.has(group.cohort) { @season.from_night } else { far_future }
+  nights = Span { first: past[at].night, last: past.get(at + 1)?.night else until }
+  if past[at].to == contract.orchard and contract.days.last <= nights.last { nights } else { none }
+}
