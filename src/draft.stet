@@ -1,5 +1,6 @@
-// A plan that's being made. Its one step is to send some hives to one more contract.
-import ./calendar { Span, far_future, far_past }
+// A plan that's being made. Each step sends some hives to one more contract, or moves them out of
+// where they stand sooner.
+import ./calendar { Span, far_future, far_past, last_writable_day }
 import ./fleet { Fleet, Haul, Offer, Ticket }
 import ./occupancy { Occupancy }
 import ./plan { Lot, Plan, Stay }
@@ -31,19 +32,25 @@ pub fn Group.new(season: Season, id: CohortId) -> Group {
 // The fleet as it would be if some hives made this journey in place of their old one.
 data Rebooking { journey: Journey, fleet: Fleet, tickets: List<Ticket> }
 
-// Every hive stays where it is.
-pub fn Draft.new(season: Season, spares_trucks: Bool = false) -> Draft {
+// Every hive stays where it is, with no contract.
+pub fn Draft.new(season: Season) -> Draft {
+  Draft.of(season, List.filled_by(season.cohorts.size, at => Group(season, CohortId(at))))
+}
+
+// The groups have every hive between them, and no tickets.
+pub fn Draft.of(season: Season, take groups: List<Group>) -> Draft {
   var draft = Draft {
     groups: [],
-    fleet: Fleet(season, spares_trucks),
+    fleet: Fleet(season),
     occupancy: Occupancy(season),
     sent: SideTable<ContractId, Int>.filled(season.contracts, 0),
   }
 
-  for id: CohortId, _ in season.cohorts { draft.add(season, Group(season, id)) }
-
+  for group in take groups { draft.add(season, group) }
   draft
 }
+
+pub fn Draft.spare_trucks(edit self) { @fleet.spare_trucks() }
 
 pub fn Draft.shortfall(self, season: Season, contract: ContractId) -> Int {
   season.contracts[contract].hives - @sent[contract]
@@ -61,12 +68,23 @@ pub fn Group.journey_with(self, season: Season, contract: ContractId, hives: Int
   Journey { cohort: @cohort, hives, contracts, leaving: @leaving() }
 }
 
+fn Group.journey_by(self, night: Int) -> Journey {
+  deadline = min(night, last_writable_day)
+  Journey { cohort: @cohort, hives: @hives, contracts: @contracts, leaving: @leaving(), deadline }
+}
+
 pub fn Group.contracts_with(self, season: Season, contract: ContractId) -> List<ContractId> {
   (@contracts + [contract]).sorted_by(id => season.contracts[id].days.first)
 }
 
 // The night on which the hives leave where they stand, which is `far_future` if they don't.
 pub fn Group.leaving(self) -> Int { @tickets.first()?.night else far_future }
+
+// Whether the hives are where the bloom is, and don't leave until it's over.
+pub fn Group.stays_through(self, season: Season, contract: ContractId) -> Bool {
+  wanted = season.contracts[contract]
+  season.cohorts[@cohort].is_in_place_for(wanted) and wanted.days.last <= @leaving()
+}
 
 pub fn Group.has_missed(self, season: Season, contract: ContractId) -> Bool {
   wanted = season.contracts[contract]
@@ -80,9 +98,38 @@ pub fn Draft.send_load(edit self, season: Season, position: Size, contract: Cont
   if group.has_missed(season, contract) { return false }
   most = min(group.hives, @shortfall(season, contract))
   journey = group.journey_with(season, contract, most)
-  rebooking = @largest_rebooking(season, group, journey) else return false
+  rebooking = if most > 0 and group.stays_through(season, contract) {
+    Rebooking { journey, fleet: @fleet, tickets: group.tickets }
+  } else {
+    @largest_rebooking(season, group, journey) else return false
+  }
+
   @reroute(season, position, rebooking)
   true
+}
+
+// Has as many of a group's hives as one truck can take leave where they stand by this night, and
+// returns whether any could. They keep their contracts. No group changes its position.
+pub fn Draft.move_out(edit self, season: Season, position: Size, deadline: Int) -> Bool {
+  group = @groups[position]
+  rebooking = @largest_rebooking(season, group, group.journey_by(deadline)) else return false
+  @reroute(season, position, rebooking)
+  true
+}
+
+// The first night on which one of a group's hives could leave, if that's sooner than it does.
+// Nights before `ready` aren't tried.
+pub fn Draft.soonest_way_out(self, season: Season, position: Size, ready: Int) -> Int? {
+  group = @groups[position]
+  if group.hives == 0 { return none }
+  var soonest: Int? = none, deadline = group.leaving() - 1
+  while deadline >= ready {
+    rebooking = @rebook(season, group, group.journey_by(deadline), 1) else break
+    soonest = rebooking.tickets[0].night
+    deadline = rebooking.tickets[0].night - 1
+  }
+
+  soonest
 }
 
 fn Draft.reroute(edit self, season: Season, position: Size, take rebooking: Rebooking) {

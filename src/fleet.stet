@@ -38,27 +38,25 @@ fn Run.bars(self, season: Season, haul: Haul) -> Bool {
 pub type Fleet {
   schedules: SideTable<TruckId, List<Run>>,
   starts: SideTable<TruckId, Parked>,
-  spares_trucks: Bool,
+  spares_trucks: Bool = false,
   next_run_id: Int = 0,
 }
 
 // Where and when a truck is next free.
 data Parked { site: SiteId, minute: Int }
 
-// A fleet that spares trucks would rather drive further than use one more truck in a night. That
-// leaves the others free for hives that a quarantine keeps apart.
-pub fn Fleet.new(season: Season, spares_trucks: Bool = false) -> Fleet {
+pub fn Fleet.new(season: Season) -> Fleet {
   var starts = SideTable<TruckId, Parked>()
   for truck: TruckId, _ in season.trucks {
     starts.push(Parked { site: season.start_of(truck), minute: season.first_minute() })
   }
 
-  Fleet {
-    schedules: SideTable<TruckId, List<Run>>.filled(season.trucks, []),
-    starts,
-    spares_trucks,
-  }
+  Fleet { schedules: SideTable<TruckId, List<Run>>.filled(season.trucks, []), starts }
 }
+
+// A fleet that spares trucks would rather drive further than use one more truck in a night. That
+// leaves the others free for hives that a quarantine keeps apart.
+pub fn Fleet.spare_trucks(edit self) { @spares_trucks = true }
 
 // The offer on the earliest night, and of those the one that adds the least driving. A fleet that
 // spares trucks first looks for a truck that's already working that night.

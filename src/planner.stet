@@ -9,7 +9,9 @@ data Tactics { prefers_quarantined: Bool = true, spares_trucks: Bool = false }
 data Attempt { order: List<ContractId>, tactics: Tactics, draft: Draft }
 
 fn Attempt.new(season: Season, tactics: Tactics) -> Attempt {
-  Attempt { order: [], tactics, draft: Draft(season, tactics.spares_trucks) }
+  var draft = Draft(season)
+  if tactics.spares_trucks { draft.spare_trucks() }
+  Attempt { order: [], tactics, draft }
 }
 
 // The retries of one run take up no more than this many contracts in all, and so do the rescues.

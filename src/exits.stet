@@ -1,0 +1,164 @@
+// Gets hives out of where moves.csv put them, if they can't stay there for good.
+import ./calendar { far_future }
+import ./credits
+import ./draft { Draft, Group }
+import ./season { CohortId, ContractId, Season }
+
+// The rule that hives would break by leaving when they do, the gravest first.
+type Trouble = quarantine | overstay | no_trouble
+
+// A draft in which hives have the contracts that they're in place for, and their ways out.
+//
+// Who has to give up a bloom depends on when the others can leave. So it starts again whenever more
+// hives turn out to be in trouble, and those then have the first pick of the trucks.
+pub fn first_draft(season: Season) -> Draft {
+  var troubles = SideTable<CohortId, Trouble>.filled(season.cohorts, :no_trouble)
+  loop {
+    var evicted = Set<CohortId>()
+    for id: CohortId, _ in season.cohorts {
+      if troubles[id] is :quarantine { evicted.add(id) }
+    }
+
+    var draft = Draft.of(season, credits.in_place(season, evicted))
+    while hasten_in_order(edit draft, season, troubles) {}
+    if note_troubles(edit troubles, season, draft) { continue }
+    restore_contracts(edit draft, season)
+    _ = hasten(edit draft, season)
+    return draft
+  }
+}
+
+// Moves hives out sooner if they're late and now can be. Returns whether any were.
+pub fn hasten(edit draft: Draft, season: Season) -> Bool {
+  var troubles = SideTable<CohortId, Trouble>.filled(season.cohorts, :no_trouble)
+  var has_changed = false
+  _ = note_troubles(edit troubles, season, draft)
+  while hasten_in_order(edit draft, season, troubles) { has_changed = true }
+  has_changed
+}
+
+// Returns whether any cohort is in graver trouble than was known.
+fn note_troubles(
+  edit troubles: SideTable<CohortId, Trouble>,
+  season: Season,
+  draft: Draft,
+) -> Bool {
+  var has_changed = false
+  for group in draft.groups {
+    found = trouble(season, draft, group)
+    if Int(found) >= Int(troubles[group.cohort]) { continue }
+    troubles[group.cohort] = found
+    has_changed = true
+  }
+
+  has_changed
+}
+
+// An overstay isn't worth the first pick if no truck could shorten it.
+fn trouble(season: Season, draft: Draft, group: Group) -> Trouble {
+  site = season.cohorts[group.cohort].site()
+  breach = draft.occupancy.first_breach(season, group.yard, site)
+  if breach is some(night) and night <= group.leaving() { return :quarantine }
+  is_late = group.leaving() > last_welcome_night(season, group)
+  if is_late and limits_allow_sooner(season, group) { :overstay } else { :no_trouble }
+}
+
+// Hives leave yards first, since that may open the yards to others.
+fn hasten_in_order(
+  edit draft: Draft,
+  season: Season,
+  troubles: SideTable<CohortId, Trouble>,
+) -> Bool {
+  var late = List<((Int, Bool, Int), Size)>(), has_changed = false
+  for position, group in draft.groups {
+    due = due_out(season, draft, group)
+    if group.leaving() <= due or not limits_allow_sooner(season, group) { continue }
+    is_in_orchard = season.sites[season.cohorts[group.cohort].site()].kind is :orchard
+    late.push(((Int(troubles[group.cohort]), is_in_orchard, due), position))
+  }
+
+  for (_, position) in late.sorted() {
+    if hasten_group(edit draft, season, position) { has_changed = true }
+  }
+
+  draft.drop_empty_groups()
+  has_changed
+}
+
+// As many go in time as can, and the rest as soon as they can. Returns whether any did.
+fn hasten_group(edit draft: Draft, season: Season, position: Size) -> Bool {
+  group = draft.groups[position]
+  (ready, due) = (first_free_night(season, group), due_out(season, draft, group))
+  if group.leaving() <= due { return false }
+  if ready <= due {
+    while draft.move_out(season, position, due) {}
+  }
+
+  while draft.soonest_way_out(season, position, ready) is some(night) {
+    if not draft.move_out(season, position, night) { break }
+  }
+
+  draft.groups[position].hives < group.hives
+}
+
+// The last night on which the hives can leave in time. In an orchard, that's before a quarantine
+// binds even if it's the others' quarantine, which may spare those their bloom.
+fn due_out(season: Season, draft: Draft, group: Group) -> Int {
+  site = season.cohorts[group.cohort].site()
+  var closed = draft.occupancy.first_breach(season, group.yard, site)
+  if closed is none and season.sites[site].kind is :orchard {
+    closed = draft.occupancy.first_clash(season, group.yard, site, first_free_night(season, group))
+  }
+
+  min(closed.map(night => night - 1) else far_future, last_welcome_night(season, group))
+}
+
+fn last_welcome_night(season: Season, group: Group) -> Int {
+  site = season.cohorts[group.cohort].site()
+  if season.sites[site].kind is :yard { return far_future }
+  var last = season.from_night
+  for id in group.contracts {
+    welcome = season.welcome_nights(season.contracts[id])
+    if season.contracts[id].orchard == site and welcome.first <= last {
+      last = max(last, welcome.last)
+    }
+  }
+
+  last
+}
+
+// The first night on which the hives have rested, and have served the blooms that they stay for.
+fn first_free_night(season: Season, group: Group) -> Int {
+  rested = season.cohorts[group.cohort].rested_on(season.limits.rest_nights)
+  var night = max(season.first_night(), rested)
+  for id in group.contracts {
+    if group.stays_through(season, id) { night = max(night, season.contracts[id].days.last) }
+  }
+
+  night
+}
+
+fn limits_allow_sooner(season: Season, group: Group) -> Bool {
+  season.cohorts[group.cohort].past.size < season.limits.max_moves
+    and first_free_night(season, group) < group.leaving()
+}
+
+// Evicted hives keep their contract after all if they can't leave before its bloom is over, or if
+// they're alone once the others have left.
+fn restore_contracts(edit draft: Draft, season: Season) {
+  at_hand = season.contract_ids().filter(id => season.is_at_hand(season.contracts[id]))
+  for id in at_hand.sorted_by(each => not season.has_begun(season.contracts[each])) {
+    for position in 0..draft.groups.size {
+      if draft.shortfall(season, id) == 0 { break }
+      if not is_free_in_place(season, draft.groups[position], id) { continue }
+      while draft.send_load(season, position, id) {}
+    }
+  }
+
+  draft.drop_empty_groups()
+}
+
+fn is_free_in_place(season: Season, group: Group, id: ContractId) -> Bool {
+  season.cohorts[group.cohort].is_in_place_for(season.contracts[id])
+    and group.clash(season, id) is none
+}

@@ -1,0 +1,93 @@
+import ./rules
+import ./samples { Sample, march }
+
+// Both yards' hives came to Grove on the 9th, and this is the night of the 12th.
+fn together() -> Sample {
+  Sample {
+    yards: "Home,60;Creek,40",
+    travel: "Home,Grove,60;Creek,Grove,60;Home,Creek,30",
+    limits: "2,6,0,0",
+    moves: "2027-03-09,Flatbed,Home,Grove,Home 1-60;2027-03-09,Flatbed,Creek,Grove,Creek 1-40",
+    from: "2027-03-12",
+  }
+}
+
+// Each lot with its contracts, its trips by day of March, and any breach.
+fn outline(sample: Sample) -> List<Text> {
+  season = sample.season()
+  plan = first_draft(season).plan(season)
+  approved = rules.approve(season, plan) else panic("the draft keeps the rules")
+  plan.lots.map(lot => {
+    var words: List<Text> = ["{lot.count} of {season.sites[lot.yard].name}"]
+    words += lot.contracts.map(id => season.contracts[id].name)
+    words += lot.trips.map(trip => "{season.sites[trip.to].name} {trip.night - march(0)}")
+    if approved.breach(lot) is some(breach) { words.push(breach.name) }
+    words.join(", ")
+  })
+}
+
+test "hives that have a contract leave when it ends, and the rest at once" {
+  expect outline(Sample { ..together(), contracts: "Almonds,Grove,2027-03-10,2027-03-20,60,1" })
+    == ["60 of Home, Almonds, Home 20", "40 of Creek, Creek 12"]
+}
+
+test "hives that can't all go in time go as soon as the truck allows" {
+  expect outline(Sample { ..together(), contracts: "", trucks: "Flatbed,30,Home,30,30" }) == [
+    "30 of Home, Home 12",
+    "30 of Home, Home 12",
+    "30 of Creek, Creek 12",
+    "10 of Creek, Creek 13, overstay",
+  ]
+}
+
+test "quarantined hives leave in mid-bloom, even before the quarantine binds" {
+  expect outline(Sample { ..together(), quarantines: "Creek,2027-03-21," })
+    == ["60 of Home, Almonds, Home 20", "40 of Creek, Creek 12"]
+}
+
+test "but not if the others will have left by then" {
+  contracts = "A,Grove,2027-03-10,2027-03-14,60,1;B,Grove,2027-03-10,2027-03-20,40,1"
+  expect outline(Sample { ..together(), contracts, quarantines: "Creek,2027-03-16," })
+    == ["60 of Home, A, Home 14", "40 of Creek, B, Creek 20"]
+}
+
+test "healthy hives that were to spare take over their contract" {
+  contracts = "A,Grove,2027-03-10,2027-03-20,40,1"
+  expect outline(Sample { ..together(), contracts, quarantines: "Home,2027-03-01," })
+    == ["60 of Home, Home 12, quarantine", "40 of Creek, A, Creek 20"]
+}
+
+test "of two yards that are to be quarantined, one stays" {
+  expect outline(Sample { ..together(), quarantines: "Home,2027-03-18,;Creek,2027-03-18," })
+    == ["60 of Home, Almonds, Home 20", "40 of Creek, Creek 12"]
+}
+
+test "quarantined hives have the truck before those that would only overstay" {
+  expect outline(Sample { ..together(), contracts: "", quarantines: "Creek,2027-03-01," })
+    == ["60 of Home, Home 13, overstay", "40 of Creek, Creek 12, quarantine"]
+}
+
+test "hives with no way out stay, and still count" {
+  limits = each("2,1,0,0", "1000000000,6,0,0")
+  expect outline(Sample { ..together(), limits, quarantines: "Creek,2027-03-15," })
+    == ["60 of Home, Almonds, overstay", "40 of Creek, Almonds, quarantine"]
+}
+
+test "visitors leave a quarantined yard, and then its own hives can come home" {
+  expect outline(Sample {
+    ..together(),
+    contracts: "",
+    quarantines: "Creek,2027-03-01,",
+    moves: "2027-03-09,Flatbed,Home,Creek,Home 1-60;2027-03-09,Flatbed,Creek,Grove,Creek 1-40",
+  }) == ["60 of Home, Home 12, quarantine", "40 of Creek, Creek 13, overstay"]
+}
+
+test "visitors that have time to spare don't take the truck from hives that haven't" {
+  expect outline(Sample {
+    ..together(),
+    contracts: "",
+    quarantines: "Creek,2027-03-25,",
+    nights: "2027-03-01,20:00,22:00",
+    moves: "2027-03-09,Flatbed,Home,Creek,Home 1-60;2027-03-09,Flatbed,Creek,Grove,Creek 1-40",
+  }) == ["60 of Home, Home 13", "40 of Creek, Creek 12"]
+}
