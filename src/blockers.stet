@@ -1,11 +1,12 @@
 // Explains a shortfall, by accounting for every hive that doesn't serve the contract.
 import ./draft { Draft, Group }
 import ./routes { Constraint }
-import ./season { ContractId, Season, SiteId }
+import ./season { ContractId, Season, SiteId, TruckId }
 
 pub type Reason =
   | no_road
   | too_soon
+  | too_late
   | no_trucks
   | trucks_cut_off
   | breaks(Constraint)
@@ -47,12 +48,15 @@ pub fn explain(season: Season, draft: Draft, contract: ContractId) -> Blockers {
 // Drops the constraints one at a time, and blames the one whose loss gives a hive a route.
 fn why_idle(season: Season, draft: Draft, group: Group, contract: ContractId) -> Reason {
   wanted = season.contracts[contract]
-  if season.drive_minutes(group.yard, wanted.orchard) is none { return :no_road }
-  if wanted.days.first <= season.first_night() { return :too_soon }
-  if season.trucks.is_empty() { return :no_trucks }
-  if season.trucks.all(truck => season.drive_minutes(truck.base, group.yard) is none) {
-    return :trucks_cut_off
+  cohort = season.cohorts[group.cohort]
+  if season.drive_minutes(cohort.site(), wanted.orchard) is none { return :no_road }
+  if wanted.days.first <= season.hours[0].nights.first and not cohort.is_in_place_for(wanted) {
+    return :too_soon
   }
+
+  if group.has_missed(season, contract) { return :too_late }
+  if season.trucks.is_empty() { return :no_trucks }
+  if is_cut_off(season, cohort.site()) { return :trucks_cut_off }
 
   journey = group.journey_with(season, contract, 1)
   fleet = draft.fleet_without(season, group, 1)
@@ -63,4 +67,12 @@ fn why_idle(season: Season, draft: Draft, group: Group, contract: ContractId) ->
   }
 
   reason
+}
+
+// moves.csv may have left a truck where no road from its base leads.
+fn is_cut_off(season: Season, site: SiteId) -> Bool {
+  every truck: TruckId, details in season.trucks {
+    season.drive_minutes(details.base, site) is none
+      and season.drive_minutes(season.start_of(truck), site) is none
+  }
 }

@@ -44,7 +44,7 @@ fn Orchard.share_out(edit self, contracts: [ContractId]) {
     } else if @can_cover(id) {
       @credit(id, :spread)
       covered.push(id)
-    } else if unshared.can_cover(id) and unshared.packed_with(covered + [id]) is some(groups) {
+    } else if unshared.can_cover(id) and unshared.packed_with([id] + covered) is some(groups) {
       @groups = groups
       covered.push(id)
     } else {

@@ -1,9 +1,10 @@
-// hiveplan FOLDER [--csv]
+// hiveplan FOLDER [--from DATE] [--csv]
 //
 // Exits with 0 if every contract is covered, 1 if some are short, and 2 if the input is wrong.
 import cli
 import io
 import system
+import time
 import ./blockers
 import ./input
 import ./planner
@@ -14,15 +15,17 @@ import ./rules
 // quarantines.csv, contracts.csv, trucks.csv, travel.csv, nights.csv and limits.csv.
 data Options {
   folder: cli.File,
-  csv: Bool,  // print the loads in the form of moves.csv, in place of the report
+  from: time.Date?,  // replan from this night on, after the loads in FOLDER's moves.csv
+  csv: Bool,         // print the loads in the form of moves.csv, in place of the report
 }
 
-Options is cli.Cli { folder as "FOLDER" }
+Options is cli.Cli { folder as "FOLDER", from as "--from DATE" }
 
 fn main() -> u8 {
   options = cli.read<Options>("hiveplan") catch e { return cli.report(e) }
   folder = options.folder.path()
-  season = input.read_season(sheet => io.read_text("{folder}/{sheet.file_name()}")) catch e {
+  from = options.from.map(date => Int(date.day_number()))
+  season = input.read_season(sheet => io.read_text("{folder}/{sheet.file_name()}"), from) catch e {
     message = match e {
       input.InputError(mistake) => "{mistake.sheet.file_name()}: {mistake.message}"
       io.Error(failure) => "{failure}"

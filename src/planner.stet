@@ -1,5 +1,7 @@
 // Decides which hives serve which contracts.
+import ./calendar { Span }
 import ./draft { Draft, Group }
+import ./exits
 import ./season { ContractId, Pool, Season, SiteId }
 
 // Choices that only matter in a season with quarantines.
@@ -8,8 +10,7 @@ data Tactics { prefers_quarantined: Bool = true, spares_trucks: Bool = false }
 // A draft, and the contracts that it covers, in the order that they picked their hives.
 data Attempt { order: List<ContractId>, tactics: Tactics, draft: Draft }
 
-fn Attempt.new(season: Season, tactics: Tactics) -> Attempt {
-  var draft = Draft(season)
+fn Attempt.new(take draft: Draft, tactics: Tactics) -> Attempt {
   if tactics.spares_trucks { draft.spare_trucks() }
   Attempt { order: [], tactics, draft }
 }
@@ -22,11 +23,13 @@ const effort = 3000
 // Finishes with each contract before it looks at a lesser one, and never gives up one that it has
 // covered. So lesser contracts have no say in whether a more important one is covered.
 pub fn plan(season: Season) -> Draft {
-  var best = Attempt(season, Tactics {})
+  start = exits.first_draft(season)
+  var best = Attempt(start, Tactics {})
   var short = List<ContractId>(), retry_budget = effort, rescue_budget = effort
-  for contract: ContractId, _ in season.contracts {
+  for contract: ContractId, details in season.contracts {
+    if season.has_begun(details) or start.shortfall(season, contract) == 0 { continue }
     if not best.add(season, contract) {
-      if retry(season, best, contract, edit retry_budget) is some(rival) {
+      if retry(season, start, best, contract, edit retry_budget) is some(rival) {
         best = rival
       } else {
         short.push(contract)
@@ -38,7 +41,16 @@ pub fn plan(season: Season) -> Draft {
     if rescue_budget >= 0 { best.rescue(season, edit short) }
   }
 
-  with_leftovers(best.draft, season, short)
+  finished(best.draft, season)
+}
+
+// Rerouting hives can open a way out for some that are late, and the other way around.
+fn finished(take draft: Draft, season: Season) -> Draft {
+  _ = exits.hasten(edit draft, season)
+  loop {
+    draft = with_leftovers(draft, season, season.contract_ids())
+    if not exits.hasten(edit draft, season) { return draft }
+  }
 }
 
 // Hives may only be able to serve one bloom on their way to another. If the leftovers would now
@@ -60,8 +72,14 @@ fn Attempt.add(edit self, season: Season, contract: ContractId) -> Bool {
   is_covered
 }
 
-// Starts afresh in other orders, to cover this contract as well as all that `best` does.
-fn retry(season: Season, best: Attempt, contract: ContractId, edit budget: Int) -> Attempt? {
+// Starts again in other orders, to cover this contract as well as all that `best` does.
+fn retry(
+  season: Season,
+  start: Draft,
+  best: Attempt,
+  contract: ContractId,
+  edit budget: Int,
+) -> Attempt? {
   if is_outnumbered(season, best.order, contract) { return none }
   last_pick = best.order + [contract]
   by_date = last_pick.sorted_by(id => season.contracts[id].days.first)
@@ -69,7 +87,7 @@ fn retry(season: Season, best: Attempt, contract: ContractId, edit budget: Int) 
   var tried = Set.of([(last_pick, best.tactics)])
   for (order, tactics) in with_each_tactic(season, [last_pick, by_date, first_pick]) {
     if budget < order.size or not tried.add((order, tactics)) { continue }
-    var rival = Attempt(season, tactics)
+    var rival = Attempt(start, tactics)
     for id in order {
       budget -= 1
       if not rival.add(season, id) { break }
@@ -120,7 +138,7 @@ fn cover(
   for pool in choices {
     free = free_groups(draft, season, contract, pool)
     free_hives = free.sum(position => draft.groups[position].hives)
-    if free_hives < season.contracts[contract].hives { continue }
+    if free_hives < draft.shortfall(season, contract) { continue }
     trial = best_filled(draft, season, contract, free)
     if trial.shortfall(season, contract) == 0 {
       draft = trial
@@ -197,6 +215,7 @@ fn pool_of(season: Season, yard: SiteId, contract: ContractId) -> Pool {
 fn free_groups(draft: Draft, season: Season, contract: ContractId, pool: Pool) -> List<Size> {
   var ranked = List<((Int, Int, Int), Size)>()
   for position, group in draft.groups {
+    if group.has_missed(season, contract) { continue }
     if group.clash(season, contract) is none and pool_of(season, group.yard, contract) == pool {
       ranked.push((rank(season, group, contract) else continue, position))
     }
@@ -209,11 +228,28 @@ fn free_groups(draft: Draft, season: Season, contract: ContractId, pool: Pool) -
 // that saves a trip. Then come the nearest, and the largest groups. It's none if there's no road.
 fn rank(season: Season, group: Group, contract: ContractId) -> (Int, Int, Int)? {
   wanted = season.contracts[contract]
-  neighbor = group.contracts.first_where(own => {
-    season.welcome_nights(season.contracts[own]).overlaps(season.welcome_nights(wanted))
-  })
-
-  site = if neighbor is some(own) { season.contracts[own].orchard } else { group.yard }
+  neighbor = neighboring_orchard(season, group, season.welcome_nights(wanted))
+  site = neighbor else resting_place(season, group)
   added_trips = if neighbor is none { 2 } else { 1 }
   (added_trips, try season.drive_minutes(site, wanted.orchard), -group.hives)
+}
+
+// An orchard where the hives are, or may be, on one of these nights.
+fn neighboring_orchard(season: Season, group: Group, nights: Span) -> SiteId? {
+  cohort = season.cohorts[group.cohort]
+  for id in group.contracts {
+    own = season.contracts[id]
+    if own.days.last > cohort.since() and season.welcome_nights(own).overlaps(nights) {
+      return own.orchard
+    }
+  }
+
+  is_waiting = season.sites[cohort.site()].kind is :orchard and group.leaving() >= nights.first
+  if is_waiting { cohort.site() } else { none }
+}
+
+// The yard that the hives stand in, or else where they go next.
+fn resting_place(season: Season, group: Group) -> SiteId {
+  site = season.cohorts[group.cohort].site()
+  if season.sites[site].kind is :yard { site } else { group.tickets.first()?.to else site }
 }

@@ -18,10 +18,11 @@ pub fn text(approved: Approved, shortfalls: Map<ContractId, Blockers>) -> Text {
   out + "\n{covered} covered, with {trips}.\n"
 }
 
+// The loads that were driven, and then the new ones.
 pub fn moves_csv(approved: Approved) -> Text {
   season = approved.season
   var out = "night,truck,from,to,hives\n"
-  for load in new_loads(approved) {
+  for load in season.driven + new_loads(approved) {
     row: List<Text> = [
       date_text(load.night),
       season.trucks[load.truck].name,
@@ -49,7 +50,8 @@ fn in_schedule_order(trips: [Trip]) -> List<Trip> {
 fn schedule(approved: Approved) -> Text {
   season = approved.season
   if approved.plan.trips.is_empty() { return "\nNo hives move.\n" }
-  var out = "", parked_at = SideTable<TruckId, SiteId>.filled_by(season.trucks, truck => truck.base)
+  var out = "", parked_at = SideTable<TruckId, SiteId>()
+  for truck: TruckId, _ in season.trucks { parked_at.push(season.start_of(truck)) }
   ordered = in_schedule_order(approved.plan.trips)
   for trips in ordered.chunks_by(trip => trip.night) {
     var rows = List<List<Text>>()
@@ -179,6 +181,7 @@ fn reason_text(reason: Reason) -> Text {
   match reason {
     :no_road => "No road in travel.csv leads to the orchard"
     :too_soon => "The bloom begins before the first night in nights.csv"
+    :too_late => "It's too late for them to stay for the whole bloom"
     :no_trucks => "No truck is listed in trucks.csv"
     :trucks_cut_off => "No road in travel.csv leads to them from any truck's base"
     :breaks(:night_length) => "A trip there or away again is longer than the night"
