@@ -1,6 +1,7 @@
 // hiveplan FOLDER [--from DATE] [--csv]
 //
-// Exits with 0 if every contract is covered, 1 if some are short, and 2 if the input is wrong.
+// Exits with 0 if every contract is covered, 1 if some are short or there's an alert, and 2 if the
+// input is wrong.
 import cli
 import io
 import system
@@ -43,15 +44,19 @@ fn main() -> u8 {
   draft = planner.plan(season)
   approved = rules.approve(season, draft.plan(season)) else panic("the planner broke a rule")
   short = season.contract_ids().filter(id => approved.shortfall(id) > 0)
+  alerts = report.alerts(approved)
   output = if options.csv {
     report.moves_csv(approved)
   } else {
     report.text(approved, Map.of(short, id => (id, blockers.explain(season, draft, id))))
   }
 
+  var exit_code: u8 = if short.is_empty() and alerts.is_empty() { 0 } else { 1 }
   io.write_stdout(output) catch e {
-    return io.report(3, "hiveplan: the output is incomplete: {e}")
+    exit_code = io.report(3, "hiveplan: the output is incomplete: {e}")
   }
 
-  if short.is_empty() { 0 } else { 1 }
+  // These come last, so that a long report doesn't scroll them away.
+  for alert in alerts { io.print_error("hiveplan: alert: {alert}") }
+  exit_code
 }

@@ -2,9 +2,9 @@
 import csv
 import unicode
 import ./blockers { Blockers, Reason }
-import ./calendar { Span, clock_text, date_text }
+import ./calendar { Span, clock_text, date_text, far_future }
 import ./plan { Trip }
-import ./rules { Approved }
+import ./rules { Approved, Breach }
 import ./season { ContractId, HiveRange, Shipment, Season, SiteId, TruckId }
 
 // `shortfalls` explains each contract that isn't covered.
@@ -16,6 +16,35 @@ pub fn text(approved: Approved, shortfalls: Map<ContractId, Blockers>) -> Text {
   trips = approved.plan.trips.size.with_noun("trip", "trips")
   covered = "{contracts - shortfalls.size} of {contracts.with_noun("contract", "contracts")}"
   out + "\n{covered} covered, with {trips}.\n"
+}
+
+// A line for each site, kind of breach and night of leaving. Broken quarantines come first.
+pub fn alerts(approved: Approved) -> List<Text> {
+  season = approved.season
+  var found = Map<(Breach, SiteId, Int), List<HiveRange>>()
+  for lot in approved.plan.lots {
+    breach = approved.breach(lot) else continue
+    stay = lot.stay(0)
+    found.get_or_insert((breach, stay.site, stay.nights.last), []).push(lot.numbers())
+  }
+
+  keys = found.keys().sorted_by(((breach, site, night)) => (Int(breach), Int(site), night))
+  keys.map(key => {
+    (breach, site, night) = key
+    kind = match breach {
+      :quarantine => "quarantine broken"
+      :overstay => "overstaying"
+    }
+
+    ending: Text = if night == far_future {
+      "no way out found"
+    } else {
+      "leaving {date_text(night)}"
+    }
+
+    hives = found.get(key) else panic("it's one of the keys")
+    "{season.sites[site].name}: {kind}, {ending}: {hive_numbers(season, hives)}"
+  })
 }
 
 // The loads that were driven, and then the new ones.
