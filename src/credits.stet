@@ -44,7 +44,7 @@ fn Orchard.share_out(edit self, contracts: [ContractId]) {
     } else if @can_cover(id) {
       @credit(id, :spread)
       covered.push(id)
-    } else if unshared.can_cover(id) and unshared.packed_with([id] + covered) is some(groups) {
+    } else if unshared.can_cover(id) and unshared.packed_with(covered, id) is some(groups) {
       @groups = groups
       covered.push(id)
     } else {
@@ -55,10 +55,10 @@ fn Orchard.share_out(edit self, contracts: [ContractId]) {
   for id in short + due { @credit(id, :spread) }
 }
 
-// The groups, if all of these contracts can be covered in order of date.
-fn Orchard.packed_with(self, contracts: [ContractId]) -> List<Group>? {
+// The groups, if one more contract can be covered too by taking them all in order of date.
+fn Orchard.packed_with(self, covered: [ContractId], extra: ContractId) -> List<Group>? {
   var trial = copy self
-  for id in contracts.sorted_by(each => @season.contracts[each].days.first) {
+  for id in (covered + [extra]).sorted_by(each => @season.contracts[each].days.first) {
     if not trial.can_cover(id) { return none }
     trial.credit(id, :packed)
   }

@@ -1,17 +1,24 @@
 // A slow model of whether one hive could serve one more contract, if every other hive keeps its
-// trips. It tries every move on every night, and calls none of the program's code.
-import ./printouts { Excuse, Load }
-import ./worlds { Job, World, last_night, site_count, yard_count }
+// trips, or could leave sooner if it's late. It tries every move on every night, and calls none of
+// the program's code.
+import ./printouts { Alert, Excuse, Load }
+import ./worlds { Job, World, site_count, yard_count }
 
 // `riders` doesn't count the lone hive.
 data Run { night: Int, from: Int, to: Int, riders: Int }
 
 data Question {
   world: read World,
+  hive: Int,
   yard: Int,
+  site: Int,                // where the plan finds it
+  leaving: Int?,            // the night on which the plan takes it from there
+  breaks_quarantine: Bool,  // by staying until then
+  last_night: Int,
   jobs: List<Job>,            // in order of date
   runs: List<List<Run>>,      // for each truck, in order
   is_open: List<List<Bool>>,  // for each night, the sites that quarantines leave open to the hive
+  may_remain: List<Bool>,     // for each night, whether they let it be at `site` if it's never left
   barred: Set<(Int, Int)>,    // the trucks that quarantines keep it off, each with a night
 }
 
@@ -22,15 +29,79 @@ pub fn obstacle(
   loads: [Load],
   days: [List<Int>],
   hive: Int,
+  alert: Alert?,
   own: [Job],
   wanted: Job,
 ) -> Excuse {
-  yard = world.yard_of(hive)
-  if world.drive(yard, wanted.orchard) is none { return :no_road }
+  site = days[world.from][hive]
+  if world.drive(site, wanted.orchard) is none { return :no_road }
   if wanted.first == 0 { return :too_soon }
+  if wanted.first <= world.from and not has_been_in_place(world, hive, wanted) { return :too_late }
   if world.vehicles.is_empty() { return :no_trucks }
-  if world.vehicles.all(truck => world.drive(truck.base, yard) is none) { return :trucks_cut_off }
+  is_cut_off = every at, truck in world.vehicles {
+    world.drive(truck.base, site) is none and world.drive(world.start_of(at), site) is none
+  }
 
+  if is_cut_off { return :trucks_cut_off }
+
+  question = ask(world, loads, days, hive, alert, own + [wanted])
+  var limits = List<Excuse>()
+  for limit in every_limit {
+    limits.push(limit)
+    if not question.has_route(limits) { return limit }
+  }
+
+  expect may_fail_to_book(world)
+  :not_booked
+}
+
+const every_limit: List<Excuse> = [
+  :night_length,
+  :rest,
+  :move_limit,
+  :quarantine,
+  :trucks,
+  :shared_truck,
+]
+
+// Each trip may fit alone. One night's can only spoil another's if some drive outlasts the
+// daylight, so on any other roads the planner should find every route that this model does.
+pub fn may_fail_to_book(world: World) -> Bool {
+  world.drives.any(row => row.any(drive => drive is some(minutes) and minutes > 14 * 60))
+}
+
+// Whether moves.csv leaves the hive in the job's orchard, and had it there before the bloom.
+pub fn has_been_in_place(world: World, hive: Int, job: Job) -> Bool {
+  world.past.last_where(row => row.hives.has(hive)) is some(row)
+    and row.to == job.orchard
+    and row.night < job.first
+}
+
+// Whether the hive could keep its jobs, stay for the blooms that it does, and yet leave sooner.
+pub fn could_leave_sooner(
+  world: World,
+  loads: [Load],
+  days: [List<Int>],
+  hive: Int,
+  alert: Alert,
+  own: [Job],
+) -> Bool {
+  question = ask(world, loads, days, hive, alert, own)
+  leaving = alert.leaving else question.last_night
+  stayed_for = own.filter(job => has_been_in_place(world, hive, job) and job.last <= leaving)
+  ready = stayed_for.map(job => job.last).max() else 0
+  question.has_route(every_limit, leaves_between: (ready, leaving - 1))
+}
+
+fn ask(
+  world: World,
+  loads: [Load],
+  days: [List<Int>],
+  hive: Int,
+  alert: Alert?,
+  jobs: [Job],
+) -> Question {
+  (yard, site) = (world.yard_of(hive), days[world.from][hive])
   var runs = List.filled(world.vehicles.size, List<Run>())
   for load in loads {
     riders = load.hives.count(other => other != hive)
@@ -38,42 +109,42 @@ pub fn obstacle(
     runs[load.truck].push(Run { night: load.night, from: load.from, to: load.to, riders })
   }
 
-  jobs = (own + [wanted]).sorted_by(job => job.first)
-  is_open = open_sites(world, days, yard)
-  question = Question {
+  is_clear = clear_sites(world, days, yard)
+  Question {
     world,
+    hive,
     yard,
-    jobs,
+    site,
+    leaving: loads.first_where(load => load.hives.has(hive))?.night,
+    breaks_quarantine: alert?.kind == "quarantine broken",
+    last_night: is_clear.size - 1,
+    jobs: jobs.sorted_by(job => job.first),
     runs,
-    is_open,
+    is_open: List.filled_by(is_clear.size, night => {
+      List.filled_by(site_count, at => {
+        is_clear[night][at] and (at == yard or world.takes_visitors(at, night))
+      })
+    }),
+    may_remain: List.filled_by(is_clear.size, night => {
+      is_clear[night][site] and (site == yard or not world.is_quarantined(site, night))
+    }),
     barred: barred_trucks(world, loads, yard),
   }
-
-  var limits = List<Excuse>()
-  for limit in [Excuse.night_length, :rest, :move_limit, :quarantine, :trucks, :shared_truck] {
-    limits.push(limit)
-    if not question.has_route(limits) { return limit }
-  }
-
-  // Each trip fits alone. One night's can only spoil another's if some drive outlasts the daylight,
-  // so on any other roads the planner should have sent this hive.
-  expect world.drives.any(row => row.any(drive => drive is some(minutes) and minutes > 14 * 60))
-  :not_booked
 }
 
-fn open_sites(world: World, days: [List<Int>], yard: Int) -> List<List<Bool>> {
-  List.filled_by(last_night + 1, night => {
-    var is_open =
-      List.filled_by(site_count, site => site == yard or world.takes_visitors(site, night))
+// For each night, the sites with no hives that a quarantine keeps apart from this yard's.
+fn clear_sites(world: World, days: [List<Int>], yard: Int) -> List<List<Bool>> {
+  List.filled_by(days.size - 1, night => {
+    var is_clear = List.filled(site_count, true)
     for other, its_yard in days[0] {
       is_risky = world.is_quarantined(yard, night) or world.is_quarantined(its_yard, night)
       if its_yard != yard and is_risky {
-        is_open[days[night][other]] = false
-        is_open[days[night + 1][other]] = false
+        is_clear[days[night][other]] = false
+        is_clear[days[night + 1][other]] = false
       }
     }
 
-    is_open
+    is_clear
   })
 }
 
@@ -90,35 +161,69 @@ fn barred_trucks(world: World, loads: [Load], yard: Int) -> Set<(Int, Int)> {
   barred
 }
 
-fn Question.has_route(self, limits: [Excuse]) -> Bool {
+fn Question.has_route(self, limits: [Excuse], leaves_between: (Int, Int)? = none) -> Bool {
+  last_night = @last_night
   rest = if limits.has(:rest) { @world.rest } else { 0 }
-  max_moves = if limits.has(:move_limit) { @world.max_moves } else { last_night + 1 }
+  max_moves = if limits.has(:move_limit) { @world.max_moves } else { 2 * last_night }
+  past = @world.past.filter(row => row.hives.has(@hive))
+  stay_ends = @last_night_of_first_stay(limits)
+  if stay_ends > last_night and leaves_between is none { return true }
+  (soonest, latest) = leaves_between else (0, last_night)
 
-  // For each night and site, the fewest moves that leave the hive there and ready to move again.
+  // For each night and site, the fewest moves that bring the hive there, ready to move again.
   var fewest = List.filled(last_night + 2, List.filled(site_count, max_moves + 1))
-  fewest[0][@yard] = 0
-  for night in 0..=last_night {
-    for from in 0..site_count {
-      moves = fewest[night][from]
+  for night in @world.from..=last_night {
+    var departures = List<(Int, Int)>()
+    if soonest <= night <= min(latest, stay_ends)
+        and past.all(row => night - row.night > rest)
+        and @may_end_first_stay(night) {
+      departures.push((@site, past.size))
+    }
+
+    for from, moves in copy fewest[night] {
       if moves > max_moves or not @may_touch(from, night, limits) { continue }
       if @may_spend(from, night + 1) {
         fewest[night + 1][from] = min(fewest[night + 1][from], moves)
       }
 
-      rested = min(night + rest, last_night) + 1
+      if @may_leave(from, night) { departures.push((from, moves)) }
+    }
+
+    rested = min(night + rest, last_night) + 1
+    for (from, moves) in departures {
       for to in 0..site_count {
-        run = Run { night, from, to, riders: 0 }
-        if to == from or moves + 1 >= fewest[rested][to] or not @suits_the_blooms(run) { continue }
+        if to == from or moves + 1 >= fewest[rested][to] or not @may_enter(to, night) { continue }
         may_rest = every later in night..rested {
           @may_touch(to, later, limits) and @may_spend(to, later + 1)
         }
 
+        run = Run { night, from, to, riders: 0 }
         if may_rest and @can_ride(run, limits) { fewest[rested][to] = moves + 1 }
       }
     }
   }
 
   fewest[last_night + 1][..yard_count].any(moves => moves <= max_moves)
+}
+
+// The hive may stay where it's found for as long as the plan has it there, and then for as long as
+// that breaks no rule, unless it has broken a quarantine. Past `last_night` means for good.
+fn Question.last_night_of_first_stay(self, limits: [Excuse]) -> Int {
+  for night in @world.from..=@last_night {
+    day = night + 1
+    if @jobs.any(job => job.first <= day <= job.last and job.orchard != @site) { return night }
+    if @leaving is not some(leaving) or night < leaving { continue }
+    is_barred = @breaks_quarantine or not @may_remain[min(day, @last_night)]
+    if (is_barred and limits.has(:quarantine)) or not @may_spend(@site, day) { return night }
+  }
+
+  @last_night + 1
+}
+
+fn Question.may_end_first_stay(self, night: Int) -> Bool {
+  @site < yard_count
+    or night <= (@leaving else night)
+    or @jobs.any(job => job.orchard == @site and job.last <= night <= job.last + @world.late)
 }
 
 fn Question.may_touch(self, site: Int, night: Int, limits: [Excuse]) -> Bool {
@@ -133,17 +238,20 @@ fn Question.may_spend(self, site: Int, day: Int) -> Bool {
   @world.is_welcome(@jobs, site, day)
 }
 
-// A hive only enters an orchard for its next bloom, and only leaves one after its latest.
-fn Question.suits_the_blooms(self, run: Run) -> Bool {
-  may_leave = run.from < yard_count
-    or (@jobs.last_where(job => job.last <= run.night) is some(latest)
-      and latest.orchard == run.from
-      and run.night <= latest.last + @world.late)
-  may_enter = run.to < yard_count
-    or (@jobs.first_where(job => job.first > run.night) is some(next)
-      and next.orchard == run.to
-      and next.first - @world.early <= run.night + 1)
-  may_leave and may_enter
+// A hive only enters an orchard for its next bloom.
+fn Question.may_enter(self, site: Int, night: Int) -> Bool {
+  site < yard_count
+    or (@jobs.first_where(job => job.first > night) is some(next)
+      and next.orchard == site
+      and next.first - @world.early <= night + 1)
+}
+
+// And it only leaves one after its latest.
+fn Question.may_leave(self, site: Int, night: Int) -> Bool {
+  site < yard_count
+    or (@jobs.last_where(job => job.last <= night) is some(latest)
+      and latest.orchard == site
+      and night <= latest.last + @world.late)
 }
 
 fn Question.can_ride(self, run: Run, limits: [Excuse]) -> Bool {
@@ -167,7 +275,7 @@ fn Question.can_fit_in(self, truck: Int, wanted: Run) -> Bool {
 // Whether the truck can make these runs in this order, each on its night.
 fn Question.can_make(self, truck: Int, runs: [Run]) -> Bool {
   vehicle = @world.vehicles[truck]
-  var site = vehicle.base, minute = @world.dark(0).0
+  var site = @world.start_of(truck), minute = @world.dark(@world.from).0
   for run in runs {
     (dusk, dawn) = @world.dark(run.night)
     empty = @world.drive(site, run.from) else return false

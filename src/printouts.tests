@@ -25,6 +25,7 @@ pub data Cover { job: Int, hives: List<Int> }
 pub table Excuse | words: Str {
   no_road        | "No road in travel.csv leads to the orchard"
   too_soon       | "The bloom begins before the first night in nights.csv"
+  too_late       | "It's too late for them to stay for the whole bloom"
   no_trucks      | "No truck is listed in trucks.csv"
   trucks_cut_off | "No road in travel.csv leads to them from any truck's base"
   night_length   | "A trip there or away again is longer than the night"
@@ -44,6 +45,9 @@ pub data Shortfall {
   working: Map<Int, Int> = Map(),         // by job
   idle: Map<(Excuse, Int), Int> = Map(),  // by excuse and yard
 }
+
+// What an alert says of one hive. `leaving` is none if no way out was found.
+pub data Alert { site: Int, kind: Text, leaving: Int? }
 
 fn number(text: Str) -> Int {
   text.trim_chars(ascii_set("STC,")).to_int() else panic("a number")
@@ -195,4 +199,28 @@ pub fn read_shortfalls(printed: Str) -> List<Shortfall> {
   }
 
   shortfalls
+}
+
+// By hive.
+pub fn read_alerts(world: World, lines: [Text]) -> Map<Int, Alert> {
+  var alerts = Map<Int, Alert>()
+  for line in lines {
+    parts = line.split_text(": ").list()
+    [site, words, hives] = parts else panic("an alert")
+    (kind, some(ending)) = words.cut_text(", ") else panic("an ending")
+    leaving: Int? = if ending == "no way out found" {
+      none
+    } else {
+      day(ending.trim_prefix("leaving "))
+    }
+
+    alert = Alert { site: number(site), kind, leaving }
+    expect not alerts.values().has(alert)
+    for hive in read_hives(world, hives) {
+      expect not alerts.has(hive)
+      alerts[hive] = alert
+    }
+  }
+
+  alerts
 }

@@ -1,15 +1,23 @@
 // Plans random seasons, and replays each printed schedule one hive and one night at a time. The
-// replay is written from SPEC.md, reads only the text, and calls none of the program's code.
+// replay is written from SPEC.md and NOTES.md, reads only the text, and calls none of the program's
+// code.
 import ./lone_hive
 import ./planner
-import ./printouts { Cover, Excuse, Load, Shortfall, read_coverage, read_loads, read_shortfalls }
+import ./upsets { Upset }
+import ./printouts {
+  Alert, Cover, Excuse, Load, Shortfall, read_alerts, read_coverage, read_loads, read_shortfalls,
+}
 import ./worlds { Job, Terrain, World, last_night, link_minutes, site_count, yard_count }
 
-data Hive { yard: Int, site: Int, moved_on: List<Int> = [] }
+data Hive { yard: Int, site: Int, moved_on: List<Int> = [], has_set_out: Bool = false }
 
+// Two hives that are both where moves.csv left them are a matter for an alert.
 fn World.expect_no_mixing(self, together: [Hive], night: Int) {
-  if together.first_where(hive => @is_quarantined(hive.yard, night)) is some(sick) {
-    expect together.all(hive => hive.yard == sick.yard)
+  for sick in together {
+    if not @is_quarantined(sick.yard, night) { continue }
+    expect together.all(
+      hive => hive.yard == sick.yard or not (hive.has_set_out or sick.has_set_out)
+    )
   }
 }
 
@@ -39,10 +47,23 @@ fn World.expect_right_directions(self, parked_at: Int, load: Load) {
 fn World.replay(self, loads: [Load]) -> List<List<Int>> {
   var hives = List<Hive>()
   for yard, count in @hives { hives.grow_by(count, Hive { yard, site: yard }) }
-  var parked = @vehicles.map(truck => (truck.base, 20 * 60))
+  var parked = List.filled_by(@vehicles.size, truck => (@start_of(truck), @dark(@from).0))
   var days: List<List<Int>> = [hives.map(hive => hive.site)]
-  expect loads.all(load => 0 <= load.night <= last_night)
-  for night in 0..=last_night {
+  for night in 0..@from {
+    for row in @past.filter(each => each.night == night) {
+      for at in row.hives {
+        hives[at].site = row.to
+        hives[at].moved_on.push(night)
+      }
+    }
+
+    days.push(hives.map(hive => hive.site))
+  }
+
+  // Late hives may keep the trucks busy long after the last bloom.
+  end = if @from == 0 { last_night } else { max(last_night, (loads.last()?.night else 0) + 20) }
+  expect loads.all(load => @from <= load.night <= end)
+  for night in @from..=end {
     (dusk, dawn) = @dark(night)
     var carried = List.filled(@vehicles.size, List<Hive>())  // by each truck, all night long
     for load in loads.filter(each => each.night == night).sorted_by(each => each.start) {
@@ -55,7 +76,6 @@ fn World.replay(self, loads: [Load]) -> List<List<Int>> {
       @expect_right_directions(parked_at, load)
       expect load.is_marked == load.hives.any(at => @is_quarantined(hives[at].yard, night))
       parked[load.truck] = (load.to, load.end)
-      carried[load.truck] += load.hives.map(at => hives[at])
       for at in load.hives {
         edit hive = hives[at]
         expect hive.site == load.from and hive.moved_on.size < @max_moves
@@ -63,8 +83,10 @@ fn World.replay(self, loads: [Load]) -> List<List<Int>> {
         expect hive.yard == load.to or @takes_visitors(load.to, night)
         hive.site = load.to
         hive.moved_on.push(night)
+        hive.has_set_out = true
       }
 
+      carried[load.truck] += load.hives.map(at => hives[at])
       @expect_no_mixing(hives.filter(hive => hive.site == load.to), night)
     }
 
@@ -97,11 +119,68 @@ fn World.jobs_of(self, coverage: [Cover], hive: Int) -> List<Job> {
   coverage.filter(cover => cover.hives.has(hive)).map(cover => @jobs[cover.job])
 }
 
+// The night of the hive's first new trip.
+fn World.leaving(self, days: [List<Int>], hive: Int) -> Int? {
+  days[@from + 1..].find_where(sites => sites[hive] != days[@from][hive]).map(at => @from + at)
+}
+
+// Until a hive leaves, an overstay is a matter for an alert.
 fn World.expect_no_overstay(self, coverage: [Cover], days: [List<Int>]) {
   for hive in 0..@hives.sum() {
     jobs = @jobs_of(coverage, hive)
-    for day, sites in days { expect @is_welcome(jobs, sites[hive], day) }
+    leaving = @leaving(days, hive) else continue
+    for day in leaving + 1..days.size { expect @is_welcome(jobs, days[day][hive], day) }
     expect days[days.size - 1][hive] < yard_count
+  }
+}
+
+fn World.alert_for(self, coverage: [Cover], days: [List<Int>], hive: Int) -> Alert? {
+  (yard, site, leaving) = (@yard_of(hive), days[@from][hive], @leaving(days, hive))
+  if site == yard { return none }
+  last = leaving else days.size - 2
+  for night in @from..=last {
+    has_company = any other, its_yard in days[0] {
+      its_yard != yard and (days[night][other] == site or days[night + 1][other] == site)
+    }
+
+    if @is_quarantined(site, night) or (@is_quarantined(yard, night) and has_company) {
+      return Alert { site, kind: "quarantine broken", leaving }
+    }
+  }
+
+  jobs = @jobs_of(coverage, hive)
+  overstays = any day in @from + 1..=last { not @is_welcome(jobs, site, day) }
+  if overstays { Alert { site, kind: "overstaying", leaving } } else { none }
+}
+
+// Just the hives that break a rule are named, and none of them could have left sooner.
+fn World.expect_true_alerts(
+  self,
+  loads: [Load],
+  days: [List<Int>],
+  coverage: [Cover],
+  alerts: Map<Int, Alert>,
+) {
+  for hive in 0..@hives.sum() {
+    expect alerts.get(hive) == @alert_for(coverage, days, hive)
+    alert = alerts.get(hive) else continue
+    expect lone_hive.may_fail_to_book(self)
+      or not lone_hive.could_leave_sooner(self, loads, days, hive, alert, @jobs_of(coverage, hive))
+  }
+}
+
+// If a bloom that's over, on or due is short, every hive that was there for it counts toward it or
+// toward another in that orchard, unless it had to leave for its yard's quarantine.
+fn World.expect_hives_in_place_to_count(self, coverage: [Cover], days: [List<Int>], job: Job) {
+  if job.first - @early > @from { return }
+  for hive in 0..@hives.sum() {
+    if @jobs_of(coverage, hive).any(own => own.orchard == job.orchard and own.overlaps(job)) {
+      continue
+    }
+
+    expect any day in job.first..=job.last { days[day][hive] != job.orchard }
+    expect not lone_hive.has_been_in_place(self, hive, job)
+      or any night in @from..=last_night { @is_quarantined(@yard_of(hive), night) }
   }
 }
 
@@ -134,6 +213,7 @@ fn World.expect_true_reasons(
   loads: [Load],
   days: [List<Int>],
   coverage: [Cover],
+  alerts: Map<Int, Alert>,
   said: Shortfall,
 ) {
   wanted = @jobs[said.job]
@@ -141,19 +221,22 @@ fn World.expect_true_reasons(
   for hive in 0..@hives.sum() {
     own = @jobs_of(coverage, hive)
     if own.any(job => job.overlaps(wanted)) { continue }
-    excuse = lone_hive.obstacle(self, loads, days, hive, own, wanted)
+    excuse = lone_hive.obstacle(self, loads, days, hive, alerts.get(hive), own, wanted)
     idle.increment((excuse, @yard_of(hive)))
   }
 
   expect said.idle == idle
 }
 
-fn World.expect_sound(self, printed: Str) {
+fn World.expect_sound(self) {
+  (printed, lines) = output_for(self)
+  alerts = read_alerts(self, lines)
   loads = read_loads(self, printed)
   coverage = read_coverage(self, printed)
   days = @replay(loads)
   @expect_true_coverage(coverage, days)
   @expect_no_overstay(coverage, days)
+  @expect_true_alerts(loads, days, coverage, alerts)
 
   by_priority = List.filled_by(@jobs.size, at => at).sorted_by(at => @jobs[at].priority)
   expect coverage.map(cover => cover.job) == by_priority
@@ -162,7 +245,8 @@ fn World.expect_sound(self, printed: Str) {
   expect shortfalls.size == short.size
   for at, said in shortfalls {
     @expect_every_hive_accounted_for(coverage, short[at], said)
-    @expect_true_reasons(loads, days, coverage, said)
+    @expect_true_reasons(loads, days, coverage, alerts, said)
+    @expect_hives_in_place_to_count(coverage, days, @jobs[said.job])
   }
 
   covered = @jobs.size - short.size
@@ -171,7 +255,8 @@ fn World.expect_sound(self, printed: Str) {
   expect printed.ends_with("\n{covered} of {contracts} covered, with {trips}.\n")
 }
 
-fn printed_for(world: World) -> Text {
+// The report, and the alerts.
+fn output_for(world: World) -> (Text, List<Text>) {
   season = world.sample().season()
   draft = planner.plan(season)
   approved = rules.approve(season, draft.plan(season)) else panic("the planner broke a rule")
@@ -180,12 +265,18 @@ fn printed_for(world: World) -> Text {
     if approved.shortfall(id) > 0 { shortfalls[id] = blockers.explain(season, draft, id) }
   }
 
-  text(approved, shortfalls)
+  (text(approved, shortfalls), alerts(approved))
+}
+
+fn printed_for(world: World) -> Text { output_for(world).0 }
+
+fn replanned(terrain: Terrain, upset: Upset, seed: u64) -> World {
+  world = worlds.draw(terrain, seed)
+  upsets.after(world, read_loads(world, printed_for(world)), upset, seed)
 }
 
 test "a printed schedule keeps every rule when it's replayed" (terrain: Terrain, seed: u64) {
-  world = worlds.draw(terrain, seed)
-  world.expect_sound(printed_for(world))
+  worlds.draw(terrain, seed).expect_sound()
 }
 
 // Trips that fit alone but not together are rare, and it takes two valleys to see them.
@@ -196,10 +287,19 @@ fn fixed_seasons(terrain: Terrain) -> Int {
 test "so do the schedules of the fixed seasons on each terrain" {
   set_time_limit(120s)
   terrain = each(Terrain.all)
-  for seed in 0..fixed_seasons(terrain) {
-    world = worlds.draw(terrain, u64(seed))
-    world.expect_sound(printed_for(world))
-  }
+  for seed in 0..fixed_seasons(terrain) { worlds.draw(terrain, u64(seed)).expect_sound() }
+}
+
+test "so does a replan, apart from its alerts" (terrain: Terrain, upset: Upset, seed: u64) {
+  replanned(terrain, upset, seed).expect_sound()
+}
+
+const fixed_replans = 300
+
+test "and so do the fixed replans on each terrain" {
+  set_time_limit(120s)
+  (terrain, upset) = (each(Terrain.all), each(Upset.all))
+  for seed in 0..fixed_replans { replanned(terrain, upset, u64(seed)).expect_sound() }
 }
 
 // Otherwise a change to how seasons are drawn could leave the replay with nothing hard to check.
@@ -235,5 +335,23 @@ test "the fixed seasons give every reason for a shortfall" {
     }
   }
 
-  expect given == Set.of(Excuse.all)
+  expect given == Set.of(Excuse.all.filter(excuse => excuse != :too_late))
+}
+
+test "the fixed replans give the one reason that's left, and every kind of alert" {
+  var given = Set<Excuse>(), kinds = Set<(Text, Bool, Bool)>()
+  for seed in 0..fixed_replans {
+    world = replanned(:network, :careless_crew, u64(seed))
+    (printed, lines) = output_for(world)
+    for shortfall in read_shortfalls(printed) {
+      for (excuse, _), _ in shortfall.idle { given.add(excuse) }
+    }
+
+    for _, alert in read_alerts(world, lines) {
+      kinds.add((alert.kind, alert.site < yard_count, alert.leaving is none))
+    }
+  }
+
+  // Each kind has both endings, and a quarantine is broken both in yards and in orchards.
+  expect given.has(:too_late) and kinds.size == 6
 }

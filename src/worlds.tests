@@ -17,6 +17,9 @@ pub data Closure { yard: Int, first: Int, last: Int? }
 pub data Job { orchard: Int, first: Int, last: Int, hives: Int, priority: Int }
 pub data Vehicle { capacity: Int, base: Int, loading: Int, unloading: Int = 5 }
 
+// A row of moves.csv.
+pub data Driven { night: Int, truck: Int, from: Int, to: Int, hives: List<Int> }
+
 pub data World {
   links: Map<(Int, Int), Int>,  // the rows of travel.csv
   drives: List<List<Int?>>,     // the quickest from each place to each
@@ -29,6 +32,8 @@ pub data World {
   max_moves: Int,
   early: Int,
   late: Int,
+  from: Int = 0,            // the night to replan from, unless it's 0
+  past: List<Driven> = [],  // in order of night, and all before `from`
 }
 
 pub type Terrain = straight_road | network | two_valleys
@@ -154,6 +159,10 @@ pub fn World.yard_of(self, hive: Int) -> Int {
   yard
 }
 
+pub fn World.start_of(self, truck: Int) -> Int {
+  @past.last_where(row => row.truck == truck)?.to else @vehicles[truck].base
+}
+
 // Dusk and dawn, in minutes from the start of day 0.
 pub fn World.dark(self, night: Int) -> (Int, Int) {
   (dusk, dawn) = if night < @short_nights_from { (20, 30) } else { (22, 28) }
@@ -200,5 +209,15 @@ pub fn World.sample(self) -> Sample {
     travel: @links.map((ends, minutes) => "S{ends.0},S{ends.1},{minutes}").join(";"),
     nights: "{date(0)},20:00,06:00;{date(@short_nights_from)},22:00,04:00",
     limits: "{@rest},{@max_moves},{@early},{@late}",
+    moves: rows(@past, (_, row) => {
+      hives = row.hives.map(hive => @hive_name(hive)).join(", ")
+      "{date(row.night)},T{row.truck},S{row.from},S{row.to},\"{hives}\""
+    }),
+    from: if @from == 0 { none } else { date(@from) },
   }
+}
+
+fn World.hive_name(self, hive: Int) -> Text {
+  yard = @yard_of(hive)
+  "S{yard} {hive - @hives[..yard].sum() + 1}"
 }
