@@ -11,6 +11,8 @@ data Orchard { season: read Season, evicted: read Set<CohortId>, groups: List<Gr
 // Spreading the contracts gives the most hives a reason to be there. Packing them covers more.
 type Choice = spread | packed
 
+type Rank = (Bool, Int, Bool, Bool, Int)
+
 // Every hive, in groups with no tickets. `evicted` hives only count toward blooms that are over.
 pub fn in_place(season: Season, evicted: Set<CohortId>) -> List<Group> {
   var groups = SideTable<CohortId, List<Group>>(), visitors = Map<SiteId, Set<CohortId>>()
@@ -73,9 +75,9 @@ fn Orchard.can_cover(self, id: ContractId) -> Bool {
 
 // Counts free hives toward the contract, up to its need.
 fn Orchard.credit(edit self, id: ContractId, choice: Choice) {
-  var ranked = List<((Bool, Int, Bool, Int), Size)>()
+  var ranked = List<(Rank, Size)>()
   for position, group in @groups {
-    ranked.push((@rank(group, @free_stay(group, id) else continue, choice), position))
+    ranked.push((@rank(group, id, @free_stay(group, id) else continue, choice), position))
   }
 
   var needed = Int(@season.contracts[id].hives)
@@ -96,13 +98,17 @@ fn Orchard.credit(edit self, id: ContractId, choice: Choice) {
   @groups.retain(group => group.hives > 0)
 }
 
-// Hives that are left over have to leave, so those that would find it hardest rank first.
-fn Orchard.rank(self, group: Group, stay: Span, choice: Choice) -> (Bool, Int, Bool, Int) {
-  can_move = @season.cohorts[group.cohort].past.size < @season.limits.max_moves
+// Hives that are left over have to leave, so those that would find it hardest rank first. But those
+// that would still be resting when this welcome ends are kept for a longer one.
+fn Orchard.rank(self, group: Group, id: ContractId, stay: Span, choice: Choice) -> Rank {
+  cohort = @season.cohorts[group.cohort]
+  can_move = cohort.past.size < @season.limits.max_moves
+  welcome = @season.welcome_nights(@season.contracts[id])
+  would_overstay = cohort.rested_on(@season.limits.rest_nights) > welcome.last
   has_work = group.contracts.any(own => stay.has(@season.contracts[own].days.last))
   match choice {
-    :spread => (has_work, -stay.last, can_move, -stay.first)
-    :packed => (false, stay.last, can_move, -stay.first)
+    :spread => (has_work, -stay.last, would_overstay, can_move, -stay.first)
+    :packed => (false, stay.last, would_overstay, can_move, -stay.first)
   }
 }
 

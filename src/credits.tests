@@ -2,7 +2,12 @@ import ./samples { Sample }
 
 // Each contract is its name, days of March and need, in order of priority. Each move is its day,
 // whether it's "in" or "out" of Grove, and its hives. It's the night of the 15th.
-fn credits(contracts: [Text], moves: [Text], is_evicted: Bool = false) -> List<Text> {
+fn credits(
+  contracts: [Text],
+  moves: [Text],
+  is_evicted: Bool = false,
+  limits: Str = "2,6,3,3",
+) -> List<Text> {
   season = Sample {
     contracts: contracts
       .map(text => {
@@ -17,6 +22,7 @@ fn credits(contracts: [Text], moves: [Text], is_evicted: Bool = false) -> List<T
         "2027-03-{words[0]},Flatbed,{way},Home {words[2]}"
       })
       .join(";"),
+    limits,
     from: "2027-03-15",
   }.season()
 
@@ -64,4 +70,9 @@ test "hives that came for the next bloom get it, though the last one's are still
 
 test "evicted hives only count toward a bloom that's over" {
   expect credits(["A 06 15 40", "B 16 20 40"], ["05 in 1-40"], is_evicted: true) == ["A: 40 from 1"]
+}
+
+test "hives that have to rest for longer get the bloom that ends later" {
+  expect credits(["A 13 13 40", "B 13 20 40"], ["05 in 1-40", "12 in 41-80"], limits: "5,6,3,3")
+    == ["A: 40 from 1", "B: 40 from 41"]
 }

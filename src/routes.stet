@@ -64,12 +64,12 @@ fn Search.first_stop(self, leaving: Int, deadline: Int) -> (Stop, Size) {
   var stay_until = @cohort.rested_on(@rest_nights()), welcome_until = leaving, served = 0
   for id in @contracts {
     contract = @season.contracts[id]
-    if contract.days.last > @cohort.since() {
-      welcome = @season.welcome_nights(contract)
-      may_stay_on = welcome.first <= welcome_until and contract.days.last <= last
-      if not (@cohort.is_in_place_for(contract) and may_stay_on) { break }
+    welcome = @season.welcome_nights(contract)
+    if contract.orchard == site and welcome.first <= welcome_until and contract.days.last <= last {
       stay_until = max(stay_until, contract.days.last)
       welcome_until = max(welcome_until, welcome.last)
+    } else if contract.days.last > @cohort.since() {
+      break
     }
 
     served += 1

@@ -82,3 +82,18 @@ test "they stay on for their orchard's next contract, unless they'd overstay for
 test "hives that aren't leaving need no route to serve a bloom where they stand" {
   expect route(Sample { ..resumed(followed_by("Grove", 20)), limits: "2,0,3,3" }) == ""
 }
+
+test "hives that came back after their bloom are welcome for its days_late" {
+  sample = Sample {
+    ..followed_by("Grove", 19),
+    limits: "0,6,3,3",
+    moves: [
+      "2027-03-09,Flatbed,Home,Grove,Home 1",
+      "2027-03-12,Flatbed,Grove,Home,Home 1",
+      "2027-03-13,Flatbed,Home,Grove,Home 1",
+    ].join(";"),
+    from: "2027-03-14",
+  }
+
+  expect route(sample, leaving: 14) == "Home 28"
+}
