@@ -1,8 +1,8 @@
 // Gets hives out of where moves.csv put them, if they can't stay there for good.
-import ./calendar { far_future }
+import ./calendar { Span, far_future }
 import ./credits
 import ./draft { Draft, Group }
-import ./season { CohortId, ContractId, Season }
+import ./season { CohortId, ContractId, Season, SiteId }
 
 // The rule that hives would break by leaving when they do, the gravest first.
 type Trouble = quarantine | overstay | no_trouble
@@ -22,6 +22,7 @@ pub fn first_draft(season: Season) -> Draft {
     var draft = Draft.of(season, credits.in_place(season, evicted))
     while hasten_in_order(edit draft, season, troubles) {}
     if note_troubles(edit troubles, season, draft) { continue }
+    make_room(edit draft, season)
     restore_contracts(edit draft, season)
     _ = hasten(edit draft, season)
     return draft
@@ -141,6 +142,50 @@ fn first_free_night(season: Season, group: Group) -> Int {
 fn limits_allow_sooner(season: Season, group: Group) -> Bool {
   season.cohorts[group.cohort].past.size < season.limits.max_moves
     and first_free_night(season, group) < group.leaving()
+}
+
+// Quarantined hives may stand alone in another yard, unless its own hives need it as their way out.
+fn make_room(edit draft: Draft, season: Season) {
+  homes =
+    Set.of(draft.groups.filter(group => is_held_up(season, draft, group)).map(group => group.yard))
+  for home in homes {
+    guests = positions_where(draft, group => is_quarantined_guest(season, group, home))
+    if guests.is_empty() { continue }
+    var trial = draft, has_helped = false
+    for position in guests {
+      while trial.move_out(season, position, far_future) {}
+    }
+
+    owners =
+      positions_where(draft, group => group.yard == home and is_held_up(season, draft, group))
+    for position in owners {
+      if hasten_group(edit trial, season, position) { has_helped = true }
+    }
+
+    trial.drop_empty_groups()
+    if has_helped { draft = trial }
+  }
+}
+
+fn is_held_up(season: Season, draft: Draft, group: Group) -> Bool {
+  trouble(season, draft, group) is not :no_trouble and limits_allow_sooner(season, group)
+}
+
+fn is_quarantined_guest(season: Season, group: Group, home: SiteId) -> Bool {
+  from_now_on = Span { first: season.from_night, last: far_future }
+  season.cohorts[group.cohort].site() == home
+    and group.yard != home
+    and group.tickets.is_empty()
+    and season.sites[group.yard].is_quarantined_on(from_now_on)
+}
+
+fn positions_where(draft: Draft, is_wanted: fn(Group) -> Bool) -> List<Size> {
+  var positions = List<Size>()
+  for position, group in draft.groups {
+    if is_wanted(group) { positions.push(position) }
+  }
+
+  positions
 }
 
 // Evicted hives keep their contract after all if they can't leave before its bloom is over, or if

@@ -91,3 +91,18 @@ test "visitors that have time to spare don't take the truck from hives that have
     moves: "2027-03-09,Flatbed,Home,Creek,Home 1-60;2027-03-09,Flatbed,Creek,Grove,Creek 1-40",
   }) == ["60 of Home, Home 13", "40 of Creek, Creek 12"]
 }
+
+test "quarantined hives make room in a yard whose own hives have nowhere else to go" {
+  sample = Sample {
+    ..together(),
+    quarantines: "Creek,2027-03-01,",
+    moves: "2027-03-09,Flatbed,Home,Grove,Home 1-60;2027-03-09,Flatbed,Creek,Home,Creek 1-40",
+  }
+
+  expect outline(sample) == ["60 of Home, Almonds, Home 20", "40 of Creek, Creek 12"]
+  expect outline(Sample {
+    ..sample,
+    yards: "{sample.yards};Ridge,0",
+    travel: "{sample.travel};Grove,Ridge,90",
+  }) == ["60 of Home, Almonds, Ridge 20", "40 of Creek"]
+}
