@@ -15,9 +15,18 @@ spec fn is_during(days: Span, minute: Int) -> Bool {
 // Within three billion years of now.
 spec fn is_on_calendar(minute: Int) -> Bool { (far_past + 2) * 1440 <= minute < far_future * 1440 }
 
-spec fn is_site_after(lot: Lot, done: Int, site: SiteId) -> Bool {
-  0 <= done <= lot.trips.size and site == if done == 0 { lot.yard } else { lot.trips[done - 1].to }
+// Where this many of its moves in moves.csv leave the lot.
+spec fn is_site_after_moves(lot: Lot, done: Int, site: SiteId) -> Bool {
+  0 <= done <= lot.past.size and site == if done == 0 { lot.yard } else { lot.past[done - 1].to }
 }
+
+spec fn is_site_after(lot: Lot, done: Int, site: SiteId) -> Bool {
+  (done == 0 and is_site_after_moves(lot, lot.past.size, site))
+    or (0 < done <= lot.trips.size and site == lot.trips[done - 1].to)
+}
+
+// From noon on the `--from` date. With no such date, that's every minute on the calendar.
+spec fn is_to_come(season: Season, minute: Int) -> Bool { season.from_night * 1440 + 720 <= minute }
 
 // The lot has finished `done` trips, and hasn't begun the next.
 spec fn is_standing(lot: Lot, done: Int, minute: Int) -> Bool {
@@ -43,6 +52,8 @@ spec fn must_be_apart(approved: Approved, lot: Lot, other: Lot, days: Span, minu
     and is_on_calendar(minute)
 }
 
+// The one exception needs both lots to be where moves.csv left them, and comes with an alert. With
+// no past, those are two different yards.
 pub proof fn quarantined_hives_share_no_site(
   approved: Approved,
   lot: Lot,
@@ -54,12 +65,76 @@ pub proof fn quarantined_hives_share_no_site(
   minute: Int,
 ) {
   require must_be_apart(approved, lot, other, days, minute)
+  require is_to_come(approved.season, minute)
   require is_visiting(lot, ours, minute), is_visiting(other, theirs, minute)
-  claim not (is_site_after(lot, ours, site) and is_site_after(other, theirs, site))
+  claim if is_site_after(lot, ours, site) and is_site_after(other, theirs, site) {
+    ours == 0 and theirs == 0
+  }
 
+  lot_is_sound(approved, lot)
   lot_is_sound(approved, other)
   spec yard = approved.season.sites[lot.yard]
-  prove not meet_in_quarantine(yard, lot.stay(ours), other.stay(theirs))
+  prove (ours == 0 and theirs == 0)
+    or not meet_in_quarantine(yard, lot.stay(ours), other.stay(theirs))
+}
+
+// If the site is the quarantined yard itself, the next guarantee gives the visitors the alert.
+pub proof fn quarantined_hives_that_are_left_with_others_get_an_alert(
+  approved: Approved,
+  lot: Lot,
+  other: Lot,
+  site: SiteId,
+  days: Span,
+  minute: Int,
+) {
+  require must_be_apart(approved, lot, other, days, minute), is_to_come(approved.season, minute)
+  require is_visiting(lot, 0, minute), is_visiting(other, 0, minute)
+  require site != lot.yard, approved.breach(lot) != :quarantine
+  claim not (is_site_after(lot, 0, site) and is_site_after(other, 0, site))
+
+  lot_is_sound(approved, lot)
+  lot_is_sound(approved, other)
+  spec from = approved.season.from_night
+  prove not is_site_after(lot, 0, site)
+    or not meet_in_quarantine(
+      approved.season.sites[lot.yard],
+      stay_from(from, lot),
+      stay_from(from, other),
+    )
+}
+
+pub proof fn visitors_that_are_left_in_a_quarantined_yard_get_an_alert(
+  approved: Approved,
+  lot: Lot,
+  yard: SiteId,
+  days: Span,
+  minute: Int,
+) {
+  require approved.plan.lots.has(lot), lot.yard != yard
+  require Int(yard) < approved.season.sites.size, approved.season.sites[yard].quarantines.has(days)
+  require is_during(days, minute), is_on_calendar(minute), is_to_come(approved.season, minute)
+  require is_visiting(lot, 0, minute), approved.breach(lot) != :quarantine
+  claim not is_site_after(lot, 0, yard)
+
+  lot_is_sound(approved, lot)
+}
+
+// The lot's past is the rows of moves.csv that name any one of its hives. Its first trip collects
+// it from where they leave it, as `no_lot_is_in_two_places` says.
+pub proof fn every_hive_keeps_its_past(approved: Approved, lot: Lot, hive: Int, load: Shipment) {
+  spec driven = approved.season.driven
+
+  require approved.plan.lots.has(lot), 0 <= hive - lot.first_hive < lot.count
+
+  claim lot.past == driven
+    .filter(row => carries(row, lot.yard, lot.first_hive))
+    .map(row => Move { night: row.night, to: row.to })
+  claim if driven.has(load) {
+    carries(load, lot.yard, lot.first_hive)
+      == any range in load.hives { range.yard == lot.yard and range.first <= hive <= range.last }
+  }
+
+  prove keeps_the_past(approved.season, lot)
 }
 
 pub proof fn quarantined_hives_share_no_truck(
@@ -121,7 +196,8 @@ pub proof fn no_visitor_enters_a_yard_until_its_quarantine_is_over(
   require Int(yard) < approved.season.sites.size, approved.season.sites[yard].quarantines.has(days)
   require is_visiting(lot, done, minute), is_site_after(lot, done, yard)
 
-  claim minute >= (days.last + 1) * 1440 + 720  // noon on the day after the last
+  // That's noon on the day after the last. Only moves.csv can have put them there sooner.
+  claim minute >= (days.last + 1) * 1440 + 720 or (done == 0 and not lot.past.is_empty())
 }
 
 pub proof fn no_truck_is_overloaded(approved: Approved, truck: TruckId, minute: Int) {
@@ -177,6 +253,7 @@ pub proof fn every_trip_is_loaded_driven_and_unloaded_in_one_night(approved: App
   spec unloading = trip.end - season.trucks[trip.truck].unload_minutes
 
   claim has_time_to_drive(season, trip.from, trip.to, loaded, unloading)
+  claim trip.night >= season.from_night
   claim any hours in season.hours {
     hours.nights.first <= trip.night <= hours.nights.last
       and trip.night * 1440 + hours.dusk <= trip.start
@@ -184,8 +261,9 @@ pub proof fn every_trip_is_loaded_driven_and_unloaded_in_one_night(approved: App
   }
 }
 
-// A truck can get to each trip from its base, which it leaves no sooner than the first dusk, and
-// from the end of any other trip that it has begun by then, wherever that is in the list.
+// A truck can get to each trip from where it last unloaded in moves.csv, or else from its base. It
+// leaves no sooner than dusk on the first night, or on the `--from` night if that's later. It can
+// also get there from the end of any other trip that it has begun by then, wherever that's listed.
 pub proof fn every_truck_has_time_to_get_there(approved: Approved, at: Size, other_at: Size) {
   spec season = approved.season
   spec trips = approved.plan.trips
@@ -194,9 +272,12 @@ pub proof fn every_truck_has_time_to_get_there(approved: Approved, at: Size, oth
 
   spec trip = trips[at]
   spec other = trips[other_at]
-  spec first_dusk = season.hours[0].nights.first * 1440 + season.hours[0].dusk
+  spec night = max(season.hours[0].nights.first, season.from_night)
+  spec start = season.driven.last_where(load => load.truck == trip.truck)?.to
+    else season.trucks[trip.truck].base
 
-  claim has_time_to_drive(season, season.trucks[trip.truck].base, trip.from, first_dusk, trip.start)
+  claim season.hours.first_where(each => each.nights.has(night)) is some(hours)
+    and has_time_to_drive(season, start, trip.from, night * 1440 + hours.dusk, trip.start)
   claim if other_at != at and other.truck == trip.truck and other.start <= trip.start {
     has_time_to_drive(season, other.to, trip.from, other.end, trip.start)
   }
@@ -259,12 +340,25 @@ pub proof fn counted_hives_never_leave_the_bloom(
 
   require days.first * 1440 + 719 <= minute < days.last * 1440 + 720
 
-  claim any done in 0..=lot.trips.size {
+  spec orchard = approved.season.contracts[id].orchard
+
+  claim (any done in 0..=lot.trips.size {
     is_standing(lot, done, minute)
-      and is_site_after(lot, done, approved.season.contracts[id].orchard)
-  }
+      and is_site_after(lot, done, orchard)
+      and (done > 0 or had_arrived(lot, lot.past.size, days.first))
+  })
+    or any done in 0..lot.past.size {
+      is_site_after_moves(lot, done, orchard)
+        and had_arrived(lot, done, days.first)
+        and lot.past[done].night >= days.last
+    }
 
   lot_is_sound(approved, lot)
+}
+
+// The lot had made this many of its moves in moves.csv by dawn on the day.
+spec fn had_arrived(lot: Lot, done: Int, day: Int) -> Bool {
+  done == 0 or (0 < done <= lot.past.size and lot.past[done - 1].night < day)
 }
 
 pub proof fn no_hive_is_counted_twice_in_a_day(
@@ -286,6 +380,7 @@ pub proof fn no_hive_is_counted_twice_in_a_day(
 
 pub proof fn every_hive_ends_in_a_yard(approved: Approved, lot: Lot, site: SiteId) {
   require approved.plan.lots.has(lot), is_site_after(lot, lot.trips.size, site)
+  require not lot.trips.is_empty() or approved.breach(lot) is none
   claim approved.season.sites[site].kind is :yard
 }
 
@@ -311,10 +406,23 @@ pub proof fn no_hive_is_in_an_orchard_too_early_or_too_late(
   require is_standing(lot, done, day * 1440 + 719), is_site_after(lot, done, site)
   require Int(site) < approved.season.sites.size, approved.season.sites[site].kind is :orchard
 
+  require done > 0 or (day > approved.season.from_night and approved.breach(lot) is none)
+
   claim is_near_its_bloom(approved.season, lot, site, day)
 
   lot_is_sound(approved, lot)
-  every_day_is_welcome(approved.season, lot, lot.stay(done), day)
+  if done > 0 {
+    every_day_is_welcome(approved.season, lot, lot.stay(done), day)
+  } else {
+    every_day_is_welcome(approved.season, lot, stay_from(approved.season.from_night, lot), day)
+  }
+}
+
+// An alert is only ever for hives that moves.csv has moved, so a fresh plan keeps every rule.
+pub proof fn hives_with_no_past_get_no_alert(approved: Approved, lot: Lot) {
+  require approved.plan.lots.has(lot), approved.breach(lot) is not none
+  require Int(lot.yard) < approved.season.sites.size, approved.season.sites[lot.yard].kind is :yard
+  claim not lot.past.is_empty()
 }
 
 pub proof fn no_hive_moves_too_often(approved: Approved, lot: Lot, earlier: Size, later: Size) {
@@ -322,7 +430,11 @@ pub proof fn no_hive_moves_too_often(approved: Approved, lot: Lot, earlier: Size
 
   require approved.plan.lots.has(lot)
 
-  claim lot.trips.size <= limits.max_moves
+  claim lot.trips.is_empty() or lot.past.size + lot.trips.size <= limits.max_moves
+  claim if earlier < lot.past.size and later < lot.trips.size {
+    lot.trips[later].night - lot.past[earlier].night > limits.rest_nights
+  }
+
   claim if earlier < later < lot.trips.size {
     lot.trips[later].start - lot.trips[earlier].end > limits.rest_nights * 1440
   }
@@ -337,6 +449,7 @@ proof fn lot_is_sound(approved: Approved, lot: Lot) {
   require approved.plan.lots.has(lot)
   claim every at, trip in lot.trips {
     approved.plan.trips.has(trip)
+      and trip.night >= approved.season.from_night
       and is_within_its_night(trip)
       and is_site_after(lot, at, trip.from)
   }
@@ -345,7 +458,10 @@ proof fn lot_is_sound(approved: Approved, lot: Lot) {
     every earlier in 0..at { lot.trips[earlier].night < trip.night }
   }
 
+  claim every move in lot.past { move.night < approved.season.from_night }
+
   prove rests_enough(approved.season, lot)
+  prove keeps_the_past(approved.season, lot)
 }
 
 proof fn every_day_is_welcome(season: Season, lot: Lot, stay: Stay, day: Int) {

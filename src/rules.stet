@@ -28,9 +28,8 @@ pub type Breach = quarantine | overstay
 
 pub fn Approved.breach(self, lot: Lot) -> Breach? {
   stay = stay_from(@season.from_night, lot)
-  if stay.site == lot.yard { return none }
-  if @season.sites[stay.site].is_quarantined_on(stay.nights)
-      or exposes_others(@season, @plan, lot) {
+  is_trespassing = @season.sites[stay.site].is_quarantined_on(stay.nights)
+  if stay.site != lot.yard and (is_trespassing or exposes_others(@season, @plan, lot)) {
     return :quarantine
   }
 
