@@ -20,7 +20,7 @@
 
 ## Other rules that a user would notice
 - A bloom runs from dawn on its first day to dusk on its last. Hives may arrive the night before, and leave the night after.
-- A hive is only sent out if it can also be brought back to a yard, and that trip counts as a move. It ends the season in its own yard, unless another takes fewer moves or no truck could take its whole load home when that was planned. A load isn't split, and no extra trip is made, to bring it home.
+- A hive is only sent out if it can also be brought back to a yard, and that trip counts as a move. It ends the season in its own yard, unless another takes fewer moves or no truck could take its whole load home when that was planned. A load isn't split, and no extra trip is made, to bring it home. Hives that a replan has to get out take another yard if that gets them out in time, or sooner when they're late.
 - A drive that's too long for one night may be broken at a yard. Each leg is a move, with the usual rest between.
 - When a truck has to drive for longer than the daylight lasts, it may have time for trips that the search fails to book together. The shortfall says so.
 - Contracts that can be covered come first. The short ones then get the hives that are left, in order of priority. They get them sooner if that covers one of them after all.
@@ -42,5 +42,7 @@
 - A bloom has begun if its first day is the `--from` date or earlier. It's due if its first day is at most days_early after that date.
 - If hives in place could count toward either of two blooms, one that has begun comes before one that's due. Hives beyond a contract's need have no contract to serve.
 - Hives that would break a quarantine get the trucks before hives that would overstay. Hives that can't leave until a bloom is over count toward it.
+- Quarantined hives may stay alone in another yard, unless that yard's own hives need it as their way out. No other hives are moved just to make room.
+- If two yards' hives would share a site once both are quarantined, and one can leave in time, the other stays.
 - Hives that leave a site on a night when a quarantine binds were there on that night, so they get an alert.
 - `--csv` writes the rows that count with their names spelled as in the other files, and their hives in order. Its exit code and its alerts are the report's.

@@ -20,7 +20,7 @@ That prints each night's schedule, each contract's coverage and the shortfalls. 
       Working elsewhere during this bloom: 360 on Almonds
       A quarantine bars them from the orchard, or from a site on their way: 40 of Home
 
-Each yard's hives are numbered from 1. A night is named for its evening, and a trip's times include loading and unloading. The exit code is 0 if every contract is covered, 1 if some are short, 2 for a mistake in the input, and 3 if output was lost.
+Each yard's hives are numbered from 1. A night is named for its evening, and a trip's times include loading and unloading. The exit code is 0 if every contract is covered, 1 if some are short or there's an alert, 2 for a mistake in the input, and 3 if output was lost.
 
 ## The files
 
@@ -55,9 +55,41 @@ The program doesn't know that clocks change, and that night is an hour shorter t
 
 All of that night's times are printed on the old time, so tell the crew to change their watches when they've finished. An empty drive on the day after has an hour less than the plan supposes.
 
+## Replanning in mid-season
+
+Save the plan as an eighth file, moves.csv:
+
+    tmp/main season --csv > season/moves.csv
+
+It has a row for each load:
+
+    night,truck,from,to,hives
+    2027-02-10,Flatbed,Home,Grove,"Home 1-20, Creek 7"
+
+As the season goes on, correct the rows to what was really driven. When there's news, put it in the other files and replan from the next night. Then save the new plan, which begins with the rows already driven:
+
+    tmp/main season --from 2027-02-15
+    tmp/main season --from 2027-02-15 --csv > new.csv
+    mv new.csv season/moves.csv
+
+Don't send the second command straight to moves.csv, since the shell would empty the file before it's read. And don't do the `mv` after exit code 2 or 3.
+
+Rows count in order of night, and then of line. Those from the `--from` night on are ignored. What's driven is fact, even if it broke a rule, and a row is only refused if it's malformed or can't have happened. If a contract falls through, delete it from contracts.csv, and keep its orchard in travel.csv.
+
+Hives keep their numbers, and their moves count toward rest_nights and max_moves. Each truck sets out at dusk from where it last unloaded. The schedule shows only new trips, and the coverage lists finished contracts too. Hives in place for a bloom that has begun, or is due within days_early, keep that contract whatever its priority.
+
+**Hives that came late** don't count, so they're taken away again. If the grower wants to keep them, give the contract a later first_day in contracts.csv: the day after the night when they came.
+
+Before any hives are sent to a contract, those in the wrong place are given a way out: hives with no contract in their orchard, visitors in a quarantined yard, and quarantined hives that would share a site that isn't their own yard. If they can't leave in time, there's an alert on standard error:
+
+    hiveplan: alert: Grove: quarantine broken, leaving 2027-02-17: Creek 1-40
+    hiveplan: alert: Hill: overstaying, no way out found: Home 1-60
+
 ## How good the plan is
 
 The search is greedy. It takes the contracts by priority, and when one is short, it retries that one and the more important ones in other orders. In a season with quarantines, it then tries them again with each load on a truck that's already out that night, where one has time, to leave a truck for the hives that must be kept apart. It may miss a better plan, so a shortfall says what's in the way in this plan, and not that no plan exists. Each trip has one pickup and one drop.
+
+A replan searches afresh from its night on, so even with no news it may differ from the saved plan, and may cover less. Ways out are booked greedily too: an alert is true of the plan shown, but another plan might avoid it.
 
 A season of 90,000 hives, 800 contracts and 30 trucks takes about a second. It's slower when hundreds of contracts are short: with 4 trucks, it takes about 25 seconds. Many yards add to that, and one truck for 300 yards can take a minute.
 
@@ -66,19 +98,23 @@ A season of 90,000 hives, 800 contracts and 30 trucks takes about a second. It's
 The search isn't proved. Its plan is **checked on every run** (src/rules.stet), and if the check failed the program would stop and print no plan. It's **proved** (src/guarantees.stet) that in any plan that passes:
 
 - Every hive that you own is in the plan exactly once, even if it stays at home, and no other hive is.
-- On a quarantined day, that yard's hives are never at a site at the same time as another yard's.
+- A hive's past is the rows of moves.csv that name it, and no trip is before the `--from` night. What follows is about new trips, and the time from that night on.
+- On a quarantined day, that yard's hives are never at a site at the same time as another yard's, unless both are still where moves.csv left them. Then the quarantined ones get an alert, or the visitors do if it's in the quarantined yard.
 - On a night before or after a quarantined day, no truck carries both that yard's hives and another yard's, at once or in turn.
-- No hive is brought to another yard whose quarantine is running or still to come, even an empty one.
+- No hive is brought to another yard whose quarantine is running or still to come, even an empty one. Visitors that moves.csv left there get an alert if they stay into the quarantine.
 - No truck carries more than its capacity at any minute.
 - Hives only travel on scheduled trips. Each lies between one dusk and the next dawn, and is long enough to load, drive and unload.
-- A truck has time to drive to each trip from its base, leaving no sooner than the first dusk, and from the end of each of its earlier trips.
+- A truck has time to drive to each trip from where it last unloaded in moves.csv or else from its base, leaving no sooner than dusk on the plan's first night, and from the end of each of its earlier trips.
 - No hive is in two places at once, or is collected from where it isn't.
-- No hive moves more than max_moves times, or with less than rest_nights between moves.
-- A hive only spends a day in an orchard during a bloom that it serves there, or within days_early before it or days_late after it. Every hive ends the season in a yard.
-- A contract's shortfall is 0 exactly when enough hives count toward it. Those hives stand in its orchard from noon on its first day to noon on its last, and count toward no other contract on those days. Since they only travel in the dark, that spans both days' daylight.
+- No trip takes a hive past max_moves, or gives it less than rest_nights since an earlier move, counting those in moves.csv.
+- A hive only spends a day in an orchard during a bloom that it serves there, or within days_early before it or days_late after it. Every hive ends the season in a yard. The exception to both is a hive that's still where moves.csv left it, and gets an alert.
+- A hive that moves.csv hasn't moved gets no alert.
+- A contract's shortfall is 0 exactly when enough hives count toward it. Those hives stand in its orchard from noon on its first day to noon on its last, and count toward no other contract on those days. Since they only travel in the dark, that spans both days' daylight. In the past, it means that they came on a night before the first day, and their next move was no sooner than the night of the last.
 
 It's also proved (src/blockers.stet) that the counts in a shortfall's reasons add up to the hives that, in the search's own records, don't serve that contract.
 
-The proofs begin after the files are read and the drive times are worked out, and they stop before anything is printed. So these are **only tested**: reading the files, the warnings of dead ends, the drive times, that the search's plan passes the check and is a good one, that each reason for a shortfall is true, and printing.
+The proofs begin after the files are read and the drive times are worked out, and they stop before anything is printed. So these are **only tested**: reading the files, the warnings of dead ends, the drive times, that the search's plan passes the check and is a good one, that each reason for a shortfall is true, and printing. In a replan, so are these: that each alert is for a real breach and is printed, that late hives leave as soon as they can, and that hives in place keep their contracts.
 
 The largest test (src/report.tests) plans 4,000 random seasons: on a straight road, in two valleys a day apart, and on networks with loops, junctions, slower ways back, sites with no road and quarantines with no end. It reads back what's printed and replays it hive by hive, including the empty drives, the directions, the "(quarantined)" marks and the hive numbers under COVERAGE. A shortfall has to account for every hive, with the reason that a slow model finds by trying every move on every night (src/lone_hive.tests). Those seasons are small: up to 33 hives, 8 contracts and 3 trucks, over two months.
+
+It also replans 2,700 of those seasons from a random night: as planned, after new quarantines and changed contracts, and after a careless crew has missed some loads and made up others. The alerts have to name exactly the hives that break a rule in the replay. The slow model checks that none of those could have left sooner alone, except on maps with a drive that outlasts the daylight.
