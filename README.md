@@ -93,6 +93,8 @@ A replan searches afresh from its night on, so even with no news it may differ f
 
 A season of 90,000 hives, 800 contracts and 30 trucks takes about a second. It's slower when hundreds of contracts are short: with 4 trucks, it takes about 25 seconds. Many yards add to that, and one truck for 300 yards can take a minute.
 
+Replanning such a season takes about as long as planning it, and a few seconds more if every yard is quarantined or every contract falls through. It's much slower if the season was planned for far more trucks than are left: with 4 of the 30 it takes two minutes or more, where a fresh plan takes about 35 seconds.
+
 ## What's proved, and what's tested
 
 The search isn't proved. Its plan is **checked on every run** (src/rules.stet), and if the check failed the program would stop and print no plan. It's **proved** (src/guarantees.stet) that in any plan that passes:

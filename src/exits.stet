@@ -22,9 +22,10 @@ pub fn first_draft(season: Season) -> Draft {
     var draft = Draft.of(season, credits.in_place(season, evicted))
     while hasten_in_order(edit draft, season, troubles) {}
     if note_troubles(edit troubles, season, draft) { continue }
+    booked = draft.fleet
     make_room(edit draft, season)
     restore_contracts(edit draft, season)
-    _ = hasten(edit draft, season)
+    if draft.fleet != booked { _ = hasten(edit draft, season) }
     return draft
   }
 }
@@ -97,6 +98,7 @@ fn hasten_group(edit draft: Draft, season: Season, position: Size) -> Bool {
 
   while draft.soonest_way_out(season, position, ready) is some(night) {
     if not draft.move_out(season, position, night) { break }
+    while draft.move_out(season, position, night) {}
   }
 
   draft.groups[position].hives < group.hives

@@ -112,6 +112,7 @@ fn Search.run(self, start: Stop) -> List<Haul>? {
   if not @allows_moves(@cohort.past.size + @fewest_moves_from(start.site, 0)) { return none }
   orchards = try @orchard_stops()
   if @respects(:trucks) and not @trucks_can_call_at(orchards) { return none }
+  if @respects(:trucks) and @contracts.is_empty() and not @trucks_can_collect(start) { return none }
   yards = @yard_stops()
   if not @has_ways_in_and_out(start, orchards, yards) { return none }
 
@@ -206,6 +207,11 @@ fn Search.orchard_stops(self) -> List<Stop>? {
   }
 
   stops
+}
+
+fn Search.trucks_can_collect(self, stop: Stop) -> Bool {
+  nights = Span { first: stop.stay_until, last: stop.nights.last }
+  @fleet.can_call(@season, @haul(stop.site, stop.site, nights))
 }
 
 // Hives that stay on in the same orchard need no truck between its contracts.

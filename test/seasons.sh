@@ -30,13 +30,14 @@ write_season() (
   printf 'rest_nights,max_moves,days_early,days_late\n%s\n' "$3" > limits.csv
 )
 
-# expect_run CODE TEXT
+# expect_run CODE TEXT [OPTION...]
 # Plans season/ with the built program, $PROGRAM. The exit code is 124 if that takes a minute.
 expect_run() {
-  code=0
-  timeout 60 "$PROGRAM" season > out 2>&1 || code=$?
-  if [ "$code" != "$1" ] || ! grep -qF -- "$2" out; then
-    echo "expected exit code $1 and '$2', but got $code and: $(tail -n 3 out)"
+  wanted=$1 text=$2 code=0
+  shift 2
+  timeout 60 "$PROGRAM" season "$@" > out 2>&1 || code=$?
+  if [ "$code" != "$wanted" ] || ! grep -qF -- "$text" out; then
+    echo "expected exit code $wanted and '$text', but got $code and: $(tail -n 3 out)"
     exit 1
   fi
 }
