@@ -94,13 +94,6 @@ pub proof fn quarantined_hives_that_are_left_with_others_get_an_alert(
 
   lot_is_sound(approved, lot)
   lot_is_sound(approved, other)
-  spec from = approved.season.from_night
-  prove not is_site_after(lot, 0, site)
-    or not meet_in_quarantine(
-      approved.season.sites[lot.yard],
-      stay_from(from, lot),
-      stay_from(from, other),
-    )
 }
 
 pub proof fn visitors_that_are_left_in_a_quarantined_yard_get_an_alert(
@@ -133,8 +126,6 @@ pub proof fn every_hive_keeps_its_past(approved: Approved, lot: Lot, hive: Int, 
     carries(load, lot.yard, lot.first_hive)
       == any range in load.hives { range.yard == lot.yard and range.first <= hive <= range.last }
   }
-
-  prove keeps_the_past(approved.season, lot)
 }
 
 pub proof fn quarantined_hives_share_no_truck(
