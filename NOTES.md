@@ -1,8 +1,7 @@
 # Notes
 
 ## Open questions about the spec
-- Should quarantined hives still leave in mid-bloom if that can't shorten the breach, because the other yard's hives go first or the quarantine ends first? For now they do, as the ticket says, even though it costs their contract.
-- Should healthy hives be taken from a site where quarantined ones have no way out? For now they aren't, and only the quarantined ones are named in the alert.
+None.
 
 ## Rules that must always hold
 1. Colonies from a quarantined yard never share a truck or a site with colonies from another yard. On a night when a yard is quarantined, no truck carries both that yard's hives and another yard's, at once or in turn.
@@ -17,6 +16,8 @@
 10. A replan never changes the past: every hive and truck goes on from where moves.csv leaves it.
 11. In a replan, every new trip keeps every rule, and none brings together hives that a quarantine keeps apart. What's driven is fact, even if it broke a rule.
 12. A plan breaks a rule (1 or 8) only by leaving hives where moves.csv put them. I'm alerted to each such breach, and to no other.
+13. No new load is given to a truck on a night when it's off the road. It stands where it last unloaded, or else at its base, until dusk on the night after.
+14. A season with no downtime gets the same answer as it did before there was a downtime.csv.
 
 ## Other rules that a user would notice
 - A bloom runs from dawn on its first day to dusk on its last. Hives may arrive the night before, and leave the night after.
@@ -34,7 +35,9 @@
 - A load is marked "(quarantined)" if its hives' own yard is quarantined that night, wherever the load begins.
 - A quarantine binds only on its dates, on the night before its first day and on the night after its last. With no last day, it binds for good. Hives that it keeps apart don't use one site on the same night, even hours apart.
 - Hives leave a yard for an orchard as late as they can, and are collected as soon as they can, unless they can join a trip that's going anyway.
-- Empty trucks may drive by day, and wait wherever they last unloaded. Drivers' hours, and the room in a yard, have no limit.
+- Empty trucks may drive by day, and wait wherever they last unloaded. One that's about to go off the road isn't first driven empty to its next load. Drivers' hours, and the room in a yard, have no limit.
+- A truck that's off the road counts as having no time, even if every truck is off for good. So the shortfall blames the trucks' room and time, and not trucks.csv or the night's length.
+- Downtime may lie before the season, after it or before the `--from` night, and its rows are checked all the same. A downtime.csv that's there but can't be read, or has no first line, is refused.
 - Clocks are taken never to change, so a trip can end an hour after dawn on the night when they go forward, unless nights.csv has the row that README.md describes.
 - No name is both a yard and an orchard. Numbers may be as large as a billion.
 - A row of moves.csv that's dated on or after the `--from` night is ignored whatever it names, but it still needs a date and the right number of cells.
@@ -42,6 +45,8 @@
 - A bloom has begun if its first day is the `--from` date or earlier. It's due if its first day is at most days_early after that date.
 - If hives in place could count toward either of two blooms, one that has begun comes before one that's due. Hives beyond a contract's need have no contract to serve.
 - Hives that would break a quarantine get the trucks before hives that would overstay. Hives that can't leave until a bloom is over count toward it.
+- Quarantined hives that are found with others leave in mid-bloom, even if that can't shorten the breach and costs their contract.
+- Healthy hives aren't taken from a site where quarantined ones are stuck. Only the quarantined ones are named in the alert.
 - Quarantined hives may stay alone in another yard, unless that yard's own hives need it as their way out. No other hives are moved just to make room.
 - If two yards' hives would share a site once both are quarantined, and one can leave in time, the other stays.
 - Hives that leave a site on a night when a quarantine binds were there on that night, so they get an alert.
