@@ -29,6 +29,20 @@ pub fn Span.intersect(self, other: Span) -> Span {
 // The nights that touch these days: from the eve of the first to the evening of the last.
 pub fn Span.touching_nights(self) -> Span { Span { first: @first - 1, last: @last } }
 
+// The same days, in order, as the fewest spans that hold them.
+pub fn merged(spans: [Span]) -> List<Span> {
+  var runs = List<Span>()
+  for span in spans.sorted_by(each => each.first) {
+    if edit runs.last() is some(run) and span.first <= run.last + 1 {
+      run.last = max(run.last, span.last)
+    } else {
+      runs.push(span)
+    }
+  }
+
+  runs
+}
+
 // Minutes since the midnight before a night began, so that 05:00 the next morning is 29:00.
 pub type NightTime = Int where noon <= it < noon + minutes_per_day
 

@@ -13,9 +13,21 @@ import ./season {
 }
 
 // Each of these is a file, such as yards.csv.
-pub type Sheet = yards | quarantines | contracts | trucks | travel | nights | limits | moves
+pub type Sheet =
+  | yards
+  | quarantines
+  | contracts
+  | trucks
+  | downtime
+  | travel
+  | nights
+  | limits
+  | moves
 
 pub fn Sheet.file_name(self) -> Text { "{@name}.csv" }
+
+// downtime.csv is optional, and this stands in for it.
+pub const no_downtime = "truck,first_night,last_night"
 
 pub data InputError { sheet: Sheet, message: Text }
 
@@ -30,6 +42,7 @@ fn is_name(text: Str) -> Bool {
 
 data YardRow { yard: Name, hives: Count }
 data QuarantineRow { yard: Name, first_day: time.Date, last_day: time.Date? }
+data DowntimeRow { truck: Name, first_night: time.Date, last_night: time.Date? }
 data TravelRow { from: Name, to: Name, minutes: PositiveCount }
 data NightRow { from: time.Date, dusk: Text, dawn: Text }
 
@@ -52,6 +65,7 @@ data TruckRow {
 
 YardRow is csv.Csv
 QuarantineRow is csv.Csv
+DowntimeRow is csv.Csv
 TravelRow is csv.Csv
 NightRow is csv.Csv
 ContractRow is csv.Csv
@@ -62,7 +76,8 @@ pub fn read_season<E>(text_of: fn(Sheet) -> Text fails E, from: Int? = none) -> 
   var sites = read_yards(text_of(:yards))
   read_quarantines(text_of(:quarantines), edit sites)
   contracts = read_contracts(text_of(:contracts), edit sites)
-  trucks = read_trucks(text_of(:trucks), sites)
+  var trucks = read_trucks(text_of(:trucks), sites)
+  read_downtime(text_of(:downtime), edit trucks)
   travel = text_of(:travel)
   var network = read_travel(travel, sites)
   hours = read_nights(text_of(:nights))
@@ -126,11 +141,15 @@ fn find_yard(sites: [Site], name: Str) -> Size {
   fail RowError { message: "{name} isn't in yards.csv" }
 }
 
-fn days_between(first_day: time.Date, last_day: time.Date?) -> Span {
-  last = if last_day is some(date) { Int(date.day_number()) } else { far_future }
-  days = Span { first: first_day.day_number(), last }
-  if days.is_empty() { fail RowError { message: "last_day is before first_day" } }
-  days
+// `unit` is "day" or "night", as in the names of the two columns.
+fn span_of(unit: Str, first_date: time.Date, last_date: time.Date?) -> Span {
+  last = if last_date is some(date) { Int(date.day_number()) } else { far_future }
+  span = Span { first: first_date.day_number(), last }
+  if span.is_empty() {
+    fail RowError { message: "last_{unit} is before first_{unit}" }
+  }
+
+  span
 }
 
 fn read_yards(text: Str) -> List<Site> {
@@ -146,7 +165,7 @@ fn read_yards(text: Str) -> List<Site> {
 fn read_quarantines(text: Str, edit sites: List<Site>) {
   each_row<QuarantineRow>(:quarantines, text, row => {
     yard = find_yard(sites, row.yard)
-    sites[yard].quarantines.push(days_between(row.first_day, row.last_day))
+    sites[yard].quarantines.push(span_of("day", row.first_day, row.last_day))
   })
 }
 
@@ -161,7 +180,7 @@ fn read_contracts(text: Str, edit sites: List<Site>) -> List<Contract> {
       fail RowError { message: "{row.orchard} is a yard, not an orchard" }
     }
 
-    days = days_between(row.first_day, row.last_day)
+    days = span_of("day", row.first_day, row.last_day)
     contract = Contract { name: row.contract, orchard: SiteId(at), days, hives: row.hives }
     ranked.push((row.priority, contract))
   })
@@ -184,6 +203,17 @@ fn read_trucks(text: Str, sites: [Site]) -> List<Truck> {
   })
 
   trucks
+}
+
+fn read_downtime(text: Str, edit trucks: List<Truck>) {
+  keys = trucks.map(truck => unicode.name_key(truck.name))
+  each_row<DowntimeRow>(:downtime, text, row => {
+    truck = keys.find(unicode.name_key(row.truck))
+      else fail RowError { message: "{row.truck} isn't in trucks.csv" }
+    trucks[truck].downtime.push(span_of("night", row.first_night, row.last_night))
+  })
+
+  for edit truck in trucks { truck.downtime = calendar.merged(truck.downtime) }
 }
 
 // Also returns the names that are neither yards nor orchards, which are junctions.

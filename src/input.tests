@@ -24,6 +24,36 @@ test "a quarantine may have no end" {
     == [Span { first: march(5), last: march(6) }, Span { first: march(20), last: far_future }]
 }
 
+test "a truck's rows of downtime may overlap, touch and come in any order" {
+  downtime = [
+    "Flatbed,2027-03-20,",
+    "FLATBED,2027-03-03,2027-03-04",
+    "flatbed,2027-03-02,2027-03-08",
+    "Flatbed,2027-03-25,2027-03-26",
+    "Flatbed,2027-03-09,2027-03-09",
+    "Flatbed,2027-03-11,2027-03-11",
+  ].join(";")
+  season = Sample { trucks: "Isuzu,1,Home,0,0;Flatbed,1,Home,0,0", downtime }.season()
+  expect season.trucks[0].downtime.is_empty()
+  expect season.trucks[1].downtime == [
+    Span { first: march(2), last: march(9) },
+    Span.only(march(11)),
+    Span { first: march(20), last: far_future },
+  ]
+}
+
+test "a malformed row of downtime is refused, with its line" {
+  downtime = each(
+    ",2027-03-05,",
+    "Flatbed,,2027-03-05",
+    "Flatbed,2027-02-30,",
+    "Flatbed,2027-03-05,soon",
+    "Flatbed,2027-03-05",
+    "Flatbed,2027-03-05,2027-03-06,brakes",
+  )
+  expect refusal(Sample { downtime }).starts_with("downtime.csv: line 2: ")
+}
+
 test "each row of night hours lasts until the next" {
   expect Sample { nights: "2027-03-01,20:00,06:00;2027-03-15,00:30,05:00" }.season().hours == [
     Hours { nights: Span { first: march(1), last: march(14) }, dusk: 1200, dawn: 1800 },
@@ -81,7 +111,8 @@ test "a quarantine with no header above it isn't mistaken for the header" {
 
 test "a damaged file is read or refused, with no panic" (damaged: Sheet, position: u8, byte: u8) {
   moves = `2027-03-09,Flatbed,Home,Grove,"Home 1-20, Home 70"`
-  sample = Sample { quarantines: "Home,2027-03-05,2027-03-06", moves }
+  downtime = "Flatbed,2027-03-05,2027-03-06"
+  sample = Sample { quarantines: "Home,2027-03-05,2027-03-06", downtime, moves }
   var bytes = sample.text_of(damaged).into_bytes()
   bytes[Int(position) % bytes.size] = byte
   _ = read_season(

@@ -13,7 +13,8 @@ import ./report
 import ./rules
 
 // Plans nightly truck moves to cover pollination contracts. FOLDER holds yards.csv,
-// quarantines.csv, contracts.csv, trucks.csv, travel.csv, nights.csv and limits.csv.
+// quarantines.csv, contracts.csv, trucks.csv, travel.csv, nights.csv and limits.csv, and
+// downtime.csv if any truck is off the road.
 data Options {
   folder: cli.File,
   from: time.Date?,  // replan from this night on, after the loads in FOLDER's moves.csv
@@ -22,11 +23,17 @@ data Options {
 
 Options is cli.Cli { folder as "FOLDER", from as "--from DATE" }
 
+fn read_sheet(folder: Path, sheet: input.Sheet) -> Text {
+  io.read_text("{folder}/{sheet.file_name()}") catch e {
+    if sheet is :downtime and e.reason is :missing { input.no_downtime } else { fail e }
+  }
+}
+
 fn main() -> u8 {
   options = cli.read<Options>("hiveplan") catch e { return cli.report(e) }
   folder = options.folder.path()
   from = options.from.map(date => Int(date.day_number()))
-  season = input.read_season(sheet => io.read_text("{folder}/{sheet.file_name()}"), from) catch e {
+  season = input.read_season(sheet => read_sheet(folder, sheet), from) catch e {
     message = match e {
       input.InputError(mistake) => "{mistake.sheet.file_name()}: {mistake.message}"
       io.Error(failure) => "{failure}"

@@ -727,3 +727,62 @@ test "there's one alert for each site, kind and night of leaving, with --csv too
     expect outcome.exit_code == 1 and outcome.stderr == stderr
   })
 }
+
+fn flatbed_off(downtime: Str) -> Sample {
+  Sample {
+    yards: "Home,60",
+    contracts: "Almonds,Grove,2027-02-11,2027-02-21,60,1",
+    trucks: "Flatbed,120,Home,30,30",
+    downtime,
+    nights: "2027-02-01,20:00,06:00",
+  }
+}
+
+// The report when one truck takes the hives there and back, on these two nights of February.
+fn there_and_back(there: Str, back: Str, truck_and_hours: Str = "Flatbed  20:00-22:00") -> Text {
+  """
+    SCHEDULE
+
+    Night of 2027-02-{there}, dusk 20:00 to dawn 06:00
+      {truck_and_hours}  Home -> Grove  60 hives  Home 1-60
+
+    Night of 2027-02-{back}, dusk 20:00 to dawn 06:00
+      {truck_and_hours}  Grove -> Home  60 hives  Home 1-60
+
+    COVERAGE
+
+    Contract  Orchard  Bloom                     Needs  Gets  Status   Hives
+    Almonds   Grove    2027-02-11 to 2027-02-21     60    60  covered  Home 1-60
+
+    1 of 1 contract covered, with 2 trips.
+
+    """
+}
+
+test "downtime.csv may be missing, or have only its first line" with scenarios {
+  expected = CommandResult { stdout: there_and_back("10", "21") }
+  expect_prints(flatbed_off(""), expected)
+  with_season(flatbed_off(""), () => {
+    expect run_command("season") == expected
+  }, without: :downtime)
+}
+
+test "a downtime.csv that can't be read isn't taken to mean that there's none" with scenarios {
+  with_season(Sample {}, () => {
+    write_file("season/downtime.csv", each([u8(0xff)][..], "".bytes))
+    outcome = run_command("season")
+    expect outcome.exit_code == 2 and outcome.stderr.contains("downtime.csv")
+  })
+}
+
+test "downtime for an unknown truck, or that ends before it begins, exits with 2" with scenarios {
+  (downtime, mistake) = each(
+    ("Semi,2027-02-09,2027-02-10", "line 2: Semi isn't in trucks.csv"),
+    (
+      "Flatbed,2027-02-03,2027-02-03;Flatbed,2027-02-10,2027-02-09",
+      "line 3: last_night is before first_night",
+    ),
+  )
+  stderr = "hiveplan: downtime.csv: {mistake}\n"
+  expect_prints(flatbed_off(downtime), CommandResult { exit_code: 2, stderr })
+}

@@ -8,6 +8,7 @@ pub data Sample {
   quarantines: Text = "",
   contracts: Text = "Almonds,Grove,2027-03-10,2027-03-20,100,1",
   trucks: Text = "Flatbed,100,Home,30,30",
+  downtime: Text = "",
   travel: Text = "Home,Grove,60",
   nights: Text = "2027-03-01,20:00,06:00",
   limits: Text = "2,6,3,3",
@@ -21,6 +22,7 @@ pub fn Sample.text_of(self, sheet: Sheet) -> Text {
     :quarantines => "yard,first_day,last_day;{@quarantines}"
     :contracts => "contract,orchard,first_day,last_day,hives,priority;{@contracts}"
     :trucks => "truck,capacity,base,load_minutes,unload_minutes;{@trucks}"
+    :downtime => "truck,first_night,last_night;{@downtime}"
     :travel => "from,to,minutes;{@travel}"
     :nights => "from,dusk,dawn;{@nights}"
     :limits => "rest_nights,max_moves,days_early,days_late;{@limits}"

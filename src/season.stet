@@ -34,6 +34,7 @@ pub data Truck {
   base: SiteId,
   load_minutes: Count,
   unload_minutes: Count,
+  downtime: List<Span> = [],  // its nights off the road, in order, with working nights between them
 }
 
 pub data Contract { name: Text, orchard: SiteId, days: Span, hives: PositiveCount }
