@@ -52,6 +52,12 @@ pub data Hours { nights: Span, dusk: NightTime, dawn: NightTime }
 pub fn Hours.dusk_on(self, night: Int) -> Int { night * minutes_per_day + @dusk }
 pub fn Hours.dawn_on(self, night: Int) -> Int { night * minutes_per_day + @dawn }
 
+// `schedule` is in order of date.
+pub fn hours_on(schedule: [Hours], night: Int) -> Hours? {
+  hours = try schedule.get(schedule.partition_point(each => each.nights.last < night))
+  if hours.nights.has(night) { hours } else { none }
+}
+
 // The minutes from `start` to `end`, in one night.
 pub data Slot { night: Int, start: Int, end: Int }
 

@@ -207,6 +207,7 @@ fn Draft.rebook(self, season: Season, group: Group, wanted: Journey, hives: Int)
     last = offer.night - season.limits.rest_nights - 1
   }
 
+  if fleet.has_stranded_runs(season) { return none }
   Rebooking { journey, fleet, tickets: tickets.reversed() }
 }
 

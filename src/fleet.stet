@@ -1,5 +1,7 @@
-// The trucks' schedules while a plan is being made. Empty trucks may drive at any hour.
-import ./calendar { Span }
+// The trucks' schedules while a plan is being made. Empty trucks may drive at any hour, unless
+// they're off the road. So a truck's last run before its downtime decides where it sets out from
+// afterward, and taking that run away can strand the ones that come next.
+import ./calendar { Span, far_future, far_past }
 import ./plan { Trip }
 import ./season { Pool, Season, SiteId, TruckId }
 
@@ -11,6 +13,7 @@ pub data Haul {
   yard: SiteId,
   hives: Int,
   heeds_quarantines: Bool = true,  // false only to ask what stops a hive, and never to book
+  is_hopeful: Bool = false,  // supposes that trucks may drive empty while they're off the road
 }
 
 // A way to make a haul: by joining the run at `position` of a schedule, or by a new run there.
@@ -26,7 +29,8 @@ pub type Offer {
 // Room on a run. The run keeps its night, but its hours shift as others are booked and canceled.
 pub type Ticket { pub readonly to: SiteId, pub readonly night: Int, truck: TruckId, run_id: Int }
 
-data Run { id: Int, trip: Trip, pool: Pool, hives: Int }
+// A stranded run ends after dawn, since its truck comes back on the road too far away.
+data Run { id: Int, trip: Trip, pool: Pool, hives: Int, is_stranded: Bool = false }
 
 // Whether a quarantine keeps the haul off this run's truck for the whole of the run's night.
 fn Run.bars(self, season: Season, haul: Haul) -> Bool {
@@ -101,7 +105,7 @@ pub fn Fleet.shared_offer(self, season: Season, haul: Haul) -> Offer? {
 
 // `call` is a haul from a site to itself. If this is false, there's no offer to take its hives to
 // or from the site on its nights. A detour is never quicker, so a truck with time for such a haul
-// has time to load and unload on the spot.
+// has time to load and unload on the spot, if we forget where that would leave it for its downtime.
 pub fn Fleet.can_call(self, season: Season, call: Haul) -> Bool {
   require call.from == call.to
 
@@ -116,20 +120,20 @@ pub fn Fleet.can_call(self, season: Season, call: Haul) -> Bool {
     }
   }
 
-  @earliest_offer(season, call) is not none
+  @earliest_offer(season, Haul { ..call, is_hopeful: true }) is not none
 }
 
 fn Fleet.new_run_offer(self, season: Season, haul: Haul, truck: TruckId, position: Size) -> Offer? {
   before = @parked_before(truck, position)
   nights = @unbarred_nights(season, haul, truck, position)
-  trip = try earliest_trip(season, truck, before, haul.from, haul.to, nights)
+  trip = try earliest_trip(season, truck, before, haul.from, haul.to, nights, haul.is_hopeful)
   later_runs = @schedules[truck][position..]
 
   // The later runs may be delayed, but not past dawn.
   var previous = trip
   for run in later_runs {
-    previous = try retimed(season, parked_after(previous), run.trip)
-    if previous == run.trip { break }
+    previous = try retimed(season, parked_after(previous), run.trip, haul.is_hopeful)
+    if previous.start <= run.trip.start { break }
   }
 
   var extra_minutes = (try season.drive_minutes(before.site, haul.from))
@@ -162,7 +166,7 @@ fn Fleet.unbarred_nights(self, season: Season, haul: Haul, truck: TruckId, posit
 
 // The offer has to be one for this haul, made since the fleet last changed.
 pub fn Fleet.book(edit self, season: Season, haul: Haul, offer: Offer) -> Ticket {
-  require haul.heeds_quarantines
+  require haul.heeds_quarantines, not haul.is_hopeful
 
   Offer { night, truck, position, is_new, .. } = offer
   if is_new {
@@ -180,7 +184,8 @@ pub fn Fleet.book(edit self, season: Season, haul: Haul, offer: Offer) -> Ticket
   Ticket { to: haul.to, night, truck, run_id: run.id }
 }
 
-// Takes these hives off the ticket's run, and drops the run if that empties it.
+// Takes these hives off the ticket's run, and drops the run if that empties it. That may strand
+// others.
 pub fn Fleet.cancel(edit self, season: Season, ticket: Ticket, hives: Int) {
   position = @position_of(ticket)
   edit runs = @schedules[ticket.truck]
@@ -188,6 +193,13 @@ pub fn Fleet.cancel(edit self, season: Season, ticket: Ticket, hives: Int) {
   if runs[position].hives > 0 { return }
   _ = runs.remove(position)
   @retime_from(season, ticket.truck, position)
+}
+
+// A fleet may have stranded runs while hives are being rerouted, but not once they have been.
+pub fn Fleet.has_stranded_runs(self, season: Season) -> Bool {
+  any truck: TruckId, details in season.trucks {
+    not details.downtime.is_empty() and @schedules[truck].any(run => run.is_stranded)
+  }
 }
 
 pub fn Fleet.trip_of(self, ticket: Ticket) -> Trip {
@@ -208,9 +220,11 @@ fn Fleet.retime_from(edit self, season: Season, truck: TruckId, first: Size) {
   for position in first..@schedules[truck].size {
     before = @parked_before(truck, position)
     edit run = @schedules[truck][position]
-    trip = retimed(season, before, run.trip) else panic("no change pushes a run past dawn")
+    on_time = retimed(season, before, run.trip)
+    trip = on_time else overrunning(season, before, run.trip)
     if trip == run.trip { return }
     run.trip = trip
+    run.is_stranded = on_time is none
   }
 }
 
@@ -220,8 +234,16 @@ fn Fleet.parked_before(self, truck: TruckId, position: Size) -> Parked {
 
 fn parked_after(trip: Trip) -> Parked { Parked { site: trip.to, minute: trip.end } }
 
-fn retimed(season: Season, before: Parked, trip: Trip) -> Trip? {
-  earliest_trip(season, trip.truck, before, trip.from, trip.to, Span.only(trip.night))
+fn retimed(season: Season, before: Parked, trip: Trip, is_hopeful: Bool = false) -> Trip? {
+  earliest_trip(season, trip.truck, before, trip.from, trip.to, Span.only(trip.night), is_hopeful)
+}
+
+// The trip's times if it had to go ahead, when the truck comes too late to finish it by dawn.
+fn overrunning(season: Season, before: Parked, trip: Trip) -> Trip {
+  spell = spell_after(season, trip.truck, downtimes_begun(season, trip.truck, trip.night))
+  approach = season.drive_minutes(before.site, trip.from) else panic("roads run both ways")
+  start = max(before.minute, spell.back_at) + approach
+  Trip { ..trip, start, end: start + trip.end - trip.start }
 }
 
 fn earliest_trip(
@@ -231,9 +253,40 @@ fn earliest_trip(
   from: SiteId,
   to: SiteId,
   nights: Span,
+  is_hopeful: Bool = false,
 ) -> Trip? {
-  ready = before.minute + (try season.drive_minutes(before.site, from))
+  approach = try season.drive_minutes(before.site, from)
   minutes = season.trucks[truck].trip_minutes(try season.drive_minutes(from, to))
-  slot = try calendar.first_slot(season.hours, nights, ready, minutes)
-  Trip { truck, from, to, night: slot.night, start: slot.start, end: slot.end }
+  for done in downtimes_begun(season, truck, nights.first)..=season.trucks[truck].downtime.size {
+    spell = spell_after(season, truck, done)
+    if spell.nights.first > nights.last { break }
+    ready = approach + if is_hopeful { before.minute } else { max(before.minute, spell.back_at) }
+    slot = calendar.first_slot(season.hours, nights.intersect(spell.nights), ready, minutes)
+      else continue
+    return Trip { truck, from, to, night: slot.night, start: slot.start, end: slot.end }
+  }
+
+  none
+}
+
+// A truck's nights on the road between two downtimes. It can't set out before the minute `back_at`.
+data Spell { nights: Span, back_at: Int }
+
+fn downtimes_begun(season: Season, truck: TruckId, night: Int) -> Size {
+  season.trucks[truck].downtime.partition_point(off => off.first <= night)
+}
+
+// The spell that follows this many of the truck's downtimes.
+fn spell_after(season: Season, truck: TruckId, done: Size) -> Spell {
+  downtime = season.trucks[truck].downtime
+  last = downtime.get(done).map(off => off.first - 1) else far_future
+  if done == 0 {
+    return Spell { nights: Span { first: far_past, last }, back_at: far_past }
+  }
+
+  first = downtime[done - 1].last + 1
+
+  // A night with no hours is before any truck sets out, or after the last trip that can be written.
+  back_at = calendar.hours_on(season.hours, first).map(hours => hours.dusk_on(first)) else far_past
+  Spell { nights: Span { first, last }, back_at }
 }

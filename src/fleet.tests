@@ -67,6 +67,38 @@ test "a run is dropped with its last hive, and the next one starts sooner" {
   expect fleet.start_times() == ["20:00"] and fleet.trips() == [fleet.trip_of(back)]
 }
 
+test "a truck that's been off the road sets out at dusk, from where it last unloaded" {
+  season = Sample { downtime: "Flatbed,2027-03-06,2027-03-08" }.season()
+  var fleet = Fleet(season)
+  _ = fleet.book_earliest(season, outward(100))
+  expect fleet.earliest_offer(season, outward(1, 6, 8)) is none
+  expect fleet.book_earliest(season, outward(1, 6, 12)).night == march(9)
+  expect fleet.start_times() == ["20:00", "21:00"]
+}
+
+// A trip takes six hours, so there's no time for it after the five-hour drive from the other end.
+fn far_grove() -> Season {
+  Sample { travel: "Home,Grove,300", downtime: "Flatbed,2027-03-06,2027-03-08" }.season()
+}
+
+test "no run is offered that would leave the truck too far from its next" {
+  season = far_grove()
+  var fleet = Fleet(season)
+  _ = fleet.book_earliest(season, outward(100, 9, 9))
+  expect fleet.earliest_offer(season, outward(1)) is none
+}
+
+test "a run is stranded without the one that brings its truck" {
+  season = far_grove()
+  var fleet = Fleet(season)
+  out = fleet.book_earliest(season, outward(100))
+  _ = fleet.book_earliest(season, Haul { ..outward(100, 9, 9), from: grove, to: home })
+  fleet.cancel(season, out, 100)
+  expect fleet.has_stranded_runs(season)
+  _ = fleet.book_earliest(season, outward(100, 4, 4))
+  expect not fleet.has_stranded_runs(season) and fleet.start_times() == ["20:00", "20:00"]
+}
+
 test "a truck can call at both ends of any haul that has an offer" (terrain: Terrain, seed: u64) {
   season = worlds.draw(terrain, seed).sample().season()
   fleet = planner.plan(season).fleet
