@@ -274,6 +274,59 @@ pub proof fn every_truck_has_time_to_get_there(approved: Approved, at: Size, oth
   }
 }
 
+// From noon before the first of its nights off the road, to noon after the last.
+pub proof fn no_truck_carries_hives_while_it_is_off_the_road(
+  approved: Approved,
+  lot: Lot,
+  truck: TruckId,
+  off: Span,
+  minute: Int,
+) {
+  require approved.plan.lots.has(lot)
+  require Int(truck) < approved.season.trucks.size, approved.season.trucks[truck].downtime.has(off)
+  require off.first * 1440 + 720 <= minute < (off.last + 1) * 1440 + 720
+  claim not is_on_truck(lot, truck, minute)
+
+  lot_is_sound(approved, lot)
+}
+
+// The trip's truck has begun `other` by then, and no trip since.
+spec fn is_previous(trips: [Trip], other: Trip, trip: Trip) -> Bool {
+  other.truck == trip.truck and other.start < trip.start and every each in trips {
+    each.truck != trip.truck or each.start <= other.start or each.start >= trip.start
+  }
+}
+
+// Nor does a trip count on the truck's being driven there empty, before or during its downtime.
+pub proof fn a_truck_sets_out_at_dusk_from_where_its_downtime_left_it(
+  approved: Approved,
+  at: Size,
+  other_at: Size,
+  off: Span,
+  hours: Hours,
+) {
+  spec season = approved.season
+  spec trips = approved.plan.trips
+
+  require at < trips.size, other_at < trips.size
+
+  spec trip = trips[at]
+  spec back = (off.last + 1) * 1440 + hours.dusk
+  spec start = season.driven.last_where(load => load.truck == trip.truck)?.to
+    else season.trucks[trip.truck].base
+
+  require season.trucks[trip.truck].downtime.has(off), off.first <= trip.night
+  require season.hours.has(hours), hours.nights.first <= off.last + 1 <= hours.nights.last
+
+  claim if every each in trips { each.truck != trip.truck or each.start >= trip.start } {
+    has_time_to_drive(season, start, trip.from, back, trip.start)
+  }
+
+  claim if is_previous(trips, trips[other_at], trip) {
+    has_time_to_drive(season, trips[other_at].to, trip.from, back, trip.start)
+  }
+}
+
 pub proof fn no_hive_is_invented_or_planned_twice(
   approved: Approved,
   one: Size,

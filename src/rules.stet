@@ -2,7 +2,7 @@
 // written to be read and shares none of the search's bookkeeping.
 part guarantees
 
-import ./calendar { Span, far_future, far_past }
+import ./calendar { Hours, Span, far_future, far_past }
 import ./plan { Lot, Plan, Stay, Trip }
 import ./season { Contract, ContractId, Move, Season, Shipment, Site, SiteId, TruckId }
 
@@ -69,6 +69,7 @@ fn keeps_every_rule(season: Season, plan: Plan) -> Bool {
     and plan.lots.all(lot => leaves_orchards_in_time(season, lot))
     and trips_fit_nights(season, plan)
     and trucks_arrive_in_time(season, plan)
+    and trucks_sit_out_their_downtime(season, plan)
     and loads_fit(season, plan)
 }
 
@@ -163,6 +164,29 @@ fn can_follow(season: Season, earlier: Trip, trip: Trip) -> Bool {
 fn can_reach(season: Season, from: SiteId, free_at: Int, trip: Trip) -> Bool {
   drive = season.drive_minutes(from, trip.from) else return false
   0 <= drive <= trip.start - free_at
+}
+
+fn trucks_sit_out_their_downtime(season: Season, plan: Plan) -> Bool {
+  every at, trip in plan.trips {
+    season.trucks[trip.truck].downtime.all(off => {
+      trip.night < off.first or can_reach_after(season, off, site_before(season, plan, at), trip)
+    })
+  }
+}
+
+// Where the truck of the trip at this position last unloaded, or else its base.
+fn site_before(season: Season, plan: Plan, at: Size) -> SiteId {
+  require at < plan.trips.size
+
+  truck = plan.trips[at].truck
+  plan.trips[..at].last_where(earlier => earlier.truck == truck)?.to else season.start_of(truck)
+}
+
+// The truck doesn't move, even empty, until dusk on the night after its downtime.
+fn can_reach_after(season: Season, off: Span, from: SiteId, trip: Trip) -> Bool {
+  off.last < trip.night and season.hours.all(hours => {
+    not hours.nights.has(off.last + 1) or can_reach(season, from, hours.dusk_on(off.last + 1), trip)
+  })
 }
 
 fn loads_fit(season: Season, plan: Plan) -> Bool {

@@ -77,6 +77,31 @@ test "a truck that makes two trips at once" {
   expect is_refused(plan)
 }
 
+test "a trip on the first or the last night that its truck is off the road" {
+  around = "Flatbed,2027-03-01,2027-03-08;Flatbed,2027-03-10,2027-03-19;Flatbed,2027-03-21,"
+  expect passes(Sample { ..tight(), downtime: around })
+  nights = each("2027-03-01,2027-03-09", "2027-03-09,2027-03-10", "2027-03-20,", "2027-03-15,")
+  expect not passes(Sample { ..tight(), downtime: "Flatbed,{nights}" })
+}
+
+test "a truck that would have to leave its base before it's back on the road" {
+  sample = Sample { ..tight(), trucks: "Flatbed,60,Creek,30,30", nights: "2027-03-01,20:00,01:00" }
+
+  expect passes(Sample { ..sample, downtime: "Flatbed,2027-03-05,2027-03-07" })
+  expect not passes(Sample { ..sample, downtime: "Flatbed,2027-03-05,2027-03-08" })
+}
+
+test "or leave where it last unloaded" {
+  var plan = good_plan()
+  plan.trips.push(trip(home, creek, 25, 20))
+  plan.lots[0].trips.push(plan.trips[4])
+  (last_night, is_sound) = each(("2027-03-23", true), ("2027-03-24", false))
+  sample = Sample { ..tight(), limits: "0,3,0,0", downtime: "Flatbed,2027-03-21,{last_night}" }
+  plan.trips[4].end += 60
+  plan.lots[0].trips[2].end += 60
+  expect (approve(sample.season(), plan) is not none) == is_sound
+}
+
 test "too little rest, or too many moves" {
   expect not passes(Sample { ..tight(), limits: each("11,2,0,0", "10,1,0,0") })
 }
