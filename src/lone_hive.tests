@@ -264,26 +264,40 @@ fn Question.can_ride(self, run: Run, limits: [Excuse]) -> Bool {
   }
 }
 
+// The truck may also have runs that end after dawn, for want of one that only the lone hive was on.
+// Those are let off if a run between them and the new one is no later than it was.
 fn Question.can_fit_in(self, truck: Int, wanted: Run) -> Bool {
+  if @world.is_off_the_road(truck, wanted.night) { return false }
   runs = @runs[truck]
   can_join = runs.any(
     run => Run { ..run, riders: 0 } == wanted and run.riders < @world.vehicles[truck].capacity
   )
-  can_join or any at in 0..=runs.size { @can_make(truck, runs[..at] + [wanted] + runs[at..]) }
+  if can_join { return true }
+  were = @minutes_to_spare(truck, runs) else panic("the plan's runs have roads")
+  for at in 0..=runs.size {
+    spare = @minutes_to_spare(truck, runs[..at] + [wanted] + runs[at..]) else continue
+    fits = every later in at..spare.size {
+      spare[later] >= 0 or (later > at + 1 and spare[later - 1] >= were[later - 2])
+    }
+
+    if fits { return true }
+  }
+
+  false
 }
 
-// Whether the truck can make these runs in this order, each on its night.
-fn Question.can_make(self, truck: Int, runs: [Run]) -> Bool {
+// How long before its night's dawn each run ends, if the truck makes them in this order.
+fn Question.minutes_to_spare(self, truck: Int, runs: [Run]) -> List<Int>? {
   vehicle = @world.vehicles[truck]
-  var site = @world.start_of(truck), minute = @world.dark(@world.from).0
+  var site = @world.start_of(truck), minute = @world.dark(@world.from).0, spare = List<Int>()
   for run in runs {
     (dusk, dawn) = @world.dark(run.night)
-    empty = @world.drive(site, run.from) else return false
-    loaded = @world.drive(run.from, run.to) else return false
-    minute = max(minute + empty, dusk) + vehicle.loading + loaded + vehicle.unloading
-    if minute > dawn { return false }
+    arrival = @world.sets_out(truck, minute, run.night) + (try @world.drive(site, run.from))
+    loaded = try @world.drive(run.from, run.to)
+    minute = max(arrival, dusk) + vehicle.loading + loaded + vehicle.unloading
+    spare.push(dawn - minute)
     site = run.to
   }
 
-  true
+  spare
 }

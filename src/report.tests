@@ -7,7 +7,7 @@ import ./upsets { Upset }
 import ./printouts {
   Alert, Cover, Excuse, Load, Shortfall, read_alerts, read_coverage, read_loads, read_shortfalls,
 }
-import ./worlds { Job, Terrain, World, last_night, link_minutes, site_count, yard_count }
+import ./worlds { Job, Outage, Terrain, World, last_night, link_minutes, site_count, yard_count }
 
 data Hive { yard: Int, site: Int, moved_on: List<Int> = [], has_set_out: Bool = false }
 
@@ -72,7 +72,8 @@ fn World.replay(self, loads: [Load]) -> List<List<Int>> {
       expect load.hives.size <= truck.capacity
       expect dusk <= load.start and load.end <= dawn
       expect load.end - load.start == truck.loading + @driven(load.from, load.to) + truck.unloading
-      expect free_at + @driven(parked_at, load.from) <= load.start
+      expect not @is_off_the_road(load.truck, night)
+      expect @sets_out(load.truck, free_at, night) + @driven(parked_at, load.from) <= load.start
       @expect_right_directions(parked_at, load)
       expect load.is_marked == load.hives.any(at => @is_quarantined(hives[at].yard, night))
       parked[load.truck] = (load.to, load.end)
@@ -300,6 +301,39 @@ test "and so do the fixed replans on each terrain" {
   set_time_limit(120s)
   (terrain, upset) = (each(Terrain.all), each(Upset.all))
   for seed in 0..fixed_replans { replanned(terrain, upset, u64(seed)).expect_sound() }
+}
+
+// With no upset it's a fresh plan. A replan has the outages that were planned for, and new ones.
+fn with_downtime(terrain: Terrain, upset: Upset?, seed: u64) -> World {
+  world = worlds.with_outages(worlds.draw(terrain, seed), seed)
+  kind = upset else return world
+  upsets.after(
+    if kind is :nothing_new { world } else { worlds.with_outages(world, ~seed) },
+    read_loads(world, printed_for(world)),
+    kind,
+    seed,
+  )
+}
+
+test "so does a plan or a replan with downtime" (terrain: Terrain, upset: Upset?, seed: u64) {
+  with_downtime(terrain, upset, seed).expect_sound()
+}
+
+test "and so do the fixed ones with downtime" {
+  set_time_limit(120s)
+  upset: Upset? = each(none, :nothing_new, :news, :careless_crew)
+  terrain = each(Terrain.all)
+  for seed in 0..fixed_replans { with_downtime(terrain, upset, u64(seed)).expect_sound() }
+}
+
+test "downtime that's over before the first night changes nothing" (terrain: Terrain, seed: u64) {
+  var world = replanned(terrain, :news, seed)
+  before = output_for(world)
+  for truck, _ in copy world.vehicles {
+    world.outages.push(Outage { truck, first: 0, last: world.from - 1 })
+  }
+
+  expect output_for(world) == before
 }
 
 // Otherwise a change to how seasons are drawn could leave the replay with nothing hard to check.

@@ -17,6 +17,9 @@ pub data Closure { yard: Int, first: Int, last: Int? }
 pub data Job { orchard: Int, first: Int, last: Int, hives: Int, priority: Int }
 pub data Vehicle { capacity: Int, base: Int, loading: Int, unloading: Int = 5 }
 
+// A row of downtime.csv.
+pub data Outage { truck: Int, first: Int, last: Int? }
+
 // A row of moves.csv.
 pub data Driven { night: Int, truck: Int, from: Int, to: Int, hives: List<Int> }
 
@@ -32,6 +35,7 @@ pub data World {
   max_moves: Int,
   early: Int,
   late: Int,
+  outages: List<Outage> = [],
   from: Int = 0,            // the night to replan from, unless it's 0
   past: List<Driven> = [],  // in order of night, and all before `from`
 }
@@ -127,6 +131,21 @@ fn in_two_valleys(take world: World, edit rng: random.Rng) -> World {
   world
 }
 
+// Takes trucks off the road, mostly around the start or the end of a bloom, where it matters.
+pub fn with_outages(take world: World, seed: u64) -> World {
+  if world.vehicles.is_empty() { return world }
+  var rng = random.new(seed ^ 1)
+  for _ in 0..rng.between(1, 5) {
+    job = rng.choice(world.jobs) else break
+    end = max([job.first, job.last][rng.below(2)] + rng.between(-4, 2), 0)
+    first = max(end - rng.below(8), 0)
+    last: Int? = if rng.chance(0.1) { none } else { end }
+    world.outages.push(Outage { truck: rng.below(world.vehicles.size), first, last })
+  }
+
+  world
+}
+
 // The time on the one road between two places.
 pub fn link_minutes(links: Map<(Int, Int), Int>, from: Int, to: Int) -> Int? {
   if from == to { 0 } else { links.get((from, to)) else links.get((to, from)) }
@@ -161,6 +180,22 @@ pub fn World.yard_of(self, hive: Int) -> Int {
 
 pub fn World.start_of(self, truck: Int) -> Int {
   @past.last_where(row => row.truck == truck)?.to else @vehicles[truck].base
+}
+
+pub fn World.is_off_the_road(self, truck: Int, night: Int) -> Bool {
+  @outages.any(off => off.truck == truck and off.first <= night <= (off.last else night))
+}
+
+// The minute when a truck that's free at `free_at` can set out for a trip on this night.
+pub fn World.sets_out(self, truck: Int, free_at: Int, night: Int) -> Int {
+  var minute = free_at
+  for off in @outages {
+    if off.truck == truck and off.last is some(last) and last < night {
+      minute = max(minute, @dark(last + 1).0)
+    }
+  }
+
+  minute
 }
 
 // Dusk and dawn, in minutes from the start of day 0.
@@ -205,6 +240,9 @@ pub fn World.sample(self) -> Sample {
     }),
     trucks: rows(@vehicles, (at, truck) => {
       "T{at},{truck.capacity},S{truck.base},{truck.loading},{truck.unloading}"
+    }),
+    downtime: rows(@outages, (_, off) => {
+      "T{off.truck},{date(off.first)},{off.last.map(day => date(day)) else ""}"
     }),
     travel: @links.map((ends, minutes) => "S{ends.0},S{ends.1},{minutes}").join(";"),
     nights: "{date(0)},20:00,06:00;{date(@short_nights_from)},22:00,04:00",
