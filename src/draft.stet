@@ -193,34 +193,55 @@ fn Draft.largest_rebooking(self, season: Season, group: Group, journey: Journey)
   best
 }
 
+// A route's hauls are looked for one by one, but they change where a truck sits out its downtime.
+// So the first try hopes that they'll leave it in the right place, and the second doesn't.
 fn Draft.rebook(self, season: Season, group: Group, wanted: Journey, hives: Int) -> Rebooking? {
-  var fleet = @fleet_without(season, group, hives)
-  journey = Journey { ..wanted, hives }
-  hauls = try routes.find(season, fleet, @occupancy, journey)
+  for is_hopeful in [true, false] {
+    var fleet = @fleet_without(season, group, hives)
+    journey = Journey { ..wanted, hives, is_hopeful }
+    hauls = try routes.find(season, fleet, @occupancy, journey)
+    tickets = book_route(season, edit fleet, hauls.map(haul => Haul { ..haul, is_hopeful: false }))
+      else continue
+    return Rebooking { journey, fleet, tickets }
+  }
 
+  none
+}
+
+// If this is none, the fleet is of no more use.
+fn book_route(season: Season, edit fleet: Fleet, hauls: [Haul]) -> List<Ticket>? {
   // Booking the last haul first shows how long each earlier one can be put off.
   var tickets = List<Ticket>(), last = far_future
-  for _, routed in reverse hauls {
+  for at, routed in reverse hauls {
     haul = Haul { ..routed, nights: routed.nights.intersect(Span { first: far_past, last }) }
-    offer = try preferred_offer(season, fleet, haul)
+    offer = try preferred_offer(season, fleet, haul, hauls[..at])
     tickets.push(fleet.book(season, haul, offer))
     last = offer.night - season.limits.rest_nights - 1
   }
 
-  if fleet.has_stranded_runs(season) { return none }
-  Rebooking { journey, fleet, tickets: tickets.reversed() }
+  if fleet.has_stranded_runs(season) { none } else { tickets.reversed() }
 }
 
-// Hives join a run that's going anyway. Otherwise they spend as few idle days in orchards as they
-// can.
-fn preferred_offer(season: Season, fleet: Fleet, haul: Haul) -> Offer? {
-  if fleet.shared_offer(season, haul) is some(offer) { return offer }
+// Hives take a truck that has to be brought to a stranded run, or join a run that's going anyway.
+// `earlier` are their hauls before this one, which are still to be booked.
+fn preferred_offer(season: Season, fleet: Fleet, haul: Haul, earlier: [Haul]) -> Offer? {
+  if fleet.has_stranded_runs(season) {
+    offer = best_timed(season, haul, wanted => fleet.rescuing_offer(season, wanted, earlier))
+    if offer is not none { return offer }
+  }
+
+  fleet.shared_offer(season, haul)
+    else best_timed(season, haul, wanted => fleet.earliest_offer(season, wanted, earlier))
+}
+
+// Hives spend as few idle days in orchards as they can.
+fn best_timed(season: Season, haul: Haul, earliest_offer: fn(Haul) -> Offer?) -> Offer? {
   if season.sites[haul.from].kind is :orchard or season.sites[haul.to].kind is :yard {
-    return fleet.earliest_offer(season, haul)
+    return earliest_offer(haul)
   }
 
   for night in reverse haul.nights.first..haul.nights.last + 1 {
-    offer = fleet.earliest_offer(season, Haul { ..haul, nights: Span.only(night) })
+    offer = earliest_offer(Haul { ..haul, nights: Span.only(night) })
     if offer is not none { return offer }
   }
 

@@ -62,3 +62,69 @@ test "hives keep their numbers, and the truck sets out from where it last unload
     == ["1-10: 0", "11-20: 2", "21-60: 0", "61-100: 2"]
   expect calendar.clock_text(plan.trips[0].start) == "20:45"
 }
+
+// A trip takes six hours, so there's no time for it after the five-hour drive from the other end.
+fn far_grove(downtime: Str) -> Sample {
+  Sample { travel: "Home,Grove,300", downtime, limits: "2,6,0,0" }
+}
+
+test "a truck that's off the road during a bloom waits in the orchard, and collects on time" {
+  season = Sample {
+    ..far_grove("Flatbed,2027-03-10,2027-03-19;Isuzu,2027-03-01,2027-03-19"),
+    trucks: each(
+      "Flatbed,100,Home,30,30;Isuzu,100,Home,30,30",
+      "Isuzu,100,Home,30,30;Flatbed,100,Home,30,30",
+    ),
+    limits: each("2,6,0,0", "2,6,3,3"),
+  }.season()
+
+  var draft = Draft(season)
+  expect draft.send_load(season, 0, ContractId(0))
+  expect draft.outline(season) == ["9 Grove 100", "20 Home 100"]
+}
+
+test "one that couldn't bring the hives has to come for them once it's back" {
+  sample = Sample {
+    ..far_grove("Flatbed,2027-03-01,2027-03-19;Isuzu,2027-03-10,"),
+    trucks: "Flatbed,100,Home,30,30;Isuzu,100,Home,30,30",
+  }
+
+  var draft = Draft(sample.season())
+  expect not draft.send_load(sample.season(), 0, ContractId(0))
+  season = Sample { ..sample, limits: "2,6,0,3" }.season()
+  draft = Draft(season)
+  expect draft.send_load(season, 0, ContractId(0))
+  expect draft.outline(season) == ["9 Grove 100", "21 Home 100"]
+}
+
+test "a truck can serve a bloom before its downtime, since that brings it home again" {
+  season = Sample {
+    ..far_grove("Flatbed,2027-03-07,2027-03-08"),
+    yards: "Home,140",
+    contracts: "A,Grove,2027-03-10,2027-03-20,100,1;B,Grove,2027-03-02,2027-03-05,40,2",
+  }.season()
+
+  var draft = Draft(season)
+  expect draft.send_load(season, 0, ContractId(0)) and draft.send_load(season, 0, ContractId(1))
+  expect draft.outline(season) == ["1 Grove 40", "5 Home 40", "9 Grove 100", "20 Home 100"]
+}
+
+test "rerouted hives keep the truck that another load counts on them to bring" {
+  contracts = [
+    "A,Grove,2027-03-10,2027-03-25,60,1",
+    "B,Grove,2027-03-04,2027-03-20,40,2",
+    "C,Grove,2027-03-26,2027-03-28,60,3",
+  ].join(";")
+  season = Sample {
+    ..far_grove("Flatbed,2027-03-01,2027-03-05;Flatbed,2027-03-10,2027-03-19;Semi,2027-03-10,"),
+    contracts,
+    trucks: "Flatbed,100,Home,30,30;Semi,100,Home,30,30",
+  }.season()
+
+  // The Semi brings B's hives, and the Flatbed collects them after it has brought A's.
+  var draft = Draft(season)
+  expect draft.send_load(season, 0, ContractId(0)) and draft.send_load(season, 0, ContractId(1))
+  expect draft.send_load(season, 1, ContractId(2))
+  draft.drop_empty_groups()
+  expect draft.outline(season) == ["3 Grove 40", "9 Grove 60", "20 Home 40", "28 Home 60"]
+}

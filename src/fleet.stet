@@ -30,7 +30,7 @@ pub type Offer {
 pub type Ticket { pub readonly to: SiteId, pub readonly night: Int, truck: TruckId, run_id: Int }
 
 // A stranded run ends after dawn, since its truck comes back on the road too far away.
-data Run { id: Int, trip: Trip, pool: Pool, hives: Int, is_stranded: Bool = false }
+data Run { id: Int, trip: Trip, pool: Pool, hives: Int, is_stranded: Bool }
 
 // Whether a quarantine keeps the haul off this run's truck for the whole of the run's night.
 fn Run.bars(self, season: Season, haul: Haul) -> Bool {
@@ -64,7 +64,10 @@ pub fn Fleet.spare_trucks(edit self) { @spares_trucks = true }
 
 // The offer on the earliest night, and of those the one that adds the least driving. A fleet that
 // spares trucks first looks for a truck that's already working that night.
-pub fn Fleet.earliest_offer(self, season: Season, haul: Haul) -> Offer? {
+//
+// `earlier` are the same hives' hauls before this one. An offer that counts on those to bring its
+// truck leaves a run stranded until they're booked.
+pub fn Fleet.earliest_offer(self, season: Season, haul: Haul, earlier: [Haul] = []) -> Offer? {
   var best = @shared_offer(season, haul)
   for truck: TruckId, details in season.trucks {
     if haul.hives > details.capacity { continue }
@@ -72,7 +75,7 @@ pub fn Fleet.earliest_offer(self, season: Season, haul: Haul) -> Offer? {
     for position in runs.partition_point(run => run.trip.night < haul.nights.first)..=runs.size {
       last_night = best?.night else haul.nights.last
       if position > 0 and runs[position - 1].trip.night > last_night { break }
-      offer = @new_run_offer(season, haul, truck, position) else continue
+      offer = @new_run_offer(season, haul, earlier, truck, position) else continue
       if best is some(rival) and rival.cost() <= offer.cost() { continue }
       best = offer
     }
@@ -82,6 +85,21 @@ pub fn Fleet.earliest_offer(self, season: Season, haul: Haul) -> Offer? {
 }
 
 fn Offer.cost(self) -> (Int, Bool, Int) { (@night, @ties_up_a_truck, @extra_minutes) }
+
+// An offer to make the haul a truck's last before the downtime that strands one of its runs.
+pub fn Fleet.rescuing_offer(self, season: Season, haul: Haul, earlier: [Haul]) -> Offer? {
+  for truck: TruckId, _ in season.trucks {
+    runs = @schedules[truck]
+    stranded = runs.last_where(run => run.is_stranded) else continue
+    back = spell_of(season, truck, stranded.trip.night).nights.first
+    position = runs.partition_point(run => run.trip.night < back)
+    nights = haul.nights.intersect(Span { first: far_past, last: back - 1 })
+    offer = @new_run_offer(season, Haul { ..haul, nights }, earlier, truck, position)
+    if offer is not none { return offer }
+  }
+
+  none
+}
 
 // The earliest run that already goes this way and has room.
 pub fn Fleet.shared_offer(self, season: Season, haul: Haul) -> Offer? {
@@ -123,10 +141,16 @@ pub fn Fleet.can_call(self, season: Season, call: Haul) -> Bool {
   @earliest_offer(season, Haul { ..call, is_hopeful: true }) is not none
 }
 
-fn Fleet.new_run_offer(self, season: Season, haul: Haul, truck: TruckId, position: Size) -> Offer? {
+fn Fleet.new_run_offer(
+  self,
+  season: Season,
+  haul: Haul,
+  earlier: [Haul],
+  truck: TruckId,
+  position: Size,
+) -> Offer? {
   before = @parked_before(truck, position)
-  nights = @unbarred_nights(season, haul, truck, position)
-  trip = try earliest_trip(season, truck, before, haul.from, haul.to, nights, haul.is_hopeful)
+  trip = try @soonest_trip(season, haul, earlier, truck, position)
   later_runs = @schedules[truck][position..]
 
   // The later runs may be delayed, but not past dawn.
@@ -146,6 +170,28 @@ fn Fleet.new_run_offer(self, season: Season, haul: Haul, truck: TruckId, positio
   ties_up_a_truck = @spares_trucks
     and [position - 1, position].all(at => @schedules[truck].get(at)?.trip.night != trip.night)
   Offer { night: trip.night, truck, position, is_new: true, ties_up_a_truck, extra_minutes }
+}
+
+// A truck may make the haul sooner if it also brings the hives, and sits out its downtime by them.
+fn Fleet.soonest_trip(
+  self,
+  season: Season,
+  haul: Haul,
+  earlier: [Haul],
+  truck: TruckId,
+  position: Size,
+) -> Trip? {
+  Haul { from, to, is_hopeful, .. } = haul
+  var nights = @unbarred_nights(season, haul, truck, position)
+  alone =
+    earliest_trip(season, truck, @parked_before(truck, position), from, to, nights, is_hopeful)
+  if earlier.is_empty() or season.trucks[truck].downtime.is_empty() { return alone }
+
+  last = earlier.size - 1
+  arrival = @soonest_trip(season, earlier[last], earlier[..last], truck, position) else return alone
+  nights.first = max(nights.first, arrival.night + season.limits.rest_nights + 1)
+  trip = earliest_trip(season, truck, parked_after(arrival), from, to, nights) else return alone
+  if alone is some(rival) and rival.start <= trip.start { alone } else { trip }
 }
 
 // The haul's nights that quarantines leave for a new run at this position. It can only share its
@@ -171,10 +217,11 @@ pub fn Fleet.book(edit self, season: Season, haul: Haul, offer: Offer) -> Ticket
   Offer { night, truck, position, is_new, .. } = offer
   if is_new {
     before = @parked_before(truck, position)
-    trip = earliest_trip(season, truck, before, haul.from, haul.to, Span.only(night))
-      else panic("an offer fits its night")
+    on_time = earliest_trip(season, truck, before, haul.from, haul.to, Span.only(night))
+    trip = on_time else overrunning(season, truck, before, haul.from, haul.to, night)
     pool = season.pool_of(haul.yard, Span.only(night))
-    @schedules[truck].insert(position, Run { id: @next_run_id, trip, pool, hives: 0 })
+    run = Run { id: @next_run_id, trip, pool, hives: 0, is_stranded: on_time is none }
+    @schedules[truck].insert(position, run)
     @next_run_id += 1
     @retime_from(season, truck, position + 1)
   }
@@ -220,8 +267,9 @@ fn Fleet.retime_from(edit self, season: Season, truck: TruckId, first: Size) {
   for position in first..@schedules[truck].size {
     before = @parked_before(truck, position)
     edit run = @schedules[truck][position]
+    Trip { from, to, night, .. } = run.trip
     on_time = retimed(season, before, run.trip)
-    trip = on_time else overrunning(season, before, run.trip)
+    trip = on_time else overrunning(season, truck, before, from, to, night)
     if trip == run.trip { return }
     run.trip = trip
     run.is_stranded = on_time is none
@@ -239,11 +287,20 @@ fn retimed(season: Season, before: Parked, trip: Trip, is_hopeful: Bool = false)
 }
 
 // The trip's times if it had to go ahead, when the truck comes too late to finish it by dawn.
-fn overrunning(season: Season, before: Parked, trip: Trip) -> Trip {
-  spell = spell_after(season, trip.truck, downtimes_begun(season, trip.truck, trip.night))
-  approach = season.drive_minutes(before.site, trip.from) else panic("roads run both ways")
-  start = max(before.minute, spell.back_at) + approach
-  Trip { ..trip, start, end: start + trip.end - trip.start }
+fn overrunning(
+  season: Season,
+  truck: TruckId,
+  before: Parked,
+  from: SiteId,
+  to: SiteId,
+  night: Int,
+) -> Trip {
+  (some(approach), some(drive)) = (
+    season.drive_minutes(before.site, from),
+    season.drive_minutes(from, to),
+  ) else panic("a run has roads, and they lead both ways")
+  start = max(before.minute, spell_of(season, truck, night).back_at) + approach
+  Trip { truck, from, to, night, start, end: start + season.trucks[truck].trip_minutes(drive) }
 }
 
 fn earliest_trip(
@@ -274,6 +331,10 @@ data Spell { nights: Span, back_at: Int }
 
 fn downtimes_begun(season: Season, truck: TruckId, night: Int) -> Size {
   season.trucks[truck].downtime.partition_point(off => off.first <= night)
+}
+
+fn spell_of(season: Season, truck: TruckId, night: Int) -> Spell {
+  spell_after(season, truck, downtimes_begun(season, truck, night))
 }
 
 // The spell that follows this many of the truck's downtimes.

@@ -18,6 +18,7 @@ pub data Journey {
   contracts: List<ContractId>,
   leaving: Int = far_future,   // the night on which their present route leaves where they stand
   deadline: Int = far_future,  // the last night on which this one may
+  is_hopeful: Bool = false,    // as for a haul, so the route may not be one that can be booked
 }
 
 data Search {
@@ -28,6 +29,7 @@ data Search {
   hives: Int,
   contracts: [ContractId],  // those that the hives have to travel to
   strictest: Constraint,
+  is_hopeful: Bool,
 }
 
 // An opening at a site. By then the hives have been delivered to `served` of their contracts. No
@@ -49,9 +51,9 @@ pub fn find(
   journey: Journey,
   strictest: Constraint = :truck_quarantine,
 ) -> List<Haul>? {
-  Journey { hives, contracts, leaving, deadline, .. } = journey
+  Journey { hives, contracts, leaving, deadline, is_hopeful, .. } = journey
   cohort = season.cohorts[journey.cohort]
-  search = Search { season, fleet, occupancy, cohort, hives, contracts, strictest }
+  search = Search { season, fleet, occupancy, cohort, hives, contracts, strictest, is_hopeful }
   (start, served) = search.first_stop(leaving, deadline)
   Search { ..search, contracts: contracts[served..] }.run(start)
 }
@@ -103,7 +105,15 @@ fn Search.allows_moves(self, moves: Int) -> Bool {
 
 fn Search.haul(self, from: SiteId, to: SiteId, nights: Span) -> Haul {
   heeds_quarantines = @respects(:truck_quarantine)
-  Haul { from, to, nights, yard: @cohort.yard, hives: @hives, heeds_quarantines }
+  Haul {
+    from,
+    to,
+    nights,
+    yard: @cohort.yard,
+    hives: @hives,
+    heeds_quarantines,
+    is_hopeful: @is_hopeful,
+  }
 }
 
 // When moves or trucks are scarce most searches fail, so the quickest ways to fail come first.
