@@ -222,11 +222,11 @@ fn book_route(season: Season, edit fleet: Fleet, hauls: [Haul]) -> List<Ticket>?
   if fleet.has_stranded_runs(season) { none } else { tickets.reversed() }
 }
 
-// Hives take a truck that has to be brought to a stranded run, or join a run that's going anyway.
-// `earlier` are their hauls before this one, which are still to be booked.
+// Hives take a truck that needs the trip before its downtime, or else join a run that's going
+// anyway. `earlier` are their hauls before this one, which are still to be booked.
 fn preferred_offer(season: Season, fleet: Fleet, haul: Haul, earlier: [Haul]) -> Offer? {
-  if fleet.has_stranded_runs(season) {
-    offer = best_timed(season, haul, wanted => fleet.rescuing_offer(season, wanted, earlier))
+  for gap in fleet.gaps_to_fill(season, earlier) {
+    offer = best_timed(season, haul, wanted => fleet.offer_in(season, wanted, earlier, gap))
     if offer is not none { return offer }
   }
 

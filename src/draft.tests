@@ -109,6 +109,20 @@ test "a truck can serve a bloom before its downtime, since that brings it home a
   expect draft.outline(season) == ["1 Grove 40", "5 Home 40", "9 Grove 100", "20 Home 100"]
 }
 
+test "it collects the hives for that reason, even if another truck is nearer" {
+  season = Sample {
+    ..far_grove("Flatbed,2027-03-07,2027-03-08;Isuzu,2027-03-01,2027-03-03;Isuzu,2027-03-07,"),
+    yards: "Home,140;Ridge,0",
+    contracts: "A,Grove,2027-03-10,2027-03-20,100,1;B,Grove,2027-03-02,2027-03-05,40,2",
+    trucks: "Isuzu,40,Ridge,30,30;Flatbed,100,Home,30,30",
+    travel: "Home,Grove,300;Ridge,Grove,10",
+  }.season()
+
+  var draft = Draft(season)
+  expect draft.send_load(season, 0, ContractId(0)) and draft.send_load(season, 0, ContractId(1))
+  expect draft.outline(season) == ["1 Grove 40", "5 Home 40", "9 Grove 100", "20 Home 100"]
+}
+
 test "rerouted hives keep the truck that another load counts on them to bring" {
   contracts = [
     "A,Grove,2027-03-10,2027-03-25,60,1",

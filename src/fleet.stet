@@ -26,6 +26,9 @@ pub type Offer {
   extra_minutes: Int,
 }
 
+// A place for a new run in a truck's schedule.
+pub type Gap { truck: TruckId, position: Size }
+
 // Room on a run. The run keeps its night, but its hours shift as others are booked and canceled.
 pub type Ticket { pub readonly to: SiteId, pub readonly night: Int, truck: TruckId, run_id: Int }
 
@@ -86,19 +89,30 @@ pub fn Fleet.earliest_offer(self, season: Season, haul: Haul, earlier: [Haul] = 
 
 fn Offer.cost(self) -> (Int, Bool, Int) { (@night, @ties_up_a_truck, @extra_minutes) }
 
-// An offer to make the haul a truck's last before the downtime that strands one of its runs.
-pub fn Fleet.rescuing_offer(self, season: Season, haul: Haul, earlier: [Haul]) -> Offer? {
+// Where a haul is needed, to leave a truck in the right place for its downtime. Either a run is
+// stranded, or the last of the hives' `earlier` hauls can only be made by stranding one.
+pub fn Fleet.gaps_to_fill(self, season: Season, earlier: [Haul]) -> List<Gap> {
+  var gaps = List<Gap>()
+  if season.trucks.all(truck => truck.downtime.is_empty()) { return gaps }
   for truck: TruckId, _ in season.trucks {
     runs = @schedules[truck]
     stranded = runs.last_where(run => run.is_stranded) else continue
     back = spell_of(season, truck, stranded.trip.night).nights.first
-    position = runs.partition_point(run => run.trip.night < back)
-    nights = haul.nights.intersect(Span { first: far_past, last: back - 1 })
-    offer = @new_run_offer(season, Haul { ..haul, nights }, earlier, truck, position)
-    if offer is not none { return offer }
+    gaps.push(Gap { truck, position: runs.partition_point(run => run.trip.night < back) })
   }
 
-  none
+  if earlier.last() is some(previous)
+      and @earliest_offer(season, previous, earlier[..earlier.size - 1]) is none
+      and @earliest_offer(season, Haul { ..previous, is_hopeful: true }) is some(offer) {
+    gaps.push(Gap { truck: offer.truck, position: offer.position })
+  }
+
+  gaps
+}
+
+pub fn Fleet.offer_in(self, season: Season, haul: Haul, earlier: [Haul], gap: Gap) -> Offer? {
+  if haul.hives > season.trucks[gap.truck].capacity { return none }
+  @new_run_offer(season, haul, earlier, gap.truck, gap.position)
 }
 
 // The earliest run that already goes this way and has room.

@@ -95,6 +95,10 @@ test "a run is stranded without the one that brings its truck" {
   _ = fleet.book_earliest(season, Haul { ..outward(100, 9, 9), from: grove, to: home })
   fleet.cancel(season, out, 100)
   expect fleet.has_stranded_runs(season)
+
+  [gap] = fleet.gaps_to_fill(season, []) else panic("one truck is stranded")
+  expect fleet.offer_in(season, outward(100), [], gap)?.night == march(5)
+  expect fleet.offer_in(season, outward(101), [], gap) is none
   _ = fleet.book_earliest(season, outward(100, 4, 4))
   expect not fleet.has_stranded_runs(season) and fleet.start_times() == ["20:00", "20:00"]
 }
