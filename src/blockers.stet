@@ -60,7 +60,9 @@ fn why_idle(season: Season, draft: Draft, group: Group, contract: ContractId) ->
 
   journey = group.journey_with(season, contract, 1)
   fleet = draft.fleet_without(season, group, 1)
-  var reason = Reason.not_booked
+
+  // A hive isn't free to go if other loads count on its trip to bring their truck.
+  var reason: Reason = if fleet.has_stranded_runs(season) { :breaks(:trucks) } else { :not_booked }
   for _, constraint in reverse Constraint.all {
     if routes.find(season, fleet, draft.occupancy, journey, constraint) is not none { break }
     reason = :breaks(constraint)

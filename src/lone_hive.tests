@@ -48,9 +48,12 @@ pub fn obstacle(
   var limits = List<Excuse>()
   for limit in every_limit {
     limits.push(limit)
-    if not question.has_route(limits) { return limit }
+    if question.has_route(limits) { continue }
+    expect not question.has_round_trip()
+    return limit
   }
 
+  if question.would_strand_others() { return :trucks }
   expect may_fail_to_book(world)
   :not_booked
 }
@@ -204,6 +207,51 @@ fn Question.has_route(self, limits: [Excuse], leaves_between: (Int, Int)? = none
   }
 
   fewest[last_night + 1][..yard_count].any(moves => moves <= max_moves)
+}
+
+// Whether some truck only has time for its runs after its downtime thanks to the lone hive's.
+fn Question.would_strand_others(self) -> Bool {
+  any truck, runs in @runs {
+    @minutes_to_spare(truck, runs) is some(spare) and spare.any(minutes => minutes < 0)
+  }
+}
+
+// `has_route` judges each trip alone, but one may leave the truck well placed for its downtime. So
+// for a hive with no other trips, this tries going there and straight back on one truck.
+fn Question.has_round_trip(self) -> Bool {
+  [job] = @jobs else return false
+  if @world.outages.is_empty() or @leaving is not none or @world.max_moves < 2 { return false }
+  if @world.past.any(row => row.hives.has(@hive)) { return false }
+  for there in max(job.first - 1 - @world.early, @world.from)..job.first {
+    for back in max(job.last, there + @world.rest + 1)..=job.last + @world.late {
+      is_allowed = every night in @world.from..=@last_night {
+        (there < night < back or @is_open[night][@site])
+          and (night < there or back < night or @is_open[night][job.orchard])
+      }
+
+      out = Run { night: there, from: @site, to: job.orchard, riders: 0 }
+      home = Run { night: back, from: job.orchard, to: @site, riders: 0 }
+      if is_allowed and any truck in 0..@runs.size { @can_fit_both(truck, out, home) } {
+        return true
+      }
+    }
+  }
+
+  false
+}
+
+fn Question.can_fit_both(self, truck: Int, out: Run, home: Run) -> Bool {
+  for night in [out.night, home.night] {
+    if @world.is_off_the_road(truck, night) or @barred.has((truck, night)) { return false }
+  }
+
+  runs = @runs[truck]
+  any first in 0..=runs.size {
+    any second in first..=runs.size {
+      all = runs[..first] + [out] + runs[first..second] + [home] + runs[second..]
+      @minutes_to_spare(truck, all) is some(spare) and spare.all(minutes => minutes >= 0)
+    }
+  }
 }
 
 // The hive may stay where it's found for as long as the plan has it there, and then for as long as

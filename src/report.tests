@@ -326,6 +326,11 @@ test "and so do the fixed ones with downtime" {
   for seed in 0..fixed_replans { with_downtime(terrain, upset, u64(seed)).expect_sound() }
 }
 
+test "and so do those that once showed a slip in planning around it" {
+  with_downtime(:network, :news, 9572).expect_sound()
+  with_downtime(:straight_road, none, each(5213, 9804)).expect_sound()
+}
+
 test "downtime that's over before the first night changes nothing" (terrain: Terrain, seed: u64) {
   var world = replanned(terrain, :news, seed)
   before = output_for(world)
