@@ -67,6 +67,26 @@ test "quarantined hives have the truck before those that would only overstay" {
     == ["60 of Home, Home 13, overstay", "40 of Creek, Creek 12, quarantine"]
 }
 
+test "quarantined hives leave in mid-bloom even if the quarantine ends that night anyway" {
+  expect outline(Sample {
+    ..together(),
+    contracts: "A,Grove,2027-03-10,2027-03-20,100,1",
+    quarantines: "Creek,2027-03-01,2027-03-12",
+  }) == ["60 of Home, A, Home 20", "40 of Creek, Creek 12, quarantine"]
+}
+
+test "healthy hives aren't taken from a site where quarantined ones are stuck" {
+  expect outline(Sample {
+    ..together(),
+    limits: "2,2,0,0",
+    moves: [
+      "2027-03-02,Flatbed,Creek,Home,Creek 1-40",
+      `2027-03-09,Flatbed,Home,Grove,"Home 1-60, Creek 1-40"`,
+    ].join(";"),
+    quarantines: "Creek,2027-03-15,",
+  }) == ["60 of Home, Almonds, Home 20", "40 of Creek, Almonds, quarantine"]
+}
+
 test "hives with no way out stay, and still count" {
   limits = each("2,1,0,0", "1000000000,6,0,0")
   expect outline(Sample { ..together(), limits, quarantines: "Creek,2027-03-15," })

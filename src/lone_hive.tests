@@ -54,7 +54,9 @@ pub fn obstacle(
   }
 
   if question.would_strand_others() { return :trucks }
-  expect may_fail_to_book(world)
+
+  // One trip can also spoil another by where it leaves a truck for its downtime.
+  expect may_fail_to_book(world) or world.outages.any(off => off.last is not none)
   :not_booked
 }
 

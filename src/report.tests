@@ -323,7 +323,20 @@ test "and so do the fixed ones with downtime" {
   set_time_limit(120s)
   upset: Upset? = each(none, :nothing_new, :news, :careless_crew)
   terrain = each(Terrain.all)
-  for seed in 0..fixed_replans { with_downtime(terrain, upset, u64(seed)).expect_sound() }
+  for seed in 0..fixed_replans {
+    world = with_downtime(terrain, upset, u64(seed))
+    world.expect_sound()
+    expect lone_hive.may_fail_to_book(world) or not has_unbooked_hives(world)
+  }
+}
+
+fn has_unbooked_hives(world: World) -> Bool { printed_for(world).contains(Excuse.not_booked.words) }
+
+// In the first, a move to a nearer yard leaves the truck too far off to fit in the delivery.
+test "downtime can leave trips that fit alone but not together, though in few seasons" {
+  world = with_downtime(:straight_road, none, each(5693, 13530))
+  world.expect_sound()
+  expect has_unbooked_hives(world)
 }
 
 test "and so do those that once showed a slip in planning around it" {
