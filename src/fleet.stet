@@ -170,8 +170,10 @@ fn Fleet.new_run_offer(
   // The later runs may be delayed, but not past dawn.
   var previous = trip
   for run in later_runs {
-    previous = try retimed(season, parked_after(previous), run.trip, haul.is_hopeful)
-    if previous.start <= run.trip.start { break }
+    (delayed, is_on_time) = retimed(season, parked_after(previous), run.trip, haul.is_hopeful)
+    if not is_on_time { return none }
+    if delayed.start <= run.trip.start { break }
+    previous = delayed
   }
 
   var extra_minutes = (try season.drive_minutes(before.site, haul.from))
@@ -230,11 +232,12 @@ pub fn Fleet.book(edit self, season: Season, haul: Haul, offer: Offer) -> Ticket
 
   Offer { night, truck, position, is_new, .. } = offer
   if is_new {
-    before = @parked_before(truck, position)
-    on_time = earliest_trip(season, truck, before, haul.from, haul.to, Span.only(night))
-    trip = on_time else overrunning(season, truck, before, haul.from, haul.to, night)
+    drive = season.drive_minutes(haul.from, haul.to) else panic("an offer has a road")
+    minutes = season.trucks[truck].trip_minutes(drive)
+    untimed = Trip { truck, from: haul.from, to: haul.to, night, start: 0, end: minutes }
+    (trip, is_on_time) = retimed(season, @parked_before(truck, position), untimed)
     pool = season.pool_of(haul.yard, Span.only(night))
-    run = Run { id: @next_run_id, trip, pool, hives: 0, is_stranded: on_time is none }
+    run = Run { id: @next_run_id, trip, pool, hives: 0, is_stranded: not is_on_time }
     @schedules[truck].insert(position, run)
     @next_run_id += 1
     @retime_from(season, truck, position + 1)
@@ -281,12 +284,10 @@ fn Fleet.retime_from(edit self, season: Season, truck: TruckId, first: Size) {
   for position in first..@schedules[truck].size {
     before = @parked_before(truck, position)
     edit run = @schedules[truck][position]
-    Trip { from, to, night, .. } = run.trip
-    on_time = retimed(season, before, run.trip)
-    trip = on_time else overrunning(season, truck, before, from, to, night)
+    (trip, is_on_time) = retimed(season, before, run.trip)
     if trip == run.trip { return }
     run.trip = trip
-    run.is_stranded = on_time is none
+    run.is_stranded = not is_on_time
   }
 }
 
@@ -296,25 +297,18 @@ fn Fleet.parked_before(self, truck: TruckId, position: Size) -> Parked {
 
 fn parked_after(trip: Trip) -> Parked { Parked { site: trip.to, minute: trip.end } }
 
-fn retimed(season: Season, before: Parked, trip: Trip, is_hopeful: Bool = false) -> Trip? {
-  earliest_trip(season, trip.truck, before, trip.from, trip.to, Span.only(trip.night), is_hopeful)
-}
+// The trip as early in its night as the truck can be there, and whether that ends it by dawn.
+fn retimed(season: Season, before: Parked, trip: Trip, is_hopeful: Bool = false) -> (Trip, Bool) {
+  hours = calendar.hours_on(season.hours, trip.night) else panic("a trip's night has hours")
+  approach = season.drive_minutes(before.site, trip.from) else panic("roads lead both ways")
+  var sets_out = before.minute
+  if not is_hopeful and not season.trucks[trip.truck].downtime.is_empty() {
+    sets_out = max(sets_out, spell_of(season, trip.truck, trip.night).back_at)
+  }
 
-// The trip's times if it had to go ahead, when the truck comes too late to finish it by dawn.
-fn overrunning(
-  season: Season,
-  truck: TruckId,
-  before: Parked,
-  from: SiteId,
-  to: SiteId,
-  night: Int,
-) -> Trip {
-  (some(approach), some(drive)) = (
-    season.drive_minutes(before.site, from),
-    season.drive_minutes(from, to),
-  ) else panic("a run has roads, and they lead both ways")
-  start = max(before.minute, spell_of(season, truck, night).back_at) + approach
-  Trip { truck, from, to, night, start, end: start + season.trucks[truck].trip_minutes(drive) }
+  start = max(sets_out + approach, hours.dusk_on(trip.night))
+  end = start + trip.end - trip.start
+  (Trip { ..trip, start, end }, end <= hours.dawn_on(trip.night))
 }
 
 fn earliest_trip(
