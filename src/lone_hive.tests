@@ -92,6 +92,7 @@ pub fn could_leave_sooner(
   own: [Job],
 ) -> Bool {
   question = ask(world, loads, days, hive, alert, own)
+  if question.would_strand_others() { return false }
   leaving = alert.leaving else question.last_night
   stayed_for = own.filter(job => has_been_in_place(world, hive, job) and job.last <= leaving)
   ready = stayed_for.map(job => job.last).max() else 0

@@ -344,6 +344,11 @@ test "and so do those that once showed a slip in planning around it" {
   with_downtime(:straight_road, none, each(5213, 9804)).expect_sound()
 }
 
+test "a late hive waits for its trip if other loads count on that to bring their truck" {
+  with_downtime(:straight_road, :news, 24983).expect_sound()
+  with_downtime(:network, :careless_crew, 22821).expect_sound()
+}
+
 test "downtime that's over before the first night changes nothing" (terrain: Terrain, seed: u64) {
   var world = replanned(terrain, :news, seed)
   before = output_for(world)
