@@ -23,7 +23,7 @@ None.
 - A bloom runs from dawn on its first day to dusk on its last. Hives may arrive the night before, and leave the night after.
 - A hive is only sent out if it can also be brought back to a yard, and that trip counts as a move. It ends the season in its own yard, unless another takes fewer moves or no truck could take its whole load home when that was planned. A load isn't split, and no extra trip is made, to bring it home. Hives that a replan has to get out take another yard if that gets them out in time, or sooner when they're late.
 - A drive that's too long for one night may be broken at a yard. Each leg is a move, with the usual rest between.
-- When a truck has to drive for longer than the daylight lasts, it may have time for trips that the search fails to book together. The shortfall says so.
+- When a truck has to drive for longer than the daylight lasts, or comes back from downtime far from its next load, it may have time for trips that the search fails to book together. The shortfall says so.
 - Contracts that can be covered come first. The short ones then get the hives that are left, in order of priority. They get them sooner if that covers one of them after all.
 - Apart from hives that a replan finds in place, no number of lesser contracts outweighs a more important one, so adding lesser ones doesn't cost it its cover. With more than 20 contracts, there may be an exception for one that only leftovers would cover.
 - A shortfall gives one reason for each hive that doesn't serve the contract. A hive with other work during the bloom is listed under the earliest such contract. Any other gets the first of these that would stop it, going alone: no road to the orchard, too early a bloom, a bloom that it has already missed part of, no truck, no road from a truck's base, the night's length, rest_nights, max_moves, a quarantine at a site, the trucks' room and time, and a quarantine on the trucks that have both. Other hives keep their trucks and nights. If none of those stops it, I'm told that the search didn't fit its trips in.
@@ -37,6 +37,7 @@ None.
 - Hives leave a yard for an orchard as late as they can, and are collected as soon as they can, unless they can join a trip that's going anyway.
 - Empty trucks may drive by day, and wait wherever they last unloaded. One that's about to go off the road isn't first driven empty to its next load. Drivers' hours, and the room in a yard, have no limit.
 - A truck that's off the road counts as having no time, even if every truck is off for good. So the shortfall blames the trucks' room and time, and not trucks.csv or the night's length.
+- A truck's last load before its downtime may be what leaves it near enough to a later one. Those hives are only rerouted, even if they're late, if their new trips do that too. Otherwise a shortfall blames the trucks' room and time. No hives are moved just to leave a truck in a better place.
 - Downtime may lie before the season, after it or before the `--from` night, and its rows are checked all the same. A downtime.csv that's there but can't be read, or has no first line, is refused.
 - Clocks are taken never to change, so a trip can end an hour after dawn on the night when they go forward, unless nights.csv has the row that README.md describes.
 - No name is both a yard and an orchard. Numbers may be as large as a billion.

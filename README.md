@@ -24,7 +24,7 @@ Each yard's hives are numbered from 1. A night is named for its evening, and a t
 
 ## The files
 
-The folder holds seven CSV files, each with a first line that names its columns. Copy `example/` to start. Dates are written as 2027-03-08, and names match whatever their case.
+The folder holds seven CSV files and an optional eighth, each with a first line that names its columns. Copy `example/` to start. Dates are written as 2027-03-08, and names match whatever their case.
 
 | File | Columns | Notes |
 |-|-|-|
@@ -32,9 +32,24 @@ The folder holds seven CSV files, each with a first line that names its columns.
 | quarantines.csv | yard, first_day, last_day | Leave last_day empty if there's no end yet. With no quarantines, keep just the first line. |
 | contracts.csv | contract, orchard, first_day, last_day, hives, priority | A lower priority number wins, and then the earlier row. |
 | trucks.csv | truck, capacity, base, load_minutes, unload_minutes | Capacity is in hives. The base is the yard where the truck starts. |
+| downtime.csv | truck, first_night, last_night | Optional. The nights when a truck is off the road, including both. Leave last_night empty if it's off for good. |
 | travel.csv | from, to, minutes | A row serves both directions, unless the way back has its own. Rows are chained into the quickest drive. Any other name is a junction. |
 | nights.csv | from, dusk, dawn | Each row lasts until the next. The first is the first night on which anything can move. |
 | limits.csv | rest_nights, max_moves, days_early, days_late | One row: the whole nights that a hive stays put between moves, its most moves in the season, and the days that it may stand in an orchard before and after the bloom. |
+
+### When a truck is off the road
+
+Give it a row in downtime.csv for each service or breakdown. The rows may overlap.
+
+    truck,first_night,last_night
+    Flatbed,2027-02-09,2027-02-10
+    Isuzu,2027-03-01,
+
+It stands where it last unloaded, or else at its base, and sets out from there at dusk on the night after last_night. The plan uses other trucks or other nights. If there are none, the shortfall says:
+
+    No truck has the room or the time to take them there and away again: 60 of Home
+
+A row is refused if it's malformed, names a truck that isn't in trucks.csv, or ends before it begins.
 
 ### Misspelled names in travel.csv
 
@@ -57,7 +72,7 @@ All of that night's times are printed on the old time, so tell the crew to chang
 
 ## Replanning in mid-season
 
-Save the plan as an eighth file, moves.csv:
+Save the plan as one more file, moves.csv:
 
     tmp/main season --csv > season/moves.csv
 
@@ -78,6 +93,13 @@ Rows count in order of night, and then of line. Those from the `--from` night on
 
 Hives keep their numbers, and their moves count toward rest_nights and max_moves. Each truck sets out at dusk from where it last unloaded. The schedule shows only new trips, and the coverage lists finished contracts too. Hives in place for a bloom that has begun, or is due within days_early, keep that contract whatever its priority.
 
+**To report a breakdown,** leave the truck in trucks.csv, since moves.csv names it. Add a row to downtime.csv, with no last_night until you know when it'll be back, and replan:
+
+    echo 'Flatbed,2027-02-15,' >> season/downtime.csv
+    tmp/main season --from 2027-02-15
+
+If there's no such file yet, begin it with the line `truck,first_night,last_night`. Take any load that the truck didn't deliver out of moves.csv, since a row there is fact even if its truck was listed as off that night.
+
 **Hives that came late** don't count, so they're taken away again. If the grower wants to keep them, give the contract a later first_day in contracts.csv: the day after the night when they came.
 
 Before any hives are sent to a contract, those in the wrong place are given a way out: hives with no contract in their orchard, visitors in a quarantined yard, and quarantined hives that would share a site that isn't their own yard. If they can't leave in time, there's an alert on standard error:
@@ -93,7 +115,7 @@ A replan searches afresh from its night on, so even with no news it may differ f
 
 A season of 90,000 hives, 800 contracts and 30 trucks takes about a second. It's slower when hundreds of contracts are short: with 4 trucks, it takes about 25 seconds. Many yards add to that, and one truck for 300 yards can take a minute.
 
-Replanning such a season takes about as long as planning it, and a few seconds more if every yard is quarantined or every contract falls through. It's much slower if the season was planned for far more trucks than are left: with 4 of the 30 it takes two minutes or more, where a fresh plan takes about 35 seconds.
+Replanning such a season takes about as long as planning it, and a few seconds more if every yard is quarantined or every contract falls through. It's much slower if the season was planned for far more trucks than are left: with 4 of the 30 it takes two minutes or more, where a fresh plan takes about 35 seconds. That goes for trucks that are off the road too. Weekly services for all 30, or the loss of 10, cost next to nothing, but replanning around 11 nights with no truck at all takes about 20 seconds.
 
 ## What's proved, and what's tested
 
@@ -107,6 +129,7 @@ The search isn't proved. Its plan is **checked on every run** (src/rules.stet), 
 - No truck carries more than its capacity at any minute.
 - Hives only travel on scheduled trips. Each lies between one dusk and the next dawn, and is long enough to load, drive and unload.
 - A truck has time to drive to each trip from where it last unloaded in moves.csv or else from its base, leaving no sooner than dusk on the plan's first night, and from the end of each of its earlier trips.
+- No truck carries hives on a night when it's off the road. Afterward, it has time to drive to its next trip from where it last unloaded, or else from its base, leaving no sooner than dusk on the night after last_night.
 - No hive is in two places at once, or is collected from where it isn't.
 - No trip takes a hive past max_moves, or gives it less than rest_nights since an earlier move, counting those in moves.csv.
 - A hive only spends a day in an orchard during a bloom that it serves there, or within days_early before it or days_late after it. Every hive ends the season in a yard. The exception to both is a hive that's still where moves.csv left it, and gets an alert.
@@ -115,8 +138,10 @@ The search isn't proved. Its plan is **checked on every run** (src/rules.stet), 
 
 It's also proved (src/blockers.stet) that the counts in a shortfall's reasons add up to the hives that, in the search's own records, don't serve that contract.
 
-The proofs begin after the files are read and the drive times are worked out, and they stop before anything is printed. So these are **only tested**: reading the files, the warnings of dead ends, the drive times, that the search's plan passes the check and is a good one, that each reason for a shortfall is true, and printing. In a replan, so are these: that each alert is for a real breach and is printed, that late hives leave as soon as they can, and that hives in place keep their contracts.
+The proofs begin after the files are read and the drive times are worked out, and they stop before anything is printed. So these are **only tested**: reading the files (which includes joining a truck's rows of downtime), the warnings of dead ends, the drive times, that the search's plan passes the check and is a good one, that each reason for a shortfall is true, and printing. In a replan, so are these: that each alert is for a real breach and is printed, that late hives leave as soon as they can, and that hives in place keep their contracts.
 
 The largest test (src/report.tests) plans 4,000 random seasons: on a straight road, in two valleys a day apart, and on networks with loops, junctions, slower ways back, sites with no road and quarantines with no end. It reads back what's printed and replays it hive by hive, including the empty drives, the directions, the "(quarantined)" marks and the hive numbers under COVERAGE. A shortfall has to account for every hive, with the reason that a slow model finds by trying every move on every night (src/lone_hive.tests). Those seasons are small: up to 33 hives, 8 contracts and 3 trucks, over two months.
 
 It also replans 2,700 of those seasons from a random night: as planned, after new quarantines and changed contracts, and after a careless crew has missed some loads and made up others. The alerts have to name exactly the hives that break a rule in the replay. The slow model checks that none of those could have left sooner alone, except on maps with a drive that outlasts the daylight.
+
+Another 3,600 plans and replans have trucks off the road. There the slow model also tries an idle hive's trips there and back together, since the first decides where its truck stands. It doesn't try longer routes together, and it doesn't ask a late hive to leave sooner if other loads count on its trip. That a season with no downtime gets the same answer as before is only tested, by the older tests' exact reports.
