@@ -122,21 +122,25 @@ Replanning such a season takes about as long as planning it, and a few seconds m
 The search isn't proved. Its plan is **checked on every run** (src/rules.stet), and if the check failed the program would stop and print no plan. It's **proved** (src/guarantees.stet) that in any plan that passes:
 
 - Every hive that you own is in the plan exactly once, even if it stays at home, and no other hive is.
-- A hive's past is the rows of moves.csv that name it, and no trip is before the `--from` night. What follows is about new trips, and the time from that night on.
-- On a quarantined day, that yard's hives are never at a site at the same time as another yard's, unless both are still where moves.csv left them. Then the quarantined ones get an alert, or the visitors do if it's in the quarantined yard.
-- On a night before or after a quarantined day, no truck carries both that yard's hives and another yard's, at once or in turn.
+- In a replan, each hive goes on from where moves.csv leaves it, and no new trip is before the `--from` night.
+- While a yard is quarantined, its hives are never at a site at the same time as another yard's, unless both are still where moves.csv left them. Then the quarantined ones get an alert, or the visitors do if it's in the quarantined yard.
+- On the night before or after any day of a yard's quarantine, no truck carries both that yard's hives and another yard's, at once or in turn.
 - No hive is brought to another yard whose quarantine is running or still to come, even an empty one. Visitors that moves.csv left there get an alert if they stay into the quarantine.
 - No truck carries more than its capacity at any minute.
 - Hives only travel on scheduled trips. Each lies between one dusk and the next dawn, and is long enough to load, drive and unload.
-- A truck has time to drive to each trip from where it last unloaded in moves.csv or else from its base, leaving no sooner than dusk on the plan's first night, and from the end of each of its earlier trips.
+- A truck has time to drive from each trip to the next. It sets out for the first no sooner than dusk on the plan's first night, from where it last unloaded in moves.csv, or else from its base.
 - No truck carries hives on a night when it's off the road. Afterward, it has time to drive to its next trip from where it last unloaded, or else from its base, leaving no sooner than dusk on the night after last_night.
 - No hive is in two places at once, or is collected from where it isn't.
 - No trip takes a hive past max_moves, or gives it less than rest_nights since an earlier move, counting those in moves.csv.
 - A hive only spends a day in an orchard during a bloom that it serves there, or within days_early before it or days_late after it. Every hive ends the season in a yard. The exception to both is a hive that's still where moves.csv left it, and gets an alert.
 - A hive that moves.csv hasn't moved gets no alert.
-- A contract's shortfall is 0 exactly when enough hives count toward it. Those hives stand in its orchard from noon on its first day to noon on its last, and count toward no other contract on those days. Since they only travel in the dark, that spans both days' daylight. In the past, it means that they came on a night before the first day, and their next move was no sooner than the night of the last.
+- A contract is only called covered if enough hives stay for its whole bloom, and count toward no other contract on those days. They come on a night before its first day, and leave no sooner than the night of its last.
 
-It's also proved (src/blockers.stet) that the counts in a shortfall's reasons add up to the hives that, in the search's own records, don't serve that contract.
+The rules on trips and sites cover new trips, and the time from the `--from` night on. A yard's hives are those that start the season there, so visitors to a quarantined yard aren't kept apart once they've left it.
+
+It's **not proved** that a contract that's called short really is. The search chooses which hives count toward which contract, and the check doesn't ask whether it left any out. So where an orchard has several contracts, a replan can call one short although enough hives stayed, and take them away in mid-bloom (see REVIEWS.md).
+
+Of a shortfall's reasons, it's only proved (src/blockers.stet) that their counts add up to the hives that the search didn't give to that contract.
 
 The proofs begin after the files are read and the drive times are worked out, and they stop before anything is printed. So these are **only tested**: reading the files (which includes joining a truck's rows of downtime), the warnings of dead ends, the drive times, that the search's plan passes the check and is a good one, that each reason for a shortfall is true, and printing. In a replan, so are these: that each alert is for a real breach and is printed, that late hives leave as soon as they can, and that hives in place keep their contracts.
 
@@ -144,4 +148,4 @@ The largest test (src/report.tests) plans 4,000 random seasons: on a straight ro
 
 It also replans 2,700 of those seasons from a random night: as planned, after new quarantines and changed contracts, and after a careless crew has missed some loads and made up others. The alerts have to name exactly the hives that break a rule in the replay. The slow model checks that none of those could have left sooner alone, except on maps with a drive that outlasts the daylight.
 
-Another 3,600 plans and replans have trucks off the road. There the slow model also tries an idle hive's trips there and back together, since the first decides where its truck stands. It doesn't try longer routes together, and it doesn't ask a late hive to leave sooner if other loads count on its trip. That a season with no downtime gets the same answer as before is only tested, by the older tests' exact reports.
+Another 3,600 plans and replans have trucks off the road. One trip can then decide where a truck stands for the next. The slow model allows for that when an idle hive goes straight to an orchard and back, but not on longer routes. It doesn't ask a late hive to leave sooner if other loads need its trip to bring their truck. That a season with no downtime gets the same answer as before is only tested, by the older tests' exact reports.
