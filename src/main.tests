@@ -864,3 +864,25 @@ test "hives that a breakdown leaves in an orchard get an alert" with scenarios {
     expect outcome.stderr == "hiveplan: alert: Grove: overstaying, {ending}: Home 1-60\n"
   })
 }
+
+test "two ditto marks don't hide a quarantine" with scenarios {
+  quarantines = [
+    "yard,first_day,last_day,note",
+    "Ridge,2027-01-04,2027-01-10,foulbrood",
+    `Ridge,2027-02-01,,"`,
+    `Creek,2027-02-01,,"`,
+  ]
+  sample = Sample {
+    ..flatbed_off(""),
+    yards: "Home,60;Creek,20;Ridge,0",
+    contracts: "Almonds,Grove,2027-02-11,2027-02-21,80,1",
+    travel: "Home,Grove,60;Creek,Grove,60;Ridge,Grove,60",
+  }
+
+  stderr =
+    "hiveplan: quarantines.csv: line 3: a cell in quotes must end on the line where it begins\n"
+  with_season(sample, () => {
+    write_file("season/quarantines.csv", quarantines.join("\n") + "\n")
+    expect run_command("season") == CommandResult { exit_code: 2, stderr }
+  })
+}
