@@ -1,3 +1,4 @@
+import random
 import ./samples { Sample, march }
 
 fn refusal(sample: Sample) -> Text {
@@ -121,6 +122,50 @@ test "a damaged file is read or refused, with no panic" (damaged: Sheet, positio
   ) catch e {
     expect not e.message.is_empty()
   }
+}
+
+// Every file has rows, and moves.csv has one that's ignored.
+fn full_sample() -> Sample {
+  Sample {
+    yards: "Home,100;Creek,40",
+    quarantines: "Home,2027-03-05,2027-03-06;Creek,2027-03-05,",
+    downtime: "Flatbed,2027-03-05,2027-03-06;Flatbed,2027-03-08,",
+    moves: `2027-03-09,Flatbed,Home,Grove,"Home 1, Home 3";2027-03-20,Flatbed,Grove,Home,Home 1`,
+    from: "2027-03-15",
+  }
+}
+
+// Each of these leaves a quote open at the end of its line.
+const open_notes: List<Text> = [`"`, `"""`, `"see below`, "\"\n\"", "\"a\r\nb\"", "\"a\rb\""]
+const closed_notes: List<Text> = ["", "foulbrood", `""`, `""""`, `"6"" frames, new"`]
+
+test "each line of a file is its own row, or else the first that isn't is refused" (seed: u64) {
+  var rng = random.new(seed), text = "", first_open: Int? = none
+  noted = each(Sheet.all)
+  (ending, is_first_column) = (["\n", "\r\n"][rng.below(2)], rng.chance(0.5))
+  sample = full_sample()
+  plain = sample.text_of(noted)
+  var lines = plain.lines().map(line => "{line}")
+  lines.insert(rng.between(1, lines.size), ",".repeat(lines[0].count(",")))
+  for at, line in lines {
+    is_open = rng.chance(0.3)
+    if is_open and first_open is none { first_open = at + 1 }
+    note = rng.choice(if is_open { open_notes } else { closed_notes }) else panic("there are some")
+    text.add(if is_first_column { "{note},{line}{ending}" } else { "{line},{note}{ending}" })
+  }
+
+  season = read_season(
+    sheet => if sheet == noted { text } else { sample.text_of(sheet) },
+    from: march(15),
+  ) catch e {
+    expect first_open is some(line) and e.sheet == noted and e.message.starts_with("line {line}: ")
+    return
+  }
+
+  same = sample.season()
+  expect first_open is none
+  expect (season.sites, season.contracts, season.trucks, season.driven)
+    == (same.sites, same.contracts, same.trucks, same.driven)
 }
 
 fn after(moves: Str) -> Sample {
