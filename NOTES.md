@@ -18,6 +18,7 @@ None.
 12. A plan breaks a rule (1 or 8) only by leaving hives where moves.csv put them. I'm alerted to each such breach, and to no other.
 13. No new load is given to a truck on a night when it's off the road. It stands where it last unloaded, or else at its base, until dusk on the night after.
 14. A season with no downtime gets the same answer as it did before there was a downtime.csv.
+15. No row of my files is silently read as part of another.
 
 ## Other rules that a user would notice
 - A bloom runs from dawn on its first day to dusk on its last. Hives may arrive the night before, and leave the night after.

@@ -24,7 +24,7 @@ Each yard's hives are numbered from 1. A night is named for its evening, and a t
 
 ## The files
 
-The folder holds seven CSV files and an optional eighth, each with a first line that names its columns. Copy `example/` to start. Dates are written as 2027-03-08, and names match whatever their case.
+The folder holds seven CSV files and an optional eighth, each with a first line that names its columns. Copy `example/` to start. Dates are written as 2027-03-08, and names match whatever their case. You may add columns of your own, such as a note. A cell can't span lines, even in a column or a row that's otherwise ignored, so a ditto mark (`"`) is refused, with its file and line.
 
 | File | Columns | Notes |
 |-|-|-|

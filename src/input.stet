@@ -103,6 +103,11 @@ fn each_row_and_line<Row: csv.Csv + Owned>(
   text: Str,
   handle: fn(Row, Int) fails RowError,
 ) {
+  for at, line in text.lines() {
+    mistake = why_not_a_row(line) else continue
+    fail InputError { sheet, message: "line {at + 1}: {mistake}" }
+  }
+
   {
     var reader = csv.named_reader(text, ',')
     reader.rename_columns(name => name.trim().lower_ascii())
@@ -125,6 +130,17 @@ fn each_row_and_line<Row: csv.Csv + Owned>(
   } catch csv.ParseError(e) {
     fail InputError { sheet, message: "line {e.line}: {e.kind.message()}" }
   }
+}
+
+// CSV lets a cell in quotes span lines, but then two ditto marks would swallow the rows between
+// them. A CR ends a line too, in some editors.
+fn why_not_a_row(line: Str) -> Text? {
+  spans_lines: Text = "a cell in quotes must end on the line where it begins"
+  rows = csv.rows(line, ',') catch e {
+    return if e.kind is :unclosed_quote { spans_lines } else { "{e.kind.message()}" }
+  }
+
+  if rows.any(row => row.any(cell => cell.has('\r'))) { spans_lines } else { none }
 }
 
 fn add_unique_name(edit taken: Set<Text>, name: Str) {

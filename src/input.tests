@@ -138,6 +138,7 @@ fn full_sample() -> Sample {
 // Each of these leaves a quote open at the end of its line.
 const open_notes: List<Text> = [`"`, `"""`, `"see below`, "\"\n\"", "\"a\r\nb\"", "\"a\rb\""]
 const closed_notes: List<Text> = ["", "foulbrood", `""`, `""""`, `"6"" frames, new"`]
+const blank_notes: List<Text> = ["", `""`, `" "`]
 
 test "each line of a file is its own row, or else the first that isn't is refused" (seed: u64) {
   var rng = random.new(seed), text = "", first_open: Int? = none
@@ -146,11 +147,13 @@ test "each line of a file is its own row, or else the first that isn't is refuse
   sample = full_sample()
   plain = sample.text_of(noted)
   var lines = plain.lines().map(line => "{line}")
-  lines.insert(rng.between(1, lines.size), ",".repeat(lines[0].count(",")))
+  blank_row = rng.between(1, lines.size)
+  lines.insert(blank_row, ",".repeat(lines[0].count(",")))
   for at, line in lines {
     is_open = rng.chance(0.3)
     if is_open and first_open is none { first_open = at + 1 }
-    note = rng.choice(if is_open { open_notes } else { closed_notes }) else panic("there are some")
+    notes = if is_open { open_notes } else if at == blank_row { blank_notes } else { closed_notes }
+    note = rng.choice(notes) else panic("there are some")
     text.add(if is_first_column { "{note},{line}{ending}" } else { "{line},{note}{ending}" })
   }
 
