@@ -886,3 +886,113 @@ test "two ditto marks don't hide a quarantine" with scenarios {
     expect run_command("season") == CommandResult { exit_code: 2, stderr }
   })
 }
+
+// Creek's quarantine binds until the night of the 16th, and its hives stand with Home's.
+fn nearly_over(downtime: Str) -> Sample {
+  Sample {
+    ..flatbed_off(downtime),
+    yards: "Home,60;Creek,20",
+    quarantines: "Creek,2027-02-14,2027-02-16",
+    contracts: [
+      "Plums,Grove,2027-02-08,2027-02-23,60,1",
+      "Almonds,Grove,2027-02-11,2027-02-21,20,2",
+      "Cherries,Grove,2027-02-22,2027-03-04,20,3",
+    ].join(";"),
+    travel: "Home,Grove,60;Creek,Grove,60",
+    moves: "2027-02-07,Flatbed,Home,Grove,Home 1-60;2027-02-10,Flatbed,Creek,Grove,Creek 1-20",
+    from: "2027-02-15",
+  }
+}
+
+test "hives that can't leave until their quarantine is over stay for their blooms" with scenarios {
+  stdout = """
+    SCHEDULE
+
+    Night of 2027-02-23, dusk 20:00 to dawn 06:00
+      Flatbed  20:00-22:00  Grove -> Home  60 hives  Home 1-60
+
+    Night of 2027-03-04, dusk 20:00 to dawn 06:00
+      Flatbed  by 20:00     Home -> Grove   empty     1h00 drive
+      Flatbed  20:00-22:00  Grove -> Creek  20 hives  Creek 1-20
+
+    COVERAGE
+
+    Contract  Orchard  Bloom                     Needs  Gets  Status   Hives
+    Plums     Grove    2027-02-08 to 2027-02-23     60    60  covered  Home 1-60
+    Almonds   Grove    2027-02-11 to 2027-02-21     20    20  covered  Creek 1-20
+    Cherries  Grove    2027-02-22 to 2027-03-04     20    20  covered  Creek 1-20
+
+    3 of 3 contracts covered, with 2 trips.
+
+    """
+  stderr = "hiveplan: alert: Grove: quarantine broken, leaving 2027-03-04: Creek 1-20\n"
+  sample = nearly_over("Flatbed,2027-02-15,2027-02-16")
+  expect_prints(sample, CommandResult { exit_code: 1, stdout, stderr })
+}
+
+test "that quarantine isn't blamed when it's a truck that's lacking" with scenarios {
+  stdout = """
+    SCHEDULE
+
+    Night of 2027-02-21, dusk 20:00 to dawn 06:00
+      Flatbed  20:00-22:00  Grove -> Creek  20 hives  Creek 1-20
+
+    Night of 2027-02-23, dusk 20:00 to dawn 06:00
+      Flatbed  by 20:00     Creek -> Grove  empty     1h00 drive
+      Flatbed  20:00-22:00  Grove -> Home   60 hives  Home 1-60
+
+    COVERAGE
+
+    Contract  Orchard  Bloom                     Needs  Gets  Status    Hives
+    Plums     Grove    2027-02-08 to 2027-02-23     60    60  covered   Home 1-60
+    Almonds   Grove    2027-02-11 to 2027-02-21     20    20  covered   Creek 1-20
+    Cherries  Grove    2027-02-22 to 2027-03-04     20     0  SHORT 20
+
+    SHORTFALLS
+
+    Cherries is short by 20 hives.
+      Working elsewhere during this bloom: 60 on Plums
+      No truck has the room or the time to take them there and away again: 20 of Creek
+
+    2 of 3 contracts covered, with 2 trips.
+
+    """
+  stderr = "hiveplan: alert: Grove: quarantine broken, leaving 2027-02-21: Creek 1-20\n"
+  sample = nearly_over("Flatbed,2027-02-15,2027-02-20;Flatbed,2027-02-25,")
+  expect_prints(sample, CommandResult { exit_code: 1, stdout, stderr })
+}
+
+test "hives that can leave on its last night do" with scenarios {
+  stdout = """
+    SCHEDULE
+
+    Night of 2027-02-16, dusk 20:00 to dawn 06:00
+      Flatbed  20:00-22:00  Grove -> Creek  20 hives  Creek 1-20 (quarantined)
+
+    Night of 2027-02-23, dusk 20:00 to dawn 06:00
+      Flatbed  by 20:00     Creek -> Grove  empty     1h00 drive
+      Flatbed  20:00-22:00  Grove -> Home   60 hives  Home 1-60
+
+    COVERAGE
+
+    Contract  Orchard  Bloom                     Needs  Gets  Status    Hives
+    Plums     Grove    2027-02-08 to 2027-02-23     60    60  covered   Home 1-60
+    Almonds   Grove    2027-02-11 to 2027-02-21     20     0  SHORT 20
+
+    SHORTFALLS
+
+    Almonds is short by 20 hives.
+      Working elsewhere during this bloom: 60 on Plums
+      A quarantine bars them from the orchard, or from a site on their way: 20 of Creek
+
+    1 of 2 contracts covered, with 2 trips.
+
+    """
+  stderr = "hiveplan: alert: Grove: quarantine broken, leaving 2027-02-16: Creek 1-20\n"
+  sample = Sample {
+    ..nearly_over("Flatbed,2027-02-15,2027-02-15"),
+    contracts: "Plums,Grove,2027-02-08,2027-02-23,60,1;Almonds,Grove,2027-02-11,2027-02-21,20,2",
+  }
+
+  expect_prints(sample, CommandResult { exit_code: 1, stdout, stderr })
+}
