@@ -11,9 +11,9 @@ data Question {
   world: read World,
   hive: Int,
   yard: Int,
-  site: Int,                // where the plan finds it
-  leaving: Int?,            // the night on which the plan takes it from there
-  breaks_quarantine: Bool,  // by staying until then
+  site: Int,             // where the plan finds it
+  leaving: Int?,         // the night on which the plan takes it from there
+  is_ordered_out: Bool,  // by a quarantine that it breaks there, which isn't over in an orchard
   last_night: Int,
   jobs: List<Job>,            // in order of date
   runs: List<List<Run>>,      // for each truck, in order
@@ -94,9 +94,38 @@ pub fn could_leave_sooner(
   question = ask(world, loads, days, hive, alert, own)
   if question.would_strand_others() { return false }
   leaving = alert.leaving else question.last_night
+
+  // No bloom keeps it in an orchard if it could go while a quarantine that it breaks still binds.
+  if end_of_broken_quarantine(world, days, hive) is some(end) and end < leaving {
+    unemployed = Question { ..question, jobs: question.jobs.filter(job => job.last <= world.from) }
+    if unemployed.has_route(every_limit, leaves_between: (0, end)) { return true }
+    overstays = any day in world.from + 1..=leaving { not world.is_welcome(own, alert.site, day) }
+    if not overstays { return false }
+  }
+
   stayed_for = own.filter(job => has_been_in_place(world, hive, job) and job.last <= leaving)
   ready = stayed_for.map(job => job.last).max() else 0
   question.has_route(every_limit, leaves_between: (ready, leaving - 1))
+}
+
+// If the plan finds the hive in an orchard and it breaks a quarantine there, this is the last night
+// on which the latest such quarantine binds.
+fn end_of_broken_quarantine(world: World, days: [List<Int>], hive: Int) -> Int? {
+  (yard, site) = (world.yard_of(hive), days[world.from][hive])
+  if site < yard_count { return none }
+  var end: Int? = none
+  for night in world.from..days.size - 1 {
+    is_there = days[world.from..night + 1].all(sites => sites[hive] == site)
+    has_company = any other, its_yard in days[0] {
+      its_yard != yard and (days[night][other] == site or days[night + 1][other] == site)
+    }
+
+    if world.is_quarantined(yard, night) and (end == night - 1 or (is_there and has_company)) {
+      end = night
+    }
+  }
+
+  end
 }
 
 fn ask(
@@ -116,13 +145,15 @@ fn ask(
   }
 
   is_clear = clear_sites(world, days, yard)
+  leaving = loads.first_where(load => load.hives.has(hive))?.night
+  is_over = end_of_broken_quarantine(world, days, hive) is some(end) and end < (leaving else end)
   Question {
     world,
     hive,
     yard,
     site,
-    leaving: loads.first_where(load => load.hives.has(hive))?.night,
-    breaks_quarantine: alert?.kind == "quarantine broken",
+    leaving,
+    is_ordered_out: alert?.kind == "quarantine broken" and not is_over,
     last_night: is_clear.size - 1,
     jobs: jobs.sorted_by(job => job.first),
     runs,
@@ -258,13 +289,13 @@ fn Question.can_fit_both(self, truck: Int, out: Run, home: Run) -> Bool {
 }
 
 // The hive may stay where it's found for as long as the plan has it there, and then for as long as
-// that breaks no rule, unless it has broken a quarantine. Past `last_night` means for good.
+// that breaks no rule, unless it's ordered out. Past `last_night` means for good.
 fn Question.last_night_of_first_stay(self, limits: [Excuse]) -> Int {
   for night in @world.from..=@last_night {
     day = night + 1
     if @jobs.any(job => job.first <= day <= job.last and job.orchard != @site) { return night }
     if @leaving is not some(leaving) or night < leaving { continue }
-    is_barred = @breaks_quarantine or not @may_remain[min(day, @last_night)]
+    is_barred = @is_ordered_out or not @may_remain[min(day, @last_night)]
     if (is_barred and limits.has(:quarantine)) or not @may_spend(@site, day) { return night }
   }
 

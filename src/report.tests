@@ -1,13 +1,16 @@
 // Plans random seasons, and replays each printed schedule one hive and one night at a time. The
 // replay is written from SPEC.md and NOTES.md, reads only the text, and calls none of the program's
 // code.
+import random
 import ./lone_hive
 import ./planner
 import ./upsets { Upset }
 import ./printouts {
   Alert, Cover, Excuse, Load, Shortfall, read_alerts, read_coverage, read_loads, read_shortfalls,
 }
-import ./worlds { Job, Outage, Terrain, World, last_night, link_minutes, site_count, yard_count }
+import ./worlds {
+  Closure, Job, Outage, Terrain, World, last_night, link_minutes, site_count, yard_count,
+}
 
 data Hive { yard: Int, site: Int, moved_on: List<Int> = [], has_set_out: Bool = false }
 
@@ -171,7 +174,7 @@ fn World.expect_true_alerts(
 }
 
 // If a bloom that's over, on or due is short, every hive that was there for it counts toward it or
-// toward another in that orchard, unless it had to leave for its yard's quarantine.
+// toward another in that orchard, unless it left for a quarantine of its yard's that wasn't over.
 fn World.expect_hives_in_place_to_count(self, coverage: [Cover], days: [List<Int>], job: Job) {
   if job.first - @early > @from { return }
   for hive in 0..@hives.sum() {
@@ -180,8 +183,8 @@ fn World.expect_hives_in_place_to_count(self, coverage: [Cover], days: [List<Int
     }
 
     expect any day in job.first..=job.last { days[day][hive] != job.orchard }
-    expect not lone_hive.has_been_in_place(self, hive, job)
-      or any night in @from..=last_night { @is_quarantined(@yard_of(hive), night) }
+    if not lone_hive.has_been_in_place(self, hive, job) { continue }
+    expect @leaving(days, hive) is some(leaving) and not @takes_visitors(@yard_of(hive), leaving)
   }
 }
 
@@ -357,6 +360,31 @@ test "downtime that's over before the first night changes nothing" (terrain: Ter
   }
 
   expect output_for(world) == before
+}
+
+// No truck is on the road until the quarantine is over. It's left out of the comparison if it would
+// matter in a yard, or to hives that are still to be sent to a bloom.
+fn expect_no_cost_from_a_quarantine_that_nobody_can_heed(terrain: Terrain, seed: u64) {
+  var rng = random.new(seed), world = replanned(terrain, :careless_crew, seed)
+  (yard, last) = (rng.below(yard_count), world.from + rng.below(4))
+  for truck, _ in copy world.vehicles { world.outages.push(Outage { truck, first: 0, last }) }
+  if world.jobs.any(job => world.from < job.first <= last + 1) { return }
+  if not world.takes_visitors(yard, 0) or world.past.any(row => row.to < yard_count) { return }
+
+  // A quarantine that's long past stands in for it, since having any changes the search's tactics.
+  with_closure = World { ..world, closures: world.closures + [Closure { yard, first: 0, last }] }
+  world.closures.push(Closure { yard, first: -9, last: -9 })
+  with_closure.expect_sound()
+  expect read_loads(world, printed_for(with_closure)) == read_loads(world, printed_for(world))
+  expect read_coverage(world, printed_for(with_closure)) == read_coverage(world, printed_for(world))
+}
+
+test "a quarantine that's over before any hive can move changes no trip and no cover" {
+  set_time_limit(120s)
+  terrain = each(Terrain.all)
+  for seed in 0..1500 {
+    expect_no_cost_from_a_quarantine_that_nobody_can_heed(terrain, u64(seed))
+  }
 }
 
 // Otherwise a change to how seasons are drawn could leave the replay with nothing hard to check.
