@@ -19,6 +19,7 @@ None.
 13. No new load is given to a truck on a night when it's off the road. It stands where it last unloaded, or else at its base, until dusk on the night after.
 14. A season with no downtime gets the same answer as it did before there was a downtime.csv.
 15. No row of my files is silently read as part of another.
+16. A quarantine that's over takes no hives from a bloom, and is only blamed for what it really barred.
 
 ## Other rules that a user would notice
 - A bloom runs from dawn on its first day to dusk on its last. Hives may arrive the night before, and leave the night after.
@@ -47,7 +48,8 @@ None.
 - A bloom has begun if its first day is the `--from` date or earlier. It's due if its first day is at most days_early after that date.
 - If hives in place could count toward either of two blooms, one that has begun comes before one that's due. Hives beyond a contract's need have no contract to serve.
 - Hives that would break a quarantine get the trucks before hives that would overstay. Hives that can't leave until a bloom is over count toward it.
-- Quarantined hives that are found with others leave in mid-bloom, even if that can't shorten the breach and costs their contract.
+- Quarantined hives that are found with others leave in mid-bloom, even if that can't shorten the breach and costs their contract, so long as they can go before the quarantine has stopped binding. That goes hive by hive, so part of a load may leave while the rest stays.
+- Hives that can't leave an orchard until then are treated like any others in place. So a later quarantine of their yard only sends them away if they'd break it by staying. Quarantines that bind with no night between them count as one.
 - Healthy hives aren't taken from a site where quarantined ones are stuck. Only the quarantined ones are named in the alert.
 - Quarantined hives may stay alone in another yard, unless that yard's own hives need it as their way out. No other hives are moved just to make room.
 - If two yards' hives would share a site once both are quarantined, and one can leave in time, the other stays.

@@ -107,6 +107,8 @@ Before any hives are sent to a contract, those in the wrong place are given a wa
     hiveplan: alert: Grove: quarantine broken, leaving 2027-02-17: Creek 1-40
     hiveplan: alert: Hill: overstaying, no way out found: Home 1-60
 
+Hives that can't leave an orchard until their quarantine has stopped binding are treated like any others in place, so they stay for their blooms unless they'd break another quarantine. They still get the alert, with the night when they do leave. In a yard, they're taken away as soon as they can be.
+
 ## How good the plan is
 
 The search is greedy. It takes the contracts by priority, and when one is short, it retries that one and the more important ones in other orders. In a season with quarantines, it then tries them again with each load on a truck that's already out that night, where one has time, to leave a truck for the hives that must be kept apart. It may miss a better plan, so a shortfall says what's in the way in this plan, and not that no plan exists. Each trip has one pickup and one drop.

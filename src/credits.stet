@@ -2,22 +2,25 @@
 //
 // moves.csv doesn't say which contract a load was for, and an orchard may have several at once.
 import ./calendar { Span, far_future }
-import ./draft { Group }
+import ./draft { Group, Party }
 import ./season { CohortId, ContractId, Season, SiteId }
 
-// The groups that have been to one orchard. Those of `evicted` cohorts are about to leave it.
-data Orchard { season: read Season, evicted: read Set<CohortId>, groups: List<Group> }
+// The groups that have been to one orchard. Those of `evicted` parties are about to leave it.
+data Orchard { season: read Season, evicted: read Set<Party>, groups: List<Group> }
 
 // Spreading the contracts gives the most hives a reason to be there. Packing them covers more.
 type Choice = spread | packed
 
 type Rank = (Bool, Int, Bool, Bool, Int)
 
-// Every hive, in groups with no tickets. `evicted` hives only count toward blooms that are over.
-pub fn in_place(season: Season, evicted: Set<CohortId>) -> List<Group> {
-  var groups = SideTable<CohortId, List<Group>>(), visitors = Map<SiteId, Set<CohortId>>()
+// `idle` has every hive, with no contracts or tickets. `evicted` hives only count toward blooms
+// that are over.
+pub fn in_place(season: Season, idle: [Group], evicted: Set<Party>) -> List<Group> {
+  var groups = SideTable<CohortId, List<Group>>.filled(season.cohorts, [])
+  for group in idle { groups[group.cohort].push(group) }
+
+  var visitors = Map<SiteId, Set<CohortId>>()
   for id: CohortId, cohort in season.cohorts {
-    groups.push([Group(season, id)])
     for move in cohort.past { visitors.get_or_insert(move.to, Set()).add(id) }
   }
 
@@ -118,7 +121,7 @@ fn Orchard.free_stay(self, group: Group, id: ContractId) -> Span? {
   contract = @season.contracts[id]
   past = @season.cohorts[group.cohort].past
   at = try past.find_last_where(move => move.night < contract.days.first)
-  until = if @evicted.has(group.cohort) { @season.from_night } else { far_future }
+  until = if @evicted.has(group.party()) { @season.from_night } else { far_future }
   nights = Span { first: past[at].night, last: past.get(at + 1)?.night else until }
   if past[at].to == contract.orchard and contract.days.last <= nights.last { nights } else { none }
 }

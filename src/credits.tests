@@ -26,8 +26,8 @@ fn credits(
     from: "2027-03-15",
   }.season()
 
-  evicted = if is_evicted { Set.of([CohortId(0)]) } else { Set<CohortId>() }
-  groups = in_place(season, evicted)
+  evicted = if is_evicted { Set.of([Party { cohort: CohortId(0) }]) } else { Set<Party>() }
+  groups = in_place(season, draft.whole_cohorts(season), evicted)
   expect groups.sum(group => group.hives) == 100
   groups
     .filter(group => not group.contracts.is_empty())

@@ -14,7 +14,13 @@ pub data Group {
   hives: Int,
   contracts: List<ContractId>,
   tickets: List<Ticket>,
+  stuck_until: Int = far_past,  // an earlier draft couldn't get them out before this night
 }
+
+// The hives of one cohort that a replan treats alike, when it decides who has to leave.
+pub data Party { cohort: CohortId, stuck_until: Int = far_past }
+
+pub fn Group.party(self) -> Party { Party { cohort: @cohort, stuck_until: @stuck_until } }
 
 pub type Draft {
   pub readonly groups: List<Group>,
@@ -23,19 +29,34 @@ pub type Draft {
   sent: SideTable<ContractId, Int>,
 }
 
-// A whole cohort, with no contracts or tickets.
-pub fn Group.new(season: Season, id: CohortId) -> Group {
-  cohort = season.cohorts[id]
-  Group { cohort: id, yard: cohort.yard, hives: cohort.hives(), contracts: [], tickets: [] }
+// A group for each cohort, with no contracts or tickets.
+pub fn whole_cohorts(season: Season) -> List<Group> {
+  var groups = List<Group>()
+  for cohort: CohortId, details in season.cohorts {
+    groups.push(Group {
+      cohort,
+      yard: details.yard,
+      hives: details.hives(),
+      contracts: [],
+      tickets: [],
+    })
+  }
+
+  groups
+}
+
+// The same hives, with one group for each set of groups that are alike.
+pub fn merged(groups: [Group]) -> List<Group> {
+  groups
+    .group_by(group => Group { ..group, hives: 0 })
+    .map((alike, members) => Group { ..alike, hives: members.sum(group => group.hives) })
 }
 
 // The fleet as it would be if some hives made this journey in place of their old one.
 data Rebooking { journey: Journey, fleet: Fleet, tickets: List<Ticket> }
 
 // Every hive stays where it is, with no contract.
-pub fn Draft.new(season: Season) -> Draft {
-  Draft.of(season, List.filled_by(season.cohorts.size, at => Group(season, CohortId(at))))
-}
+pub fn Draft.new(season: Season) -> Draft { Draft.of(season, whole_cohorts(season)) }
 
 // The groups have every hive between them, and no tickets.
 pub fn Draft.of(season: Season, take groups: List<Group>) -> Draft {
@@ -114,6 +135,15 @@ pub fn Draft.move_out(edit self, season: Season, position: Size, deadline: Int) 
   group = @groups[position]
   rebooking = @largest_rebooking(season, group, group.journey_by(deadline)) else return false
   @reroute(season, position, rebooking)
+  true
+}
+
+// The same, but they give up every contract whose bloom isn't over.
+pub fn Draft.evict(edit self, season: Season, position: Size, deadline: Int) -> Bool {
+  group = @groups[position]
+  contracts = group.contracts.filter(id => season.contracts[id].days.last <= season.from_night)
+  journey = Journey { ..group.journey_by(deadline), contracts }
+  @reroute(season, position, @largest_rebooking(season, group, journey) else return false)
   true
 }
 

@@ -1,82 +1,119 @@
 // Gets hives out of where moves.csv put them, if they can't stay there for good.
 import ./calendar { Span, far_future }
 import ./credits
-import ./draft { Draft, Group }
-import ./season { CohortId, ContractId, Season, SiteId }
+import ./draft { Draft, Group, Party, merged, whole_cohorts }
+import ./season { ContractId, Season, SiteId }
 
 // The rule that hives would break by leaving when they do, the gravest first.
 type Trouble = quarantine | overstay | no_trouble
 
-// A draft in which hives have the contracts that they're in place for, and their ways out.
-//
-// Who has to give up a bloom depends on when the others can leave. So it starts again whenever more
-// hives turn out to be in trouble, and those then have the first pick of the trucks.
-pub fn first_draft(season: Season) -> Draft {
-  var troubles = SideTable<CohortId, Trouble>.filled(season.cohorts, :no_trouble)
-  loop {
-    var evicted = Set<CohortId>()
-    for id: CohortId, _ in season.cohorts {
-      if troubles[id] is :quarantine { evicted.add(id) }
-    }
+// The gravest trouble that each party has been found in.
+type Troubles { by_party: Map<Party, Trouble> = Map() }
 
-    var draft = Draft.of(season, credits.in_place(season, evicted))
-    while hasten_in_order(edit draft, season, troubles) {}
-    if note_troubles(edit troubles, season, draft) { continue }
-    booked = draft.fleet
-    make_room(edit draft, season)
-    restore_contracts(edit draft, season)
-    if draft.fleet != booked { _ = hasten(edit draft, season) }
-    return draft
-  }
+fn Troubles.of(self, group: Group) -> Trouble { @by_party.get(group.party()) else :no_trouble }
+
+fn Troubles.evicted(self) -> Set<Party> {
+  Set.of(@by_party.keys().filter(party => @by_party.get(party) == :quarantine))
 }
 
-// Moves hives out sooner if they're late and now can be. Returns whether any were.
-pub fn hasten(edit draft: Draft, season: Season) -> Bool {
-  var troubles = SideTable<CohortId, Trouble>.filled(season.cohorts, :no_trouble)
-  var has_changed = false
-  _ = note_troubles(edit troubles, season, draft)
-  while hasten_in_order(edit draft, season, troubles) { has_changed = true }
-  has_changed
-}
-
-// Returns whether any cohort is in graver trouble than was known.
-fn note_troubles(
-  edit troubles: SideTable<CohortId, Trouble>,
-  season: Season,
-  draft: Draft,
-) -> Bool {
+// Returns whether any party is in graver trouble than was known.
+fn Troubles.note(edit self, season: Season, draft: Draft) -> Bool {
   var has_changed = false
   for group in draft.groups {
     found = trouble(season, draft, group)
-    if Int(found) >= Int(troubles[group.cohort]) { continue }
-    troubles[group.cohort] = found
+    if Int(found) >= Int(@of(group)) { continue }
+    @by_party[group.party()] = found
     has_changed = true
   }
 
   has_changed
 }
 
+// A draft in which hives have the contracts that they're in place for, and their ways out.
+//
+// Who has to give up a bloom depends on when the others can leave. So it starts again whenever more
+// hives turn out to be in trouble, and those then have the first pick of the trucks. If even that
+// doesn't get some out before their quarantine is over, it starts afresh, and they're let off.
+pub fn first_draft(season: Season) -> Draft {
+  var idle = whole_cohorts(season), troubles = Troubles {}
+  loop {
+    evicted = troubles.evicted()
+    var draft = Draft.of(season, credits.in_place(season, idle, evicted))
+    while hasten_in_order(edit draft, season, troubles) {}
+    if troubles.note(season, draft) { continue }
+    booked = draft.fleet
+    make_room(edit draft, season)
+    if draft.groups.any(group => reprieve(season, evicted, group) is not none) {
+      idle = unbooked(draft, group => reprieve(season, evicted, group))
+      troubles = Troubles {}
+      continue
+    }
+
+    restore_contracts(edit draft, season)
+    if draft.fleet != booked { _ = hasten(edit draft, season) }
+    return draft
+  }
+}
+
+// If evicted hives can't leave their orchard until a quarantine is over, the night when it is.
+fn reprieve(season: Season, evicted: Set<Party>, group: Group) -> Int? {
+  if not evicted.has(group.party()) { return none }
+  if season.sites[season.cohorts[group.cohort].site()].kind is :yard { return none }
+  cleared = season.sites[group.yard].cleared_by(group.leaving())
+  if cleared > max(season.from_night, group.stuck_until) { cleared } else { none }
+}
+
+// The draft's hives with no contracts or tickets, and with any news of how long they're stuck.
+fn unbooked(draft: Draft, stuck_until: fn(Group) -> Int?) -> List<Group> {
+  groups = draft.groups.map(group => {
+    night = stuck_until(group) else group.stuck_until
+    Group { ..group, contracts: [], tickets: [], stuck_until: night }
+  })
+
+  merged(groups).sorted_by(group => group.stuck_until)
+}
+
+// Moves hives out sooner if they're late and now can be. Returns whether any were.
+pub fn hasten(edit draft: Draft, season: Season) -> Bool {
+  var troubles = Troubles {}, has_changed = end_reprieves(edit draft, season)
+  _ = troubles.note(season, draft)
+  while hasten_in_order(edit draft, season, troubles) { has_changed = true }
+  has_changed
+}
+
+// Rerouting others may free a truck for hives that were let off, while their quarantine binds.
+// Returns whether it did.
+fn end_reprieves(edit draft: Draft, season: Season) -> Bool {
+  var has_changed = false
+  for position in positions_where(draft, group => season.from_night < group.stuck_until) {
+    group = draft.groups[position]
+    site = season.cohorts[group.cohort].site()
+    breach = draft.occupancy.first_breach(season, group.yard, site) else continue
+    deadline = season.sites[group.yard].cleared_by(min(group.stuck_until, group.leaving())) - 1
+    while breach <= deadline and draft.evict(season, position, deadline) { has_changed = true }
+  }
+
+  draft.drop_empty_groups()
+  has_changed
+}
+
 // An overstay isn't worth the first pick if no truck could shorten it.
 fn trouble(season: Season, draft: Draft, group: Group) -> Trouble {
   site = season.cohorts[group.cohort].site()
-  breach = draft.occupancy.first_breach(season, group.yard, site)
+  breach = draft.occupancy.first_breach(season, group.yard, site, group.stuck_until)
   if breach is some(night) and night <= group.leaving() { return :quarantine }
   is_late = group.leaving() > last_welcome_night(season, group)
   if is_late and limits_allow_sooner(season, group) { :overstay } else { :no_trouble }
 }
 
 // Hives leave yards first, since that may open the yards to others.
-fn hasten_in_order(
-  edit draft: Draft,
-  season: Season,
-  troubles: SideTable<CohortId, Trouble>,
-) -> Bool {
+fn hasten_in_order(edit draft: Draft, season: Season, troubles: Troubles) -> Bool {
   var late = List<((Int, Bool, Int), Size)>(), has_changed = false
   for position, group in draft.groups {
     due = due_out(season, draft, group)
     if group.leaving() <= due or not limits_allow_sooner(season, group) { continue }
     is_in_orchard = season.sites[season.cohorts[group.cohort].site()].kind is :orchard
-    late.push(((Int(troubles[group.cohort]), is_in_orchard, due), position))
+    late.push(((Int(troubles.of(group)), is_in_orchard, due), position))
   }
 
   for (_, position) in late.sorted() {
@@ -108,9 +145,10 @@ fn hasten_group(edit draft: Draft, season: Season, position: Size) -> Bool {
 // binds even if it's the others' quarantine, which may spare those their bloom.
 fn due_out(season: Season, draft: Draft, group: Group) -> Int {
   site = season.cohorts[group.cohort].site()
-  var closed = draft.occupancy.first_breach(season, group.yard, site)
+  var closed = draft.occupancy.first_breach(season, group.yard, site, group.stuck_until)
   if closed is none and season.sites[site].kind is :orchard {
-    closed = draft.occupancy.first_clash(season, group.yard, site, first_free_night(season, group))
+    ready = max(first_free_night(season, group), group.stuck_until)
+    closed = draft.occupancy.first_clash(season, group.yard, site, ready)
   }
 
   min(closed.map(night => night - 1) else far_future, last_welcome_night(season, group))

@@ -126,3 +126,50 @@ test "quarantined hives make room in a yard whose own hives have nowhere else to
     travel: "{sample.travel};Grove,Ridge,90",
   }) == ["60 of Home, Almonds, Ridge 20", "40 of Creek"]
 }
+
+// The truck is back on the 14th, which is the night after Creek's quarantine.
+fn stuck() -> Sample {
+  Sample {
+    ..together(),
+    quarantines: "Creek,2027-03-11,2027-03-13",
+    downtime: "Flatbed,2027-03-12,2027-03-13",
+  }
+}
+
+test "hives that can't leave until their quarantine is over stay, even with no way out later" {
+  expect outline(stuck())
+    == ["60 of Home, Almonds, Home 20", "40 of Creek, Almonds, Creek 20, quarantine"]
+  expect outline(Sample { ..stuck(), downtime: "{stuck().downtime};Flatbed,2027-03-16," })
+    == ["60 of Home, Almonds, overstay", "40 of Creek, Almonds, quarantine"]
+}
+
+test "those that can leave while it binds go, and the rest of their load stays" {
+  expect outline(Sample {
+    ..stuck(),
+    trucks: "Flatbed,100,Home,30,30;Pickup,15,Home,200,200",
+    downtime: "{stuck().downtime};Pickup,2027-03-13,",
+  })
+    == [
+      "60 of Home, Almonds, Home 20",
+      "15 of Creek, Creek 12, quarantine",
+      "25 of Creek, Almonds, Creek 20, quarantine",
+    ]
+}
+
+test "another quarantine sends them away, unless they'd be gone before it binds" {
+  (first_day, creek) = each(
+    ("14", "40 of Creek, Creek 14, quarantine"),
+    ("21", "40 of Creek, Creek 14, quarantine"),
+    ("22", "40 of Creek, Almonds, Creek 20, quarantine"),
+  )
+  quarantines = "{stuck().quarantines};Creek,2027-03-{first_day},2027-03-25"
+  expect outline(Sample { ..stuck(), quarantines }) == ["60 of Home, Almonds, Home 20", creek]
+}
+
+test "visitors leave a yard even if they can't until its quarantine is over" {
+  expect outline(Sample {
+    ..stuck(),
+    contracts: "",
+    moves: "2027-03-09,Flatbed,Home,Creek,Home 1-60",
+  }) == ["60 of Home, Home 14, quarantine", "40 of Creek"]
+}

@@ -40,11 +40,22 @@ pub fn Occupancy.first_clash(self, season: Season, yard: SiteId, site: SiteId, f
   first_night_in(closed, from)
 }
 
-// The same, but from the plan's first night, and only if it's these hives that ought to leave.
-pub fn Occupancy.first_breach(self, season: Season, yard: SiteId, site: SiteId) -> Int? {
+// The same, but from the plan's first night, and only if it's these hives that ought to leave. In
+// an orchard, they needn't for a quarantine that's over by the night that they're `stuck_until`.
+pub fn Occupancy.first_breach(
+  self,
+  season: Season,
+  yard: SiteId,
+  site: SiteId,
+  stuck_until: Int = far_past,
+) -> Int? {
   if site == yard { return none }
   closed = @meetings(season, yard, site, heeds_others: false) + trespasses(season, yard, site)
-  first_night_in(closed, season.from_night)
+  if closed.is_empty() or season.sites[site].kind is :yard {
+    return first_night_in(closed, season.from_night)
+  }
+
+  first_night_in(closed, max(season.from_night, season.sites[yard].cleared_by(stuck_until)))
 }
 
 // The nights when another yard's hives are at the site, and `yard` is quarantined. With

@@ -362,28 +362,27 @@ test "downtime that's over before the first night changes nothing" (terrain: Ter
   expect output_for(world) == before
 }
 
-// No truck is on the road until the quarantine is over. It's left out of the comparison if it would
-// matter in a yard, or to hives that are still to be sent to a bloom.
-fn expect_no_cost_from_a_quarantine_that_nobody_can_heed(terrain: Terrain, seed: u64) {
-  var rng = random.new(seed), world = replanned(terrain, :careless_crew, seed)
-  (yard, last) = (rng.below(yard_count), world.from + rng.below(4))
-  for truck, _ in copy world.vehicles { world.outages.push(Outage { truck, first: 0, last }) }
-  if world.jobs.any(job => world.from < job.first <= last + 1) { return }
-  if not world.takes_visitors(yard, 0) or world.past.any(row => row.to < yard_count) { return }
-
-  // A quarantine that's long past stands in for it, since having any changes the search's tactics.
-  with_closure = World { ..world, closures: world.closures + [Closure { yard, first: 0, last }] }
-  world.closures.push(Closure { yard, first: -9, last: -9 })
-  with_closure.expect_sound()
-  expect read_loads(world, printed_for(with_closure)) == read_loads(world, printed_for(world))
-  expect read_coverage(world, printed_for(with_closure)) == read_coverage(world, printed_for(world))
+test "hives go after all, if rerouting others frees a truck before their quarantine is over" {
+  replanned(:straight_road, :news, 2143).expect_sound()
 }
 
-test "a quarantine that's over before any hive can move changes no trip and no cover" {
+// How many hives each bloom that has begun gets.
+fn cover_so_far(world: World) -> List<Int> {
+  read_coverage(world, printed_for(world))
+    .filter(cover => world.jobs[cover.job].first <= world.from)
+    .map(cover => cover.hives.size)
+}
+
+test "a quarantine that's over before any truck is back takes no hives from a bloom" {
   set_time_limit(120s)
   terrain = each(Terrain.all)
-  for seed in 0..1500 {
-    expect_no_cost_from_a_quarantine_that_nobody_can_heed(terrain, u64(seed))
+  for seed in 0..500 {
+    var rng = random.new(u64(seed)), world = replanned(terrain, :careless_crew, u64(seed))
+    (yard, last) = (rng.below(yard_count), world.from + rng.below(4))
+    for truck, _ in copy world.vehicles { world.outages.push(Outage { truck, first: 0, last }) }
+    with_closure = World { ..world, closures: [Closure { yard, first: 0, last }] }
+    with_closure.expect_sound()
+    expect cover_so_far(with_closure) == cover_so_far(World { ..world, closures: [] })
   }
 }
 

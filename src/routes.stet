@@ -82,11 +82,11 @@ fn Search.first_stop(self, leaving: Int, deadline: Int) -> (Stop, Size) {
   (Stop { site, nights, arrive_by: last, stay_until, served: 0 }, served)
 }
 
-// Hives that break a quarantine by staying are never kept longer, even if it's over by then.
+// Hives that ought to leave for a quarantine that they break are never kept longer.
 fn Search.last_night_for_quarantines(self, leaving: Int) -> Int {
   if leaving == far_future or not @respects(:quarantine) { return far_future }
   (yard, site) = (@cohort.yard, @cohort.site())
-  if @occupancy.first_breach(@season, yard, site) is some(night) and night <= leaving {
+  if @occupancy.first_breach(@season, yard, site, leaving) is some(night) and night <= leaving {
     return leaving
   }
 

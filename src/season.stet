@@ -131,6 +131,13 @@ pub fn Site.is_quarantined_on(self, nights: Span) -> Bool {
   @quarantines.any(days => days.touching_nights().overlaps(nights))
 }
 
+// The night after the latest quarantine that has stopped binding by this one, or else `far_past`.
+// Quarantines with no night between them count as one.
+pub fn Site.cleared_by(self, night: Int) -> Int {
+  binding = calendar.merged(@quarantines.map(days => days.touching_nights()))
+  binding.last_where(nights => nights.last < night).map(nights => nights.last + 1) else far_past
+}
+
 // Hives that may share a site or a truck.
 pub type Pool = quarantined(yard: SiteId) | healthy
 
