@@ -996,3 +996,63 @@ test "hives that can leave on its last night do" with scenarios {
 
   expect_prints(sample, CommandResult { exit_code: 1, stdout, stderr })
 }
+
+// The saved plan covers all three, and has been driven so far.
+fn three_in_one_orchard(from: Text) -> Sample {
+  Sample {
+    ..flatbed_off(""),
+    yards: "Home,80",
+    contracts: [
+      "Early,Grove,2027-02-10,2027-02-18,40,1",
+      "Main,Grove,2027-02-10,2027-02-28,40,2",
+      "Late,Grove,2027-02-25,2027-03-15,20,3",
+    ].join(";"),
+    moves: [
+      "2027-02-09,Flatbed,Home,Grove,Home 1-80",
+      "2027-02-18,Flatbed,Grove,Home,Home 1-20",
+      "2027-02-28,Flatbed,Grove,Home,Home 21-60",
+      "2027-03-15,Flatbed,Grove,Home,Home 61-80",
+    ].join(";"),
+    from,
+  }
+}
+
+test "a replan keeps hives for the last of an orchard's overlapping contracts" with scenarios {
+  stdout = """
+    SCHEDULE
+
+    Night of 2027-03-15, dusk 20:00 to dawn 06:00
+      Flatbed  by 20:00     Home -> Grove  empty     1h00 drive
+      Flatbed  20:00-22:00  Grove -> Home  20 hives  Home 61-80
+
+    COVERAGE
+
+    Contract  Orchard  Bloom                     Needs  Gets  Status   Hives
+    Early     Grove    2027-02-10 to 2027-02-18     40    40  covered  Home 1-20, Home 61-80
+    Main      Grove    2027-02-10 to 2027-02-28     40    40  covered  Home 21-60
+    Late      Grove    2027-02-25 to 2027-03-15     20    20  covered  Home 61-80
+
+    3 of 3 contracts covered, with 1 trip.
+
+    """
+  expect_prints(three_in_one_orchard("2027-03-01"), CommandResult { stdout })
+}
+
+test "and calls them all covered afterward" with scenarios {
+  stdout = """
+    SCHEDULE
+
+    No hives move.
+
+    COVERAGE
+
+    Contract  Orchard  Bloom                     Needs  Gets  Status   Hives
+    Early     Grove    2027-02-10 to 2027-02-18     40    40  covered  Home 1-20, Home 61-80
+    Main      Grove    2027-02-10 to 2027-02-28     40    40  covered  Home 21-60
+    Late      Grove    2027-02-25 to 2027-03-15     20    20  covered  Home 61-80
+
+    3 of 3 contracts covered, with 0 trips.
+
+    """
+  expect_prints(three_in_one_orchard("2027-04-01"), CommandResult { stdout })
+}
