@@ -1,4 +1,6 @@
-import ./samples { Sample }
+import random
+import ./calendar { date_text }
+import ./samples { Sample, march }
 
 // Each contract is its name, days of March and need, in order of priority. Each move is its day,
 // whether it's "in" or "out" of Grove, and its hives. It's the night of the 15th.
@@ -75,4 +77,60 @@ test "evicted hives only count toward a bloom that's over" {
 test "hives that have to rest for longer get the bloom that ends later" {
   expect credits(["A 13 13 40", "B 13 20 40"], ["05 in 1-40", "12 in 41-80"], limits: "5,6,3,3")
     == ["A: 40 from 1", "B: 40 from 41"]
+}
+
+// Each load stays for some blooms that don't overlap, and every contract needs just the hives that
+// stayed for it. It's the night of day 40, and a bloom that begins by day 43 is due.
+fn driven_as_planned(seed: u64, most_blooms: Int, most_hives: Int) -> Season {
+  var rng = random.new(seed)
+  blooms = List
+    .filled_by(rng.between(2, most_blooms), _ => {
+      first = rng.between(2, 43)
+      Span { first: march(first), last: march(first + rng.below(20)) }
+    })
+    .sorted_by(days => days.first)
+
+  var needs = List.filled(blooms.size, 0), moves = List<Text>(), owned = 0
+  for _ in 0..rng.between(1, 4 * blooms.size) {
+    var stay: Span? = none
+    hives = rng.between(1, most_hives)
+    for at, days in blooms {
+      if (stay is some(so_far) and so_far.last >= days.first) or rng.chance(0.5) { continue }
+      stay = Span { first: stay?.first else min(days.first, march(40)) - 1, last: days.last }
+      needs[at] += hives
+    }
+
+    nights = stay else continue
+    numbers = "Home {owned + 1}-{owned + hives}"
+    moves.push("{date_text(nights.first)},Flatbed,Home,Grove,{numbers}")
+    moves.push("{date_text(nights.last)},Flatbed,Grove,Home,{numbers}")
+    owned += hives
+  }
+
+  var contracts = List<Text>()
+  for at, days in blooms {
+    dates = "{date_text(days.first)},{date_text(days.last)}"
+    if needs[at] > 0 {
+      contracts.push("C{at},Grove,{dates},{needs[at]},{rng.below(100)}")
+    }
+  }
+
+  Sample {
+    yards: "Home,{owned}",
+    contracts: contracts.join(";"),
+    moves: moves.join(";"),
+    from: date_text(march(40)),
+  }.season()
+}
+
+fn expect_all_covered(season: Season) {
+  groups = in_place(season, draft.whole_cohorts(season), Set())
+  for id: ContractId, contract in season.contracts {
+    expect groups.sum(group => if group.contracts.has(id) { group.hives } else { 0 })
+      == contract.hives
+  }
+}
+
+test "hives that can cover all of an orchard's contracts do" (seed: u64) {
+  expect_all_covered(driven_as_planned(seed, 8, each(1, 100, 10_000_000)))
 }

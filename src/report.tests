@@ -188,6 +188,42 @@ fn World.expect_hives_in_place_to_count(self, coverage: [Cover], days: [List<Int
   }
 }
 
+// No way of counting the hives that stayed gives a short bloom that has begun one more, and leaves
+// the orchard's other contracts what they have. This tries them all, one hive at a time.
+fn World.expect_no_better_share(self, coverage: [Cover], days: [List<Int>], short: Cover) {
+  wanted = @jobs[short.job]
+  if wanted.first > @from { return }
+  covers = coverage.filter(cover => @jobs[cover.job].orchard == wanted.orchard)
+  jobs = covers.map(cover => @jobs[cover.job])
+  needs = covers.map(cover => cover.hives.size + if cover == short { 1 } else { 0 })
+  var unmet = Set.of([needs])
+  for hive in 0..@hives.sum() {
+    stays_for =
+      jobs.map(job => days[job.first..job.last + 1].all(sites => sites[hive] == job.orchard))
+    choices = ways_to_serve(jobs, stays_for)
+    unmet = Set.of(unmet.keys().flat_map(left => {
+      choices.map(
+        served => List.filled_by(left.size, at => max(left[at] - served.count(one => one == at), 0))
+      )
+    }))
+  }
+
+  expect not unmet.has(List.filled(jobs.size, 0))
+}
+
+// Each set of jobs that one hive could count toward, to which no other can be added.
+fn ways_to_serve(jobs: [Job], stays_for: [Bool]) -> List<List<Int>> {
+  var ways: List<List<Int>> = [[]]
+  fits = List.filled_by(jobs.size, at => at).filter(at => stays_for[at])
+  for at in fits {
+    ways += ways
+      .filter(way => way.all(own => not jobs[own].overlaps(jobs[at])))
+      .map(way => way + [at])
+  }
+
+  ways.filter(way => fits.all(at => way.any(own => jobs[own].overlaps(jobs[at]))))
+}
+
 // Each hive serves the contract, or is working elsewhere, or is given a reason.
 fn World.expect_every_hive_accounted_for(self, coverage: [Cover], short: Cover, said: Shortfall) {
   wanted = @jobs[short.job]
@@ -251,6 +287,7 @@ fn World.expect_sound(self) {
     @expect_every_hive_accounted_for(coverage, short[at], said)
     @expect_true_reasons(loads, days, coverage, alerts, said)
     @expect_hives_in_place_to_count(coverage, days, @jobs[said.job])
+    @expect_no_better_share(coverage, days, short[at])
   }
 
   covered = @jobs.size - short.size
@@ -364,6 +401,28 @@ test "downtime that's over before the first night changes nothing" (terrain: Ter
 
 test "hives go after all, if rerouting others frees a truck before their quarantine is over" {
   replanned(:straight_road, :news, 2143).expect_sound()
+}
+
+// Every bloom is in one orchard, so that several overlap there.
+fn crowded(upset: Upset, seed: u64) -> World {
+  var world = worlds.draw(:straight_road, seed)
+  for edit job in world.jobs {
+    job = Job {
+      ..job,
+      orchard: yard_count,
+      first: job.first / 3 + 1,
+      last: job.first / 3 + 1 + job.last - job.first,
+    }
+  }
+
+  if seed % 2 == 0 { world = worlds.with_outages(world, seed) }
+  upsets.after(world, read_loads(world, printed_for(world)), upset, seed)
+}
+
+test "a replan makes the most of the hives that stayed in a crowded orchard" {
+  set_time_limit(120s)
+  upset = each(Upset.all)
+  for seed in 0..fixed_replans { crowded(upset, u64(seed)).expect_sound() }
 }
 
 // How many hives each bloom that has begun gets.
