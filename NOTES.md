@@ -20,6 +20,7 @@ None.
 14. A season with no downtime gets the same answer as it did before there was a downtime.csv.
 15. No row of my files is silently read as part of another.
 16. A quarantine that's over takes no hives from a bloom, and is only blamed for what it really barred.
+17. A replan doesn't call a contract short if the hives that stayed can cover it along with that orchard's other contracts, within the limit that README.md gives.
 
 ## Other rules that a user would notice
 - A bloom runs from dawn on its first day to dusk on its last. Hives may arrive the night before, and leave the night after.
@@ -46,7 +47,7 @@ None.
 - A row of moves.csv that's dated on or after the `--from` night is ignored whatever it names, but it still needs a date and the right number of cells.
 - A name from travel.csv that's in a row that counts is an orchard, so it gets no warning as a dead end.
 - A bloom has begun if its first day is the `--from` date or earlier. It's due if its first day is at most days_early after that date.
-- If hives in place could count toward either of two blooms, one that has begun comes before one that's due. Hives beyond a contract's need have no contract to serve.
+- If hives in place could count toward either of two blooms, one that has begun comes before one that's due. One that's short anyway still gets as many as it can, if those before it keep their numbers. Hives beyond a contract's need have no contract to serve.
 - Hives that would break a quarantine get the trucks before hives that would overstay. Hives that can't leave until a bloom is over count toward it.
 - Quarantined hives that are found with others leave in mid-bloom, even if that can't shorten the breach and costs their contract, so long as they can go before the quarantine has stopped binding. That goes hive by hive, so part of a load may leave while the rest stays.
 - Hives that can't leave an orchard until then are treated like any others in place. So a later quarantine of their yard only sends them away if they'd break it by staying. Quarantines that bind with no night between them count as one.

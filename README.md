@@ -93,6 +93,8 @@ Rows count in order of night, and then of line. Those from the `--from` night on
 
 Hives keep their numbers, and their moves count toward rest_nights and max_moves. Each truck sets out at dusk from where it last unloaded. The schedule shows only new trips, and the coverage lists finished contracts too. Hives in place for a bloom that has begun, or is due within days_early, keep that contract whatever its priority.
 
+moves.csv doesn't say which contract a load was for. So where an orchard has several, a replan works out a way of counting the hives that stayed which covers them all, if there is one. The hive numbers under COVERAGE may then differ from the saved plan's. **The limit is 30 contracts** in one orchard that are linked by a chain of overlapping blooms. With more, it only tries two quick ways of counting, and may call one short that needn't be. It does the same if working one out takes about half a second, which has only been seen with 20 or more linked contracts and hundreds of loads. To get round either, delete that orchard's finished contracts from contracts.csv.
+
 **To report a breakdown,** leave the truck in trucks.csv, since moves.csv names it. Add a row to downtime.csv, with no last_night until you know when it'll be back, and replan:
 
     echo 'Flatbed,2027-02-15,' >> season/downtime.csv
@@ -140,7 +142,7 @@ The search isn't proved. Its plan is **checked on every run** (src/rules.stet), 
 
 The rules on trips and sites cover new trips, and the time from the `--from` night on. A yard's hives are those that start the season there, so visitors to a quarantined yard aren't kept apart once they've left it.
 
-It's **not proved** that a contract that's called short really is. The search chooses which hives count toward which contract, and the check doesn't ask whether it left any out. So where an orchard has several contracts, a replan can call one short although enough hives stayed, and take them away in mid-bloom (see REVIEWS.md).
+It's **not proved** that a contract that's called short really is. The search chooses which hives count toward which contract, and the check doesn't ask whether it left any out. That a replan makes the most of the hives that stayed is only tested, against a search of every way to count them.
 
 Of a shortfall's reasons, it's only proved (src/blockers.stet) that their counts add up to the hives that the search didn't give to that contract.
 

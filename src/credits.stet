@@ -1,9 +1,10 @@
 // Decides which contracts the hives count toward by being where moves.csv put them.
 //
 // moves.csv doesn't say which contract a load was for, and an orchard may have several at once.
-import ./calendar { Span, far_future }
-import ./draft { Group, Party }
+import ./calendar { Span, far_future, far_past }
+import ./draft { Group, Party, merged }
 import ./season { CohortId, ContractId, Season, SiteId }
+import ./shares
 
 // The groups that have been to one orchard. Those of `evicted` parties are about to leave it.
 data Orchard { season: read Season, evicted: read Set<Party>, groups: List<Group> }
@@ -13,8 +14,12 @@ type Choice = spread | packed
 
 type Rank = (Bool, Int, Bool, Bool, Int)
 
+// Finding the best count is a hard problem, so it's only tried for this many contracts that are
+// linked by their overlaps. README.md gives the limit.
+const most_linked = 30
+
 // `idle` has every hive, with no contracts or tickets. `evicted` hives only count toward blooms
-// that are over.
+// that are over by the night that they're stuck until, or else by the plan's first.
 pub fn in_place(season: Season, idle: [Group], evicted: Set<Party>) -> List<Group> {
   var groups = SideTable<CohortId, List<Group>>.filled(season.cohorts, [])
   for group in idle { groups[group.cohort].push(group) }
@@ -52,12 +57,94 @@ fn Orchard.share_out(edit self, contracts: [ContractId]) {
     } else if unshared.can_cover(id) and unshared.packed_with(covered, id) is some(groups) {
       @groups = groups
       covered.push(id)
+    } else if @recount(id, @season.contracts[id].hives) {
+      covered.push(id)
     } else {
       short.push(id)
     }
   }
 
-  for id in short + due { @credit(id, :spread) }
+  for id in short + due {
+    @credit(id, :spread)
+    @top_up(id)
+  }
+}
+
+// Gives the contract as many hives as it can have, if the others keep their numbers.
+fn Orchard.top_up(edit self, id: ContractId) {
+  var too_many = @season.contracts[id].hives + 1, hives = @hives_for(id) + 1
+  while @hives_for(id) < hives < too_many {
+    if not @recount(id, hives) { too_many = hives }
+    hives = (@hives_for(id) + too_many) / 2
+  }
+}
+
+fn Orchard.hives_for(self, id: ContractId) -> Int {
+  @groups.sum(group => if group.contracts.has(id) { group.hives } else { 0 })
+}
+
+// Gives the contract this many hives, by changing which ones count toward the others but not how
+// many. Returns whether any way of counting them could.
+fn Orchard.recount(edit self, id: ContractId, hives: Int) -> Bool {
+  linked = @linked_to(id)
+  if not 2 <= linked.size <= most_linked { return false }
+  needs = Map.of(linked, each => (each, if each == id { hives } else { @hives_for(each) }))
+  freed = @groups.map(group => Group {
+    ..group,
+    contracts: group.contracts.filter(own => not needs.has(own)),
+  })
+
+  var trial = Orchard { ..self, groups: merged(freed) }
+  found = shares.find(@season, needs, trial.supply(linked)) else return false
+
+  // In order of date, it doesn't matter which of a kind's free hives a contract takes.
+  for share in found {
+    trial.credit_some(
+      share.contract,
+      share.hives,
+      :spread,
+      stay => spanned(@season, linked, stay) == share.kind,
+    )
+  }
+
+  @groups = trial.groups
+  true
+}
+
+// The contract, and those with hives that are linked to it by a chain of overlaps, in order of
+// date.
+fn Orchard.linked_to(self, id: ContractId) -> List<ContractId> {
+  var counted = Set.of([id])
+  for group in @groups { counted.extend(group.contracts) }
+  here =
+    counted.keys().filter(each => @season.contracts[each].orchard == @season.contracts[id].orchard)
+
+  var linked = List<ContractId>(), last = far_past
+  for each in here.sorted_by(each => (@season.contracts[each].days.first, Int(each))) {
+    days = @season.contracts[each].days
+    if last < days.first and linked.has(id) { break }
+    if last < days.first { linked.clear() }
+    linked.push(each)
+    last = max(last, days.last)
+  }
+
+  linked
+}
+
+fn spanned(season: Season, contracts: [ContractId], stay: Span) -> List<ContractId> {
+  contracts.filter(id => stay.covers(season.contracts[id].days.touching_nights()))
+}
+
+// How many hives stayed for each set of these blooms.
+fn Orchard.supply(self, contracts: [ContractId]) -> Map<List<ContractId>, Int> {
+  var supply = Map<List<ContractId>, Int>()
+  for group in @groups {
+    for stay in Set.of(contracts.filter_map(id => @free_stay(group, id))) {
+      supply.get_or_insert(spanned(@season, contracts, stay), 0) += group.hives
+    }
+  }
+
+  supply
 }
 
 // The groups, if one more contract can be covered too by taking them all in order of date.
@@ -78,12 +165,23 @@ fn Orchard.can_cover(self, id: ContractId) -> Bool {
 
 // Counts free hives toward the contract, up to its need.
 fn Orchard.credit(edit self, id: ContractId, choice: Choice) {
+  @credit_some(id, @season.contracts[id].hives, choice, _ => true)
+}
+
+fn Orchard.credit_some(
+  edit self,
+  id: ContractId,
+  hives: Int,
+  choice: Choice,
+  is_wanted: fn(Span) -> Bool,
+) {
   var ranked = List<(Rank, Size)>()
   for position, group in @groups {
-    ranked.push((@rank(group, id, @free_stay(group, id) else continue, choice), position))
+    stay = @free_stay(group, id) else continue
+    if is_wanted(stay) { ranked.push((@rank(group, id, stay, choice), position)) }
   }
 
-  var needed = Int(@season.contracts[id].hives)
+  var needed = hives
   for (_, position) in ranked.sorted() {
     if needed == 0 { break }
     group = @groups[position]
@@ -121,7 +219,12 @@ fn Orchard.free_stay(self, group: Group, id: ContractId) -> Span? {
   contract = @season.contracts[id]
   past = @season.cohorts[group.cohort].past
   at = try past.find_last_where(move => move.night < contract.days.first)
-  until = if @evicted.has(group.party()) { @season.from_night } else { far_future }
+  until = if @evicted.has(group.party()) {
+    max(@season.from_night, group.stuck_until)
+  } else {
+    far_future
+  }
+
   nights = Span { first: past[at].night, last: past.get(at + 1)?.night else until }
   if past[at].to == contract.orchard and contract.days.last <= nights.last { nights } else { none }
 }

@@ -81,10 +81,10 @@ test "hives that have to rest for longer get the bloom that ends later" {
 
 // Each load stays for some blooms that don't overlap, and every contract needs just the hives that
 // stayed for it. It's the night of day 40, and a bloom that begins by day 43 is due.
-fn driven_as_planned(seed: u64, most_blooms: Int, most_hives: Int) -> Season {
+fn driven_as_planned(seed: u64, bloom_count: Int, most_hives: Int) -> Season {
   var rng = random.new(seed)
   blooms = List
-    .filled_by(rng.between(2, most_blooms), _ => {
+    .filled_by(bloom_count, _ => {
       first = rng.between(2, 43)
       Span { first: march(first), last: march(first + rng.below(20)) }
     })
@@ -132,5 +132,16 @@ fn expect_all_covered(season: Season) {
 }
 
 test "hives that can cover all of an orchard's contracts do" (seed: u64) {
-  expect_all_covered(driven_as_planned(seed, 8, each(1, 100, 10_000_000)))
+  expect_all_covered(driven_as_planned(seed, each(3, 5, 8), each(1, 100, 10_000_000)))
+}
+
+test "so do those of an orchard with as many as README.md allows" {
+  set_time_limit(120s)
+  for seed in 0..10 { expect_all_covered(driven_as_planned(u64(seed), 30, 1000)) }
+}
+
+test "a bloom that's short anyway still gets every hive that it could" {
+  contracts: List<Text> = ["A 02 05 40", "B 02 10 40", "C 08 20 30"]
+  expect credits(contracts, ["01 in 1-80", "05 out 1-20", "10 out 21-60"])
+    == ["A: 20 from 1", "AC: 20 from 61", "B: 40 from 21"]
 }

@@ -14,7 +14,7 @@ pub data Group {
   hives: Int,
   contracts: List<ContractId>,
   tickets: List<Ticket>,
-  stuck_until: Int = far_past,  // an earlier draft couldn't get them out before this night
+  stuck_until: Int = far_past,  // an earlier draft didn't get them out before this night
 }
 
 // The hives of one cohort that a replan treats alike, when it decides who has to leave.

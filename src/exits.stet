@@ -31,36 +31,61 @@ fn Troubles.note(edit self, season: Season, draft: Draft) -> Bool {
 
 // A draft in which hives have the contracts that they're in place for, and their ways out.
 //
-// Who has to give up a bloom depends on when the others can leave. So it starts again whenever more
-// hives turn out to be in trouble, and those then have the first pick of the trucks. If even that
-// doesn't get some out before their quarantine is over, it starts afresh, and they're let off.
+// Evicted hives give up their blooms to leave at once. If it turns out that they don't, they may
+// count toward some after all, so it starts afresh with that knowledge.
 pub fn first_draft(season: Season) -> Draft {
-  var idle = whole_cohorts(season), troubles = Troubles {}
+  var idle = whole_cohorts(season)
   loop {
+    (booked, troubles) = with_ways_out(season, idle)
     evicted = troubles.evicted()
-    var draft = Draft.of(season, credits.in_place(season, idle, evicted))
-    while hasten_in_order(edit draft, season, troubles) {}
-    if troubles.note(season, draft) { continue }
-    booked = draft.fleet
+    var draft = booked
     make_room(edit draft, season)
     if draft.groups.any(group => reprieve(season, evicted, group) is not none) {
       idle = unbooked(draft, group => reprieve(season, evicted, group))
-      troubles = Troubles {}
       continue
     }
 
     restore_contracts(edit draft, season)
-    if draft.fleet != booked { _ = hasten(edit draft, season) }
-    return draft
+    if draft.fleet != booked.fleet { _ = hasten(edit draft, season) }
+    idle = recounted(season, draft, evicted) else return draft
   }
 }
 
-// If evicted hives can't leave their orchard until a quarantine is over, the night when it is.
-fn reprieve(season: Season, evicted: Set<Party>, group: Group) -> Int? {
+// Who has to give up a bloom depends on when the others can leave. So it starts again whenever more
+// hives turn out to be in trouble, and those then have the first pick of the trucks.
+fn with_ways_out(season: Season, idle: [Group]) -> (Draft, Troubles) {
+  var troubles = Troubles {}
+  loop {
+    var draft = Draft.of(season, credits.in_place(season, idle, troubles.evicted()))
+    while hasten_in_order(edit draft, season, troubles) {}
+    if not troubles.note(season, draft) { return (draft, troubles) }
+  }
+}
+
+// The night when evicted hives leave their orchard, if that's later than was known.
+fn delay(season: Season, evicted: Set<Party>, group: Group) -> Int? {
   if not evicted.has(group.party()) { return none }
   if season.sites[season.cohorts[group.cohort].site()].kind is :yard { return none }
-  cleared = season.sites[group.yard].cleared_by(group.leaving())
+  if group.leaving() > max(season.from_night, group.stuck_until) { group.leaving() } else { none }
+}
+
+// If one of their quarantines is over by then, the night when it is.
+fn reprieve(season: Season, evicted: Set<Party>, group: Group) -> Int? {
+  cleared = season.sites[group.yard].cleared_by(try delay(season, evicted, group))
   if cleared > max(season.from_night, group.stuck_until) { cleared } else { none }
+}
+
+// The hives to start afresh with, if counting on the draft's delays would give some contract more.
+fn recounted(season: Season, draft: Draft, evicted: Set<Party>) -> List<Group>? {
+  delayed = draft.groups.filter_map(group => {
+    Party { cohort: group.cohort, stuck_until: try delay(season, evicted, group) }
+  })
+
+  if delayed.is_empty() { return none }
+  idle = unbooked(draft, group => delay(season, evicted, group))
+  trial = Draft.of(season, credits.in_place(season, idle, evicted.union(Set.of(delayed))))
+  gains = season.contract_ids().any(id => trial.shortfall(season, id) < draft.shortfall(season, id))
+  if gains { idle } else { none }
 }
 
 // The draft's hives with no contracts or tickets, and with any news of how long they're stuck.

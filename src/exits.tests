@@ -173,3 +173,24 @@ test "visitors leave a yard even if they can't until its quarantine is over" {
     moves: "2027-03-09,Flatbed,Home,Creek,Home 1-60",
   }) == ["60 of Home, Home 14, quarantine", "40 of Creek"]
 }
+
+// Only Home 61-80 stayed for C, so they can't be the ones that count toward B.
+test "quarantined hives with no way out are counted as well as any others" {
+  expect outline(Sample {
+    ..together(),
+    yards: "Home,80;Creek,1",
+    quarantines: "Home,2027-03-11,",
+    contracts: [
+      "A,Grove,2027-03-02,2027-03-05,40,1",
+      "B,Grove,2027-03-02,2027-03-10,40,2",
+      "C,Grove,2027-03-08,2027-03-20,20,3",
+    ].join(";"),
+    downtime: "Flatbed,2027-03-11,",
+    moves: [
+      "2027-03-01,Flatbed,Home,Grove,Home 1-80",
+      "2027-03-05,Flatbed,Grove,Home,Home 1-20",
+      "2027-03-10,Flatbed,Grove,Home,Home 21-60",
+      "2027-03-10,Flatbed,Creek,Grove,Creek 1",
+    ].join(";"),
+  }) == ["20 of Home, A", "40 of Home, B", "20 of Home, A, C, quarantine", "1 of Creek, overstay"]
+}

@@ -425,6 +425,10 @@ test "a replan makes the most of the hives that stayed in a crowded orchard" {
   for seed in 0..fixed_replans { crowded(upset, u64(seed)).expect_sound() }
 }
 
+test "even of those that stay for some blooms, and then leave before their quarantine" {
+  crowded(:news, 100652).expect_sound()
+}
+
 // How many hives each bloom that has begun gets.
 fn cover_so_far(world: World) -> List<Int> {
   read_coverage(world, printed_for(world))
