@@ -145,3 +145,7 @@ test "a bloom that's short anyway still gets every hive that it could" {
   expect credits(contracts, ["01 in 1-80", "05 out 1-20", "10 out 21-60"])
     == ["A: 20 from 1", "AC: 20 from 61", "B: 40 from 21"]
 }
+
+test "and those of one where the first roundings lead nowhere" {
+  expect_all_covered(driven_as_planned(156, 22, 10_000_000))
+}

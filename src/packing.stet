@@ -14,15 +14,27 @@ const effort = 2_000_000_000
 // Anything smaller is a rounding error.
 const noise = 1e-7
 
+// `budget` is what's left of the effort, and `branches` how many more this try may look at.
+data Search { size: Size, rng: random.Rng, budget: Int, branches: Int = 0 }
+
 // Returns `size` numbers, none of them negative. Each has to be under some cap.
+//
+// A bad choice of rounding can lead to a search that only edges along by ones. So a try that takes
+// too long is dropped for a longer one with other choices.
 pub fn fill(size: Size, caps: [Cap], goal: Int) -> List<Int>? {
-  var budget = effort
-  branch(size, caps, goal, edit budget)
+  var search = Search { size, rng: random.new(0), budget: effort }, branches = 16
+  loop {
+    search.branches = branches
+    found = search.branch(caps, goal)
+    if found is not none or search.branches >= 0 or search.budget < 0 { return found }
+    branches += branches / 4
+  }
 }
 
-fn branch(size: Size, caps: [Cap], goal: Int, edit budget: Int) -> List<Int>? {
-  if caps.any(cap => cap.most < 0) { return none }
-  fractions = try greatest_fractions(size, caps, edit budget)
+fn Search.branch(edit self, caps: [Cap], goal: Int) -> List<Int>? {
+  @branches -= 1
+  if @branches < 0 or caps.any(cap => cap.most < 0) { return none }
+  fractions = try @greatest_fractions(caps)
   if fractions.sum() < F64(goal) - 0.01 { return none }
   rounded = fractions.map(fraction => whole(fraction.round()))
   if is_answer(rounded, caps, goal) { return rounded }
@@ -35,11 +47,11 @@ fn branch(size: Size, caps: [Cap], goal: Int, edit budget: Int) -> List<Int>? {
     if cap.positions.has(at) { Cap { ..cap, most: cap.most - below - 1 } } else { cap }
   })
 
-  if branch(size, set_aside, goal - below - 1, edit budget) is some(rest) {
-    return List.filled_by(size, other => rest[other] + if other == at { below + 1 } else { 0 })
+  if @branch(set_aside, goal - below - 1) is some(rest) {
+    return List.filled_by(@size, other => rest[other] + if other == at { below + 1 } else { 0 })
   }
 
-  branch(size, caps + [Cap { positions: [at], most: below }], goal, edit budget)
+  @branch(caps + [Cap { positions: [at], most: below }], goal)
 }
 
 fn whole(number: F64) -> Int { number.to_int() else panic("every number is under a cap") }
@@ -57,11 +69,12 @@ fn is_answer(numbers: [Int], caps: [Cap], goal: Int) -> Bool {
 data Tableau { rows: List<List<F64>>, row_labels: List<Int>, column_labels: List<Int> }
 
 // The numbers with the greatest sum, if they needn't be whole.
-fn greatest_fractions(size: Size, caps: [Cap], edit budget: Int) -> List<F64>? {
-  var tableau = Tableau(size, caps)
+fn Search.greatest_fractions(edit self, caps: [Cap]) -> List<F64>? {
+  size = @size
+  var tableau = Tableau(size, caps, edit @rng)
   while tableau.next_pivot() is some((row, column)) {
-    budget -= size * caps.size
-    if budget < 0 { return none }
+    @budget -= size * caps.size
+    if @budget < 0 { return none }
     tableau.pivot(row, column)
   }
 
@@ -74,10 +87,10 @@ fn greatest_fractions(size: Size, caps: [Cap], edit budget: Int) -> List<F64>? {
 }
 
 // Rows that tie can stall the method for thousands of pivots, so each cap is raised by a sliver.
-fn Tableau.new(size: Size, caps: [Cap]) -> Tableau {
-  var slivers = random.new(0)
+// The slivers also decide which number is furthest from whole, so each try rounds different ones.
+fn Tableau.new(size: Size, caps: [Cap], edit rng: random.Rng) -> Tableau {
   rows = caps.map(cap => {
-    var row = List.filled(size, 0.0) + [F64(cap.most) + (1.0 + slivers.float()) * 100.0 * noise]
+    var row = List.filled(size, 0.0) + [F64(cap.most) + (1.0 + rng.float()) * 100.0 * noise]
     for at in cap.positions { row[at] = 1.0 }
     row
   })
