@@ -108,6 +108,18 @@ pub fn could_leave_sooner(
   question.has_route(every_limit, leaves_between: (ready, leaving - 1))
 }
 
+pub fn could_leave_by(
+  world: World,
+  loads: [Load],
+  days: [List<Int>],
+  hive: Int,
+  own: [Job],
+  night: Int,
+) -> Bool {
+  ready = own.map(job => job.last).max() else 0
+  ask(world, loads, days, hive, none, own).has_route(every_limit, leaves_between: (ready, night))
+}
+
 // If the plan finds the hive in an orchard and it breaks a quarantine there, this is the last night
 // on which the latest such quarantine binds.
 fn end_of_broken_quarantine(world: World, days: [List<Int>], hive: Int) -> Int? {

@@ -168,9 +168,42 @@ fn World.expect_true_alerts(
   for hive in 0..@hives.sum() {
     expect alerts.get(hive) == @alert_for(coverage, days, hive)
     alert = alerts.get(hive) else continue
-    expect lone_hive.may_fail_to_book(self)
-      or not lone_hive.could_leave_sooner(self, loads, days, hive, alert, @jobs_of(coverage, hive))
+    if lone_hive.may_fail_to_book(self) { continue }
+    own = @jobs_of(coverage, hive)
+    expect not lone_hive.could_leave_sooner(self, loads, days, hive, alert, own)
+    for cover in coverage {
+      job = @jobs[cover.job]
+      if job.first <= @from or job.orchard == alert.site { continue }
+      if own.any(other => other.overlaps(job)) { continue }
+      expect not lone_hive.could_leave_sooner(self, loads, days, hive, alert, own + [job])
+        or not @has_room(loads, days, coverage, cover, alert)
+    }
   }
+}
+
+// Whether the contract is short, or has a hive that ought to give way to one with this alert. Such
+// a hive was sent there, and could leave where it's found without it. That has to be just as soon,
+// unless the other has no way out at all.
+fn World.has_room(
+  self,
+  loads: [Load],
+  days: [List<Int>],
+  coverage: [Cover],
+  cover: Cover,
+  alert: Alert,
+) -> Bool {
+  job = @jobs[cover.job]
+  cover.hives.size < job.hives or cover.hives.any(hive => {
+    others = @jobs_of(coverage, hive).filter(own => {
+      own.last <= @from
+        or (lone_hive.has_been_in_place(self, hive, own) and own.first - @early <= @from)
+    })
+
+    latest = if alert.leaving is none { last_night } else { @leaving(days, hive) else last_night }
+    not lone_hive.has_been_in_place(self, hive, job)
+      and (days[@from][hive] == @yard_of(hive)
+        or lone_hive.could_leave_by(self, loads, days, hive, others, latest))
+  })
 }
 
 // If a bloom that's over, on or due is short, every hive that was there for it counts toward it or

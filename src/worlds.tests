@@ -40,7 +40,7 @@ pub data World {
   past: List<Driven> = [],  // in order of night, and all before `from`
 }
 
-pub type Terrain = straight_road | network | two_valleys
+pub type Terrain = straight_road | network | two_valleys | stepping_stones
 
 pub fn draw(terrain: Terrain, seed: u64) -> World {
   var rng = random.new(seed)
@@ -49,6 +49,7 @@ pub fn draw(terrain: Terrain, seed: u64) -> World {
     :straight_road => world
     :network => on_a_network(world, edit rng)
     :two_valleys => in_two_valleys(world, edit rng)
+    :stepping_stones => on_stepping_stones(world, edit rng)
   }
 }
 
@@ -126,6 +127,25 @@ fn in_two_valleys(take world: World, edit rng: random.Rng) -> World {
   for edit job in world.jobs {
     job.first = rng.between(1, 10)
     job.last = job.first + rng.below(3)
+  }
+
+  world
+}
+
+// The orchards lie further and further from the yards, and bloom in waves as the nights shorten. So
+// hives can often only reach one, or get home from it, by way of another.
+fn on_stepping_stones(take world: World, edit rng: random.Rng) -> World {
+  world.links = Map()
+  for site in 1..site_count {
+    world.links[(site - 1, site)] = rng.between(10, 60) + if site < yard_count { 0 } else { 100 }
+  }
+
+  world.drives = quickest_drives(world.links)
+  world.short_nights_from = rng.between(4, 16)
+  for edit job in world.jobs {
+    job.first = 2 + 6 * rng.below(4) + rng.below(2)
+    job.last = job.first + rng.between(2, 5)
+    job.hives = rng.between(1, 6)
   }
 
   world
