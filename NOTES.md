@@ -49,6 +49,7 @@ None.
 - A bloom has begun if its first day is the `--from` date or earlier. It's due if its first day is at most days_early after that date.
 - If hives in place could count toward either of two blooms, one that has begun comes before one that's due. One that's short anyway still gets as many as it can, if those before it keep their numbers. Hives beyond a contract's need have no contract to serve.
 - Hives that would break a quarantine get the trucks before hives that would overstay. Hives that can't leave until a bloom is over count toward it.
+- A way out may go through one or more contracts that still need hives, even ones that stay short. It's taken if it gets hives out in time, or sooner when they're late, and no other way does. It goes through the most important contracts that will do, and hives with no other way out have the first pick of them. It doesn't displace hives that are already in place for a bloom that's due.
 - Quarantined hives that are found with others leave in mid-bloom, even if that can't shorten the breach and costs their contract, so long as they can go before the quarantine has stopped binding. That goes hive by hive, so part of a load may leave while the rest stays.
 - Hives that can't leave an orchard until then are treated like any others in place. So a later quarantine of their yard only sends them away if they'd break it by staying. Quarantines that bind with no night between them count as one.
 - Healthy hives aren't taken from a site where quarantined ones are stuck. Only the quarantined ones are named in the alert.

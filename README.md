@@ -104,7 +104,7 @@ If there's no such file yet, begin it with the line `truck,first_night,last_nigh
 
 **Hives that came late** don't count, so they're taken away again. If the grower wants to keep them, give the contract a later first_day in contracts.csv: the day after the night when they came.
 
-Before any hives are sent to a contract, those in the wrong place are given a way out: hives with no contract in their orchard, visitors in a quarantined yard, and quarantined hives that would share a site that isn't their own yard. If they can't leave in time, there's an alert on standard error:
+Before any hives are sent to a contract, those in the wrong place are given a way out: hives with no contract in their orchard, visitors in a quarantined yard, and quarantined hives that would share a site that isn't their own yard. A way out may go through contracts that still need hives, and then comes before sending any others there. If they can't leave in time, there's an alert on standard error:
 
     hiveplan: alert: Grove: quarantine broken, leaving 2027-02-17: Creek 1-40
     hiveplan: alert: Hill: overstaying, no way out found: Home 1-60

@@ -95,7 +95,11 @@ fn Group.journey_by(self, night: Int) -> Journey {
 }
 
 pub fn Group.contracts_with(self, season: Season, contract: ContractId) -> List<ContractId> {
-  (@contracts + [contract]).sorted_by(id => season.contracts[id].days.first)
+  by_date(season, @contracts + [contract])
+}
+
+fn by_date(season: Season, contracts: [ContractId]) -> List<ContractId> {
+  contracts.sorted_by(id => season.contracts[id].days.first)
 }
 
 // The night on which the hives leave where they stand, which is `far_future` if they don't.
@@ -130,12 +134,16 @@ pub fn Draft.send_load(edit self, season: Season, position: Size, contract: Cont
 }
 
 // Has as many of a group's hives as one truck can take leave where they stand by this night, and
-// returns whether any could. They keep their contracts. No group changes its position.
-pub fn Draft.move_out(edit self, season: Season, position: Size, deadline: Int) -> Bool {
-  group = @groups[position]
-  rebooking = @largest_rebooking(season, group, group.journey_by(deadline)) else return false
-  @reroute(season, position, rebooking)
-  true
+// returns whether any could. They keep their contracts, and take on some of `stopovers` if there's
+// no other way. No group changes its position.
+pub fn Draft.move_out(
+  edit self,
+  season: Season,
+  position: Size,
+  deadline: Int,
+  stopovers: [ContractId] = [],
+) -> Bool {
+  @move_on(season, position, @groups[position].journey_by(deadline), stopovers)
 }
 
 // The same, but they give up every contract whose bloom isn't over.
@@ -143,23 +151,72 @@ pub fn Draft.evict(edit self, season: Season, position: Size, deadline: Int) -> 
   group = @groups[position]
   contracts = group.contracts.filter(id => season.contracts[id].days.last <= season.from_night)
   journey = Journey { ..group.journey_by(deadline), contracts }
-  @reroute(season, position, @largest_rebooking(season, group, journey) else return false)
+  @move_on(season, position, journey, season.contract_ids())
+}
+
+fn Draft.move_on(
+  edit self,
+  season: Season,
+  position: Size,
+  journey: Journey,
+  stopovers: [ContractId],
+) -> Bool {
+  group = @groups[position]
+  rebooking = @largest_rebooking(season, group, journey)
+    else @rebooking_by_way_of(season, group, journey, stopovers)
+    else return false
+  @reroute(season, position, rebooking)
   true
 }
 
 // The first night on which one of a group's hives could leave, if that's sooner than it does.
 // Nights before `ready` aren't tried.
-pub fn Draft.soonest_way_out(self, season: Season, position: Size, ready: Int) -> Int? {
+pub fn Draft.soonest_way_out(
+  self,
+  season: Season,
+  position: Size,
+  ready: Int,
+  stopovers: [ContractId],
+) -> Int? {
   group = @groups[position]
   if group.hives == 0 { return none }
   var soonest: Int? = none, deadline = group.leaving() - 1
   while deadline >= ready {
-    rebooking = @rebook(season, group, group.journey_by(deadline), 1) else break
+    journey = group.journey_by(deadline)
+    rebooking = @rebook(season, group, journey, 1)
+      else @rebook(season, group, @with_stopovers(season, journey, stopovers) else break, 1)
+      else break
     soonest = rebooking.tickets[0].night
     deadline = rebooking.tickets[0].night - 1
   }
 
   soonest
+}
+
+// The journey with those of the contracts that it could take on, if there are any.
+fn Draft.with_stopovers(self, season: Season, journey: Journey, offered: [ContractId]) -> Journey? {
+  stopovers = offered.filter(id => {
+    contract = season.contracts[id]
+    not season.has_begun(contract)
+      and @shortfall(season, id) > 0
+      and journey.contracts.all(own => not season.contracts[own].days.overlaps(contract.days))
+  })
+
+  if stopovers.is_empty() { none } else { Journey { ..journey, stopovers } }
+}
+
+// Uses the most important stopovers that will do.
+fn Draft.rebooking_by_way_of(
+  self,
+  season: Season,
+  group: Group,
+  journey: Journey,
+  stopovers: [ContractId],
+) -> Rebooking? {
+  best = try @largest_rebooking(season, group, try @with_stopovers(season, journey, stopovers))
+  added = best.journey.contracts.filter(id => not journey.contracts.has(id))
+  least = added.map(id => Int(id)).max() else return best
+  @rebooking_by_way_of(season, group, journey, stopovers.filter(id => Int(id) < least)) else best
 }
 
 fn Draft.reroute(edit self, season: Season, position: Size, take rebooking: Rebooking) {
@@ -226,12 +283,15 @@ fn Draft.largest_rebooking(self, season: Season, group: Group, journey: Journey)
 // A route's hauls are looked for one by one, but they change where a truck sits out its downtime.
 // So the first try hopes that they'll leave it in the right place, and the second doesn't.
 fn Draft.rebook(self, season: Season, group: Group, wanted: Journey, hives: Int) -> Rebooking? {
+  stopovers = wanted.stopovers.filter(id => @shortfall(season, id) >= hives)
+  var journey = Journey { ..wanted, hives, stopovers }
   for is_hopeful in [true, false] {
     var fleet = @fleet_without(season, group, hives)
-    journey = Journey { ..wanted, hives, is_hopeful }
-    hauls = try routes.find(season, fleet, @occupancy, journey)
-    tickets = book_route(season, edit fleet, hauls.map(haul => Haul { ..haul, is_hopeful: false }))
-      else continue
+    journey.is_hopeful = is_hopeful
+    route = try routes.find(season, fleet, @occupancy, journey)
+    hauls = route.hauls.map(haul => Haul { ..haul, is_hopeful: false })
+    tickets = book_route(season, edit fleet, hauls) else continue
+    journey.contracts = by_date(season, journey.contracts + route.stopovers)
     return Rebooking { journey, fleet, tickets }
   }
 

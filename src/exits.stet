@@ -12,6 +12,8 @@ type Troubles { by_party: Map<Party, Trouble> = Map() }
 
 fn Troubles.of(self, group: Group) -> Trouble { @by_party.get(group.party()) else :no_trouble }
 
+fn Troubles.parties(self) -> Set<Party> { Set.of(@by_party.keys()) }
+
 fn Troubles.evicted(self) -> Set<Party> {
   Set.of(@by_party.keys().filter(party => @by_party.get(party) == :quarantine))
 }
@@ -52,14 +54,34 @@ pub fn first_draft(season: Season) -> Draft {
 }
 
 // Who has to give up a bloom depends on when the others can leave. So it starts again whenever more
-// hives turn out to be in trouble, and those then have the first pick of the trucks.
+// hives turn out to be in trouble, and those then have the first pick of the trucks. In the same
+// way, hives that are left with no way out then have the first pick of the stopovers.
 fn with_ways_out(season: Season, idle: [Group]) -> (Draft, Troubles) {
-  var troubles = Troubles {}
+  var troubles = Troubles {}, stranded = Set<Party>()
   loop {
-    var draft = Draft.of(season, credits.in_place(season, idle, troubles.evicted()))
-    while hasten_in_order(edit draft, season, troubles) {}
-    if not troubles.note(season, draft) { return (draft, troubles) }
+    in_place = Draft.of(season, credits.in_place(season, idle, troubles.evicted()))
+    var draft = in_place
+    if not stranded.is_empty() {
+      while hasten_in_order(edit draft, season, troubles, stranded) {}
+    }
+
+    while hasten_in_order(edit draft, season, troubles, troubles.parties()) {}
+    if troubles.note(season, draft) { continue }
+
+    left =
+      draft.groups.filter(group => group.tickets.is_empty() and is_held_up(season, draft, group))
+    parties = Set.of(left.map(group => group.party()))
+    if stranded.has_all(parties) or not gives_more(season, draft, in_place) {
+      return (draft, troubles)
+    }
+
+    stranded.add_all(parties)
   }
+}
+
+// Whether some contract has more hives in `draft` than in `rival`.
+fn gives_more(season: Season, draft: Draft, rival: Draft) -> Bool {
+  season.contract_ids().any(id => draft.shortfall(season, id) < rival.shortfall(season, id))
 }
 
 // The night when evicted hives leave their orchard, if that's later than was known.
@@ -84,8 +106,7 @@ fn recounted(season: Season, draft: Draft, evicted: Set<Party>) -> List<Group>? 
   if delayed.is_empty() { return none }
   idle = unbooked(draft, group => delay(season, evicted, group))
   trial = Draft.of(season, credits.in_place(season, idle, evicted.union(Set.of(delayed))))
-  gains = season.contract_ids().any(id => trial.shortfall(season, id) < draft.shortfall(season, id))
-  if gains { idle } else { none }
+  if gives_more(season, trial, draft) { idle } else { none }
 }
 
 // The draft's hives with no contracts or tickets, and with any news of how long they're stuck.
@@ -102,7 +123,7 @@ fn unbooked(draft: Draft, stuck_until: fn(Group) -> Int?) -> List<Group> {
 pub fn hasten(edit draft: Draft, season: Season) -> Bool {
   var troubles = Troubles {}, has_changed = end_reprieves(edit draft, season)
   _ = troubles.note(season, draft)
-  while hasten_in_order(edit draft, season, troubles) { has_changed = true }
+  while hasten_in_order(edit draft, season, troubles, troubles.parties()) { has_changed = true }
   has_changed
 }
 
@@ -131,8 +152,14 @@ fn trouble(season: Season, draft: Draft, group: Group) -> Trouble {
   if is_late and limits_allow_sooner(season, group) { :overstay } else { :no_trouble }
 }
 
-// Hives leave yards first, since that may open the yards to others.
-fn hasten_in_order(edit draft: Draft, season: Season, troubles: Troubles) -> Bool {
+// Hives leave yards first, since that may open the yards to others. Only those that
+// `may_stop_over` are given a way out through a contract.
+fn hasten_in_order(
+  edit draft: Draft,
+  season: Season,
+  troubles: Troubles,
+  may_stop_over: Set<Party>,
+) -> Bool {
   var late = List<((Int, Bool, Int), Size)>(), has_changed = false
   for position, group in draft.groups {
     due = due_out(season, draft, group)
@@ -141,8 +168,10 @@ fn hasten_in_order(edit draft: Draft, season: Season, troubles: Troubles) -> Boo
     late.push(((Int(troubles.of(group)), is_in_orchard, due), position))
   }
 
+  contracts = season.contract_ids()
   for (_, position) in late.sorted() {
-    if hasten_group(edit draft, season, position) { has_changed = true }
+    stopovers = if may_stop_over.has(draft.groups[position].party()) { contracts[..] } else { [] }
+    if hasten_group(edit draft, season, position, stopovers) { has_changed = true }
   }
 
   draft.drop_empty_groups()
@@ -150,17 +179,22 @@ fn hasten_in_order(edit draft: Draft, season: Season, troubles: Troubles) -> Boo
 }
 
 // As many go in time as can, and the rest as soon as they can. Returns whether any did.
-fn hasten_group(edit draft: Draft, season: Season, position: Size) -> Bool {
+fn hasten_group(
+  edit draft: Draft,
+  season: Season,
+  position: Size,
+  stopovers: [ContractId],
+) -> Bool {
   group = draft.groups[position]
   (ready, due) = (first_free_night(season, group), due_out(season, draft, group))
   if group.leaving() <= due { return false }
   if ready <= due {
-    while draft.move_out(season, position, due) {}
+    while draft.move_out(season, position, due, stopovers) {}
   }
 
-  while draft.soonest_way_out(season, position, ready) is some(night) {
-    if not draft.move_out(season, position, night) { break }
-    while draft.move_out(season, position, night) {}
+  while draft.soonest_way_out(season, position, ready, stopovers) is some(night) {
+    if not draft.move_out(season, position, night, stopovers) { break }
+    while draft.move_out(season, position, night, stopovers) {}
   }
 
   draft.groups[position].hives < group.hives
@@ -224,7 +258,7 @@ fn make_room(edit draft: Draft, season: Season) {
     owners =
       positions_where(draft, group => group.yard == home and is_held_up(season, draft, group))
     for position in owners {
-      if hasten_group(edit trial, season, position) { has_helped = true }
+      if hasten_group(edit trial, season, position, season.contract_ids()) { has_helped = true }
     }
 
     trial.drop_empty_groups()

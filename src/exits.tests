@@ -194,3 +194,75 @@ test "quarantined hives with no way out are counted as well as any others" {
     ].join(";"),
   }) == ["20 of Home, A", "40 of Home, B", "20 of Home, A, C, quarantine", "1 of Creek, overstay"]
 }
+
+// Home 1-60 are in Far until the 20th, and no night is long enough for the trip home from there.
+fn out_on_a_limb(contracts: Str, moves: Str = "") -> Sample {
+  Sample {
+    ..together(),
+    yards: "Home,120",
+    contracts: "A,Far,2027-03-10,2027-03-20,60,1;{contracts}",
+    travel: "Home,Near,200;Near,Mid,360;Mid,Far,300;Near,Side,300;Side,Far,400;Side,Spur,400",
+    limits: "2,6,0,3",
+    moves: "2027-03-09,Flatbed,Home,Far,Home 1-60;{moves}",
+  }
+}
+
+test "a way out may go through several contracts" {
+  expect outline(
+    out_on_a_limb("B,Mid,2027-03-21,2027-03-24,60,2;C,Near,2027-03-25,2027-03-28,60,3")
+  ) == ["60 of Home, A, B, C, Mid 20, Near 24, Home 28", "60 of Home"]
+}
+
+test "it goes through the most important that will do" {
+  (priority, way) = each((1, "B, Side 21, Home 26"), (3, "C, Side 20, Home 25"))
+  contracts = "B,Side,2027-03-22,2027-03-26,60,{priority};C,Side,2027-03-21,2027-03-25,60,2"
+  expect outline(out_on_a_limb(contracts))[0] == "60 of Home, A, {way}"
+}
+
+test "no contract gets more hives than it needs for that" {
+  contracts = [
+    "B,Side,2027-03-22,2027-03-26,45,2",
+    "C,Side,2027-03-21,2027-03-25,10,3",
+    "D,Mid,2027-03-21,2027-03-28,60,0",
+  ]
+  expect outline(out_on_a_limb(contracts.join(";"))) == [
+    "5 of Home, A, overstay",
+    "10 of Home, A, C, Side 20, Home 26",
+    "45 of Home, A, B, Side 21, Home 26",
+    "60 of Home",
+  ]
+}
+
+test "hives with two contracts to go by leave one to those that have no other" {
+  contracts = [
+    "B,Side,2027-03-23,2027-03-26,60,2",
+    "C,Mid,2027-03-21,2027-03-24,60,3",
+    "D,Near,2027-03-25,2027-03-28,60,4",
+    "E,Spur,2027-03-10,2027-03-22,60,1",
+  ]
+  expect outline(out_on_a_limb(contracts.join(";"), "2027-03-09,Flatbed,Home,Spur,Home 61-120"))
+    == ["60 of Home, A, C, D, Mid 20, Near 24, Home 28", "60 of Home, E, B, Side 22, Home 26"]
+}
+
+test "hives that would get home late go through a contract, unless others have no other way" {
+  late = Sample {
+    ..out_on_a_limb("B,Side,2027-03-23,2027-03-26,60,2"),
+    nights: "2027-03-01,20:00,06:00;2027-04-05,15:00,07:00",
+  }
+
+  expect outline(late) == ["60 of Home, A, B, Side 22, Home 26", "60 of Home"]
+  expect outline(Sample {
+    ..late,
+    contracts: "{late.contracts};E,Spur,2027-03-10,2027-03-22,60,1",
+    travel: late.travel.replace("Spur,400", "Spur,450"),
+    moves: "{late.moves}2027-03-09,Flatbed,Home,Spur,Home 61-120",
+  }) == ["60 of Home, A, Home 36, overstay", "60 of Home, E, B, Side 22, Home 26"]
+}
+
+test "quarantined hives whose only way out is through a contract take it while it binds" {
+  expect outline(Sample {
+    ..out_on_a_limb("B,Side,2027-03-14,2027-03-26,60,2", "2027-03-09,Flatbed,Creek,Far,Creek 1"),
+    yards: "Home,60;Creek,1",
+    quarantines: "Home,2027-03-12,2027-03-13",
+  })[0] == "60 of Home, B, Side 13, Home 26, quarantine"
+}

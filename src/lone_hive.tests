@@ -108,16 +108,11 @@ pub fn could_leave_sooner(
   question.has_route(every_limit, leaves_between: (ready, leaving - 1))
 }
 
-pub fn could_leave_by(
-  world: World,
-  loads: [Load],
-  days: [List<Int>],
-  hive: Int,
-  own: [Job],
-  night: Int,
-) -> Bool {
+// Whether the hive has any way out, after these blooms where it stands.
+pub fn could_leave(world: World, loads: [Load], days: [List<Int>], hive: Int, own: [Job]) -> Bool {
+  question = ask(world, loads, days, hive, none, own)
   ready = own.map(job => job.last).max() else 0
-  ask(world, loads, days, hive, none, own).has_route(every_limit, leaves_between: (ready, night))
+  question.has_route(every_limit, leaves_between: (ready, question.last_night))
 }
 
 // If the plan finds the hive in an orchard and it breaks a quarantine there, this is the last night

@@ -171,6 +171,10 @@ fn World.expect_true_alerts(
     if lone_hive.may_fail_to_book(self) { continue }
     own = @jobs_of(coverage, hive)
     expect not lone_hive.could_leave_sooner(self, loads, days, hive, alert, own)
+
+    // Hives that overstay before a bloom, and then leave in time after it, have a way out.
+    leaves_in_time = alert.leaving is some(night) and @is_welcome(own, alert.site, night)
+    if leaves_in_time and alert.kind == "overstaying" { continue }
     for cover in coverage {
       job = @jobs[cover.job]
       if job.first <= @from or job.orchard == alert.site { continue }
@@ -181,9 +185,9 @@ fn World.expect_true_alerts(
   }
 }
 
-// Whether the contract is short, or has a hive that ought to give way to one with this alert. Such
-// a hive was sent there, and could leave where it's found without it. That has to be just as soon,
-// unless the other has no way out at all.
+// Whether the contract is short, or has a hive that ought to give way to one with this alert.
+// That's one from its own yard, or any that was sent there and has another way out, if this one has
+// none.
 fn World.has_room(
   self,
   loads: [Load],
@@ -194,15 +198,14 @@ fn World.has_room(
 ) -> Bool {
   job = @jobs[cover.job]
   cover.hives.size < job.hives or cover.hives.any(hive => {
-    others = @jobs_of(coverage, hive).filter(own => {
+    if days[@from][hive] == @yard_of(hive) { return true }
+    if alert.leaving is not none or lone_hive.has_been_in_place(self, hive, job) { return false }
+    kept = @jobs_of(coverage, hive).filter(own => {
       own.last <= @from
         or (lone_hive.has_been_in_place(self, hive, own) and own.first - @early <= @from)
     })
 
-    latest = if alert.leaving is none { last_night } else { @leaving(days, hive) else last_night }
-    not lone_hive.has_been_in_place(self, hive, job)
-      and (days[@from][hive] == @yard_of(hive)
-        or lone_hive.could_leave_by(self, loads, days, hive, others, latest))
+    lone_hive.could_leave(self, loads, days, hive, kept)
   })
 }
 
@@ -460,6 +463,11 @@ test "a replan makes the most of the hives that stayed in a crowded orchard" {
 
 test "even of those that stay for some blooms, and then leave before their quarantine" {
   crowded(:news, 100652).expect_sound()
+}
+
+test "a way out through a contract isn't asked of hives that a later plan left late" {
+  with_downtime(:straight_road, :careless_crew, 123).expect_sound()
+  replanned(:straight_road, :careless_crew, 2750).expect_sound()
 }
 
 // How many hives each bloom that has begun gets.

@@ -3,6 +3,8 @@
 //
 // It's an A* search for the fewest moves. Quarantines cut each site's nights into openings. Within
 // one opening, arriving sooner never rules anything out, so only the earliest arrival is explored.
+//
+// A stopover is a contract that the hives may serve on their way, if that gets them somewhere.
 import ./calendar { Span, far_future, far_past }
 import ./fleet { Fleet, Haul }
 import ./occupancy { Occupancy }
@@ -16,10 +18,14 @@ pub data Journey {
   cohort: CohortId,
   hives: Int,
   contracts: List<ContractId>,
-  leaving: Int = far_future,   // the night on which their present route leaves where they stand
+  leaving: Int = far_future,  // the night on which their present route leaves where they stand
   deadline: Int = far_future,  // the last night on which this one may
-  is_hopeful: Bool = false,    // as for a haul, so the route may not be one that can be booked
+  is_hopeful: Bool = false,  // as for a haul, so the route may not be one that can be booked
+  stopovers: List<ContractId> = [],  // none of these overlaps any of `contracts`
 }
+
+// The hauls are in order. Each one's nights begin with the first on which it can be made.
+pub data Route { hauls: List<Haul> = [], stopovers: List<ContractId> = [] }
 
 data Search {
   season: read Season,
@@ -28,13 +34,21 @@ data Search {
   cohort: read Cohort,
   hives: Int,
   contracts: [ContractId],  // those that the hives have to travel to
+  stopovers: [ContractId],
   strictest: Constraint,
   is_hopeful: Bool,
 }
 
 // An opening at a site. By then the hives have been delivered to `served` of their contracts. No
 // route lets them leave before the night `stay_until`.
-data Stop { site: SiteId, nights: Span, arrive_by: Int, stay_until: Int, served: Int }
+data Stop {
+  site: SiteId,
+  nights: Span,
+  arrive_by: Int,
+  stay_until: Int,
+  served: Int,
+  stopover: ContractId? = none,
+}
 
 // A stop that may be reachable from the arrival numbered `after`. With no stop, it stands for all
 // the yards, which are only proposed one by one if the search gets as far as needing them.
@@ -43,17 +57,27 @@ data Candidate { stop: Stop?, after: Int, moves: Int, driving: Int, rank: (Int, 
 // A stop that has been reached. The hives may move again from the night `free_from`.
 data Arrival { stop: Stop, after: Int?, moves: Int, driving: Int, haul: Haul?, free_from: Int }
 
-// Returns the hauls in order. Each one's nights begin with the first on which it can be made.
 pub fn find(
   season: Season,
   fleet: Fleet,
   occupancy: Occupancy,
   journey: Journey,
   strictest: Constraint = :truck_quarantine,
-) -> List<Haul>? {
-  Journey { hives, contracts, leaving, deadline, is_hopeful, .. } = journey
+) -> Route? {
+  Journey { hives, contracts, stopovers, leaving, deadline, is_hopeful, .. } = journey
   cohort = season.cohorts[journey.cohort]
-  search = Search { season, fleet, occupancy, cohort, hives, contracts, strictest, is_hopeful }
+  search = Search {
+    season,
+    fleet,
+    occupancy,
+    cohort,
+    hives,
+    contracts,
+    stopovers,
+    strictest,
+    is_hopeful,
+  }
+
   (start, served) = search.first_stop(leaving, deadline)
   Search { ..search, contracts: contracts[served..] }.run(start)
 }
@@ -117,14 +141,14 @@ fn Search.haul(self, from: SiteId, to: SiteId, nights: Span) -> Haul {
 }
 
 // When moves or trucks are scarce most searches fail, so the quickest ways to fail come first.
-fn Search.run(self, start: Stop) -> List<Haul>? {
-  if @is_finish(start) { return [] }
+fn Search.run(self, start: Stop) -> Route? {
+  if @is_finish(start) { return Route {} }
   if not @allows_moves(@cohort.past.size + @fewest_moves_from(start.site, 0)) { return none }
   orchards = try @orchard_stops()
   if @respects(:trucks) and not @trucks_can_call_at(orchards) { return none }
   if @respects(:trucks) and @contracts.is_empty() and not @trucks_can_collect(start) { return none }
-  yards = @yard_stops()
-  if not @has_ways_in_and_out(start, orchards, yards) { return none }
+  (yards, stopovers) = (@yard_stops(), @stopover_stops())
+  if not @has_ways_in_and_out(start, orchards, yards, stopovers) { return none }
 
   var arrivals = List<Arrival>(), candidates = Heap<Candidate>(), soonest_free = Map<Stop, Int>()
   var arrival = Arrival {
@@ -142,7 +166,7 @@ fn Search.run(self, start: Stop) -> List<Haul>? {
     served = arrival.stop.served
 
     // If nothing could free the hives sooner, the other ways to this contract lead nowhere new.
-    if arrival.free_from == arrival.stop.stay_until {
+    if arrival.free_from == arrival.stop.stay_until and arrival.stop.stopover is none {
       candidates.retain(candidate => arrivals[candidate.after].stop.served >= served, ranks_before)
     }
 
@@ -151,6 +175,12 @@ fn Search.run(self, start: Stop) -> List<Haul>? {
     // `first_stop` has taken every contract that the hives may stay on for from the start.
     if orchards.get(served) is some(orchard) and (after > 0 or orchard.site != start.site) {
       @propose(arrivals, after, orchard, edit candidates)
+    }
+
+    for stop in stopovers {
+      if @may_stop_over(arrival, stop) {
+        @propose(arrivals, after, Stop { ..stop, served }, edit candidates)
+      }
     }
 
     fewest_moves = arrival.moves + 1 + @fewest_moves_from(@cohort.yard, served)
@@ -163,13 +193,14 @@ fn Search.run(self, start: Stop) -> List<Haul>? {
     arrival = try @next_arrival(arrivals, yards, soonest_free, edit candidates)
   }
 
-  var hauls = List<Haul>()
+  var route = Route {}
   while arrival.after is some(earlier) {
-    if arrival.haul is some(haul) { hauls.push(haul) }
+    if arrival.haul is some(haul) { route.hauls.insert(0, haul) }
+    if arrival.stop.stopover is some(id) { route.stopovers.push(id) }
     arrival = arrivals[earlier]
   }
 
-  hauls.reversed()
+  route
 }
 
 fn Search.is_finish(self, stop: Stop) -> Bool {
@@ -193,19 +224,54 @@ fn Search.yard_stops(self) -> List<Stop> {
   stops
 }
 
+fn Search.stopover_stops(self) -> List<Stop> {
+  @stopovers.filter_map(id => {
+    contract = @season.contracts[id]
+    bloom = contract.days.touching_nights()
+    Stop {
+      site: contract.orchard,
+      nights: try @nights_for(contract),
+      arrive_by: bloom.first,
+      stay_until: bloom.last,
+      served: 0,
+      stopover: id,
+    }
+  })
+}
+
+// Whether the stopover comes between the hives' last bloom and their next. They don't stay on for
+// one where they're found, since that's no way out.
+fn Search.may_stop_over(self, from: Arrival, stop: Stop) -> Bool {
+  served = from.stop.served
+  previous = from.stop.stopover else @contracts.get(served - 1)
+  (from.after is not none or stop.site != from.stop.site)
+    and (previous is not some(id) or @season.contracts[id].days.last <= stop.arrive_by)
+    and (@contracts.get(served) is not some(id)
+      or stop.stay_until < @season.contracts[id].days.first)
+}
+
+fn Search.has_stopover_at(self, site: SiteId) -> Bool {
+  @stopovers.any(id => @season.contracts[id].orchard == site)
+}
+
+// The nights when the hives may be in the orchard, unless they're shut out of some of the bloom.
+fn Search.nights_for(self, contract: Contract) -> Span? {
+  openings = @openings(contract.orchard)
+  opening = try openings.first_where(nights => nights.covers(contract.days.touching_nights()))
+  opening.intersect(@season.welcome_nights(contract))
+}
+
 // A stop for each contract, or none if a quarantine shuts the hives out of some of a bloom.
 fn Search.orchard_stops(self) -> List<Stop>? {
   var stops = List<Stop>()
   for at, id in @contracts {
     contract = @season.contracts[id]
     bloom = contract.days.touching_nights()
-    openings = @openings(contract.orchard)
-    opening = try openings.first_where(nights => nights.covers(bloom))
-    nights = opening.intersect(@season.welcome_nights(contract))
+    nights = try @nights_for(contract)
 
     // Hives that come by truck also have to rest there, however early they come.
     free_from = stops.last()?.stay_until else @season.first_night()
-    may_stay_on = stops.last()?.site == contract.orchard
+    may_stay_on = stops.last()?.site == contract.orchard or @has_stopover_at(contract.orchard)
     rested = if may_stay_on { free_from } else { max(free_from, nights.first) + @rest_nights() + 1 }
     stops.push(Stop {
       site: contract.orchard,
@@ -227,6 +293,7 @@ fn Search.trucks_can_collect(self, stop: Stop) -> Bool {
 // Hives that stay on in the same orchard need no truck between its contracts.
 fn Search.trucks_can_call_at(self, orchards: [Stop]) -> Bool {
   for at, stop in orchards {
+    if @has_stopover_at(stop.site) { continue }
     delivery = Span { first: stop.nights.first, last: stop.arrive_by }
     collection = Span { first: stop.stay_until, last: stop.nights.last }
     for (neighbor, nights) in [(at - 1, delivery), (at + 1, collection)] {
@@ -239,18 +306,26 @@ fn Search.trucks_can_call_at(self, orchards: [Stop]) -> Bool {
 }
 
 // Looks at each orchard alone, so as to fail before trying every way of wandering among the yards.
-fn Search.has_ways_in_and_out(self, start: Stop, orchards: [Stop], yards: [Stop]) -> Bool {
+fn Search.has_ways_in_and_out(
+  self,
+  start: Stop,
+  orchards: [Stop],
+  yards: [Stop],
+  stopovers: [Stop],
+) -> Bool {
   for at, stop in orchards {
     previous = orchards.get(at - 1) else start
     stay_until = max(previous.stay_until, @season.first_night()) + @rest_nights() + 1
-    has_way_in =
-      @can_go(previous, stop) or yards.any(yard => @can_go(Stop { ..yard, stay_until }, stop))
+    has_way_in = @can_go(previous, stop)
+      or yards.any(yard => @can_go(Stop { ..yard, stay_until }, stop))
+      or stopovers.any(from => @can_go(from, stop))
     if not has_way_in { return false }
 
     next = orchards.get(at + 1)
     arrive_by = (next?.arrive_by else far_future) - @rest_nights() - 1
     has_way_out = (next is some(to) and @can_go(stop, to))
       or yards.any(yard => @can_go(stop, Stop { ..yard, arrive_by }))
+      or stopovers.any(to => @can_go(stop, to))
     if not has_way_out { return false }
   }
 
@@ -326,8 +401,10 @@ fn Search.fewest_moves_from(self, start: SiteId, served: Size) -> Int {
   if @season.sites[site].kind is :yard { moves } else { moves + 1 }
 }
 
-// Whether the hives' welcome for the contract before this one runs out before this one's begins.
+// Whether the hives' welcome for the contract before this one runs out before this one's begins,
+// with no stopover to fill the gap.
 fn Search.must_wait_in_a_yard_before(self, at: Size) -> Bool {
+  if not @stopovers.is_empty() { return false }
   later = @season.contracts[@contracts[at]]
   if at == 0 { return later.orchard == @cohort.site() }
   earlier = @season.contracts[@contracts[at - 1]]

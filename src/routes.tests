@@ -12,8 +12,8 @@ fn route(sample: Sample, strictest: Constraint = :truck_quarantine, leaving: Int
     leaving: leaving.map(day => march(day)) else far_future,
   }
 
-  hauls = try find(season, Fleet(season), Occupancy(season), journey, strictest)
-  hauls.map(haul => "{season.sites[haul.to].name} {haul.nights.first - march(0)}").join(", ")
+  found = try find(season, Fleet(season), Occupancy(season), journey, strictest)
+  found.hauls.map(haul => "{season.sites[haul.to].name} {haul.nights.first - march(0)}").join(", ")
 }
 
 // Grove blooms from the 10th to the 12th, and then this orchard until the 28th.
