@@ -1106,3 +1106,41 @@ test "a contract goes to the hives whose only way out it is" with scenarios {
   ].join(";")
   expect_prints(Sample { ..long_way_home(4), moves, from: "2027-02-25" }, CommandResult { stdout })
 }
+
+test "a lesser contract doesn't take the way home that the best one needs" with scenarios {
+  stdout = """
+    SCHEDULE
+
+    Night of 2027-02-10, dusk 18:30 to dawn 06:30
+      Flatbed  18:30-04:50  Home -> Far via Near, Mid  60 hives  Home 1-60
+
+    Night of 2027-02-19, dusk 18:30 to dawn 06:30
+      Flatbed  by 18:30     Far -> Creek via Mid, Near  empty     11h10 drive
+      Flatbed  18:30-00:40  Creek -> Near               60 hives  Creek 1-60
+
+    Night of 2027-03-04, dusk 20:00 to dawn 06:00
+      Flatbed  20:00-02:10  Near -> Creek  60 hives  Creek 1-60
+
+    Night of 2027-03-05, dusk 20:00 to dawn 06:00
+      Flatbed  by 20:00     Creek -> Far via Near, Mid  empty     11h10 drive
+      Flatbed  20:00-02:00  Far -> Mid                  60 hives  Home 1-60
+
+    Night of 2027-03-20, dusk 20:00 to dawn 06:00
+      Flatbed  20:00-01:20  Mid -> Home via Near  60 hives  Home 1-60
+
+    COVERAGE
+
+    Contract  Orchard  Bloom                     Needs  Gets  Status   Hives
+    Almonds   Far      2027-02-11 to 2027-03-05     60    60  covered  Home 1-60
+    Plums     Near     2027-02-20 to 2027-03-04     60    60  covered  Creek 1-60
+    Cherries  Mid      2027-03-07 to 2027-03-20     60    60  covered  Home 1-60
+
+    3 of 3 contracts covered, with 5 trips.
+
+    """
+  sample = long_way_home(2)
+  expect_prints(
+    Sample { ..sample, yards: "Home,60;Creek,60", travel: "{sample.travel};Creek,Near,310" },
+    CommandResult { stdout },
+  )
+}
