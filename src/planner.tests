@@ -122,6 +122,24 @@ test "nor do they in a thousand fixed seasons on each terrain" {
   }
 }
 
+fn expect_no_gain_from_dropping_any_one(world: World) {
+  season = world.sample().season()
+  with_all = covered(season)
+  for dropped in 1..season.contracts.size {
+    if not with_all[..dropped].has(false) { continue }
+    contracts = season.contracts[..dropped] + season.contracts[dropped + 1..]
+    expect with_all[..dropped] >= covered(Season { ..season, contracts })[..dropped]
+  }
+}
+
+test "nor does one that ranks between a contract and those that it needs" {
+  set_time_limit(120s)
+  terrain = each(Terrain.all)
+  for seed in 0..1000 {
+    expect_no_gain_from_dropping_any_one(worlds.draw(terrain, u64(seed)))
+  }
+}
+
 test "a few hives that are near don't take the one trip that could bring enough" {
   expect placed(Sample {
     yards: "Home,130;Creek,10",
