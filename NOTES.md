@@ -28,7 +28,8 @@ None.
 - A drive that's too long for one night may be broken at a yard. Each leg is a move, with the usual rest between.
 - When a truck has to drive for longer than the daylight lasts, or comes back from downtime far from its next load, it may have time for trips that the search fails to book together. The shortfall says so.
 - Contracts that can be covered come first. The short ones then get the hives that are left, in order of priority. They get them sooner if that covers one of them after all.
-- Apart from hives that a replan finds in place, no number of lesser contracts outweighs a more important one, so adding lesser ones doesn't cost it its cover. With more than 20 contracts, there may be an exception for one that only leftovers would cover.
+- Apart from hives that a replan finds in place, no number of lesser contracts outweighs a more important one, so adding lesser ones doesn't cost it its cover. README.md gives the exceptions, which are all for a contract that can only be covered with lesser ones' help.
+- A contract's hives may serve lesser ones on their way there or home, even ones that stay short. They then take those places ahead of other hives, and a contract that ranks between may lose its cover.
 - A shortfall gives one reason for each hive that doesn't serve the contract. A hive with other work during the bloom is listed under the earliest such contract. Any other gets the first of these that would stop it, going alone: no road to the orchard, too early a bloom, a bloom that it has already missed part of, no truck, no road from a truck's base, the night's length, rest_nights, max_moves, a quarantine at a site, the trucks' room and time, and a quarantine on the trucks that have both. Other hives keep their trucks and nights. If none of those stops it, I'm told that the search didn't fit its trips in.
 - Colonies are "from" the yard where they start the season, wherever they are when its quarantine begins.
 - Quarantined colonies may leave their yard, and can fill a contract by themselves. If the law forbids moving them, list that yard with 0 hives.

@@ -115,6 +115,16 @@ Hives that can't leave an orchard until their quarantine has stopped binding are
 
 The search is greedy. It takes the contracts by priority, and when one is short, it retries that one and the more important ones in other orders. In a season with quarantines, it then tries them again with each load on a truck that's already out that night, where one has time, to leave a truck for the hives that must be kept apart. It may miss a better plan, so a shortfall says what's in the way in this plan, and not that no plan exists. Each trip has one pickup and one drop.
 
+Some contracts can only be covered with a lesser one's help, as when the hives can only get home by way of its orchard. As each lesser contract comes up, the search goes back to try that, and then plans the ones between them again.
+
+**Adding a lesser contract** never costs a more important one its cover, if that one and all above it need no such help. If they do, it still can:
+
+- when trucks or hives are so scarce that it takes the trips of several lesser contracts, or one order of booking them, to make room. That happened in 15 of 40,000 small, tight random seasons.
+- in a season with more than 20 contracts, where the search may stop going back, or once it has gone back and covered 20.
+- in a replan, where hives in place keep their contracts, and ways out come first.
+
+If it happens, give the new contract a larger priority number than the ones that help, or leave it out.
+
 A replan searches afresh from its night on, so even with no news it may differ from the saved plan, and may cover less. Ways out are booked greedily too: an alert is true of the plan shown, but another plan might avoid it.
 
 A season of 90,000 hives, 800 contracts and 30 trucks takes about a second. It's slower when hundreds of contracts are short: with 4 trucks, it takes about 25 seconds. Many yards add to that, and one truck for 300 yards can take a minute.

@@ -117,19 +117,24 @@ pub fn Group.has_missed(self, season: Season, contract: ContractId) -> Bool {
 }
 
 // Sends as many of a group's hives as the contract needs and one truck can take, and returns
-// whether any went. Their whole season is routed afresh. No group changes its position.
-pub fn Draft.send_load(edit self, season: Season, position: Size, contract: ContractId) -> Bool {
+// whether any went. Their whole season is routed afresh, by way of some of `stopovers` if there's
+// no other way. No group changes its position.
+pub fn Draft.send_load(
+  edit self,
+  season: Season,
+  position: Size,
+  contract: ContractId,
+  stopovers: [ContractId] = [],
+) -> Bool {
   group = @groups[position]
   if group.has_missed(season, contract) { return false }
   most = min(group.hives, @shortfall(season, contract))
   journey = group.journey_with(season, contract, most)
-  rebooking = if most > 0 and group.stays_through(season, contract) {
-    Rebooking { journey, fleet: @fleet, tickets: group.tickets }
-  } else {
-    @largest_rebooking(season, group, journey) else return false
+  if most == 0 or not group.stays_through(season, contract) {
+    return @move_on(season, position, journey, stopovers)
   }
 
-  @reroute(season, position, rebooking)
+  @reroute(season, position, Rebooking { journey, fleet: @fleet, tickets: group.tickets })
   true
 }
 

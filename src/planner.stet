@@ -7,12 +7,18 @@ import ./season { ContractId, Pool, Season, SiteId }
 // Choices that only matter in a season with quarantines.
 data Tactics { prefers_quarantined: Bool = true, spares_trucks: Bool = false }
 
-// A draft, and the contracts that it covers, in the order that they picked their hives.
-data Attempt { order: List<ContractId>, tactics: Tactics, draft: Draft }
+// A draft, and the contracts that it covers, in the order that they picked their hives. Some could
+// only be covered by way of others, and `stopovers` has those that they may use.
+data Attempt {
+  order: List<ContractId> = [],
+  tactics: Tactics,
+  draft: Draft,
+  stopovers: Map<ContractId, List<ContractId>> = Map(),
+}
 
 fn Attempt.new(take draft: Draft, tactics: Tactics) -> Attempt {
   if tactics.spares_trucks { draft.spare_trucks() }
-  Attempt { order: [], tactics, draft }
+  Attempt { tactics, draft }
 }
 
 // The retries of one run take up no more than this many contracts in all, and so do the rescues.
@@ -20,28 +26,106 @@ fn Attempt.new(take draft: Draft, tactics: Tactics) -> Attempt {
 // contracts spend it first, and in a large season the lesser ones get none.
 const effort = 3000
 
-// Finishes with each contract before it looks at a lesser one, and never gives up one that it has
-// covered. So lesser contracts have no say in whether a more important one is covered.
+// How often one run may go back to a short contract and plan the lesser ones again.
+const most_returns = 20
+
+// How things stand once some of the contracts have been taken up.
+data Progress {
+  best: Attempt,
+  short: List<ContractId> = [],
+  retry_budget: Int = effort,
+  rescue_budget: Int = effort,
+}
+
+// `setbacks` has how things stood just after each contract that turned out short, in order.
+data Planner {
+  season: read Season,
+  start: read Draft,
+  now: Progress,
+  setbacks: Map<ContractId, Progress> = Map(),
+  returns_left: Int = most_returns,
+}
+
+// Finishes with each contract before it looks at a lesser one, and only gives up one that it has
+// covered to cover a more important one. So lesser contracts can help that one, but not hinder it.
 pub fn plan(season: Season) -> Draft {
   start = exits.first_draft(season)
-  var best = Attempt(start, Tactics {})
-  var short = List<ContractId>(), retry_budget = effort, rescue_budget = effort
-  for contract: ContractId, details in season.contracts {
-    if season.has_begun(details) or start.shortfall(season, contract) == 0 { continue }
-    if not best.add(season, contract) {
-      if retry(season, start, best, contract, edit retry_budget) is some(rival) {
-        best = rival
-      } else {
-        short.push(contract)
-      }
-    }
+  var planner = Planner { season, start, now: Progress { best: Attempt(start, Tactics {}) } }
+  for contract in season.contract_ids() { planner.take_up(contract) }
+  finished(planner.now.best.draft, season)
+}
 
-    // Each short contract looks through hives that all the others have split into groups.
-    rescue_budget -= short.size * (best.order.size + short.size)
-    if rescue_budget >= 0 { best.rescue(season, edit short) }
+fn Planner.take_up(edit self, contract: ContractId) {
+  if @season.has_begun(@season.contracts[contract]) or @start.shortfall(@season, contract) == 0 {
+    return
   }
 
-  finished(best.draft, season)
+  edit now = @now
+  if not now.best.add(@season, contract) {
+    if retry(@season, @start, now.best, contract, edit now.retry_budget) is some(rival) {
+      now.best = rival
+    } else {
+      now.short.push(contract)
+    }
+  }
+
+  // Each short contract looks through hives that all the others have split into groups.
+  now.rescue_budget -= now.short.size * (now.best.order.size + now.short.size)
+  if now.rescue_budget < 0 { return }
+  now.best.rescue(@season, edit now.short)
+  if @now.short.has(contract) { @setbacks[contract] = @now }
+  for short in copy @now.short {
+    if @go_back_for(short, contract) { return }
+  }
+}
+
+// The latest contract might help to cover a short one, if those between them hadn't taken the
+// hives, the trucks or that contract's places. So this goes back to before they did, and then takes
+// them up again. Returns whether that covered it.
+fn Planner.go_back_for(edit self, short: ContractId, latest: ContractId) -> Bool {
+  before = @setbacks.get(short) else return false
+  if @returns_left == 0 or is_outnumbered(@season, before.best.order, short) { return false }
+
+  // No hive can serve two blooms that overlap.
+  days = @season.contracts[short].days
+  if latest != short and @season.contracts[latest].days.overlaps(days) { return false }
+  so_far = @season.contract_ids()[..Int(latest) + 1]
+  best = before.best.by_way_of(@season, short, so_far)
+    else before.best.helped_by(@season, short, latest)
+    else return false
+  var progress = Progress { ..before, best, short: before.short.filter(id => id != short) }
+  progress.best.rescue(@season, edit progress.short)
+
+  @returns_left -= 1
+  var rival = Planner { ..self, now: progress }
+  rival.setbacks.retain((id, _) => Int(id) < Int(short))
+  for contract in so_far[Int(short) + 1..] { rival.take_up(contract) }
+  @returns_left = rival.returns_left
+
+  // One that's more important still may have been rescued since, and not this time.
+  if so_far.map(id => rival.now.short.has(id)) >= so_far.map(id => @now.short.has(id)) {
+    return false
+  }
+
+  @now = rival.now
+  @setbacks = rival.setbacks
+  true
+}
+
+// Covers the contract with hives that serve some of these others on their way there or home.
+fn Attempt.by_way_of(self, season: Season, contract: ContractId, others: [ContractId]) -> Attempt? {
+  var trial = copy self
+  trial.stopovers[contract] = others
+  if trial.add(season, contract) { trial } else { none }
+}
+
+// Covers the contract after a lesser one, whose trips may put a truck or hives where it needs them.
+fn Attempt.helped_by(self, season: Season, contract: ContractId, lesser: ContractId) -> Attempt? {
+  if lesser == contract { return none }
+  var trial = copy self, short: List<ContractId> = [contract]
+  if not trial.add(season, lesser) { short.push(lesser) }
+  trial.rescue(season, edit short)
+  if short.has(contract) { none } else { trial }
 }
 
 // Rerouting hives can open a way out for some that are late, and the other way around.
@@ -67,8 +151,9 @@ fn Attempt.rescue(edit self, season: Season, edit short: List<ContractId>) {
 
 // Returns whether it could cover the contract.
 fn Attempt.add(edit self, season: Season, contract: ContractId) -> Bool {
-  is_covered = cover(edit @draft, season, contract, @tactics.prefers_quarantined)
-  if is_covered { @order.push(contract) }
+  stopovers = @stopovers.get(contract) else []
+  is_covered = cover(edit @draft, season, contract, @tactics.prefers_quarantined, stopovers)
+  if is_covered { @order.push_unique(contract) }
   is_covered
 }
 
@@ -88,6 +173,7 @@ fn retry(
   for (order, tactics) in with_each_tactic(season, [last_pick, by_date, first_pick]) {
     if budget < order.size or not tried.add((order, tactics)) { continue }
     var rival = Attempt(start, tactics)
+    rival.stopovers = best.stopovers
     for id in order {
       budget -= 1
       if not rival.add(season, id) { break }
@@ -132,6 +218,7 @@ fn cover(
   season: Season,
   contract: ContractId,
   prefers_quarantined: Bool,
+  stopovers: [ContractId],
 ) -> Bool {
   var choices = pools(season, contract)
   if not prefers_quarantined { choices.reverse() }
@@ -139,7 +226,7 @@ fn cover(
     free = free_groups(draft, season, contract, pool)
     free_hives = free.sum(position => draft.groups[position].hives)
     if free_hives < draft.shortfall(season, contract) { continue }
-    trial = best_filled(draft, season, contract, free)
+    trial = best_filled(draft, season, contract, free, stopovers)
     if trial.shortfall(season, contract) == 0 {
       draft = trial
       return true
@@ -175,21 +262,39 @@ fn with_leftovers(take draft: Draft, season: Season, short: [ContractId]) -> Dra
 
 // Takes the groups in this order, or else the largest first, since small loads can use up the
 // trucks' time.
-fn best_filled(draft: Draft, season: Season, contract: ContractId, positions: [Size]) -> Draft {
-  in_order = filled(draft, season, contract, positions)
+fn best_filled(
+  draft: Draft,
+  season: Season,
+  contract: ContractId,
+  positions: [Size],
+  stopovers: [ContractId] = [],
+) -> Draft {
+  in_order = filled(draft, season, contract, positions, stopovers)
   missing = in_order.shortfall(season, contract)
   if missing == 0 or missing == draft.shortfall(season, contract) { return in_order }
   largest_first = positions.sorted_by(position => -draft.groups[position].hives)
   if largest_first == positions { return in_order }
-  by_size = filled(draft, season, contract, largest_first)
+  by_size = filled(draft, season, contract, largest_first, stopovers)
   if by_size.shortfall(season, contract) < missing { by_size } else { in_order }
 }
 
-// Sends hives from each of these groups in turn, until the contract has enough.
-fn filled(take draft: Draft, season: Season, contract: ContractId, positions: [Size]) -> Draft {
+// Sends hives from each of these groups in turn, until the contract has enough. Any that need no
+// stopover go first.
+fn filled(
+  take draft: Draft,
+  season: Season,
+  contract: ContractId,
+  positions: [Size],
+  stopovers: [ContractId],
+) -> Draft {
   for position in positions {
     while draft.send_load(season, position, contract) {}
     if draft.shortfall(season, contract) == 0 { break }
+  }
+
+  for position in positions {
+    if stopovers.is_empty() or draft.shortfall(season, contract) == 0 { break }
+    while draft.send_load(season, position, contract, stopovers) {}
   }
 
   draft.drop_empty_groups()

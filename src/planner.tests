@@ -122,22 +122,54 @@ test "nor do they in a thousand fixed seasons on each terrain" {
   }
 }
 
-fn expect_no_gain_from_dropping_any_one(world: World) {
+fn gains_from_dropping_one(world: World) -> Bool {
   season = world.sample().season()
   with_all = covered(season)
   for dropped in 1..season.contracts.size {
     if not with_all[..dropped].has(false) { continue }
     contracts = season.contracts[..dropped] + season.contracts[dropped + 1..]
-    expect with_all[..dropped] >= covered(Season { ..season, contracts })[..dropped]
+    if with_all[..dropped] < covered(Season { ..season, contracts })[..dropped] { return true }
   }
+
+  false
 }
 
+// One of these 4,000 seasons shows the exception that README.md gives.
 test "nor does one that ranks between a contract and those that it needs" {
   set_time_limit(120s)
   terrain = each(Terrain.all)
   for seed in 0..1000 {
-    expect_no_gain_from_dropping_any_one(worlds.draw(terrain, u64(seed)))
+    is_exception = terrain is :stepping_stones and seed == 561
+    expect gains_from_dropping_one(worlds.draw(terrain, u64(seed))) == is_exception
   }
+}
+
+// No night is long enough for the trip between Home and Far.
+fn far_from_home(hives: Int, contracts: [Text]) -> Sample {
+  Sample {
+    yards: "Home,{hives}",
+    contracts: (["Best,Far,2027-03-10,2027-03-14,60,1"] + contracts).join(";"),
+    travel: "Home,Near,300;Near,Far,300",
+  }
+}
+
+test "a contract keeps the lesser ones that it needs on its way there and home" {
+  contracts: List<Text> = [
+    "Rival,Near,2027-03-08,2027-03-13,60,2",
+    "There,Near,2027-03-02,2027-03-06,60,3",
+    "Back,Near,2027-03-16,2027-03-20,{each(60, 500)},4",
+  ]
+  expect placed(far_from_home(60, contracts)) == [60, 0, 60, 60]
+  expect placed(far_from_home(120, contracts))[..3] == [60, 60, 60]
+}
+
+test "its hives may share several lesser ones between them" {
+  expect placed(far_from_home(120, [
+    "Rival,Near,2027-03-08,2027-03-13,60,2",
+    "There,Near,2027-03-02,2027-03-06,60,3",
+    "Some,Near,2027-03-16,2027-03-20,25,4",
+    "Others,Near,2027-03-17,2027-03-21,35,5",
+  ])) == [60, 60, 60, 25, 35]
 }
 
 test "a few hives that are near don't take the one trip that could bring enough" {
