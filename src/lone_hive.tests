@@ -2,10 +2,13 @@
 // trips, or could leave sooner if it's late. It tries every move on every night, and calls none of
 // the program's code.
 import ./printouts { Alert, Excuse, Load }
-import ./worlds { Job, World, site_count, yard_count }
+import ./worlds { Driven, Job, World, site_count, yard_count }
 
 // `riders` doesn't count the lone hive.
 data Run { night: Int, from: Int, to: Int, riders: Int }
+
+// A trip goes after `turn` of the truck's runs that night, or else joins one that has room.
+data Place { wanted: Run, truck: Int, turn: Int? }
 
 data Question {
   world: read World,
@@ -14,6 +17,7 @@ data Question {
   site: Int,             // where the plan finds it
   leaving: Int?,         // the night on which the plan takes it from there
   is_ordered_out: Bool,  // by a quarantine that it breaks there, which isn't over in an orchard
+  trips: Int,            // how many the plan gives it
   last_night: Int,
   jobs: List<Job>,            // in order of date
   runs: List<List<Run>>,      // for each truck, in order
@@ -56,7 +60,7 @@ pub fn obstacle(
   if question.would_strand_others() { return :trucks }
 
   // One trip can also spoil another by where it leaves a truck for its downtime.
-  expect may_fail_to_book(world) or world.outages.any(off => off.last is not none)
+  expect may_fail_to_book(world) or question.has_trips_that_spoil_each_other()
   :not_booked
 }
 
@@ -92,27 +96,26 @@ pub fn could_leave_sooner(
   own: [Job],
 ) -> Bool {
   question = ask(world, loads, days, hive, alert, own)
-  if question.would_strand_others() { return false }
   leaving = alert.leaving else question.last_night
 
   // No bloom keeps it in an orchard if it could go while a quarantine that it breaks still binds.
   if end_of_broken_quarantine(world, days, hive) is some(end) and end < leaving {
     unemployed = Question { ..question, jobs: question.jobs.filter(job => job.last <= world.from) }
-    if unemployed.has_route(every_limit, leaves_between: (0, end)) { return true }
+    if unemployed.can_leave(0, end) { return true }
     overstays = any day in world.from + 1..=leaving { not world.is_welcome(own, alert.site, day) }
     if not overstays { return false }
   }
 
   stayed_for = own.filter(job => has_been_in_place(world, hive, job) and job.last <= leaving)
   ready = stayed_for.map(job => job.last).max() else 0
-  question.has_route(every_limit, leaves_between: (ready, leaving - 1))
+  question.can_leave(ready, leaving - 1)
 }
 
 // Whether the hive has any way out, after these blooms where it stands.
 pub fn could_leave(world: World, loads: [Load], days: [List<Int>], hive: Int, own: [Job]) -> Bool {
   question = ask(world, loads, days, hive, none, own)
   ready = own.map(job => job.last).max() else 0
-  question.has_route(every_limit, leaves_between: (ready, question.last_night))
+  question.can_leave(ready, question.last_night)
 }
 
 // If the plan finds the hive in an orchard and it breaks a quarantine there, this is the last night
@@ -161,6 +164,7 @@ fn ask(
     site,
     leaving,
     is_ordered_out: alert?.kind == "quarantine broken" and not is_over,
+    trips: loads.count(load => load.hives.has(hive)),
     last_night: is_clear.size - 1,
     jobs: jobs.sorted_by(job => job.first),
     runs,
@@ -205,55 +209,172 @@ fn barred_trucks(world: World, loads: [Load], yard: Int) -> Set<(Int, Int)> {
   barred
 }
 
-fn Question.has_route(self, limits: [Excuse], leaves_between: (Int, Int)? = none) -> Bool {
-  last_night = @last_night
-  rest = if limits.has(:rest) { @world.rest } else { 0 }
-  max_moves = if limits.has(:move_limit) { @world.max_moves } else { 2 * last_night }
-  past = @world.past.filter(row => row.hives.has(@hive))
-  stay_ends = @last_night_of_first_stay(limits)
-  if stay_ends > last_night and leaves_between is none { return true }
-  (soonest, latest) = leaves_between else (0, last_night)
+// If other loads count on the hive's trips to bring their truck, its new ones have to do that too.
+// It's given no extra trip for their sake, though it may keep one that it has.
+fn Question.can_leave(self, soonest: Int, latest: Int) -> Bool {
+  if not @would_strand_others() { return @has_route(every_limit, (soonest, latest)) }
+  limits = every_limit.filter(limit => limit is not :trucks | :shared_truck)
+  fewest = @fewest_trips(limits, (soonest, latest)) else return false
+  @any_route(
+    limits,
+    if @trips > fewest { fewest + 1 } else { fewest },
+    (soonest, latest),
+    route => {
+      @bookings(route.map(run => @places_for(run))).any(runs => not @has_late_runs(runs))
+    },
+  )
+}
 
-  // For each night and site, the fewest moves that bring the hive there, ready to move again.
-  var fewest = List.filled(last_night + 2, List.filled(site_count, max_moves + 1))
+// Whether one of the hive's shortest routes has trips that can each be put where they fit alone,
+// and then don't all fit together.
+fn Question.has_trips_that_spoil_each_other(self) -> Bool {
+  trips = @fewest_trips(every_limit, none) else return false
+  @any_route(every_limit, trips, (0, @last_night), route => {
+    alone = route.map(run => {
+      @places_for(run).filter(place => not @has_late_runs(place.added_to(@runs)))
+    })
+
+    @bookings(alone).any(runs => @has_late_runs(runs))
+  })
+}
+
+fn Question.has_route(self, limits: [Excuse], leaves_between: (Int, Int)? = none) -> Bool {
+  @fewest_trips(limits, leaves_between) is not none
+}
+
+// Each trip is judged alone.
+fn Question.fewest_trips(self, limits: [Excuse], leaves_between: (Int, Int)?) -> Int? {
+  last_night = @last_night
+  most = if limits.has(:move_limit) { @world.max_moves - @past().size } else { 2 * last_night }
+  if @last_night_of_first_stay(limits) > last_night and leaves_between is none { return 0 }
+  if most < 1 { return none }
+  first_nights = @nights_to_set_out(limits, leaves_between else (0, last_night))
+
+  // For each night and site, the fewest trips that bring the hive there, ready to move again.
+  var fewest = List.filled(last_night + 2, List.filled(site_count, most + 1))
   for night in @world.from..=last_night {
     var departures = List<(Int, Int)>()
-    if soonest <= night <= min(latest, stay_ends)
-        and past.all(row => night - row.night > rest)
-        and @may_end_first_stay(night) {
-      departures.push((@site, past.size))
-    }
-
-    for from, moves in copy fewest[night] {
-      if moves > max_moves or not @may_touch(from, night, limits) { continue }
+    if first_nights.has(night) { departures.push((@site, 0)) }
+    for from, trips in copy fewest[night] {
+      if trips > most or not @may_touch(from, night, limits) { continue }
       if @may_spend(from, night + 1) {
-        fewest[night + 1][from] = min(fewest[night + 1][from], moves)
+        fewest[night + 1][from] = min(fewest[night + 1][from], trips)
       }
 
-      if @may_leave(from, night) { departures.push((from, moves)) }
+      if @may_leave(from, night) { departures.push((from, trips)) }
     }
 
-    rested = min(night + rest, last_night) + 1
-    for (from, moves) in departures {
+    rested = @rested_after(night, limits)
+    for (from, trips) in departures {
       for to in 0..site_count {
-        if to == from or moves + 1 >= fewest[rested][to] or not @may_enter(to, night) { continue }
-        may_rest = every later in night..rested {
-          @may_touch(to, later, limits) and @may_spend(to, later + 1)
+        if trips + 1 < fewest[rested][to]
+            and @may_make(Run { night, from, to, riders: 0 }, limits) {
+          fewest[rested][to] = trips + 1
         }
-
-        run = Run { night, from, to, riders: 0 }
-        if may_rest and @can_ride(run, limits) { fewest[rested][to] = moves + 1 }
       }
     }
   }
 
-  fewest[last_night + 1][..yard_count].any(moves => moves <= max_moves)
+  fewest[last_night + 1][..yard_count].filter(trips => trips <= most).min()
+}
+
+// Tries every route with no more than this many trips, each of which is judged alone.
+fn Question.any_route(
+  self,
+  limits: [Excuse],
+  trips: Int,
+  leaves_between: (Int, Int),
+  is_wanted: fn([Run]) -> Bool,
+) -> Bool {
+  var partial = @nights_to_set_out(limits, leaves_between).map(night => (List<Run>(), night))
+  while partial.pop() is some((so_far, night)) {
+    for to in 0..site_count {
+      run = Run { night, from: so_far.last()?.to else @site, to, riders: 0 }
+      if so_far.size == trips or not @may_make(run, limits) { continue }
+      route = so_far + [run]
+      var later = @rested_after(night, limits)
+      while later <= @last_night and @may_touch(to, later, limits) {
+        if route.size < trips and @may_leave(to, later) { partial.push((route, later)) }
+        if not @may_spend(to, later + 1) { break }
+        later += 1
+      }
+
+      if later > @last_night and to < yard_count and is_wanted(route) { return true }
+    }
+  }
+
+  false
+}
+
+// Each way to put the trip on a truck, whether or not there's time for it.
+fn Question.places_for(self, wanted: Run) -> List<Place> {
+  var places = List<Place>()
+  for truck, runs in @runs {
+    if @world.is_off_the_road(truck, wanted.night) or @barred.has((truck, wanted.night)) {
+      continue
+    }
+
+    if @can_join(truck, wanted) { places.push(Place { wanted, truck, turn: none }) }
+    for turn in 0..=runs.count(run => run.night == wanted.night) {
+      places.push(Place { wanted, truck, turn })
+    }
+  }
+
+  places
+}
+
+fn Place.added_to(self, take runs: List<List<Run>>) -> List<List<Run>> {
+  turn = @turn else return runs
+  edit own = runs[@truck]
+  own.insert(own.count(run => run.night < @wanted.night) + turn, @wanted)
+  runs
+}
+
+// The trucks' runs, for each way to choose one place from each list.
+fn Question.bookings(self, choices: [List<Place>]) -> List<List<List<Run>>> {
+  var found: List<List<List<Run>>> = [@runs]
+  for places in choices {
+    found = found.flat_map(runs => places.map(place => place.added_to(runs)))
+  }
+
+  found
+}
+
+fn Question.past(self) -> List<Driven> { @world.past.filter(row => row.hives.has(@hive)) }
+
+fn Question.rest(self, limits: [Excuse]) -> Int {
+  if limits.has(:rest) { @world.rest } else { 0 }
+}
+
+fn Question.rested_after(self, night: Int, limits: [Excuse]) -> Int {
+  min(night + @rest(limits), @last_night) + 1
+}
+
+fn Question.nights_to_set_out(self, limits: [Excuse], between: (Int, Int)) -> List<Int> {
+  rested = @past().last().map(row => row.night + @rest(limits) + 1) else 0
+  first = max(max(between.0, @world.from), rested)
+  last = min(between.1, @last_night_of_first_stay(limits))
+  List
+    .filled_by(@last_night + 1, night => night)
+    .filter(night => first <= night <= last and @may_end_first_stay(night))
+}
+
+// Whether the hive can make this trip, and then rest where it ends.
+fn Question.may_make(self, run: Run, limits: [Excuse]) -> Bool {
+  run.to != run.from
+    and @may_enter(run.to, run.night)
+    and (every night in run.night..@rested_after(run.night, limits) {
+      @may_touch(run.to, night, limits) and @may_spend(run.to, night + 1)
+    })
+    and @can_ride(run, limits)
 }
 
 // Whether some truck only has time for its runs after its downtime thanks to the lone hive's.
-fn Question.would_strand_others(self) -> Bool {
-  any truck, runs in @runs {
-    @minutes_to_spare(truck, runs) is some(spare) and spare.any(minutes => minutes < 0)
+fn Question.would_strand_others(self) -> Bool { @has_late_runs(@runs) }
+
+fn Question.has_late_runs(self, runs: [List<Run>]) -> Bool {
+  any truck, own in runs {
+    @minutes_to_spare(truck, own) is not some(spare) or spare.any(minutes => minutes < 0)
   }
 }
 
@@ -353,15 +474,18 @@ fn Question.can_ride(self, run: Run, limits: [Excuse]) -> Bool {
   }
 }
 
+fn Question.can_join(self, truck: Int, wanted: Run) -> Bool {
+  @runs[truck].any(run => {
+    Run { ..run, riders: 0 } == wanted and run.riders < @world.vehicles[truck].capacity
+  })
+}
+
 // The truck may also have runs that end after dawn, for want of one that only the lone hive was on.
 // Those are let off if a run between them and the new one is no later than it was.
 fn Question.can_fit_in(self, truck: Int, wanted: Run) -> Bool {
   if @world.is_off_the_road(truck, wanted.night) { return false }
+  if @can_join(truck, wanted) { return true }
   runs = @runs[truck]
-  can_join = runs.any(
-    run => Run { ..run, riders: 0 } == wanted and run.riders < @world.vehicles[truck].capacity
-  )
-  if can_join { return true }
   were = @minutes_to_spare(truck, runs) else panic("the plan's runs have roads")
   for at in 0..=runs.size {
     spare = @minutes_to_spare(truck, runs[..at] + [wanted] + runs[at..]) else continue

@@ -164,6 +164,7 @@ fn World.expect_true_alerts(
   days: [List<Int>],
   coverage: [Cover],
   alerts: Map<Int, Alert>,
+  is_strict: Bool,
 ) {
   for hive in 0..@hives.sum() {
     expect alerts.get(hive) == @alert_for(coverage, days, hive)
@@ -179,16 +180,17 @@ fn World.expect_true_alerts(
       job = @jobs[cover.job]
       if job.first <= @from or job.orchard == alert.site { continue }
       if own.any(other => other.overlaps(job)) { continue }
-      expect not lone_hive.could_leave_sooner(self, loads, days, hive, alert, own + [job])
-        or not @has_room(loads, days, coverage, cover, alert)
+      if not lone_hive.could_leave_sooner(self, loads, days, hive, alert, own + [job]) { continue }
+      expect cover.hives.size == job.hives
+      expect not (is_strict and @should_give_way(loads, days, coverage, cover, alert))
     }
   }
 }
 
-// Whether the contract is short, or has a hive that ought to give way to one with this alert.
+// Whether the contract has a hive that ought to give way to one with this alert.
 // That's one from its own yard, or any that was sent there and has another way out, if this one has
 // none.
-fn World.has_room(
+fn World.should_give_way(
   self,
   loads: [Load],
   days: [List<Int>],
@@ -197,7 +199,7 @@ fn World.has_room(
   alert: Alert,
 ) -> Bool {
   job = @jobs[cover.job]
-  cover.hives.size < job.hives or cover.hives.any(hive => {
+  cover.hives.any(hive => {
     if days[@from][hive] == @yard_of(hive) { return true }
     if alert.leaving is not none or lone_hive.has_been_in_place(self, hive, job) { return false }
     kept = @jobs_of(coverage, hive).filter(own => {
@@ -304,7 +306,9 @@ fn World.expect_true_reasons(
   expect said.idle == idle
 }
 
-fn World.expect_sound(self) {
+// Ways out are booked before any hives are sent, but later trips can open one that wasn't there, in
+// about one replan in 200,000. So only fixed ones are strict about who has a contract's places.
+fn World.expect_sound(self, is_strict: Bool = false) {
   (printed, lines) = output_for(self)
   alerts = read_alerts(self, lines)
   loads = read_loads(self, printed)
@@ -312,7 +316,7 @@ fn World.expect_sound(self) {
   days = @replay(loads)
   @expect_true_coverage(coverage, days)
   @expect_no_overstay(coverage, days)
-  @expect_true_alerts(loads, days, coverage, alerts)
+  @expect_true_alerts(loads, days, coverage, alerts, is_strict)
 
   by_priority = List.filled_by(@jobs.size, at => at).sorted_by(at => @jobs[at].priority)
   expect coverage.map(cover => cover.job) == by_priority
@@ -376,7 +380,9 @@ const fixed_replans = 300
 test "and so do the fixed replans on each terrain" {
   set_time_limit(120s)
   (terrain, upset) = (each(Terrain.all), each(Upset.all))
-  for seed in 0..fixed_replans { replanned(terrain, upset, u64(seed)).expect_sound() }
+  for seed in 0..fixed_replans {
+    replanned(terrain, upset, u64(seed)).expect_sound(is_strict: true)
+  }
 }
 
 // With no upset it's a fresh plan. A replan has the outages that were planned for, and new ones.
@@ -401,7 +407,7 @@ test "and so do the fixed ones with downtime" {
   terrain = each(Terrain.all)
   for seed in 0..fixed_replans {
     world = with_downtime(terrain, upset, u64(seed))
-    world.expect_sound()
+    world.expect_sound(is_strict: true)
     expect lone_hive.may_fail_to_book(world) or not has_unbooked_hives(world)
   }
 }
@@ -423,6 +429,36 @@ test "and so do those that once showed a slip in planning around it" {
 test "a late hive waits for its trip if other loads count on that to bring their truck" {
   with_downtime(:straight_road, :news, 24983).expect_sound()
   with_downtime(:network, :careless_crew, 22821).expect_sound()
+}
+
+// The drives are long, and the one or two trucks are often off the road. So it matters where each
+// trip leaves them.
+fn with_much_downtime(terrain: Terrain, upset: Upset?, seed: u64) -> World {
+  var world = worlds.draw(terrain, seed)
+  world.vehicles.truncate(1 + Int(seed % 2))
+  planned = read_loads(world, printed_for(world))
+  for salt in 1..=3 { world = worlds.with_outages(world, seed ^ (u64(salt) << 32)) }
+  world.outages.retain(off => off.last is not none)
+  upsets.after(world, planned, upset else return world, seed)
+}
+
+test "and so do replans with much downtime" {
+  set_time_limit(120s)
+  terrain: Terrain = each(:straight_road, :stepping_stones)
+  upset = each(Upset.all)
+  for seed in 0..fixed_replans { with_much_downtime(terrain, upset, u64(seed)).expect_sound() }
+}
+
+test "trips that spoil each other may do so only in some places in their nights" {
+  (upset, seed): (Upset?, u64) =
+    each((none, 23456), (none, 28668), (:nothing_new, 3886), (:news, 16155), (:news, 31353))
+  world = with_much_downtime(:straight_road, upset, seed)
+  world.expect_sound()
+  expect has_unbooked_hives(world)
+}
+
+test "a late hive doesn't wait for its trip if a sooner one would bring the truck too" {
+  with_much_downtime(:straight_road, :nothing_new, 15690).expect_sound()
 }
 
 test "downtime that's over before the first night changes nothing" (terrain: Terrain, seed: u64) {
@@ -466,8 +502,8 @@ test "even of those that stay for some blooms, and then leave before their quara
 }
 
 test "a way out through a contract isn't asked of hives that a later plan left late" {
-  with_downtime(:straight_road, :careless_crew, 123).expect_sound()
-  replanned(:straight_road, :careless_crew, 2750).expect_sound()
+  with_downtime(:straight_road, :careless_crew, 123).expect_sound(is_strict: true)
+  replanned(:straight_road, :careless_crew, 2750).expect_sound(is_strict: true)
 }
 
 // How many hives each bloom that has begun gets.
