@@ -41,7 +41,7 @@ None.
 - Hives leave a yard for an orchard as late as they can, and are collected as soon as they can, unless they can join a trip that's going anyway.
 - Empty trucks may drive by day, and wait wherever they last unloaded. One that's about to go off the road isn't first driven empty to its next load. Drivers' hours, and the room in a yard, have no limit.
 - A truck that's off the road counts as having no time, even if every truck is off for good. So the shortfall blames the trucks' room and time, and not trucks.csv or the night's length.
-- A truck's last load before its downtime may be what leaves it near enough to a later one. Those hives are only rerouted, even if they're late, if their new trips do that too. Otherwise a shortfall blames the trucks' room and time. No hives are moved just to leave a truck in a better place.
+- A truck's last load before its downtime may be what leaves it near enough to a later one. Those hives are only rerouted, even if they're late, if their new trips do that too, and late ones take another yard for that. Otherwise a shortfall blames the trucks' room and time. No hives are moved just to leave a truck in a better place.
 - Downtime may lie before the season, after it or before the `--from` night, and its rows are checked all the same. A downtime.csv that's there but can't be read, or has no first line, is refused.
 - Clocks are taken never to change, so a trip can end an hour after dawn on the night when they go forward, unless nights.csv has the row that README.md describes.
 - No name is both a yard and an orchard. Numbers may be as large as a billion.

@@ -285,22 +285,33 @@ fn Draft.largest_rebooking(self, season: Season, group: Group, journey: Journey)
   best
 }
 
-// A route's hauls are looked for one by one, but they change where a truck sits out its downtime.
-// So the first try hopes that they'll leave it in the right place, and the second doesn't.
+// If other loads count on the trips of hives that have to leave, the nearest way out may not bring
+// the truck where it's needed. Then the other ways are tried in turn.
 fn Draft.rebook(self, season: Season, group: Group, wanted: Journey, hives: Int) -> Rebooking? {
   stopovers = wanted.stopovers.filter(id => @shortfall(season, id) >= hives)
   var journey = Journey { ..wanted, hives, stopovers }
-  for is_hopeful in [true, false] {
-    var fleet = @fleet_without(season, group, hives)
-    journey.is_hopeful = is_hopeful
-    route = try routes.find(season, fleet, @occupancy, journey)
-    hauls = route.hauls.map(haul => Haul { ..haul, is_hopeful: false })
-    tickets = book_route(season, edit fleet, hauls) else continue
-    journey.contracts = by_date(season, journey.contracts + route.stopovers)
-    return Rebooking { journey, fleet, tickets }
-  }
+  loop {
+    var tried: SiteId? = none
 
-  none
+    // A route's hauls are looked for one by one, but they change where a truck sits out its
+    // downtime. So the first try hopes that they'll leave it in the right place, and the second
+    // doesn't.
+    for is_hopeful in [true, false] {
+      var fleet = @fleet_without(season, group, hives)
+      journey.is_hopeful = is_hopeful
+      route = routes.find(season, fleet, @occupancy, journey) else break
+      if journey.deadline < far_future and fleet.has_stranded_runs(season) {
+        tried = route.hauls.first()?.to
+      }
+
+      hauls = route.hauls.map(haul => Haul { ..haul, is_hopeful: false })
+      tickets = book_route(season, edit fleet, hauls) else continue
+      journey.contracts = by_date(season, journey.contracts + route.stopovers)
+      return Rebooking { journey, fleet, tickets }
+    }
+
+    journey.not_first.push(try tried)
+  }
 }
 
 // If this is none, the fleet is of no more use.

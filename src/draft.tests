@@ -142,3 +142,25 @@ test "rerouted hives keep the truck that another load counts on them to bring" {
   draft.drop_empty_groups()
   expect draft.outline(season) == ["3 Grove 40", "9 Grove 60", "20 Home 40", "28 Home 60"]
 }
+
+// Only the longer nights from the 14th on fit the trip home, and A's hives need the truck near
+// there.
+test "late hives leave sooner for a yard that's as good for the load that counts on them" {
+  season = Sample {
+    yards: "Home,100;Ridge,0;Barn,0",
+    contracts: "A,Hill,2027-03-21,2027-03-25,40,1",
+    downtime: "Flatbed,2027-03-15,2027-03-19",
+    travel: "Grove,Ridge,30;Grove,Barn,500;Barn,Home,50;Home,Hill,400",
+    nights: "2027-03-01,20:00,06:00;2027-03-14,19:00,07:00",
+    limits: "2,6,0,0",
+    moves: "2027-03-02,Flatbed,Home,Grove,Home 1-60",
+    from: "2027-03-12",
+  }.season()
+
+  var draft = Draft(season)
+  expect draft.move_out(season, 0, march(14)) and draft.send_load(season, 1, ContractId(0))
+  expect draft.soonest_way_out(season, 2, march(12), []) == march(12)
+  expect draft.move_out(season, 2, march(12))
+  draft.drop_empty_groups()
+  expect draft.outline(season) == ["12 Barn 60", "20 Hill 40", "25 Home 40"]
+}

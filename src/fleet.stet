@@ -26,8 +26,8 @@ pub type Offer {
   extra_minutes: Int,
 }
 
-// A place for a new run in a truck's schedule.
-pub type Gap { truck: TruckId, position: Size }
+// A place for a new run in a truck's schedule, where it's only of use before the night `back`.
+pub type Gap { truck: TruckId, position: Size, back: Int = far_future }
 
 // Room on a run. The run keeps its night, but its hours shift as others are booked and canceled.
 pub type Ticket { pub readonly to: SiteId, pub readonly night: Int, truck: TruckId, run_id: Int }
@@ -98,7 +98,7 @@ pub fn Fleet.gaps_to_fill(self, season: Season, earlier: [Haul]) -> List<Gap> {
     runs = @schedules[truck]
     stranded = runs.last_where(run => run.is_stranded) else continue
     back = spell_of(season, truck, stranded.trip.night).nights.first
-    gaps.push(Gap { truck, position: runs.partition_point(run => run.trip.night < back) })
+    gaps.push(Gap { truck, position: runs.partition_point(run => run.trip.night < back), back })
   }
 
   if earlier.last() is some(previous)
@@ -112,7 +112,8 @@ pub fn Fleet.gaps_to_fill(self, season: Season, earlier: [Haul]) -> List<Gap> {
 
 pub fn Fleet.offer_in(self, season: Season, haul: Haul, earlier: [Haul], gap: Gap) -> Offer? {
   if haul.hives > season.trucks[gap.truck].capacity { return none }
-  @new_run_offer(season, haul, earlier, gap.truck, gap.position)
+  nights = haul.nights.intersect(Span { first: far_past, last: gap.back - 1 })
+  @new_run_offer(season, Haul { ..haul, nights }, earlier, gap.truck, gap.position)
 }
 
 // The earliest run that already goes this way and has room.

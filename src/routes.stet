@@ -22,6 +22,7 @@ pub data Journey {
   deadline: Int = far_future,  // the last night on which this one may
   is_hopeful: Bool = false,  // as for a haul, so the route may not be one that can be booked
   stopovers: List<ContractId> = [],  // none of these overlaps any of `contracts`
+  not_first: List<SiteId> = [],  // where their first trip mustn't go
 }
 
 // The hauls are in order. Each one's nights begin with the first on which it can be made.
@@ -35,6 +36,7 @@ data Search {
   hives: Int,
   contracts: [ContractId],  // those that the hives have to travel to
   stopovers: [ContractId],
+  not_first: [SiteId],
   strictest: Constraint,
   is_hopeful: Bool,
 }
@@ -64,7 +66,7 @@ pub fn find(
   journey: Journey,
   strictest: Constraint = :truck_quarantine,
 ) -> Route? {
-  Journey { hives, contracts, stopovers, leaving, deadline, is_hopeful, .. } = journey
+  Journey { hives, contracts, stopovers, not_first, leaving, deadline, is_hopeful, .. } = journey
   cohort = season.cohorts[journey.cohort]
   search = Search {
     season,
@@ -74,6 +76,7 @@ pub fn find(
     hives,
     contracts,
     stopovers,
+    not_first,
     strictest,
     is_hopeful,
   }
@@ -350,6 +353,7 @@ fn Search.propose(
   stop: Stop,
   edit candidates: Heap<Candidate>,
 ) {
+  if after == 0 and @not_first.has(stop.site) { return }
   from = arrivals[after]
   drive = @season.drive_minutes(from.stop.site, stop.site) else return
   moves = if stop.site == from.stop.site { from.moves } else { from.moves + 1 }
