@@ -42,8 +42,8 @@ pub fn first_draft(season: Season) -> Draft {
     evicted = troubles.evicted()
     var draft = booked
     make_room(edit draft, season)
-    if draft.groups.any(group => reprieve(season, evicted, group) is not none) {
-      idle = unbooked(draft, group => reprieve(season, evicted, group))
+    if with_reprieves(season, draft, evicted) is some(groups) {
+      idle = groups
       continue
     }
 
@@ -95,6 +95,17 @@ fn delay(season: Season, evicted: Set<Party>, group: Group) -> Int? {
 fn reprieve(season: Season, evicted: Set<Party>, group: Group) -> Int? {
   cleared = season.sites[group.yard].cleared_by(try delay(season, evicted, group))
   if cleared > max(season.from_night, group.stuck_until) { cleared } else { none }
+}
+
+// The hives to start afresh with, if some are let off. Their trips may be all that holds up others
+// whose quarantine ends later, so those get another try first.
+fn with_reprieves(season: Season, draft: Draft, evicted: Set<Party>) -> List<Group>? {
+  stuck = draft.groups.filter(group => reprieve(season, evicted, group) is not none)
+  first_trip = try stuck.map(group => group.leaving()).min()
+  unbooked(draft, group => {
+    night = try reprieve(season, evicted, group)
+    if night <= first_trip { night } else { none }
+  })
 }
 
 // The hives to start afresh with, if counting on the draft's delays would give some contract more.

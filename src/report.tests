@@ -475,6 +475,10 @@ test "hives go after all, if rerouting others frees a truck before their quarant
   replanned(:straight_road, :news, 2143).expect_sound()
 }
 
+test "hives aren't let off for want of a truck that's only busy with others that are" {
+  with_much_downtime(:stepping_stones, :careless_crew, 15957).expect_sound()
+}
+
 // Every bloom is in one orchard, so that several overlap there.
 fn crowded(upset: Upset, seed: u64) -> World {
   var world = worlds.draw(:straight_road, seed)
