@@ -49,7 +49,7 @@ It stands where it last unloaded, or else at its base, and sets out from there a
 
     No truck has the room or the time to take them there and away again: 60 of Home
 
-A row is refused if it's malformed, names a truck that isn't in trucks.csv, or ends before it begins.
+A row is refused if it's malformed, names a truck that isn't in trucks.csv, or ends before it begins. But a downtime.csv that's a link to a missing file is taken as no downtime, with no warning, so keep the file itself in the folder.
 
 ### Misspelled names in travel.csv
 
@@ -59,11 +59,11 @@ A name that's neither a yard nor an orchard is a dead end if travel.csv joins it
 
 If it's a road to an orchard with no contract this year, there's nothing to do. If it's a misspelling, mend it before you use the plan: the row may have given a slower way back, and the real trip could run past dawn. A warning changes neither the plan nor the exit code, and input that's refused gets only its mistake.
 
-A name that's misspelled the same way in rows to two places still passes for a junction, with no warning.
+A name that's misspelled the same way in rows to two places still passes for a junction, with no warning. It can hide a slow way back, so check that you know every name after "via" in the schedule, and every name in travel.csv.
 
 ### When the clocks go forward
 
-The program doesn't know that clocks change, and that night is an hour shorter than it looks. So give it a row of its own in nights.csv, with both dusk and dawn on the old time, and begin the new time with a row for the next night. If the clocks go forward early on 2027-03-14, and dawn that day is at 06:30 by the new time:
+The program doesn't know that clocks change, and that night is an hour shorter than it looks. A trip could end an hour after dawn, with no warning. So give it a row of its own in nights.csv, with both dusk and dawn on the old time, and begin the new time with a row for the next night. If the clocks go forward early on 2027-03-14, and dawn that day is at 06:30 by the new time:
 
     2027-03-13,19:00,05:30
     2027-03-14,20:00,06:00
@@ -111,6 +111,15 @@ Before any hives are sent to a contract, those in the wrong place are given a wa
 
 Hives that can't leave an orchard until their quarantine has stopped binding are treated like any others in place, so they stay for their blooms unless they'd break another quarantine. They still get the alert, with the night when they do leave. In a yard, they're taken away as soon as they can be.
 
+### Limits of a replan
+
+- **`--csv` drops any columns that you've added** to moves.csv, and the `mv` above then loses them. Keep a copy first, or keep your notes in another file.
+- **moves.csv can't record an empty drive,** and a truck only sets out at dusk on the `--from` night. So a replan can lose a load that counted on a drive that day, and replanning every night can put one off for ever. Follow the saved plan until there's news. If that night's load goes ahead all the same, enter it in moves.csv and replan from the night after.
+- **moves.csv doesn't say which contract a load was for.** If the hives in an orchard can't cover all of its contracts, priority decides among the blooms that have begun. That may not be the one that they were sent for, and may take them home in the middle of it, or keep them past their way out. Give the one that you mean the lower priority number, or delete the other.
+- **Hives stay for a bloom that's due even if they then have no way out,** and get an alert. They also keep it from hives whose way out it was. To have them collected instead, delete that contract, or put its first_day more than days_early after the `--from` night.
+- **Hives that stood in a quarantined yard aren't kept apart afterward.** They get an alert, and then mix with the rest of their own yard's. To keep them apart, give their own yard a row in quarantines.csv, which goes for all of its hives.
+- **You can't say that hives have died, or mustn't be moved,** once moves.csv names them. A yard with fewer hives than that is refused. Take their numbers out of moves.csv, renumber the rest from 1, and then lower the count in yards.csv. The plan no longer knows where those hives are or what they've covered, so keep others away from them yourself.
+
 ## How good the plan is
 
 The search is greedy. It takes the contracts by priority, and when one is short, it retries that one and the more important ones in other orders. In a season with quarantines, it then tries them again with each load on a truck that's already out that night, where one has time, to leave a truck for the hives that must be kept apart. It may miss a better plan, so a shortfall says what's in the way in this plan, and not that no plan exists. Each trip has one pickup and one drop.
@@ -125,11 +134,13 @@ Some contracts can only be covered with a lesser one's help, as when the hives c
 
 If it happens, give the new contract a larger priority number than the ones that help, or leave it out.
 
-A replan searches afresh from its night on, so even with no news it may differ from the saved plan, and may cover less. Ways out are booked greedily too: an alert is true of the plan shown, but another plan might avoid it.
+A replan searches afresh from its night on, so even with no news it may differ from the saved plan, and may cover less. Ways out are booked greedily too, including those through contracts: an alert is true of the plan shown, but another plan might avoid it.
 
-A season of 90,000 hives, 800 contracts and 30 trucks takes about a second. It's slower when hundreds of contracts are short: with 4 trucks, it takes about 25 seconds. Many yards add to that, and one truck for 300 yards can take a minute.
+With downtime, the search can miss a round trip that only fits because its delivery leaves the truck well placed for other loads. The shortfall then blames the trucks' room and time. That was seen once in 500,000 random seasons.
 
-Replanning such a season takes about as long as planning it, and a few seconds more if every yard is quarantined or every contract falls through. It's much slower if the season was planned for far more trucks than are left: with 4 of the 30 it takes two minutes or more, where a fresh plan takes about 35 seconds. That goes for trucks that are off the road too. Weekly services for all 30, or the loss of 10, cost next to nothing, but replanning around 11 nights with no truck at all takes about 20 seconds.
+A season of 90,000 hives, 800 contracts and 30 trucks takes about a second. It's slower when hundreds of contracts are short: with 4 trucks, it takes about 25 seconds. Many yards with few trucks are slower still, even in a small season: 8,000 hives in 200 yards, with 20 contracts, 2 trucks and one quarantine, take two or three minutes. Two more trucks, or the same hives listed as 20 yards, bring that down to seconds.
+
+Replanning such a season takes about as long as planning it, and a few seconds more if every yard is quarantined or every contract falls through. It's much slower if the season was planned for far more trucks than are left: with 4 of the 30 it takes two minutes or more, and with 2 it takes over three, where a fresh plan takes about 35 seconds. That goes for trucks that are off the road too. Deleting the contracts that you can no longer hope to cover leaves it less to try. Weekly services for all 30, or the loss of 10, cost next to nothing, but replanning around 11 nights with no truck at all takes about 20 seconds.
 
 ## What's proved, and what's tested
 
@@ -156,10 +167,10 @@ It's **not proved** that a contract that's called short really is. The search ch
 
 Of a shortfall's reasons, it's only proved (src/blockers.stet) that their counts add up to the hives that the search didn't give to that contract.
 
-The proofs begin after the files are read and the drive times are worked out, and they stop before anything is printed. So these are **only tested**: reading the files (which includes joining a truck's rows of downtime), the warnings of dead ends, the drive times, that the search's plan passes the check and is a good one, that each reason for a shortfall is true, and printing. In a replan, so are these: that each alert is for a real breach and is printed, that late hives leave as soon as they can, and that hives in place keep their contracts.
+The proofs begin after the files are read and the drive times are worked out, and they stop before anything is printed. So these are **only tested**: reading the files (which includes refusing a cell that spans lines, and joining a truck's rows of downtime), the warnings of dead ends, the drive times, that the search's plan passes the check and is a good one, that lesser contracts don't cost a more important one its cover, that each reason for a shortfall is true, and printing. In a replan, so are these: that each alert is for a real breach and is printed, that late hives leave as soon as they can, that a quarantine that's over costs no bloom, and that hives in place keep their contracts.
 
-The largest test (src/report.tests) plans 4,000 random seasons: on a straight road, in two valleys a day apart, and on networks with loops, junctions, slower ways back, sites with no road and quarantines with no end. It reads back what's printed and replays it hive by hive, including the empty drives, the directions, the "(quarantined)" marks and the hive numbers under COVERAGE. A shortfall has to account for every hive, with the reason that a slow model finds by trying every move on every night (src/lone_hive.tests). Those seasons are small: up to 33 hives, 8 contracts and 3 trucks, over two months.
+The largest test (src/report.tests) plans 5,000 random seasons: on a straight road, in two valleys a day apart, among orchards that can only be reached by way of each other, and on networks with loops, junctions, slower ways back, sites with no road and quarantines with no end. It reads back what's printed and replays it hive by hive, including the empty drives, the directions, the "(quarantined)" marks and the hive numbers under COVERAGE. A shortfall has to account for every hive, with the reason that a slow model finds by trying every move on every night (src/lone_hive.tests). Those seasons are small: up to 33 hives, 8 contracts and 3 trucks, over two months.
 
-It also replans 2,700 of those seasons from a random night: as planned, after new quarantines and changed contracts, and after a careless crew has missed some loads and made up others. The alerts have to name exactly the hives that break a rule in the replay. The slow model checks that none of those could have left sooner alone, except on maps with a drive that outlasts the daylight.
+It also replans 3,600 of those seasons from a random night: as planned, after new quarantines and changed contracts, and after a careless crew has missed some loads and made up others. The alerts have to name exactly the hives that break a rule in the replay. The slow model checks that none of those could have left sooner alone, even by way of one more contract that has room, except on maps with a drive that outlasts the daylight. Another 900 replans have all their blooms in one orchard, and 2,000 have a quarantine that's over before any truck is back.
 
-Another 3,600 plans and replans have trucks off the road. One trip can then decide where a truck stands for the next. The slow model allows for that when an idle hive goes straight to an orchard and back, but not on longer routes. It doesn't ask a late hive to leave sooner if other loads need its trip to bring their truck. That a season with no downtime gets the same answer as before is only tested, by the older tests' exact reports.
+Another 6,600 plans and replans have trucks off the road. One trip can then decide where a truck stands for the next. The slow model allows for that when an idle hive goes straight to an orchard and back, but not on longer routes. Unless a drive outlasts the daylight, it only accepts that the search didn't fit a hive's trips in if one of those trips can spoil another. A late hive whose trip other loads need has to leave sooner if any route would serve them too.

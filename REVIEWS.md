@@ -1,5 +1,7 @@
 # Reviews
 
+These describe the program as each review found it. Bugs 1, 2, 4 and 5 have since been mended, and a cell that spans lines (question 10) is now refused. For the rest, the owner has decided that the program stays as it is, and README.md gives each as a limit.
+
 ## 2027-01-07, after downtime.csv
 
 Three bugs. No panic, and no plan that mixed quarantined hives, overloaded a truck or used one that was off the road.

@@ -47,7 +47,8 @@ data Planner {
 }
 
 // Finishes with each contract before it looks at a lesser one, and only gives up one that it has
-// covered to cover a more important one. So lesser contracts can help that one, but not hinder it.
+// covered to cover a more important one. So lesser contracts have no say in whether that one is
+// covered, unless it needs their help.
 pub fn plan(season: Season) -> Draft {
   start = exits.first_draft(season)
   var planner = Planner { season, start, now: Progress { best: Attempt(start, Tactics {}) } }
