@@ -457,6 +457,10 @@ test "trips that spoil each other may do so only in some places in their nights"
   expect has_unbooked_hives(world)
 }
 
+test "a delivery may be what gives a truck the time to collect, by speeding up another load" {
+  with_downtime(:stepping_stones, :news, 25541).expect_sound()
+}
+
 test "a late hive doesn't wait for its trip if a sooner one would bring the truck too" {
   with_much_downtime(:straight_road, :nothing_new, 15690).expect_sound()
 }
