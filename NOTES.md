@@ -12,7 +12,7 @@ Each has today's answer.
 3. Every trip is loaded, driven and unloaded between dusk and dawn, by a truck that had time to get there.
 4. No hive is in two places at once, and no hive is planned that I don't own.
 5. No hive moves more often than I allow.
-6. A contract is called covered only if enough hives stay for its whole window. Otherwise I'm told the shortfall and what blocked it. Each reason is true, and the reasons account for every hive. README.md gives one rare exception, with downtime.
+6. A contract is called covered only if enough hives stay for its whole window. Otherwise I'm told the shortfall and what blocked it. Each reason is true, and the reasons account for every hive.
 7. No hive is brought to another yard whose quarantine is running or still to come.
 8. No hive is in an orchard but for a bloom that it serves, give or take days_early and days_late, and every hive ends the season in a yard.
 9. I'm warned of every dead end in travel.csv, and of no other name.

@@ -132,10 +132,36 @@ pub fn Draft.send_load(
   journey = group.journey_with(season, contract, most)
   if most == 0 or not group.stays_through(season, contract) {
     return @move_on(season, position, journey, stopovers)
+      or @deliver_first(season, position, journey)
   }
 
   @reroute(season, position, Rebooking { journey, fleet: @fleet, tickets: group.tickets })
   true
+}
+
+// A delivery just before a truck's downtime can let its next loads start sooner, and so leave time
+// to collect the hives again. The search can't see that, so this books the run empty and asks
+// again.
+fn Draft.deliver_first(edit self, season: Season, position: Size, journey: Journey) -> Bool {
+  group = @groups[position]
+  [id] = journey.contracts else return false
+  if journey.hives == 0 or not group.tickets.is_empty() { return false }
+  contract = season.contracts[id]
+  nights = Span { first: season.welcome_nights(contract).first, last: contract.days.first - 1 }
+  from = season.cohorts[group.cohort].site()
+  haul = Haul { from, to: contract.orchard, nights, yard: group.yard, hives: 0 }
+  for gap in @fleet.gaps_before_delays(season, nights) {
+    offer = @fleet.offer_in(season, haul, [], gap) else continue
+    var trial = copy self
+    empty_run = trial.fleet.book(season, haul, offer)
+    var rebooking = trial.largest_rebooking(season, group, journey) else continue
+    rebooking.fleet.cancel(season, empty_run, 0)
+    if rebooking.fleet.has_stranded_runs(season) { continue }
+    @reroute(season, position, rebooking)
+    return true
+  }
+
+  false
 }
 
 // Has as many of a group's hives as one truck can take leave where they stand by this night, and

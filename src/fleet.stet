@@ -110,6 +110,25 @@ pub fn Fleet.gaps_to_fill(self, season: Season, earlier: [Haul]) -> List<Gap> {
   gaps
 }
 
+// Where a haul on these nights would be a truck's last before its downtime, if the truck then comes
+// back too far from its next run to start that at dusk.
+pub fn Fleet.gaps_before_delays(self, season: Season, nights: Span) -> List<Gap> {
+  var gaps = List<Gap>()
+  for truck: TruckId, details in season.trucks {
+    runs = @schedules[truck]
+    for off in details.downtime {
+      if off.first <= nights.first { continue }
+      position = runs.partition_point(run => run.trip.night < off.first)
+      if runs.get(position - 1) is some(previous) and previous.trip.night > nights.last { break }
+      next = runs.get(position) else break
+      (hoped, _) = retimed(season, @parked_before(truck, position), next.trip, is_hopeful: true)
+      if hoped.start < next.trip.start { gaps.push(Gap { truck, position, back: off.first }) }
+    }
+  }
+
+  gaps
+}
+
 pub fn Fleet.offer_in(self, season: Season, haul: Haul, earlier: [Haul], gap: Gap) -> Offer? {
   if haul.hives > season.trucks[gap.truck].capacity { return none }
   nights = haul.nights.intersect(Span { first: far_past, last: gap.back - 1 })
