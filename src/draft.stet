@@ -147,10 +147,18 @@ fn Draft.deliver_first(edit self, season: Season, position: Size, journey: Journ
   [id] = journey.contracts else return false
   if journey.hives == 0 or not group.tickets.is_empty() { return false }
   contract = season.contracts[id]
-  nights = Span { first: season.welcome_nights(contract).first, last: contract.days.first - 1 }
+  welcome = season.welcome_nights(contract)
+  nights = Span { first: welcome.first, last: contract.days.first - 1 }
   from = season.cohorts[group.cohort].site()
   haul = Haul { from, to: contract.orchard, nights, yard: group.yard, hives: 0 }
-  for gap in @fleet.gaps_before_delays(season, nights) {
+  gaps = @fleet.gaps_before_delays(season, nights, welcome.last)
+
+  // It's no use unless only the trucks are in the way.
+  if gaps.is_empty() or routes.find(season, @fleet, @occupancy, journey, :quarantine) is none {
+    return false
+  }
+
+  for gap in gaps {
     offer = @fleet.offer_in(season, haul, [], gap) else continue
     var trial = copy self
     empty_run = trial.fleet.book(season, haul, offer)

@@ -110,9 +110,9 @@ pub fn Fleet.gaps_to_fill(self, season: Season, earlier: [Haul]) -> List<Gap> {
   gaps
 }
 
-// Where a haul on these nights would be a truck's last before its downtime, if the truck then comes
-// back too far from its next run to start that at dusk.
-pub fn Fleet.gaps_before_delays(self, season: Season, nights: Span) -> List<Gap> {
+// Where a haul on these nights would be a truck's last before its downtime, if it matters where
+// the truck then stands: its next run is delayed, or it only comes back on the night `wanted_back`.
+pub fn Fleet.gaps_before_delays(self, season: Season, nights: Span, wanted_back: Int) -> List<Gap> {
   var gaps = List<Gap>()
   for truck: TruckId, details in season.trucks {
     runs = @schedules[truck]
@@ -120,9 +120,12 @@ pub fn Fleet.gaps_before_delays(self, season: Season, nights: Span) -> List<Gap>
       if off.first <= nights.first { continue }
       position = runs.partition_point(run => run.trip.night < off.first)
       if runs.get(position - 1) is some(previous) and previous.trip.night > nights.last { break }
-      next = runs.get(position) else break
-      (hoped, _) = retimed(season, @parked_before(truck, position), next.trip, is_hopeful: true)
-      if hoped.start < next.trip.start { gaps.push(Gap { truck, position, back: off.first }) }
+      is_delayed = runs.get(position) is some(next)
+        and retimed(season, @parked_before(truck, position), next.trip, is_hopeful: true).0
+          != next.trip
+      if is_delayed or off.last + 1 == wanted_back {
+        gaps.push(Gap { truck, position, back: off.first })
+      }
     }
   }
 

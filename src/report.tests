@@ -450,8 +450,7 @@ test "and so do replans with much downtime" {
 }
 
 test "trips that spoil each other may do so only in some places in their nights" {
-  (upset, seed): (Upset?, u64) =
-    each((none, 23456), (none, 28668), (:nothing_new, 3886), (:news, 16155), (:news, 31353))
+  (upset, seed): (Upset?, u64) = each((none, 23456), (none, 28668), (:news, 16155), (:news, 31353))
   world = with_much_downtime(:straight_road, upset, seed)
   world.expect_sound()
   expect has_unbooked_hives(world)
@@ -459,6 +458,13 @@ test "trips that spoil each other may do so only in some places in their nights"
 
 test "a delivery may be what gives a truck the time to collect, by speeding up another load" {
   with_downtime(:stepping_stones, :news, 25541).expect_sound()
+}
+
+test "or by leaving it there for downtime that ends just in time" {
+  with_downtime(:network, :news, 48045).expect_sound()
+  world = with_much_downtime(:straight_road, :nothing_new, 3886)
+  world.expect_sound()
+  expect not has_unbooked_hives(world)
 }
 
 test "a late hive doesn't wait for its trip if a sooner one would bring the truck too" {
