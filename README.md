@@ -138,7 +138,7 @@ A replan searches afresh from its night on, so even with no news it may differ f
 
 A season of 90,000 hives, 800 contracts and 30 trucks takes about a second. It's slower when hundreds of contracts are short: with 4 trucks, it takes about 25 seconds. Many yards with few trucks are slower still, even in a small season: 8,000 hives in 200 yards, with 20 contracts, 2 trucks and one quarantine, take two or three minutes. Two more trucks, or the same hives listed as 20 yards, bring that down to seconds.
 
-Replanning such a season takes about as long as planning it, and a few seconds more if every yard is quarantined or every contract falls through. It's much slower if the season was planned for far more trucks than are left: with 4 of the 30 it takes two minutes or more, and with 2 it takes over three, where a fresh plan takes about 35 seconds. That goes for trucks that are off the road too. Deleting the contracts that you can no longer hope to cover leaves it less to try. Weekly services for all 30, or the loss of 10, cost next to nothing, but replanning around 11 nights with no truck at all takes about 20 seconds.
+Replanning the season of 90,000 hives takes about as long as planning it, and a few seconds more if every yard is quarantined or every contract falls through. It's much slower if the season was planned for far more trucks than are left: with 4 of the 30 it takes two minutes or more, and with 2 it takes over three, where a fresh plan takes about 35 seconds. That goes for trucks that are off the road too. Deleting the contracts that you can no longer hope to cover leaves it less to try. Weekly services for all 30, or the loss of 10, cost next to nothing, but replanning around 11 nights with no truck at all takes about 20 seconds.
 
 ## What's proved, and what's tested
 
