@@ -16,6 +16,26 @@ pub data Sample {
   from: Text? = none,  // the night to replan from
 }
 
+// One truck has plenty of room and time for one bloom.
+pub fn february() -> Sample {
+  Sample {
+    yards: "Home,60",
+    contracts: "Almonds,Grove,2027-02-11,2027-02-21,60,1",
+    trucks: "Flatbed,120,Home,30,30",
+    nights: "2027-02-01,20:00,06:00",
+  }
+}
+
+// A replan to fill in with contracts and moves. Hives may not come early or stay late.
+pub fn mid_february() -> Sample {
+  Sample {
+    trucks: "Flatbed,120,Home,20,10",
+    nights: "2027-02-01,20:00,06:00",
+    limits: "2,4,0,0",
+    from: "2027-02-15",
+  }
+}
+
 pub fn Sample.text_of(self, sheet: Sheet) -> Text {
   rows = match sheet {
     :yards => "yard,hives;{@yards}"
