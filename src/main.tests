@@ -67,6 +67,48 @@ test "a shortfall is explained, and exits with 1" with scenarios {
   })
 }
 
+test "each short contract gets its own reason" with scenarios {
+  stdout = """
+    SCHEDULE
+
+    No hives move.
+
+    COVERAGE
+
+    Contract  Orchard  Bloom                     Needs  Gets  Status    Hives
+    Almonds   Grove    2027-02-01 to 2027-02-06     20     0  SHORT 20
+    Plums     Far      2027-02-11 to 2027-02-21     20     0  SHORT 20
+    Cherries  Grove    2027-02-26 to 2027-02-27     80     0  SHORT 80
+
+    SHORTFALLS
+
+    Almonds is short by 20 hives.
+      The bloom begins before the first night in nights.csv: 60 of Home
+
+    Plums is short by 20 hives.
+      A trip there or away again is longer than the night: 60 of Home
+
+    Cherries is short by 80 hives.
+      Your yards have only 60 hives in all.
+      They would get fewer than rest_nights between moves: 60 of Home
+
+    0 of 3 contracts covered, with 0 trips.
+
+    """
+  sample = Sample {
+    ..february(),
+    contracts: [
+      "Almonds,Grove,2027-02-01,2027-02-06,20,1",
+      "Plums,Far,2027-02-11,2027-02-21,20,2",
+      "Cherries,Grove,2027-02-26,2027-02-27,80,3",
+    ].join(";"),
+    travel: "Home,Grove,60;Home,Far,541",
+    limits: "2,6,0,0",
+  }
+
+  expect_prints(sample, CommandResult { exit_code: 1, stdout })
+}
+
 test "an empty season has nothing to do" with scenarios {
   with_season(Sample { yards: "", contracts: "", trucks: "", travel: "" }, () => {
     outcome = run_command("season")

@@ -110,3 +110,44 @@ test "hives that a breakdown leaves in an orchard get an alert" with scenarios {
     expect outcome.stderr == "hiveplan: alert: Grove: overstaying, {ending}: Home 1-60\n"
   })
 }
+
+test "a truck that's back on the road sets out at dusk, from where it last unloaded"
+    with scenarios {
+  stdout = """
+    SCHEDULE
+
+    Night of 2027-02-10, dusk 20:00 to dawn 06:00
+      Flatbed  20:00-22:00  Home -> Grove  60 hives  Home 1-60
+
+    Night of 2027-02-14, dusk 20:00 to dawn 06:00
+      Flatbed  by 21:00     Grove -> Home  empty     1h00 drive
+      Flatbed  21:00-23:30  Home -> Hill   60 hives  Home 61-120
+
+    Night of 2027-02-21, dusk 20:00 to dawn 06:00
+      Flatbed  by 20:00     Hill -> Grove via Home  empty     2h30 drive
+      Flatbed  20:00-22:00  Grove -> Home           60 hives  Home 1-60
+
+    Night of 2027-02-25, dusk 20:00 to dawn 06:00
+      Flatbed  by 20:00     Home -> Hill  empty     1h30 drive
+      Flatbed  20:00-22:30  Hill -> Home  60 hives  Home 61-120
+
+    COVERAGE
+
+    Contract  Orchard  Bloom                     Needs  Gets  Status   Hives
+    Almonds   Grove    2027-02-11 to 2027-02-21     60    60  covered  Home 1-60
+    Plums     Hill     2027-02-15 to 2027-02-25     60    60  covered  Home 61-120
+
+    2 of 2 contracts covered, with 4 trips.
+
+    """
+  sample = Sample {
+    ..february(),
+    yards: "Home,120",
+    contracts: "Almonds,Grove,2027-02-11,2027-02-21,60,1;Plums,Hill,2027-02-15,2027-02-25,60,2",
+    downtime: "Flatbed,2027-02-11,2027-02-13",
+    travel: "Home,Grove,60;Home,Hill,90",
+    limits: "2,6,0,0",
+  }
+
+  expect_prints(sample, CommandResult { stdout })
+}

@@ -90,3 +90,74 @@ test "a lesser contract doesn't take the way home that the best one needs" with 
     CommandResult { stdout },
   )
 }
+
+test "a drive that's too long for one night is broken at a yard" with scenarios {
+  stdout = """
+    SCHEDULE
+
+    Night of 2027-02-01, dusk 20:00 to dawn 06:00
+      Flatbed  20:00-05:20  Home -> Halfway  60 hives  Home 1-60
+
+    Night of 2027-02-10, dusk 20:00 to dawn 06:00
+      Flatbed  20:00-03:40  Halfway -> Grove  60 hives  Home 1-60
+
+    Night of 2027-02-21, dusk 20:00 to dawn 06:00
+      Flatbed  20:00-04:30  Grove -> Halfway  60 hives  Home 1-60
+
+    COVERAGE
+
+    Contract  Orchard  Bloom                     Needs  Gets  Status   Hives
+    Almonds   Grove    2027-02-11 to 2027-02-21     60    60  covered  Home 1-60
+
+    1 of 1 contract covered, with 3 trips.
+
+    """
+  sample = Sample {
+    ..february(),
+    yards: "Home,60;Halfway,0",
+    travel: "Home,Halfway,500;Halfway,Grove,400;Grove,Halfway,450",
+    limits: "2,6,0,0",
+  }
+
+  expect_prints(sample, CommandResult { stdout })
+}
+
+test "a way out may go through two contracts in turn" with scenarios {
+  stdout = """
+    SCHEDULE
+
+    Night of 2027-02-21, dusk 20:00 to dawn 06:00
+      Flatbed  20:00-02:00  Far -> Mid  60 hives  Home 1-60
+
+    Night of 2027-02-25, dusk 20:00 to dawn 06:00
+      Flatbed  20:00-03:00  Mid -> Near  60 hives  Home 1-60
+
+    Night of 2027-02-28, dusk 20:00 to dawn 06:00
+      Flatbed  20:00-00:20  Near -> Home  60 hives  Home 1-60
+
+    COVERAGE
+
+    Contract  Orchard  Bloom                     Needs  Gets  Status   Hives
+    Almonds   Far      2027-02-11 to 2027-02-21     60    60  covered  Home 1-60
+    Plums     Mid      2027-02-22 to 2027-02-25     60    60  covered  Home 1-60
+    Cherries  Near     2027-02-26 to 2027-02-28     60    60  covered  Home 1-60
+
+    3 of 3 contracts covered, with 3 trips.
+
+    """
+  sample = Sample {
+    ..february(),
+    yards: "Home,120",
+    contracts: [
+      "Almonds,Far,2027-02-11,2027-02-21,60,1",
+      "Plums,Mid,2027-02-22,2027-02-25,60,2",
+      "Cherries,Near,2027-02-26,2027-02-28,60,3",
+    ].join(";"),
+    travel: "Home,Near,200;Near,Mid,360;Mid,Far,300",
+    limits: "2,6,0,0",
+    moves: "2027-02-10,Flatbed,Home,Far,Home 1-60",
+    from: "2027-02-15",
+  }
+
+  expect_prints(sample, CommandResult { stdout })
+}
