@@ -6,11 +6,8 @@ import cli
 import io
 import system
 import time
-import ./blockers
+import ./answers
 import ./input
-import ./planner
-import ./report
-import ./rules
 
 // Plans nightly truck moves to cover pollination contracts. FOLDER holds yards.csv,
 // quarantines.csv, contracts.csv, trucks.csv, travel.csv, nights.csv and limits.csv, and
@@ -48,22 +45,13 @@ fn main() -> u8 {
     io.print_error("hiveplan: travel.csv: line {junction.line}: warning: {warning}")
   }
 
-  draft = planner.plan(season)
-  approved = rules.approve(season, draft.plan(season)) else panic("the planner broke a rule")
-  short = season.contract_ids().filter(id => approved.shortfall(id) > 0)
-  alerts = report.alerts(approved)
-  output = if options.csv {
-    report.moves_csv(approved)
-  } else {
-    report.text(approved, Map.of(short, id => (id, blockers.explain(season, draft, id))))
-  }
-
-  var exit_code: u8 = if short.is_empty() and alerts.is_empty() { 0 } else { 1 }
-  io.write_stdout(output) catch e {
+  answer = answers.answer(season, if options.csv { :moves_csv } else { :report })
+  var exit_code: u8 = if answer.is_all_covered and answer.alerts.is_empty() { 0 } else { 1 }
+  io.write_stdout(answer.output) catch e {
     exit_code = io.report(3, "hiveplan: the output is incomplete: {e}")
   }
 
   // These come last, so that a long report doesn't scroll them away.
-  for alert in alerts { io.print_error("hiveplan: alert: {alert}") }
+  for alert in answer.alerts { io.print_error("hiveplan: alert: {alert}") }
   exit_code
 }

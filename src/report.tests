@@ -2,8 +2,8 @@
 // replay is written from SPEC.md and NOTES.md, reads only the text, and calls none of the program's
 // code.
 import random
+import ./answers
 import ./lone_hive
-import ./planner
 import ./upsets { Upset }
 import ./printouts {
   Alert, Cover, Excuse, Load, Shortfall, read_alerts, read_coverage, read_loads, read_shortfalls,
@@ -338,15 +338,8 @@ fn World.expect_sound(self, is_strict: Bool = false) {
 
 // The report, and the alerts.
 fn output_for(world: World) -> (Text, List<Text>) {
-  season = world.sample().season()
-  draft = planner.plan(season)
-  approved = rules.approve(season, draft.plan(season)) else panic("the planner broke a rule")
-  var shortfalls = Map<ContractId, Blockers>()
-  for id: ContractId, _ in season.contracts {
-    if approved.shortfall(id) > 0 { shortfalls[id] = blockers.explain(season, draft, id) }
-  }
-
-  (text(approved, shortfalls), alerts(approved))
+  answer = answers.answer(world.sample().season(), :report)
+  (answer.output, answer.alerts)
 }
 
 fn printed_for(world: World) -> Text { output_for(world).0 }
