@@ -1,5 +1,6 @@
-// Reads back what the program printed for a drawn season, as a crew would.
+// Runs the program on a drawn season, and reads back what it prints, as a crew would.
 import time
+import ./answers
 import ./worlds { World }
 
 // A `way` is every place from one end of a drive to the other.
@@ -48,6 +49,20 @@ pub data Shortfall {
 
 // What an alert says of one hive. `leaving` is none if no way out was found.
 pub data Alert { site: Int, kind: Text, leaving: Int? }
+
+// The report, and the alerts.
+pub fn output_for(world: World) -> (Text, List<Text>) {
+  answer = answers.answer(world.sample().season(), :report)
+  (answer.output, answer.alerts)
+}
+
+pub fn printed_for(world: World) -> Text { output_for(world).0 }
+
+pub fn loads_for(world: World) -> List<Load> { read_loads(world, printed_for(world)) }
+
+pub fn has_unbooked_hives(world: World) -> Bool {
+  printed_for(world).contains(Excuse.not_booked.words)
+}
 
 fn number(text: Str) -> Int {
   text.trim_chars(ascii_set("STC,")).to_int() else panic("a number")

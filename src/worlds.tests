@@ -191,6 +191,10 @@ fn quickest_drives(links: Map<(Int, Int), Int>) -> List<List<Int?>> {
 
 pub fn World.drive(self, from: Int, to: Int) -> Int? { @drives[from][to] }
 
+pub fn World.driven(self, from: Int, to: Int) -> Int {
+  @drive(from, to) else panic("a truck went where no road does")
+}
+
 // Hives are numbered from 0 through all the yards.
 pub fn World.yard_of(self, hive: Int) -> Int {
   var yard = 0
