@@ -166,6 +166,47 @@ pub fn with_outages(take world: World, seed: u64) -> World {
   world
 }
 
+// Reads a season that's written out. Each line names a file, and has some of its rows, with
+// semicolons between them. Only the numbers in a row count, and they come in the order of the
+// file's columns, with no names for contracts or trucks. A span with no end is written as `5-`.
+//
+// `yards` has each yard's hives, and `nights` the first of the short nights. A row of `moves` ends
+// with its hives, which are numbered from 0 through all the yards.
+pub fn parse(text: Str) -> World {
+  links = Map.of(rows_of(text, "travel"), row => ((row[0], row[1]), row[2]))
+  [rest, max_moves, early, late] = rows_of(text, "limits")[0] else panic("four limits")
+  World {
+    links,
+    drives: quickest_drives(links),
+    hives: rows_of(text, "yards")[0],
+    closures: rows_of(text, "quarantines")
+      .map(row => { Closure { yard: row[0], first: row[1], last: row.get(2) } }),
+    jobs: rows_of(text, "contracts").map(row => {
+      Job { orchard: row[0], first: row[1], last: row[2], hives: row[3], priority: row[4] }
+    }),
+    vehicles: rows_of(text, "trucks").map(row => {
+      Vehicle { capacity: row[0], base: row[1], loading: row[2], unloading: row[3] }
+    }),
+    short_nights_from: rows_of(text, "nights")[0][0],
+    rest,
+    max_moves,
+    early,
+    late,
+    outages: rows_of(text, "downtime")
+      .map(row => { Outage { truck: row[0], first: row[1], last: row.get(2) } }),
+    from: rows_of(text, "from").first().map(row => row[0]) else 0,
+    past: rows_of(text, "moves").map(row => {
+      Driven { night: row[0], truck: row[1], from: row[2], to: row[3], hives: row[4..] }
+    }),
+  }
+}
+
+fn rows_of(text: Str, file: Str) -> List<List<Int>> {
+  cells = text.lines().filter_map(line => line.strip_prefix(file)).join(";")
+  if cells.is_empty() { return [] }
+  cells.split(';').map(row => row.split_in(ascii_set(" ST,-")).filter_map(cell => cell.to_int()))
+}
+
 // The time on the one road between two places.
 pub fn link_minutes(links: Map<(Int, Int), Int>, from: Int, to: Int) -> Int? {
   if from == to { 0 } else { links.get((from, to)) else links.get((to, from)) }
