@@ -19,19 +19,23 @@ fn fixed_seasons(terrain: Terrain) -> Int {
   if terrain is :two_valleys { 2000 } else { 1000 }
 }
 
-test "so do the schedules of the fixed seasons on each terrain" {
+test "the plans for the fixed seasons on each terrain keep every rule" {
   set_time_limit(120s)
   terrain = each(Terrain.all)
   for seed in 0..fixed_seasons(terrain) { expect_sound(worlds.draw(terrain, u64(seed))) }
 }
 
-test "so does a replan, apart from its alerts" (terrain: Terrain, upset: Upset, seed: u64) {
+test "a printed replan keeps every rule, apart from the breaches in its alerts" (
+  terrain: Terrain,
+  upset: Upset,
+  seed: u64,
+) {
   expect_sound(replanned(terrain, upset, seed))
 }
 
 const fixed_replans = 300
 
-test "and so do the fixed replans on each terrain" {
+test "the fixed replans on each terrain keep every rule" {
   set_time_limit(120s)
   (terrain, upset) = (each(Terrain.all), each(Upset.all))
   for seed in 0..fixed_replans {
@@ -39,11 +43,15 @@ test "and so do the fixed replans on each terrain" {
   }
 }
 
-test "so does a plan or a replan with downtime" (terrain: Terrain, upset: Upset?, seed: u64) {
+test "a plan or a replan with downtime keeps every rule" (
+  terrain: Terrain,
+  upset: Upset?,
+  seed: u64,
+) {
   expect_sound(with_downtime(terrain, upset, seed))
 }
 
-test "and so do the fixed ones with downtime" {
+test "the fixed plans and replans with downtime keep every rule, and book all that fits" {
   set_time_limit(120s)
   upset: Upset? = each(none, :nothing_new, :news, :careless_crew)
   terrain = each(Terrain.all)
@@ -54,7 +62,7 @@ test "and so do the fixed ones with downtime" {
   }
 }
 
-test "and so do replans with much downtime" {
+test "the fixed replans with much downtime keep every rule" {
   set_time_limit(120s)
   terrain: Terrain = each(:straight_road, :stepping_stones)
   upset = each(Upset.all)
@@ -119,7 +127,7 @@ test "hives on the drawn networks meet every kind of road and quarantine" {
     == ["a junction", "a loop", "a slower way back", "no last day", "no road"]
 }
 
-test "the fixed seasons give every reason for a shortfall" {
+test "the fixed seasons give every reason for a shortfall that a fresh plan can" {
   set_time_limit(120s)
   var given = Set<Excuse>()
   for terrain in Terrain.all {
@@ -133,7 +141,7 @@ test "the fixed seasons give every reason for a shortfall" {
   expect given == Set.of(Excuse.all.filter(excuse => excuse != :too_late))
 }
 
-test "the fixed replans give the one reason that's left, and every kind of alert" {
+test "the fixed replans give every kind of alert, and say that it's too late for a bloom" {
   var given = Set<Excuse>(), kinds = Set<(Text, Bool, Bool)>()
   for seed in 0..fixed_replans {
     world = replanned(:network, :careless_crew, u64(seed))

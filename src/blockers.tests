@@ -24,7 +24,7 @@ test "each limit is named when it's the one in the way" {
   for (sample, reason) in cases { expect blockers_of_last(sample) == only_idle(reason, 100) }
 }
 
-test "hives that the trucks can't fit in" {
+test "hives that the trucks can't fit in are blamed on the trucks" {
   expect blockers_of_last(Sample { trucks: "Pickup,8,Home,30,30" })
     == only_idle(:breaks(:trucks), 4)
 }
@@ -44,7 +44,7 @@ test "the trucks aren't blamed when it's the search that gave up" {
   expect blockers_of_last(hard_to_book()).idle == only_idle(:not_booked, 100).idle
 }
 
-test "nor for being busy with a ride home that the hive would no longer need" {
+test "the trucks aren't blamed for a ride home that the hive would no longer need" {
   sample = hard_to_book()
   expect blockers_of_last(Sample {
     ..sample,
@@ -54,7 +54,7 @@ test "nor for being busy with a ride home that the hive would no longer need" {
   }).idle == only_idle(:not_booked, 1).idle
 }
 
-test "hives that a quarantine keeps away" {
+test "hives that a quarantine keeps away are blamed on the quarantine" {
   expect blockers_of_last(Sample {
     yards: "Home,60;Creek,40",
     quarantines: "Creek,2027-03-15,2027-03-15",
@@ -62,7 +62,7 @@ test "hives that a quarantine keeps away" {
   }) == only_idle(:breaks(:quarantine), 40, yard: 1)
 }
 
-test "hives that are working elsewhere" {
+test "hives that are working elsewhere are listed under that contract" {
   contracts = "A,Grove,2027-03-10,2027-03-20,70,1;B,Grove,2027-03-20,2027-03-28,80,2"
   expect blockers_of_last(Sample { contracts })
     == Blockers { working: Map.of_pairs([(ContractId(0), 70)]) }

@@ -55,7 +55,7 @@ test "a bloom that has begun keeps its hives from a more important one that's du
   expect credits(["A 16 20 60", "B 15 20 60"], ["14 in 1-60"]) == ["B: 60 from 1"]
 }
 
-test "of two that have begun, one that can be covered comes first" {
+test "of two blooms that have begun, one that can be covered comes first" {
   expect credits(["A 10 20 61", "B 10 20 50"], ["09 in 1-60"]) == ["A: 10 from 1", "B: 50 from 1"]
 }
 

@@ -83,7 +83,7 @@ test "a truck that's off the road during a bloom waits in the orchard, and colle
   expect draft.outline(season) == ["9 Grove 100", "20 Home 100"]
 }
 
-test "one that couldn't bring the hives has to come for them once it's back" {
+test "a truck that didn't bring the hives has to drive to them after its downtime" {
   sample = Sample {
     ..far_grove("Flatbed,2027-03-01,2027-03-19;Isuzu,2027-03-10,"),
     trucks: "Flatbed,100,Home,30,30;Isuzu,100,Home,30,30",
@@ -109,7 +109,7 @@ test "a truck can serve a bloom before its downtime, since that brings it home a
   expect draft.outline(season) == ["1 Grove 40", "5 Home 40", "9 Grove 100", "20 Home 100"]
 }
 
-test "it collects the hives for that reason, even if another truck is nearer" {
+test "a truck that needs a trip home before its downtime gets it, even if another is nearer" {
   season = Sample {
     ..far_grove("Flatbed,2027-03-07,2027-03-08;Isuzu,2027-03-01,2027-03-03;Isuzu,2027-03-07,"),
     yards: "Home,140;Ridge,0",

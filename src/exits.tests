@@ -45,13 +45,13 @@ test "quarantined hives leave in mid-bloom, even before the quarantine binds" {
     == ["60 of Home, Almonds, Home 20", "40 of Creek, Creek 12"]
 }
 
-test "but not if the others will have left by then" {
+test "quarantined hives stay if the others will have left before the quarantine binds" {
   contracts = "A,Grove,2027-03-10,2027-03-14,60,1;B,Grove,2027-03-10,2027-03-20,40,1"
   expect outline(Sample { ..together(), contracts, quarantines: "Creek,2027-03-16," })
     == ["60 of Home, A, Home 14", "40 of Creek, B, Creek 20"]
 }
 
-test "healthy hives that were to spare take over their contract" {
+test "healthy hives that were to spare take over the contract of quarantined ones" {
   contracts = "A,Grove,2027-03-10,2027-03-20,40,1"
   expect outline(Sample { ..together(), contracts, quarantines: "Home,2027-03-01," })
     == ["60 of Home, Home 12, quarantine", "40 of Creek, A, Creek 20"]
@@ -143,7 +143,7 @@ test "hives that can't leave until their quarantine is over stay, even with no w
     == ["60 of Home, Almonds, overstay", "40 of Creek, Almonds, quarantine"]
 }
 
-test "those that can leave while it binds go, and the rest of their load stays" {
+test "hives that can leave while their quarantine binds go, and the rest of their load stays" {
   expect outline(Sample {
     ..stuck(),
     trucks: "Flatbed,100,Home,30,30;Pickup,15,Home,200,200",
@@ -156,7 +156,7 @@ test "those that can leave while it binds go, and the rest of their load stays" 
     ]
 }
 
-test "another quarantine sends them away, unless they'd be gone before it binds" {
+test "a later quarantine sends stuck hives away, unless they'd be gone before it binds" {
   (first_day, creek) = each(
     ("14", "40 of Creek, Creek 14, quarantine"),
     ("21", "40 of Creek, Creek 14, quarantine"),
@@ -213,13 +213,13 @@ test "a way out may go through several contracts" {
   ) == ["60 of Home, A, B, C, Mid 20, Near 24, Home 28", "60 of Home"]
 }
 
-test "it goes through the most important that will do" {
+test "a way out goes through the most important contract that will do" {
   (priority, way) = each((1, "B, Side 21, Home 26"), (3, "C, Side 20, Home 25"))
   contracts = "B,Side,2027-03-22,2027-03-26,60,{priority};C,Side,2027-03-21,2027-03-25,60,2"
   expect outline(out_on_a_limb(contracts))[0] == "60 of Home, A, {way}"
 }
 
-test "no contract gets more hives than it needs for that" {
+test "no contract gets more hives than it needs for being a way out" {
   contracts = [
     "B,Side,2027-03-22,2027-03-26,45,2",
     "C,Side,2027-03-21,2027-03-25,10,3",

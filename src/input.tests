@@ -250,7 +250,7 @@ test "a load that can't have been driven is refused, with its line" {
   expect refusal(after(row)).starts_with("moves.csv: line 2: ")
 }
 
-test "the line is the file's, even if the rows are out of order" {
+test "a mistake in moves.csv is given the file's line, even if the rows are out of order" {
   moves = "2027-03-12,Flatbed,Home,Hill,Home 5;2027-03-09,Flatbed,Home,Grove,Home 1-20"
   expect refusal(after(moves)) == "moves.csv: line 2: Home 5 is at Grove, not at Home"
 }

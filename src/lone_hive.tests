@@ -73,8 +73,9 @@ const every_limit: List<Excuse> = [
   :shared_truck,
 ]
 
-// Each trip may fit alone. One night's can only spoil another's if some drive outlasts the
-// daylight, so on any other roads the planner should find every route that this model does.
+// Whether some drive outlasts the daylight. One night's trip can then spoil the next night's, so
+// the planner may miss a route whose trips each fit alone. On other roads it may only miss one
+// because of downtime, which `has_trips_that_spoil_each_other` looks for.
 pub fn may_fail_to_book(world: World) -> Bool {
   world.drives.any(row => row.any(drive => drive is some(minutes) and minutes > 14 * 60))
 }

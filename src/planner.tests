@@ -114,7 +114,7 @@ test "lesser contracts never cost a more important one its cover" (terrain: Terr
   expect_no_gain_from_dropping_lesser_contracts(worlds.draw(terrain, seed))
 }
 
-test "nor do they in a thousand fixed seasons on each terrain" {
+test "lesser contracts cost no more important one its cover in the fixed seasons" {
   set_time_limit(120s)
   terrain = each(Terrain.all)
   for seed in 0..1000 {
@@ -135,7 +135,7 @@ fn gains_from_dropping_one(world: World) -> Bool {
 }
 
 // One of these 4,000 seasons shows the exception that README.md gives.
-test "nor does one that ranks between a contract and those that it needs" {
+test "no contract costs a more important one its cover by ranking above those that it needs" {
   set_time_limit(120s)
   terrain = each(Terrain.all)
   for seed in 0..1000 {
@@ -153,7 +153,7 @@ fn far_from_home(hives: Int, contracts: [Text]) -> Sample {
   }
 }
 
-test "a contract keeps the lesser ones that it needs on its way there and home" {
+test "a contract keeps the lesser ones that its hives need on their way there and home" {
   contracts: List<Text> = [
     "Rival,Near,2027-03-08,2027-03-13,60,2",
     "There,Near,2027-03-02,2027-03-06,60,3",
@@ -163,7 +163,7 @@ test "a contract keeps the lesser ones that it needs on its way there and home" 
   expect placed(far_from_home(120, contracts))[..3] == [60, 60, 60]
 }
 
-test "its hives may share several lesser ones between them" {
+test "a contract's hives may split up to get home by way of several lesser ones" {
   expect placed(far_from_home(120, [
     "Rival,Near,2027-03-08,2027-03-13,60,2",
     "There,Near,2027-03-02,2027-03-06,60,3",

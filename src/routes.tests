@@ -25,7 +25,7 @@ fn followed_by(orchard: Str, first_day: Int) -> Sample {
   }
 }
 
-test "hives go out and come home" { expect route(Sample {}) == "Grove 6, Home 20" }
+test "hives go out to a bloom and come home" { expect route(Sample {}) == "Grove 6, Home 20" }
 
 test "hives go straight to the next orchard if it will have them, or else rest in a near yard" {
   expect route(followed_by("Hill", 19)) == "Grove 6, Hill 15, Home 28"
@@ -73,7 +73,7 @@ test "hives go on from where they stand, with the rest and the moves that they h
   expect route(Sample { ..sample, limits: "2,2,3,3" }, leaving: 12) is none
 }
 
-test "they stay on for their orchard's next contract, unless they'd overstay for longer" {
+test "hives in place stay on for their orchard's next contract, unless they'd overstay for longer" {
   expect route(resumed(followed_by("Grove", 19)), leaving: 12) == "Home 28"
   expect route(resumed(followed_by("Grove", 20)), leaving: 12) == "Creek 12, Grove 16, Home 28"
   expect route(resumed(followed_by("Grove", 20)), leaving: 16) == "Home 28"

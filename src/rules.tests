@@ -41,28 +41,28 @@ fn is_refused(plan: Plan) -> Bool { approve(tight().season(), plan) is none }
 
 test "a plan that's exactly at every limit is approved" { expect passes(tight()) }
 
-test "one hive too many on a truck" {
+test "a plan can't put one hive too many on a truck" {
   expect not passes(Sample { ..tight(), trucks: "Flatbed,59,Home,30,30" })
 }
 
-test "a minute of daylight, or a trip before the first night" {
+test "a plan can't have a trip in a minute of daylight, or before the first night" {
   nights = each("2027-03-09,20:01,01:00", "2027-03-09,20:00,00:59", "2027-03-10,20:00,01:00")
   expect not passes(Sample { ..tight(), nights })
 }
 
-test "a truck that hasn't the time to load, or to come from its base" {
+test "a plan has to give a truck the time to load, and to come from its base" {
   trucks = each("Flatbed,60,Home,31,30", "Flatbed,60,Home,30,31", "Flatbed,60,Creek,30,30")
   expect not passes(Sample { ..tight(), trucks })
 }
 
-test "a truck that hasn't the time to drive between two trips" {
+test "a plan has to give a truck the time to drive between two trips" {
   var plan = good_plan()
   plan.trips[1].start -= 1
   plan.lots[1].trips[0].start -= 1
   expect is_refused(plan)
 }
 
-test "a drive that's a minute slower in one direction, or has no road" {
+test "a plan can't use a drive that's a minute too slow in one direction, or has no road" {
   travel = each(
     "Home,Grove,61;Grove,Home,60;Creek,Grove,60",
     "Home,Grove,60;Grove,Home,61;Creek,Grove,60",
@@ -71,27 +71,27 @@ test "a drive that's a minute slower in one direction, or has no road" {
   expect not passes(Sample { ..tight(), travel })
 }
 
-test "a truck that makes two trips at once" {
+test "a plan can't have a truck make two trips at once" {
   var plan = good_plan()
   plan.trips.insert(each(1, 4), plan.trips[0])
   expect is_refused(plan)
 }
 
-test "a trip on the first or the last night that its truck is off the road" {
+test "a plan can't use a truck on the first or the last night that it's off the road" {
   around = "Flatbed,2027-03-01,2027-03-08;Flatbed,2027-03-10,2027-03-19;Flatbed,2027-03-21,"
   expect passes(Sample { ..tight(), downtime: around })
   nights = each("2027-03-01,2027-03-09", "2027-03-09,2027-03-10", "2027-03-20,", "2027-03-15,")
   expect not passes(Sample { ..tight(), downtime: "Flatbed,{nights}" })
 }
 
-test "a truck that would have to leave its base before it's back on the road" {
+test "a plan can't have a truck leave its base before it's back on the road" {
   sample = Sample { ..tight(), trucks: "Flatbed,60,Creek,30,30", nights: "2027-03-01,20:00,01:00" }
 
   expect passes(Sample { ..sample, downtime: "Flatbed,2027-03-05,2027-03-07" })
   expect not passes(Sample { ..sample, downtime: "Flatbed,2027-03-05,2027-03-08" })
 }
 
-test "or leave where it last unloaded" {
+test "a plan can't have a truck leave where it last unloaded before it's back on the road" {
   var plan = good_plan()
   plan.trips.push(trip(home, creek, 25, 20))
   plan.lots[0].trips.push(plan.trips[4])
@@ -102,21 +102,21 @@ test "or leave where it last unloaded" {
   expect (approve(sample.season(), plan) is not none) == is_sound
 }
 
-test "too little rest, or too many moves" {
+test "a plan can't give a hive too little rest, or too many moves" {
   expect not passes(Sample { ..tight(), limits: each("11,2,0,0", "10,1,0,0") })
 }
 
-test "a hive that the yard doesn't have" {
+test "a plan can't use a hive that the yard doesn't have" {
   expect not passes(Sample { ..tight(), yards: "Home,59;Creek,40" })
 }
 
-test "a hive that both travels and stays at home" {
+test "a plan can't have a hive both travel and stay at home" {
   var plan = good_plan()
   plan.lots.push(Lot { yard: home, first_hive: 60, count: 1, trips: [], contracts: [] })
   expect is_refused(plan)
 }
 
-test "a hive that the plan leaves out, and so hides from the other rules" {
+test "a plan can't leave a hive out, and so hide it from the other rules" {
   expect not passes(Sample { ..tight(), yards: "Home,61;Creek,40" })
 
   var without_creek = good_plan(), without_first_hive = good_plan()
@@ -125,14 +125,14 @@ test "a hive that the plan leaves out, and so hides from the other rules" {
   expect is_refused(without_creek) and is_refused(without_first_hive)
 }
 
-test "hives that are collected from where they aren't" {
+test "a plan can't collect hives from where they aren't" {
   var plan = good_plan()
   plan.trips[1].from = home
   plan.lots[1].trips[0].from = home
   expect is_refused(plan)
 }
 
-test "a trip that no truck is scheduled to make" {
+test "a plan can't put hives on a trip that no truck is scheduled to make" {
   var plan = good_plan()
   plan.trips.truncate(3)
   expect is_refused(plan)
@@ -167,7 +167,7 @@ fn passes_with_one_truck_for_two_orchards(quarantines: Str) -> Bool {
   approve(sample.season(), plan) is not none
 }
 
-test "nor take turns on a truck on such a night, whichever goes first" {
+test "yards may not take turns on a truck while either is quarantined, whichever goes first" {
   yard = each("Home", "Creek")
   expect passes_with_one_truck_for_two_orchards(
     each("{yard},2027-03-01,2027-03-08", "{yard},2027-03-12,2027-03-19", "{yard},2027-03-22,")
@@ -203,7 +203,7 @@ fn passes_with_visitors_at_creek(quarantines: Str) -> Bool {
   approve(sample.season(), plan) is not none
 }
 
-test "visitors in an empty yard whose quarantine is running or still to come" {
+test "a plan can't bring visitors to an empty yard whose quarantine is running or still to come" {
   expect passes_with_visitors_at_creek("Creek,2027-03-22,2027-03-24;Home,2027-03-22,")
   expect not passes_with_visitors_at_creek(
     each(
@@ -214,7 +214,7 @@ test "visitors in an empty yard whose quarantine is running or still to come" {
   )
 }
 
-test "hives that miss a day of the bloom" {
+test "a plan can't count hives that miss a day of the bloom" {
   days = each("2027-03-09,2027-03-20", "2027-03-10,2027-03-21")
   expect not passes(Sample { ..tight(), contracts: "Almonds,Grove,{days},100,1" })
 }
@@ -233,28 +233,28 @@ fn passes_with_two_blooms(a_ends: Int, b_begins: Int, limits: Str = "10,2,0,0") 
   approve(Sample { ..tight(), contracts, limits }.season(), plan) is not none
 }
 
-test "hives that count toward two contracts at once" {
+test "a plan can't count hives toward two contracts at once" {
   expect passes_with_two_blooms(14, 15) and not passes_with_two_blooms(15, 15)
 }
 
-test "hives that wait a day too long between two blooms in one orchard" {
+test "a plan can't have hives wait a day too long between two blooms in one orchard" {
   expect passes_with_two_blooms(12, 16, "10,2,1,2")
   expect not passes_with_two_blooms(12, 17, "10,2,1,2")
 }
 
-test "hives that come a day too early, or leave a day too late" {
+test "a plan can't have hives come a day too early, or leave a day too late" {
   sample = Sample { ..tight(), contracts: "Almonds,Grove,2027-03-11,2027-03-18,100,1" }
   expect passes(Sample { ..sample, limits: each("10,2,1,2", "10,2,1000000000,1000000000") })
   expect not passes(Sample { ..sample, limits: each("10,2,0,2", "10,2,1,1") })
 }
 
-test "hives in an orchard where they have no contract" {
+test "a plan can't put hives in an orchard where they have no contract" {
   var plan = good_plan()
   plan.lots[1].contracts = []
   expect is_refused(plan)
 }
 
-test "hives that are left in an orchard for good, however late they may stay" {
+test "a plan can't leave hives in an orchard for good, however late they may stay" {
   var plan = good_plan()
   plan.trips.truncate(3)
   plan.lots[1].trips.truncate(1)
@@ -290,7 +290,7 @@ test "a replan that's exactly at every limit is approved" {
   expect breaches(resumed()) == no_breaches
 }
 
-test "a replan that forgets a move, or makes one up" {
+test "a replan can't forget a move, or make one up" {
   expect breaches(Sample { ..resumed(), from: "2027-03-09" }) is none
   expect breaches(resumed(), good_plan()) is none
   hives = each("Home 1-59", "Home 2-60")
@@ -302,11 +302,11 @@ test "past moves count toward rest_nights and max_moves" {
   expect breaches(Sample { ..resumed(), limits: each("11,2,0,0", "10,1,0,0") }) is none
 }
 
-test "a trip before the --from night" {
+test "a replan can't have a trip before the --from night" {
   expect breaches(Sample { ..resumed(), from: "2027-03-21" }) is none
 }
 
-test "a truck that hasn't the time to come from where it last unloaded" {
+test "a replan has to give a truck the time to come from where it last unloaded" {
   var plan = good_replan()
   plan.trips.truncate(1)
   plan.lots[1].trips = []

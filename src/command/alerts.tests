@@ -157,7 +157,7 @@ test "hives that can't leave until their quarantine is over stay for their bloom
   expect_prints(sample, CommandResult { exit_code: 1, stdout, stderr })
 }
 
-test "that quarantine isn't blamed when it's a truck that's lacking" with scenarios {
+test "a quarantine that's over isn't blamed when it's a truck that's lacking" with scenarios {
   stdout = """
     SCHEDULE
 
@@ -189,7 +189,7 @@ test "that quarantine isn't blamed when it's a truck that's lacking" with scenar
   expect_prints(sample, CommandResult { exit_code: 1, stdout, stderr })
 }
 
-test "hives that can leave on its last night do" with scenarios {
+test "hives that can leave on their quarantine's last night give up their bloom" with scenarios {
   stdout = """
     SCHEDULE
 

@@ -46,7 +46,7 @@ test "a truck doesn't carry quarantined and healthy hives in turn on one night" 
   expect_prints(Sample { ..two_blooms(), quarantines }, CommandResult { exit_code: 1, stdout })
 }
 
-test "it does once the quarantine is over" with scenarios {
+test "a truck carries two yards' hives in turn once the quarantine is over" with scenarios {
   stdout = """
     SCHEDULE
 
@@ -110,7 +110,7 @@ test "healthy hives aren't sent if a quarantine would take their truck home" wit
   expect_prints(sample, CommandResult { exit_code: 1, stdout })
 }
 
-test "quarantined hives wait for another night if they may" with scenarios {
+test "quarantined hives wait for a night when the truck is free, if they may" with scenarios {
   stdout = """
     SCHEDULE
 
@@ -149,7 +149,8 @@ test "quarantined hives wait for another night if they may" with scenarios {
   expect_prints(sample, CommandResult { stdout })
 }
 
-test "or they take another truck, however far it has to come" with scenarios {
+test "quarantined hives that can't wait take another truck, however far it has to come"
+    with scenarios {
   stdout = """
     SCHEDULE
 

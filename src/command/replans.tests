@@ -58,7 +58,7 @@ test "a replan goes on from moves.csv, and shows only the new trips" with scenar
   expect_prints(sample, CommandResult { stdout })
 }
 
-test "with --csv it prints the rows that count, and then the new loads" with scenarios {
+test "a replan with --csv prints the rows that count, and then the new loads" with scenarios {
   stdout = """
     night,truck,from,to,hives
     2027-02-10,Flatbed,Home,Grove,"Home 1-20, Home 61-100"
@@ -239,7 +239,8 @@ test "a replan keeps hives for the last of an orchard's overlapping contracts" w
   expect_prints(three_in_one_orchard("2027-03-01"), CommandResult { stdout })
 }
 
-test "and calls them all covered afterward" with scenarios {
+test "a replan after the season calls an orchard's overlapping contracts all covered"
+    with scenarios {
   stdout = """
     SCHEDULE
 
