@@ -1,5 +1,6 @@
 // Takes a season through every step, from the search to the text that's printed.
 import ./blockers
+import ./numbering
 import ./planner
 import ./report
 import ./rules
@@ -11,7 +12,8 @@ pub data Answer { output: Text, alerts: List<Text>, is_all_covered: Bool }
 
 pub fn answer(season: Season, form: Form) -> Answer {
   draft = planner.plan(season)
-  approved = rules.approve(season, draft.plan(season)) else panic("the planner broke a rule")
+  approved =
+    rules.approve(season, numbering.plan(season, draft)) else panic("the planner broke a rule")
   short = season.contract_ids().filter(id => approved.shortfall(id) > 0)
   output = match form {
     :report => report.text(approved, Map.of(short, id => (id, blockers.explain(season, draft, id))))

@@ -1,5 +1,6 @@
 // Explains a shortfall, by accounting for every hive that doesn't serve the contract.
-import ./draft { Draft, Group }
+import ./draft { Draft }
+import ./groups { Group }
 import ./routes { Constraint }
 import ./season { ContractId, Season, SiteId, TruckId }
 

@@ -2,7 +2,7 @@
 //
 // moves.csv doesn't say which contract a load was for, and an orchard may have several at once.
 import ./calendar { Span, far_future, far_past }
-import ./draft { Group, Party, merged }
+import ./groups { Group, Party, merged }
 import ./season { CohortId, ContractId, Season, SiteId }
 import ./shares
 

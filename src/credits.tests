@@ -1,5 +1,6 @@
 import random
 import ./calendar { date_text }
+import ./groups { whole_cohorts }
 import ./samples { Sample, march }
 
 // Each contract is its name, days of March and need, in order of priority. Each move is its day,
@@ -29,7 +30,7 @@ fn credits(
   }.season()
 
   evicted = if is_evicted { Set.of([Party { cohort: CohortId(0) }]) } else { Set<Party>() }
-  groups = in_place(season, draft.whole_cohorts(season), evicted)
+  groups = in_place(season, whole_cohorts(season), evicted)
   expect groups.sum(group => group.hives) == 100
   groups
     .filter(group => not group.contracts.is_empty())
@@ -136,7 +137,7 @@ fn driven_as_planned(seed: u64, bloom_count: Int, most_hives: Int) -> Season {
 }
 
 fn expect_all_covered(season: Season) {
-  groups = in_place(season, draft.whole_cohorts(season), Set())
+  groups = in_place(season, whole_cohorts(season), Set())
   for id: ContractId, contract in season.contracts {
     expect groups.sum(group => if group.contracts.has(id) { group.hives } else { 0 })
       == contract.hives

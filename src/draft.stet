@@ -1,70 +1,32 @@
 // A plan that's being made. Each step sends some hives to one more contract, or moves them out of
 // where they stand sooner.
-import ./calendar { Span, far_future, far_past, last_writable_day }
+import ./calendar { Span, far_future, far_past }
 import ./fleet { Fleet, Haul, Offer, Ticket }
+import ./groups { Group, by_date }
 import ./occupancy { Occupancy }
-import ./plan { Lot, Plan, Stay }
 import ./routes { Journey }
-import ./season { CohortId, ContractId, HiveRange, Season, SiteId }
-
-// Hives of one cohort with the same contracts and tickets, both in order of date.
-pub data Group {
-  cohort: CohortId,
-  yard: SiteId,
-  hives: Int,
-  contracts: List<ContractId>,
-  tickets: List<Ticket>,
-  stuck_until: Int = far_past,  // an earlier draft didn't get them out before this night
-}
-
-// The hives of one cohort that a replan treats alike, when it decides who has to leave.
-pub data Party { cohort: CohortId, stuck_until: Int = far_past }
-
-pub fn Group.party(self) -> Party { Party { cohort: @cohort, stuck_until: @stuck_until } }
+import ./season { ContractId, Season, SiteId }
 
 pub type Draft {
   pub readonly groups: List<Group>,
   pub readonly fleet: Fleet,
   pub readonly occupancy: Occupancy,
-  sent: SideTable<ContractId, Int>,
-}
-
-// A group for each cohort, with no contracts or tickets.
-pub fn whole_cohorts(season: Season) -> List<Group> {
-  var groups = List<Group>()
-  for cohort: CohortId, details in season.cohorts {
-    groups.push(Group {
-      cohort,
-      yard: details.yard,
-      hives: details.hives(),
-      contracts: [],
-      tickets: [],
-    })
-  }
-
-  groups
-}
-
-// The same hives, with one group for each set of groups that are alike.
-pub fn merged(groups: [Group]) -> List<Group> {
-  groups
-    .group_by(group => Group { ..group, hives: 0 })
-    .map((alike, members) => Group { ..alike, hives: members.sum(group => group.hives) })
+  shortfalls: SideTable<ContractId, Int>,
 }
 
 // The fleet as it would be if some hives made this journey in place of their old one.
 data Rebooking { journey: Journey, fleet: Fleet, tickets: List<Ticket> }
 
-// Every hive stays where it is, with no contract.
-pub fn Draft.new(season: Season) -> Draft { Draft.of(season, whole_cohorts(season)) }
-
 // The groups have every hive between them, and no tickets.
-pub fn Draft.of(season: Season, take groups: List<Group>) -> Draft {
+pub fn Draft.new(season: Season, take groups: List<Group>) -> Draft {
   var draft = Draft {
     groups: [],
     fleet: Fleet(season),
     occupancy: Occupancy(season),
-    sent: SideTable<ContractId, Int>.filled(season.contracts, 0),
+    shortfalls: SideTable<ContractId, Int>.filled_by(
+      season.contracts,
+      contract => Int(contract.hives),
+    ),
   }
 
   for group in take groups { draft.add(season, group) }
@@ -73,48 +35,8 @@ pub fn Draft.of(season: Season, take groups: List<Group>) -> Draft {
 
 pub fn Draft.spare_trucks(edit self) { @fleet.spare_trucks() }
 
-pub fn Draft.shortfall(self, season: Season, contract: ContractId) -> Int {
-  season.contracts[contract].hives - @sent[contract]
-}
-
-// A contract of this group's that shares a day with `contract`.
-pub fn Group.clash(self, season: Season, contract: ContractId) -> ContractId? {
-  @contracts.first_where(
-    own => season.contracts[own].days.overlaps(season.contracts[contract].days)
-  )
-}
-
-pub fn Group.journey_with(self, season: Season, contract: ContractId, hives: Int) -> Journey {
-  contracts = @contracts_with(season, contract)
-  Journey { cohort: @cohort, hives, contracts, leaving: @leaving() }
-}
-
-fn Group.journey_by(self, night: Int) -> Journey {
-  deadline = min(night, last_writable_day)
-  Journey { cohort: @cohort, hives: @hives, contracts: @contracts, leaving: @leaving(), deadline }
-}
-
-pub fn Group.contracts_with(self, season: Season, contract: ContractId) -> List<ContractId> {
-  by_date(season, @contracts + [contract])
-}
-
-fn by_date(season: Season, contracts: [ContractId]) -> List<ContractId> {
-  contracts.sorted_by(id => season.contracts[id].days.first)
-}
-
-// The night on which the hives leave where they stand, which is `far_future` if they don't.
-pub fn Group.leaving(self) -> Int { @tickets.first()?.night else far_future }
-
-// Whether the hives are where the bloom is, and don't leave until it's over.
-pub fn Group.stays_through(self, season: Season, contract: ContractId) -> Bool {
-  wanted = season.contracts[contract]
-  season.cohorts[@cohort].is_in_place_for(wanted) and wanted.days.last <= @leaving()
-}
-
-pub fn Group.has_missed(self, season: Season, contract: ContractId) -> Bool {
-  wanted = season.contracts[contract]
-  season.has_begun(wanted) and not season.cohorts[@cohort].is_in_place_for(wanted)
-}
+// How many more hives the contract needs.
+pub fn Draft.shortfall(self, contract: ContractId) -> Int { @shortfalls[contract] }
 
 // Sends as many of a group's hives as the contract needs and one truck can take, and returns
 // whether any went. Their whole season is routed afresh, by way of some of `stopovers` if there's
@@ -128,7 +50,7 @@ pub fn Draft.send_load(
 ) -> Bool {
   group = @groups[position]
   if group.has_missed(season, contract) { return false }
-  most = min(group.hives, @shortfall(season, contract))
+  most = min(group.hives, @shortfall(contract))
   journey = group.journey_with(season, contract, most)
   if most == 0 or not group.stays_through(season, contract) {
     return @move_on(season, position, journey, stopovers)
@@ -237,7 +159,7 @@ fn Draft.with_stopovers(self, season: Season, journey: Journey, offered: [Contra
   stopovers = offered.filter(id => {
     contract = season.contracts[id]
     not season.has_begun(contract)
-      and @shortfall(season, id) > 0
+      and @shortfall(id) > 0
       and journey.contracts.all(own => not season.contracts[own].days.overlaps(contract.days))
   })
 
@@ -284,19 +206,7 @@ fn Draft.add(edit self, season: Season, take group: Group) {
 // Counts this many hives at the group's sites and toward its contracts, or discounts them.
 fn Draft.count(edit self, season: Season, group: Group, hives: Int) {
   @occupancy.add(group.yard, group.stays(season), hives)
-  for contract in group.contracts { @sent[contract] += hives }
-}
-
-fn Group.stays(self, season: Season) -> List<Stay> {
-  cohort = season.cohorts[@cohort]
-  var stays = List<Stay>(), site = cohort.site(), first = cohort.since()
-  for ticket in @tickets {
-    stays.push(Stay { site, nights: Span { first, last: ticket.night } })
-    site = ticket.to
-    first = ticket.night
-  }
-
-  stays + [Stay { site, nights: Span { first, last: far_future } }]
+  for contract in group.contracts { @shortfalls[contract] -= hives }
 }
 
 // For as many of the journey's hives as can make it together.
@@ -322,7 +232,7 @@ fn Draft.largest_rebooking(self, season: Season, group: Group, journey: Journey)
 // If other loads count on the trips of hives that have to leave, the nearest way out may not bring
 // the truck where it's needed. Then the other ways are tried in turn.
 fn Draft.rebook(self, season: Season, group: Group, wanted: Journey, hives: Int) -> Rebooking? {
-  stopovers = wanted.stopovers.filter(id => @shortfall(season, id) >= hives)
+  stopovers = wanted.stopovers.filter(id => @shortfall(id) >= hives)
   var journey = Journey { ..wanted, hives, stopovers }
   loop {
     var tried: SiteId? = none
@@ -386,41 +296,4 @@ fn best_timed(season: Season, haul: Haul, earliest_offer: fn(Haul) -> Offer?) ->
   }
 
   none
-}
-
-// Deals out each cohort's numbers, so that hives that travel together tend to have consecutive
-// ones.
-pub fn Draft.plan(self, season: Season) -> Plan {
-  var unused = SideTable<CohortId, List<HiveRange>>.filled_by(
-    season.cohorts,
-    cohort => cohort.numbers.reversed(),
-  )
-  var lots = List<Lot>()
-  for group in @groups.sorted_by(group => (Int(group.cohort), @departures(group))) {
-    trips = group.tickets.map(ticket => @fleet.trip_of(ticket))
-    past = season.cohorts[group.cohort].past
-    var hives = group.hives
-    while hives > 0 {
-      range = unused[group.cohort].pop() else panic("a cohort's groups add up to it")
-      count = min(hives, range.last - range.first + 1)
-      lots.push(Lot {
-        yard: group.yard,
-        first_hive: range.first,
-        count,
-        trips,
-        contracts: group.contracts,
-        past,
-      })
-
-      hives -= count
-      rest = HiveRange { ..range, first: range.first + count }
-      if rest.first <= rest.last { unused[group.cohort].push(rest) }
-    }
-  }
-
-  Plan { trips: @fleet.trips(), lots: lots.sorted_by(lot => (Int(lot.yard), lot.first_hive)) }
-}
-
-fn Draft.departures(self, group: Group) -> List<(Int, Int)> {
-  group.tickets.map(ticket => @fleet.trip_of(ticket)).map(trip => (trip.start, Int(trip.truck)))
 }

@@ -1,9 +1,13 @@
+import ./numbering
 import ./rules
 import ./samples { Sample, march }
 
+// Every hive stays where it is, with no contract.
+fn at_rest(season: Season) -> Draft { Draft(season, groups.whole_cohorts(season)) }
+
 // Each trip as its day of March, its destination and its load.
 fn Draft.outline(self, season: Season) -> List<Text> {
-  plan = @plan(season)
+  plan = numbering.plan(season, self)
   expect rules.approve(season, plan) is not none
   plan.trips.map(
     trip => "{trip.night - march(0)} {season.sites[trip.to].name} {plan.hives_on(trip)}"
@@ -12,10 +16,10 @@ fn Draft.outline(self, season: Season) -> List<Text> {
 
 test "a truckload arrives on the eve of the bloom, and leaves on its last night" {
   season = Sample { trucks: "Pickup,30,Home,30,30" }.season()
-  var draft = Draft(season)
+  var draft = at_rest(season)
   expect draft.send_load(season, 0, ContractId(0))
   expect draft.outline(season) == ["9 Grove 30", "20 Home 30"]
-  expect draft.shortfall(season, ContractId(0)) == 70
+  expect draft.shortfall(ContractId(0)) == 70
 }
 
 test "hives that go on to a second contract give up their ride home" {
@@ -24,7 +28,7 @@ test "hives that go on to a second contract give up their ride home" {
     travel: "Home,Grove,60;Grove,Hill,30",
   }.season()
 
-  var draft = Draft(season)
+  var draft = at_rest(season)
   expect draft.send_load(season, 0, ContractId(0))
   expect draft.send_load(season, 1, ContractId(1))
   expect draft.outline(season) == ["9 Grove 100", "20 Home 60", "20 Hill 40", "28 Home 40"]
@@ -33,16 +37,16 @@ test "hives that go on to a second contract give up their ride home" {
 test "a smaller load goes if the large truck can't come" {
   season =
     Sample { yards: "Home,100;Island,0", trucks: "Big,100,Island,0,0;Small,37,Home,0,0" }.season()
-  var draft = Draft(season)
+  var draft = at_rest(season)
   expect draft.send_load(season, 0, ContractId(0))
   expect draft.outline(season) == ["9 Grove 37", "20 Home 37"]
 }
 
 test "a load that can't go changes nothing" {
   season = each(Sample { trucks: "" }, Sample { travel: "Home,Grove,541" }).season()
-  var draft = Draft(season)
+  var draft = at_rest(season)
   expect not draft.send_load(season, 0, ContractId(0))
-  expect draft == Draft(season)
+  expect draft == at_rest(season)
 }
 
 test "hives keep their numbers, and the truck sets out from where it last unloaded" {
@@ -54,10 +58,10 @@ test "hives keep their numbers, and the truck sets out from where it last unload
     from: "2027-03-09",
   }.season()
 
-  var draft = Draft(season)
+  var draft = at_rest(season)
   expect draft.send_load(season, 0, ContractId(0))
   expect draft.outline(season) == ["9 Grove 50", "20 Home 50"]
-  plan = draft.plan(season)
+  plan = numbering.plan(season, draft)
   expect plan.lots.map(lot => "{lot.first_hive}-{lot.last_hive()}: {lot.trips.size}")
     == ["1-10: 0", "11-20: 2", "21-60: 0", "61-100: 2"]
   expect calendar.clock_text(plan.trips[0].start) == "20:45"
@@ -78,7 +82,7 @@ test "a truck that's off the road during a bloom waits in the orchard, and colle
     limits: each("2,6,0,0", "2,6,3,3"),
   }.season()
 
-  var draft = Draft(season)
+  var draft = at_rest(season)
   expect draft.send_load(season, 0, ContractId(0))
   expect draft.outline(season) == ["9 Grove 100", "20 Home 100"]
 }
@@ -89,10 +93,10 @@ test "a truck that didn't bring the hives has to drive to them after its downtim
     trucks: "Flatbed,100,Home,30,30;Isuzu,100,Home,30,30",
   }
 
-  var draft = Draft(sample.season())
+  var draft = at_rest(sample.season())
   expect not draft.send_load(sample.season(), 0, ContractId(0))
   season = Sample { ..sample, limits: "2,6,0,3" }.season()
-  draft = Draft(season)
+  draft = at_rest(season)
   expect draft.send_load(season, 0, ContractId(0))
   expect draft.outline(season) == ["9 Grove 100", "21 Home 100"]
 }
@@ -104,7 +108,7 @@ test "a truck can serve a bloom before its downtime, since that brings it home a
     contracts: "A,Grove,2027-03-10,2027-03-20,100,1;B,Grove,2027-03-02,2027-03-05,40,2",
   }.season()
 
-  var draft = Draft(season)
+  var draft = at_rest(season)
   expect draft.send_load(season, 0, ContractId(0)) and draft.send_load(season, 0, ContractId(1))
   expect draft.outline(season) == ["1 Grove 40", "5 Home 40", "9 Grove 100", "20 Home 100"]
 }
@@ -118,7 +122,7 @@ test "a truck that needs a trip home before its downtime gets it, even if anothe
     travel: "Home,Grove,300;Ridge,Grove,10",
   }.season()
 
-  var draft = Draft(season)
+  var draft = at_rest(season)
   expect draft.send_load(season, 0, ContractId(0)) and draft.send_load(season, 0, ContractId(1))
   expect draft.outline(season) == ["1 Grove 40", "5 Home 40", "9 Grove 100", "20 Home 100"]
 }
@@ -136,7 +140,7 @@ test "rerouted hives keep the truck that another load counts on them to bring" {
   }.season()
 
   // The Semi brings B's hives, and the Flatbed collects them after it has brought A's.
-  var draft = Draft(season)
+  var draft = at_rest(season)
   expect draft.send_load(season, 0, ContractId(0)) and draft.send_load(season, 0, ContractId(1))
   expect draft.send_load(season, 1, ContractId(2))
   draft.drop_empty_groups()
@@ -157,7 +161,7 @@ test "late hives leave sooner for a yard that's as good for the load that counts
     from: "2027-03-12",
   }.season()
 
-  var draft = Draft(season)
+  var draft = at_rest(season)
   expect draft.move_out(season, 0, march(14)) and draft.send_load(season, 1, ContractId(0))
   expect draft.soonest_way_out(season, 2, march(12), []) == march(12)
   expect draft.move_out(season, 2, march(12))

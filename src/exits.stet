@@ -1,7 +1,8 @@
 // Gets hives out of where moves.csv put them, if they can't stay there for good.
 import ./calendar { Span, far_future }
 import ./credits
-import ./draft { Draft, Group, Party, merged, whole_cohorts }
+import ./draft { Draft }
+import ./groups { Group, Party, merged, whole_cohorts }
 import ./season { ContractId, Season, SiteId }
 
 // The rule that hives would break by leaving when they do, the gravest first.
@@ -59,7 +60,7 @@ pub fn first_draft(season: Season) -> Draft {
 fn with_ways_out(season: Season, idle: [Group]) -> (Draft, Troubles) {
   var troubles = Troubles {}, stranded = Set<Party>()
   loop {
-    in_place = Draft.of(season, credits.in_place(season, idle, troubles.evicted()))
+    in_place = Draft(season, credits.in_place(season, idle, troubles.evicted()))
     var draft = in_place
     if not stranded.is_empty() {
       while hasten_in_order(edit draft, season, troubles, stranded) {}
@@ -81,13 +82,13 @@ fn with_ways_out(season: Season, idle: [Group]) -> (Draft, Troubles) {
 
 // Whether some contract has more hives in `draft` than in `rival`.
 fn gives_more(season: Season, draft: Draft, rival: Draft) -> Bool {
-  season.contract_ids().any(id => draft.shortfall(season, id) < rival.shortfall(season, id))
+  season.contract_ids().any(id => draft.shortfall(id) < rival.shortfall(id))
 }
 
 // The night when evicted hives leave their orchard, if that's later than was known.
 fn delay(season: Season, evicted: Set<Party>, group: Group) -> Int? {
   if not evicted.has(group.party()) { return none }
-  if season.sites[season.cohorts[group.cohort].site()].kind is :yard { return none }
+  if season.sites[group.site(season)].kind is :yard { return none }
   if group.leaving() > max(season.from_night, group.stuck_until) { group.leaving() } else { none }
 }
 
@@ -116,7 +117,7 @@ fn recounted(season: Season, draft: Draft, evicted: Set<Party>) -> List<Group>? 
 
   if delayed.is_empty() { return none }
   idle = unbooked(draft, group => delay(season, evicted, group))
-  trial = Draft.of(season, credits.in_place(season, idle, evicted.union(Set.of(delayed))))
+  trial = Draft(season, credits.in_place(season, idle, evicted.union(Set.of(delayed))))
   if gives_more(season, trial, draft) { idle } else { none }
 }
 
@@ -144,7 +145,7 @@ fn end_reprieves(edit draft: Draft, season: Season) -> Bool {
   var has_changed = false
   for position in positions_where(draft, group => season.from_night < group.stuck_until) {
     group = draft.groups[position]
-    site = season.cohorts[group.cohort].site()
+    site = group.site(season)
     breach = draft.occupancy.first_breach(season, group.yard, site) else continue
     deadline = season.sites[group.yard].cleared_by(min(group.stuck_until, group.leaving())) - 1
     while breach <= deadline and draft.evict(season, position, deadline) { has_changed = true }
@@ -156,7 +157,7 @@ fn end_reprieves(edit draft: Draft, season: Season) -> Bool {
 
 // An overstay isn't worth the first pick if no truck could shorten it.
 fn trouble(season: Season, draft: Draft, group: Group) -> Trouble {
-  site = season.cohorts[group.cohort].site()
+  site = group.site(season)
   breach = draft.occupancy.first_breach(season, group.yard, site, group.stuck_until)
   if breach is some(night) and night <= group.leaving() { return :quarantine }
   is_late = group.leaving() > last_welcome_night(season, group)
@@ -175,7 +176,7 @@ fn hasten_in_order(
   for position, group in draft.groups {
     due = due_out(season, draft, group)
     if group.leaving() <= due or not limits_allow_sooner(season, group) { continue }
-    is_in_orchard = season.sites[season.cohorts[group.cohort].site()].kind is :orchard
+    is_in_orchard = season.sites[group.site(season)].kind is :orchard
     late.push(((Int(troubles.of(group)), is_in_orchard, due), position))
   }
 
@@ -214,7 +215,7 @@ fn hasten_group(
 // The last night on which the hives can leave in time. In an orchard, that's before a quarantine
 // binds even if it's the others' quarantine, which may spare those their bloom.
 fn due_out(season: Season, draft: Draft, group: Group) -> Int {
-  site = season.cohorts[group.cohort].site()
+  site = group.site(season)
   var closed = draft.occupancy.first_breach(season, group.yard, site, group.stuck_until)
   if closed is none and season.sites[site].kind is :orchard {
     ready = max(first_free_night(season, group), group.stuck_until)
@@ -225,7 +226,7 @@ fn due_out(season: Season, draft: Draft, group: Group) -> Int {
 }
 
 fn last_welcome_night(season: Season, group: Group) -> Int {
-  site = season.cohorts[group.cohort].site()
+  site = group.site(season)
   if season.sites[site].kind is :yard { return far_future }
   var last = season.from_night
   for id in group.contracts {
@@ -283,7 +284,7 @@ fn is_held_up(season: Season, draft: Draft, group: Group) -> Bool {
 
 fn is_quarantined_guest(season: Season, group: Group, home: SiteId) -> Bool {
   from_now_on = Span { first: season.from_night, last: far_future }
-  season.cohorts[group.cohort].site() == home
+  group.site(season) == home
     and group.yard != home
     and group.tickets.is_empty()
     and season.sites[group.yard].is_quarantined_on(from_now_on)
@@ -304,7 +305,7 @@ fn restore_contracts(edit draft: Draft, season: Season) {
   at_hand = season.contract_ids().filter(id => season.is_at_hand(season.contracts[id]))
   for id in at_hand.sorted_by(each => not season.has_begun(season.contracts[each])) {
     for position in 0..draft.groups.size {
-      if draft.shortfall(season, id) == 0 { break }
+      if draft.shortfall(id) == 0 { break }
       if not is_free_in_place(season, draft.groups[position], id) { continue }
       while draft.send_load(season, position, id) {}
     }

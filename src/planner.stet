@@ -1,7 +1,8 @@
 // Decides which hives serve which contracts.
 import ./calendar { Span }
-import ./draft { Draft, Group }
+import ./draft { Draft }
 import ./exits
+import ./groups { Group }
 import ./season { ContractId, Pool, Season, SiteId }
 
 // Choices that only matter in a season with quarantines.
@@ -57,9 +58,7 @@ pub fn plan(season: Season) -> Draft {
 }
 
 fn Planner.take_up(edit self, contract: ContractId) {
-  if @season.has_begun(@season.contracts[contract]) or @start.shortfall(@season, contract) == 0 {
-    return
-  }
+  if @season.has_begun(@season.contracts[contract]) or @start.shortfall(contract) == 0 { return }
 
   edit now = @now
   if not now.best.add(@season, contract) {
@@ -143,7 +142,7 @@ fn finished(take draft: Draft, season: Season) -> Draft {
 fn Attempt.rescue(edit self, season: Season, edit short: List<ContractId>) {
   if short.is_empty() { return }
   trial = with_leftovers(@draft, season, short)
-  rescued = short.filter(id => trial.shortfall(season, id) == 0)
+  rescued = short.filter(id => trial.shortfall(id) == 0)
   if rescued.is_empty() { return }
   short.retain(id => not rescued.has(id))
   @order += rescued
@@ -226,9 +225,9 @@ fn cover(
   for pool in choices {
     free = free_groups(draft, season, contract, pool)
     free_hives = free.sum(position => draft.groups[position].hives)
-    if free_hives < draft.shortfall(season, contract) { continue }
+    if free_hives < draft.shortfall(contract) { continue }
     trial = best_filled(draft, season, contract, free, stopovers)
-    if trial.shortfall(season, contract) == 0 {
+    if trial.shortfall(contract) == 0 {
       draft = trial
       return true
     }
@@ -244,14 +243,14 @@ fn with_leftovers(take draft: Draft, season: Season, short: [ContractId]) -> Dra
   while has_changed {
     has_changed = false
     for contract in short {
-      shortfall = draft.shortfall(season, contract)
+      shortfall = draft.shortfall(contract)
       if shortfall == 0 { continue }
       trials = pools(season, contract).map(
         pool => best_filled(draft, season, contract, free_groups(draft, season, contract, pool))
       )
-      best = trials.min_by(trial => trial.shortfall(season, contract))
+      best = trials.min_by(trial => trial.shortfall(contract))
         else panic("there's always the healthy pool")
-      if best.shortfall(season, contract) < shortfall {
+      if best.shortfall(contract) < shortfall {
         draft = best
         has_changed = true
       }
@@ -271,12 +270,12 @@ fn best_filled(
   stopovers: [ContractId] = [],
 ) -> Draft {
   in_order = filled(draft, season, contract, positions, stopovers)
-  missing = in_order.shortfall(season, contract)
-  if missing == 0 or missing == draft.shortfall(season, contract) { return in_order }
+  missing = in_order.shortfall(contract)
+  if missing == 0 or missing == draft.shortfall(contract) { return in_order }
   largest_first = positions.sorted_by(position => -draft.groups[position].hives)
   if largest_first == positions { return in_order }
   by_size = filled(draft, season, contract, largest_first, stopovers)
-  if by_size.shortfall(season, contract) < missing { by_size } else { in_order }
+  if by_size.shortfall(contract) < missing { by_size } else { in_order }
 }
 
 // Sends hives from each of these groups in turn, until the contract has enough. Any that need no
@@ -290,11 +289,11 @@ fn filled(
 ) -> Draft {
   for position in positions {
     while draft.send_load(season, position, contract) {}
-    if draft.shortfall(season, contract) == 0 { break }
+    if draft.shortfall(contract) == 0 { break }
   }
 
   for position in positions {
-    if stopovers.is_empty() or draft.shortfall(season, contract) == 0 { break }
+    if stopovers.is_empty() or draft.shortfall(contract) == 0 { break }
     while draft.send_load(season, position, contract, stopovers) {}
   }
 
@@ -356,6 +355,6 @@ fn neighboring_orchard(season: Season, group: Group, nights: Span) -> SiteId? {
 
 // The yard that the hives stand in, or else where they go next.
 fn resting_place(season: Season, group: Group) -> SiteId {
-  site = season.cohorts[group.cohort].site()
+  site = group.site(season)
   if season.sites[site].kind is :yard { site } else { group.tickets.first()?.to else site }
 }

@@ -1,4 +1,5 @@
 import random
+import ./numbering
 import ./rules
 import ./samples { Sample }
 import ./worlds { Terrain, World }
@@ -6,7 +7,7 @@ import ./worlds { Terrain, World }
 // How many hives each contract gets, in order of priority.
 fn placed(sample: Sample) -> List<Int> {
   season = sample.season()
-  made = plan(season).plan(season)
+  made = numbering.plan(season, plan(season))
   expect rules.approve(season, made) is not none
   List.filled_by(season.contracts.size, at => made.hives_for(ContractId(at)))
 }
@@ -95,7 +96,7 @@ test "a lesser contract doesn't take the only hives that could serve a more impo
 
 // Whether each contract is covered, in order of priority.
 fn covered(season: Season) -> List<Bool> {
-  made = plan(season).plan(season)
+  made = numbering.plan(season, plan(season))
   List.filled_by(season.contracts.size, at => {
     made.hives_for(ContractId(at)) == season.contracts[ContractId(at)].hives
   })
