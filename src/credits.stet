@@ -19,7 +19,7 @@ type Rank = (Bool, Int, Bool, Bool, Int)
 const most_linked = 30
 
 // `idle` has every hive, with no contracts or tickets. `evicted` hives only count toward blooms
-// that are over by the night that they're stuck until, or else by the plan's first.
+// that are over by their earliest exit.
 pub fn in_place(season: Season, idle: [Group], evicted: Set<Party>) -> List<Group> {
   var groups = SideTable<CohortId, List<Group>>.filled(season.cohorts, [])
   for group in idle { groups[group.cohort].push(group) }
@@ -219,12 +219,7 @@ fn Orchard.free_stay(self, group: Group, id: ContractId) -> Span? {
   contract = @season.contracts[id]
   past = @season.cohorts[group.cohort].past
   at = try past.find_last_where(move => move.night < contract.days.first)
-  until = if @evicted.has(group.party()) {
-    max(@season.from_night, group.stuck_until)
-  } else {
-    far_future
-  }
-
+  until = if @evicted.has(group.party()) { group.earliest_exit } else { far_future }
   nights = Span { first: past[at].night, last: past.get(at + 1)?.night else until }
   if past[at].to == contract.orchard and contract.days.last <= nights.last { nights } else { none }
 }

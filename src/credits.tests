@@ -29,8 +29,8 @@ fn credits(
     from: "2027-03-15",
   }.season()
 
-  evicted = if is_evicted { Set.of([Party { cohort: CohortId(0) }]) } else { Set<Party>() }
-  groups = in_place(season, whole_cohorts(season), evicted)
+  idle = whole_cohorts(season)
+  groups = in_place(season, idle, if is_evicted { Set.of([idle[0].party()]) } else { Set() })
   expect groups.sum(group => group.hives) == 100
   groups
     .filter(group => not group.contracts.is_empty())

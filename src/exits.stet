@@ -1,26 +1,26 @@
-// Gets hives out of where moves.csv put them, if they can't stay there for good.
+// Books ways out for hives that can't stay for good where moves.csv put them.
 import ./calendar { Span, far_future }
-import ./credits
 import ./draft { Draft }
-import ./groups { Group, Party, merged, whole_cohorts }
+import ./groups { Group, Party }
 import ./season { ContractId, Season, SiteId }
 
 // The rule that hives would break by leaving when they do, the gravest first.
-type Trouble = quarantine | overstay | no_trouble
+pub type Trouble = quarantine | overstay | no_trouble
 
 // The gravest trouble that each party has been found in.
-type Troubles { by_party: Map<Party, Trouble> = Map() }
+pub data Troubles { by_party: Map<Party, Trouble> = Map() }
 
-fn Troubles.of(self, group: Group) -> Trouble { @by_party.get(group.party()) else :no_trouble }
+pub fn Troubles.of(self, group: Group) -> Trouble { @by_party.get(group.party()) else :no_trouble }
 
-fn Troubles.parties(self) -> Set<Party> { Set.of(@by_party.keys()) }
+pub fn Troubles.parties(self) -> Set<Party> { Set.of(@by_party.keys()) }
 
-fn Troubles.evicted(self) -> Set<Party> {
+// The parties that have to leave at once for a quarantine, even in mid-bloom.
+pub fn Troubles.evicted(self) -> Set<Party> {
   Set.of(@by_party.keys().filter(party => @by_party.get(party) == :quarantine))
 }
 
 // Returns whether any party is in graver trouble than was known.
-fn Troubles.note(edit self, season: Season, draft: Draft) -> Bool {
+pub fn Troubles.note(edit self, season: Season, draft: Draft) -> Bool {
   var has_changed = false
   for group in draft.groups {
     found = trouble(season, draft, group)
@@ -32,122 +32,38 @@ fn Troubles.note(edit self, season: Season, draft: Draft) -> Bool {
   has_changed
 }
 
-// A draft in which hives have the contracts that they're in place for, and their ways out.
-//
-// Evicted hives give up their blooms to leave at once. If it turns out that they don't, they may
-// count toward some after all, so it starts afresh with that knowledge.
-pub fn first_draft(season: Season) -> Draft {
-  var idle = whole_cohorts(season)
-  loop {
-    (booked, troubles) = with_ways_out(season, idle)
-    evicted = troubles.evicted()
-    var draft = booked
-    make_room(edit draft, season)
-    if with_reprieves(season, draft, evicted) is some(groups) {
-      idle = groups
-      continue
-    }
-
-    restore_contracts(edit draft, season)
-    if draft.fleet != booked.fleet { _ = hasten(edit draft, season) }
-    idle = recounted(season, draft, evicted) else return draft
-  }
+// An overstay isn't worth the first pick if no truck could shorten it.
+fn trouble(season: Season, draft: Draft, group: Group) -> Trouble {
+  site = group.site(season)
+  breach = draft.occupancy.first_breach(season, group.yard, site, group.earliest_exit)
+  if breach is some(night) and night <= group.leaving() { return :quarantine }
+  is_late = group.leaving() > last_welcome_night(season, group)
+  if is_late and limits_allow_sooner(season, group) { :overstay } else { :no_trouble }
 }
 
-// Who has to give up a bloom depends on when the others can leave. So it starts again whenever more
-// hives turn out to be in trouble, and those then have the first pick of the trucks. In the same
-// way, hives that are left with no way out then have the first pick of the stopovers.
-fn with_ways_out(season: Season, idle: [Group]) -> (Draft, Troubles) {
-  var troubles = Troubles {}, stranded = Set<Party>()
-  loop {
-    in_place = Draft(season, credits.in_place(season, idle, troubles.evicted()))
-    var draft = in_place
-    if not stranded.is_empty() {
-      while hasten_in_order(edit draft, season, troubles, stranded) {}
-    }
-
-    while hasten_in_order(edit draft, season, troubles, troubles.parties()) {}
-    if troubles.note(season, draft) { continue }
-
-    left =
-      draft.groups.filter(group => group.tickets.is_empty() and is_held_up(season, draft, group))
-    parties = Set.of(left.map(group => group.party()))
-    if stranded.has_all(parties) or not gives_more(season, draft, in_place) {
-      return (draft, troubles)
-    }
-
-    stranded.add_all(parties)
-  }
+// Hives are "held up" if they're in trouble, though their rest, their moves and their blooms would
+// let them leave sooner. What they lack is a truck or somewhere to go.
+pub fn is_held_up(season: Season, draft: Draft, group: Group) -> Bool {
+  trouble(season, draft, group) is not :no_trouble and limits_allow_sooner(season, group)
 }
 
-// Whether some contract has more hives in `draft` than in `rival`.
-fn gives_more(season: Season, draft: Draft, rival: Draft) -> Bool {
-  season.contract_ids().any(id => draft.shortfall(id) < rival.shortfall(id))
-}
-
-// The night when evicted hives leave their orchard, if that's later than was known.
-fn delay(season: Season, evicted: Set<Party>, group: Group) -> Int? {
-  if not evicted.has(group.party()) { return none }
-  if season.sites[group.site(season)].kind is :yard { return none }
-  if group.leaving() > max(season.from_night, group.stuck_until) { group.leaving() } else { none }
-}
-
-// If one of their quarantines is over by then, the night when it is.
-fn reprieve(season: Season, evicted: Set<Party>, group: Group) -> Int? {
-  cleared = season.sites[group.yard].cleared_by(try delay(season, evicted, group))
-  if cleared > max(season.from_night, group.stuck_until) { cleared } else { none }
-}
-
-// The hives to start afresh with, if some are let off. Their trips may be all that holds up others
-// whose quarantine ends later, so those get another try first.
-fn with_reprieves(season: Season, draft: Draft, evicted: Set<Party>) -> List<Group>? {
-  stuck = draft.groups.filter(group => reprieve(season, evicted, group) is not none)
-  first_trip = try stuck.map(group => group.leaving()).min()
-  unbooked(draft, group => {
-    night = try reprieve(season, evicted, group)
-    if night <= first_trip { night } else { none }
-  })
-}
-
-// The hives to start afresh with, if counting on the draft's delays would give some contract more.
-fn recounted(season: Season, draft: Draft, evicted: Set<Party>) -> List<Group>? {
-  delayed = draft.groups.filter_map(group => {
-    Party { cohort: group.cohort, stuck_until: try delay(season, evicted, group) }
-  })
-
-  if delayed.is_empty() { return none }
-  idle = unbooked(draft, group => delay(season, evicted, group))
-  trial = Draft(season, credits.in_place(season, idle, evicted.union(Set.of(delayed))))
-  if gives_more(season, trial, draft) { idle } else { none }
-}
-
-// The draft's hives with no contracts or tickets, and with any news of how long they're stuck.
-fn unbooked(draft: Draft, stuck_until: fn(Group) -> Int?) -> List<Group> {
-  groups = draft.groups.map(group => {
-    night = stuck_until(group) else group.stuck_until
-    Group { ..group, contracts: [], tickets: [], stuck_until: night }
-  })
-
-  merged(groups).sorted_by(group => group.stuck_until)
-}
-
-// Moves hives out sooner if they're late and now can be. Returns whether any were.
+// Moves hives out sooner, if other changes to the draft now let them go. Returns whether any went.
 pub fn hasten(edit draft: Draft, season: Season) -> Bool {
-  var troubles = Troubles {}, has_changed = end_reprieves(edit draft, season)
+  has_evicted = evict_after_all(edit draft, season)
+  var troubles = Troubles {}
   _ = troubles.note(season, draft)
-  while hasten_in_order(edit draft, season, troubles, troubles.parties()) { has_changed = true }
-  has_changed
+  book_ways_out(edit draft, season, troubles, troubles.parties()) or has_evicted
 }
 
-// Rerouting others may free a truck for hives that were let off, while their quarantine binds.
-// Returns whether it did.
-fn end_reprieves(edit draft: Draft, season: Season) -> Bool {
+// An earliest exit is only what an earlier draft could manage, and rerouting other hives may since
+// have freed a truck. So hives that were excused a quarantine by their earliest exit give up their
+// blooms if they can now leave while it binds. Returns whether any did.
+fn evict_after_all(edit draft: Draft, season: Season) -> Bool {
   var has_changed = false
-  for position in positions_where(draft, group => season.from_night < group.stuck_until) {
+  for position in positions_where(draft, group => season.from_night < group.earliest_exit) {
     group = draft.groups[position]
-    site = group.site(season)
-    breach = draft.occupancy.first_breach(season, group.yard, site) else continue
-    deadline = season.sites[group.yard].cleared_by(min(group.stuck_until, group.leaving())) - 1
+    breach = draft.occupancy.first_breach(season, group.yard, group.site(season)) else continue
+    deadline = season.sites[group.yard].cleared_by(min(group.earliest_exit, group.leaving())) - 1
     while breach <= deadline and draft.evict(season, position, deadline) { has_changed = true }
   }
 
@@ -155,17 +71,24 @@ fn end_reprieves(edit draft: Draft, season: Season) -> Bool {
   has_changed
 }
 
-// An overstay isn't worth the first pick if no truck could shorten it.
-fn trouble(season: Season, draft: Draft, group: Group) -> Trouble {
-  site = group.site(season)
-  breach = draft.occupancy.first_breach(season, group.yard, site, group.stuck_until)
-  if breach is some(night) and night <= group.leaving() { return :quarantine }
-  is_late = group.leaving() > last_welcome_night(season, group)
-  if is_late and limits_allow_sooner(season, group) { :overstay } else { :no_trouble }
+// Gets late hives out as soon as can be, and returns whether any go sooner than they did. Only
+// those that `may_stop_over` are given a way out through a contract.
+//
+// One group's leaving can open a way for another, so this goes round until none can go sooner. That
+// ends, since no round makes any hive leave later.
+pub fn book_ways_out(
+  edit draft: Draft,
+  season: Season,
+  troubles: Troubles,
+  may_stop_over: Set<Party>,
+) -> Bool {
+  var has_changed = false
+  while hasten_in_order(edit draft, season, troubles, may_stop_over) { has_changed = true }
+  has_changed
 }
 
-// Hives leave yards first, since that may open the yards to others. Only those that
-// `may_stop_over` are given a way out through a contract.
+// The gravest trouble has the first pick of the trucks. Then hives leave yards before orchards,
+// since that may open the yards to others.
 fn hasten_in_order(
   edit draft: Draft,
   season: Season,
@@ -176,8 +99,7 @@ fn hasten_in_order(
   for position, group in draft.groups {
     due = due_out(season, draft, group)
     if group.leaving() <= due or not limits_allow_sooner(season, group) { continue }
-    is_in_orchard = season.sites[group.site(season)].kind is :orchard
-    late.push(((Int(troubles.of(group)), is_in_orchard, due), position))
+    late.push(((Int(troubles.of(group)), group.is_in_orchard(season), due), position))
   }
 
   contracts = season.contract_ids()
@@ -216,9 +138,9 @@ fn hasten_group(
 // binds even if it's the others' quarantine, which may spare those their bloom.
 fn due_out(season: Season, draft: Draft, group: Group) -> Int {
   site = group.site(season)
-  var closed = draft.occupancy.first_breach(season, group.yard, site, group.stuck_until)
-  if closed is none and season.sites[site].kind is :orchard {
-    ready = max(first_free_night(season, group), group.stuck_until)
+  var closed = draft.occupancy.first_breach(season, group.yard, site, group.earliest_exit)
+  if closed is none and group.is_in_orchard(season) {
+    ready = max(first_free_night(season, group), group.earliest_exit)
     closed = draft.occupancy.first_clash(season, group.yard, site, ready)
   }
 
@@ -226,8 +148,8 @@ fn due_out(season: Season, draft: Draft, group: Group) -> Int {
 }
 
 fn last_welcome_night(season: Season, group: Group) -> Int {
+  if not group.is_in_orchard(season) { return far_future }
   site = group.site(season)
-  if season.sites[site].kind is :yard { return far_future }
   var last = season.from_night
   for id in group.contracts {
     welcome = season.welcome_nights(season.contracts[id])
@@ -256,7 +178,7 @@ fn limits_allow_sooner(season: Season, group: Group) -> Bool {
 }
 
 // Quarantined hives may stand alone in another yard, unless its own hives need it as their way out.
-fn make_room(edit draft: Draft, season: Season) {
+pub fn make_room(edit draft: Draft, season: Season) {
   homes =
     Set.of(draft.groups.filter(group => is_held_up(season, draft, group)).map(group => group.yard))
   for home in homes {
@@ -278,10 +200,6 @@ fn make_room(edit draft: Draft, season: Season) {
   }
 }
 
-fn is_held_up(season: Season, draft: Draft, group: Group) -> Bool {
-  trouble(season, draft, group) is not :no_trouble and limits_allow_sooner(season, group)
-}
-
 fn is_quarantined_guest(season: Season, group: Group, home: SiteId) -> Bool {
   from_now_on = Span { first: season.from_night, last: far_future }
   group.site(season) == home
@@ -297,24 +215,4 @@ fn positions_where(draft: Draft, is_wanted: fn(Group) -> Bool) -> List<Size> {
   }
 
   positions
-}
-
-// Evicted hives keep their contract after all if they can't leave before its bloom is over, or if
-// they're alone once the others have left.
-fn restore_contracts(edit draft: Draft, season: Season) {
-  at_hand = season.contract_ids().filter(id => season.is_at_hand(season.contracts[id]))
-  for id in at_hand.sorted_by(each => not season.has_begun(season.contracts[each])) {
-    for position in 0..draft.groups.size {
-      if draft.shortfall(id) == 0 { break }
-      if not is_free_in_place(season, draft.groups[position], id) { continue }
-      while draft.send_load(season, position, id) {}
-    }
-  }
-
-  draft.drop_empty_groups()
-}
-
-fn is_free_in_place(season: Season, group: Group, id: ContractId) -> Bool {
-  season.cohorts[group.cohort].is_in_place_for(season.contracts[id])
-    and group.clash(season, id) is none
 }

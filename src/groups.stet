@@ -1,24 +1,27 @@
 // While a plan is being made, hives have no numbers. Those that are alike are counted as a group.
-import ./calendar { Span, far_future, far_past, last_writable_day }
+import ./calendar { Span, far_future, last_writable_day }
 import ./fleet { Ticket }
 import ./plan { Stay }
 import ./routes { Journey }
 import ./season { CohortId, ContractId, Season, SiteId }
 
 // Hives of one cohort with the same contracts and tickets, both in order of date.
+//
+// A replan decides who has to leave by supposing that they can't before `earliest_exit`. That's the
+// `--from` night, unless src/first_draft.stet has tried and failed to get them out so soon.
 pub data Group {
   cohort: CohortId,
   yard: SiteId,
   hives: Int,
   contracts: List<ContractId>,
   tickets: List<Ticket>,
-  stuck_until: Int = far_past,  // an earlier draft didn't get them out before this night
+  earliest_exit: Int,
 }
 
 // The hives of one cohort that a replan treats alike, when it decides who has to leave.
-pub data Party { cohort: CohortId, stuck_until: Int = far_past }
+pub data Party { cohort: CohortId, earliest_exit: Int }
 
-pub fn Group.party(self) -> Party { Party { cohort: @cohort, stuck_until: @stuck_until } }
+pub fn Group.party(self) -> Party { Party { cohort: @cohort, earliest_exit: @earliest_exit } }
 
 // A group for each cohort, with no contracts or tickets.
 pub fn whole_cohorts(season: Season) -> List<Group> {
@@ -30,6 +33,7 @@ pub fn whole_cohorts(season: Season) -> List<Group> {
       hives: details.hives(),
       contracts: [],
       tickets: [],
+      earliest_exit: season.from_night,
     })
   }
 

@@ -41,13 +41,13 @@ pub fn Occupancy.first_clash(self, season: Season, yard: SiteId, site: SiteId, f
 }
 
 // The same, but from the plan's first night, and only if it's these hives that ought to leave. In
-// an orchard, they needn't for a quarantine that's over by the night that they're `stuck_until`.
+// an orchard, they needn't for a quarantine that has stopped binding by the night `over_by`.
 pub fn Occupancy.first_breach(
   self,
   season: Season,
   yard: SiteId,
   site: SiteId,
-  stuck_until: Int = far_past,
+  over_by: Int = far_past,
 ) -> Int? {
   if site == yard { return none }
   closed = @meetings(season, yard, site, heeds_others: false) + trespasses(season, yard, site)
@@ -55,7 +55,7 @@ pub fn Occupancy.first_breach(
     return first_night_in(closed, season.from_night)
   }
 
-  first_night_in(closed, max(season.from_night, season.sites[yard].cleared_by(stuck_until)))
+  first_night_in(closed, max(season.from_night, season.sites[yard].cleared_by(over_by)))
 }
 
 // The nights when another yard's hives are at the site, and `yard` is quarantined. With

@@ -2,6 +2,7 @@
 import ./calendar { Span }
 import ./draft { Draft }
 import ./exits
+import ./first_draft
 import ./groups { Group }
 import ./season { ContractId, Pool, Season, SiteId }
 
@@ -51,7 +52,7 @@ data Planner {
 // covered to cover a more important one. So lesser contracts have no say in whether that one is
 // covered, unless it needs their help.
 pub fn plan(season: Season) -> Draft {
-  start = exits.first_draft(season)
+  start = first_draft.make(season)
   var planner = Planner { season, start, now: Progress { best: Attempt(start, Tactics {}) } }
   for contract in season.contract_ids() { planner.take_up(contract) }
   finished(planner.now.best.draft, season)

@@ -16,7 +16,7 @@ fn together() -> Sample {
 // Each lot with its contracts, its trips by day of March, and any breach.
 fn outline(sample: Sample) -> List<Text> {
   season = sample.season()
-  plan = numbering.plan(season, first_draft(season))
+  plan = numbering.plan(season, make(season))
   approved = rules.approve(season, plan) else panic("the draft keeps the rules")
   plan.lots.map(lot => {
     var words: List<Text> = ["{lot.count} of {season.sites[lot.yard].name}"]
