@@ -1,7 +1,7 @@
 // A plan that's being made. Each step sends some hives to one more contract, or moves them out of
 // where they stand sooner.
 import ./calendar { Span, far_future, far_past }
-import ./fleet { Fleet, Haul, Offer, Ticket }
+import ./fleet { Fleet, Haul, Offer, Outlook, Ticket }
 import ./groups { Group, by_date }
 import ./occupancy { Occupancy }
 import ./routes { Journey }
@@ -240,16 +240,14 @@ fn Draft.rebook(self, season: Season, group: Group, wanted: Journey, hives: Int)
     // A route's hauls are looked for one by one, but they change where a truck sits out its
     // downtime. So the first try hopes that they'll leave it in the right place, and the second
     // doesn't.
-    for is_hopeful in [true, false] {
+    for outlook in [Outlook.hopeful, :realistic] {
       var fleet = @fleet_without(season, group, hives)
-      journey.is_hopeful = is_hopeful
-      route = routes.find(season, fleet, @occupancy, journey) else break
+      route = routes.find(season, fleet, @occupancy, journey, outlook: outlook) else break
       if journey.deadline < far_future and fleet.has_stranded_runs(season) {
         tried = route.hauls.first()?.to
       }
 
-      hauls = route.hauls.map(haul => Haul { ..haul, is_hopeful: false })
-      tickets = book_route(season, edit fleet, hauls) else continue
+      tickets = book_route(season, edit fleet, route.hauls) else continue
       journey.contracts = by_date(season, journey.contracts + route.stopovers)
       return Rebooking { journey, fleet, tickets }
     }

@@ -13,8 +13,11 @@ pub data Haul {
   yard: SiteId,
   hives: Int,
   heeds_quarantines: Bool = true,  // false only to ask what stops a hive, and never to book
-  is_hopeful: Bool = false,  // supposes that trucks may drive empty while they're off the road
 }
+
+// A hopeful question supposes that trucks may drive empty while they're off the road, as if some
+// haul that's still to be booked had left them in the right place. Its answer can't be booked.
+pub type Outlook = realistic | hopeful
 
 // A way to make a haul: by joining the run at `position` of a schedule, or by a new run there.
 pub type Offer {
@@ -71,6 +74,14 @@ pub fn Fleet.spare_trucks(edit self) { @spares_trucks = true }
 // `earlier` are the same hives' hauls before this one. An offer that counts on those to bring its
 // truck leaves a run stranded until they're booked.
 pub fn Fleet.earliest_offer(self, season: Season, haul: Haul, earlier: [Haul] = []) -> Offer? {
+  @best_offer(season, haul, earlier, :realistic)
+}
+
+pub fn Fleet.earliest_night(self, season: Season, haul: Haul, outlook: Outlook) -> Int? {
+  @best_offer(season, haul, [], outlook)?.night
+}
+
+fn Fleet.best_offer(self, season: Season, haul: Haul, earlier: [Haul], outlook: Outlook) -> Offer? {
   var best = @shared_offer(season, haul)
   for truck: TruckId, details in season.trucks {
     if haul.hives > details.capacity { continue }
@@ -78,7 +89,7 @@ pub fn Fleet.earliest_offer(self, season: Season, haul: Haul, earlier: [Haul] = 
     for position in runs.partition_point(run => run.trip.night < haul.nights.first)..=runs.size {
       last_night = best?.night else haul.nights.last
       if position > 0 and runs[position - 1].trip.night > last_night { break }
-      offer = @new_run_offer(season, haul, earlier, truck, position) else continue
+      offer = @new_run_offer(season, haul, earlier, truck, position, outlook) else continue
       if best is some(rival) and rival.cost() <= offer.cost() { continue }
       best = offer
     }
@@ -103,7 +114,7 @@ pub fn Fleet.gaps_to_fill(self, season: Season, earlier: [Haul]) -> List<Gap> {
 
   if earlier.last() is some(previous)
       and @earliest_offer(season, previous, earlier[..earlier.size - 1]) is none
-      and @earliest_offer(season, Haul { ..previous, is_hopeful: true }) is some(offer) {
+      and @best_offer(season, previous, [], :hopeful) is some(offer) {
     gaps.push(Gap { truck: offer.truck, position: offer.position })
   }
 
@@ -121,8 +132,7 @@ pub fn Fleet.gaps_before_delays(self, season: Season, nights: Span, wanted_back:
       position = runs.partition_point(run => run.trip.night < off.first)
       if runs.get(position - 1) is some(previous) and previous.trip.night > nights.last { break }
       is_delayed = runs.get(position) is some(next)
-        and retimed(season, @parked_before(truck, position), next.trip, is_hopeful: true).0
-          != next.trip
+        and retimed(season, @parked_before(truck, position), next.trip, :hopeful).0 != next.trip
       if is_delayed or off.last + 1 == wanted_back {
         gaps.push(Gap { truck, position, back: off.first })
       }
@@ -135,7 +145,7 @@ pub fn Fleet.gaps_before_delays(self, season: Season, nights: Span, wanted_back:
 pub fn Fleet.offer_in(self, season: Season, haul: Haul, earlier: [Haul], gap: Gap) -> Offer? {
   if haul.hives > season.trucks[gap.truck].capacity { return none }
   nights = haul.nights.intersect(Span { first: far_past, last: gap.back - 1 })
-  @new_run_offer(season, Haul { ..haul, nights }, earlier, gap.truck, gap.position)
+  @new_run_offer(season, Haul { ..haul, nights }, earlier, gap.truck, gap.position, :realistic)
 }
 
 // The earliest run that already goes this way and has room.
@@ -175,7 +185,7 @@ pub fn Fleet.can_call(self, season: Season, call: Haul) -> Bool {
     }
   }
 
-  @earliest_offer(season, Haul { ..call, is_hopeful: true }) is not none
+  @earliest_night(season, call, :hopeful) is not none
 }
 
 fn Fleet.new_run_offer(
@@ -185,15 +195,16 @@ fn Fleet.new_run_offer(
   earlier: [Haul],
   truck: TruckId,
   position: Size,
+  outlook: Outlook,
 ) -> Offer? {
   before = @parked_before(truck, position)
-  trip = try @soonest_trip(season, haul, earlier, truck, position)
+  trip = try @soonest_trip(season, haul, earlier, truck, position, outlook)
   later_runs = @schedules[truck][position..]
 
   // The later runs may be delayed, but not past dawn.
   var previous = trip
   for run in later_runs {
-    (delayed, is_on_time) = retimed(season, parked_after(previous), run.trip, haul.is_hopeful)
+    (delayed, is_on_time) = retimed(season, parked_after(previous), run.trip, outlook)
     if not is_on_time { return none }
     if delayed.start <= run.trip.start { break }
     previous = delayed
@@ -219,17 +230,19 @@ fn Fleet.soonest_trip(
   earlier: [Haul],
   truck: TruckId,
   position: Size,
+  outlook: Outlook,
 ) -> Trip? {
-  Haul { from, to, is_hopeful, .. } = haul
+  Haul { from, to, .. } = haul
   var nights = @unbarred_nights(season, haul, truck, position)
-  alone =
-    earliest_trip(season, truck, @parked_before(truck, position), from, to, nights, is_hopeful)
+  alone = earliest_trip(season, truck, @parked_before(truck, position), from, to, nights, outlook)
   if earlier.is_empty() or season.trucks[truck].downtime.is_empty() { return alone }
 
   last = earlier.size - 1
-  arrival = @soonest_trip(season, earlier[last], earlier[..last], truck, position) else return alone
+  arrival = @soonest_trip(season, earlier[last], earlier[..last], truck, position, outlook)
+    else return alone
   nights.first = max(nights.first, arrival.night + season.limits.rest_nights + 1)
-  trip = earliest_trip(season, truck, parked_after(arrival), from, to, nights) else return alone
+  trip =
+    earliest_trip(season, truck, parked_after(arrival), from, to, nights, outlook) else return alone
   if alone is some(rival) and rival.start <= trip.start { alone } else { trip }
 }
 
@@ -251,7 +264,7 @@ fn Fleet.unbarred_nights(self, season: Season, haul: Haul, truck: TruckId, posit
 
 // The offer has to be one for this haul, made since the fleet last changed.
 pub fn Fleet.book(edit self, season: Season, haul: Haul, offer: Offer) -> Ticket {
-  require haul.heeds_quarantines, not haul.is_hopeful
+  require haul.heeds_quarantines
 
   Offer { night, truck, position, is_new, .. } = offer
   if is_new {
@@ -321,11 +334,16 @@ fn Fleet.parked_before(self, truck: TruckId, position: Size) -> Parked {
 fn parked_after(trip: Trip) -> Parked { Parked { site: trip.to, minute: trip.end } }
 
 // The trip as early in its night as the truck can be there, and whether that ends it by dawn.
-fn retimed(season: Season, before: Parked, trip: Trip, is_hopeful: Bool = false) -> (Trip, Bool) {
+fn retimed(
+  season: Season,
+  before: Parked,
+  trip: Trip,
+  outlook: Outlook = :realistic,
+) -> (Trip, Bool) {
   hours = calendar.hours_on(season.hours, trip.night) else panic("a trip's night has hours")
   approach = season.drive_minutes(before.site, trip.from) else panic("roads lead both ways")
   var sets_out = before.minute
-  if not is_hopeful and not season.trucks[trip.truck].downtime.is_empty() {
+  if outlook is :realistic and not season.trucks[trip.truck].downtime.is_empty() {
     sets_out = max(sets_out, spell_of(season, trip.truck, trip.night).back_at)
   }
 
@@ -341,14 +359,15 @@ fn earliest_trip(
   from: SiteId,
   to: SiteId,
   nights: Span,
-  is_hopeful: Bool = false,
+  outlook: Outlook,
 ) -> Trip? {
   approach = try season.drive_minutes(before.site, from)
   minutes = season.trucks[truck].trip_minutes(try season.drive_minutes(from, to))
   for done in downtimes_begun(season, truck, nights.first)..=season.trucks[truck].downtime.size {
     spell = spell_after(season, truck, done)
     if spell.nights.first > nights.last { break }
-    ready = approach + if is_hopeful { before.minute } else { max(before.minute, spell.back_at) }
+    sets_out = if outlook is :hopeful { before.minute } else { max(before.minute, spell.back_at) }
+    ready = sets_out + approach
     slot = calendar.first_slot(season.hours, nights.intersect(spell.nights), ready, minutes)
       else continue
     return Trip { truck, from, to, night: slot.night, start: slot.start, end: slot.end }

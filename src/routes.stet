@@ -6,7 +6,7 @@
 //
 // A stopover is a contract that the hives may serve on their way, if that gets them somewhere.
 import ./calendar { Span, far_future, far_past }
-import ./fleet { Fleet, Haul }
+import ./fleet { Fleet, Haul, Outlook }
 import ./occupancy { Occupancy }
 import ./season { Cohort, CohortId, Contract, ContractId, Season, SiteId }
 
@@ -20,7 +20,6 @@ pub data Journey {
   contracts: List<ContractId>,
   leaving: Int = far_future,  // the night on which their present route leaves where they stand
   deadline: Int = far_future,  // the last night on which this one may
-  is_hopeful: Bool = false,  // as for a haul, so the route may not be one that can be booked
   stopovers: List<ContractId> = [],  // none of these overlaps any of `contracts`
   not_first: List<SiteId> = [],  // where their first trip mustn't go
 }
@@ -38,7 +37,7 @@ data Search {
   stopovers: [ContractId],
   not_first: [SiteId],
   strictest: Constraint,
-  is_hopeful: Bool,
+  outlook: Outlook,
 }
 
 // An opening at a site. By then the hives have been delivered to `served` of their contracts. No
@@ -65,8 +64,9 @@ pub fn find(
   occupancy: Occupancy,
   journey: Journey,
   strictest: Constraint = :truck_quarantine,
+  outlook: Outlook = :realistic,
 ) -> Route? {
-  Journey { hives, contracts, stopovers, not_first, leaving, deadline, is_hopeful, .. } = journey
+  Journey { hives, contracts, stopovers, not_first, leaving, deadline, .. } = journey
   cohort = season.cohorts[journey.cohort]
   search = Search {
     season,
@@ -78,7 +78,7 @@ pub fn find(
     stopovers,
     not_first,
     strictest,
-    is_hopeful,
+    outlook,
   }
 
   (start, served) = search.first_stop(leaving, deadline)
@@ -132,15 +132,7 @@ fn Search.allows_moves(self, moves: Int) -> Bool {
 
 fn Search.haul(self, from: SiteId, to: SiteId, nights: Span) -> Haul {
   heeds_quarantines = @respects(:truck_quarantine)
-  Haul {
-    from,
-    to,
-    nights,
-    yard: @cohort.yard,
-    hives: @hives,
-    heeds_quarantines,
-    is_hopeful: @is_hopeful,
-  }
+  Haul { from, to, nights, yard: @cohort.yard, hives: @hives, heeds_quarantines }
 }
 
 // When moves or trucks are scarce most searches fail, so the quickest ways to fail come first.
@@ -456,7 +448,7 @@ fn Search.next_arrival(
 }
 
 fn Search.earliest_night(self, haul: Haul) -> Int? {
-  if @respects(:trucks) { return @fleet.earliest_offer(@season, haul)?.night }
+  if @respects(:trucks) { return @fleet.earliest_night(@season, haul, @outlook) }
 
   // Suppose that the quickest truck is waiting there, empty.
   drive = try @season.drive_minutes(haul.from, haul.to)
