@@ -60,7 +60,7 @@ fn why_idle(season: Season, draft: Draft, group: Group, contract: ContractId) ->
   if is_cut_off(season, cohort.site()) { return :trucks_cut_off }
 
   journey = group.journey_with(season, contract, 1)
-  fleet = draft.fleet_without(season, group, 1)
+  fleet = draft.fleet.without(season, group.tickets, 1)
 
   // A hive isn't free to go if other loads count on its trip to bring their truck.
   var reason: Reason = if fleet.has_stranded_runs(season) { :breaks(:trucks) } else { :not_booked }

@@ -1,6 +1,7 @@
 import ./numbering
 import ./rules
 import ./samples { Sample, march }
+import ./calendar
 
 // Every hive stays where it is, with no contract.
 fn at_rest(season: Season) -> Draft { Draft(season, groups.whole_cohorts(season)) }
@@ -163,7 +164,7 @@ test "late hives leave sooner for a yard that's as good for the load that counts
 
   var draft = at_rest(season)
   expect draft.move_out(season, 0, march(14)) and draft.send_load(season, 1, ContractId(0))
-  expect draft.soonest_way_out(season, 2, march(12), []) == march(12)
+  expect draft.booker(season, 2).soonest_way_out(march(12), []) == march(12)
   expect draft.move_out(season, 2, march(12))
   draft.drop_empty_groups()
   expect draft.outline(season) == ["12 Barn 60", "20 Hill 40", "25 Home 40"]

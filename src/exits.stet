@@ -126,7 +126,7 @@ fn hasten_group(
     while draft.move_out(season, position, due, stopovers) {}
   }
 
-  while draft.soonest_way_out(season, position, ready, stopovers) is some(night) {
+  while draft.booker(season, position).soonest_way_out(ready, stopovers) is some(night) {
     if not draft.move_out(season, position, night, stopovers) { break }
     while draft.move_out(season, position, night, stopovers) {}
   }

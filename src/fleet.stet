@@ -35,6 +35,9 @@ pub type Gap { truck: TruckId, position: Size, back: Int = far_future }
 // Room on a run. The run keeps its night, but its hours shift as others are booked and canceled.
 pub type Ticket { pub readonly to: SiteId, pub readonly night: Int, truck: TruckId, run_id: Int }
 
+// A run that's kept for hives that haven't been booked on it yet.
+pub type Reservation { ticket: Ticket }
+
 // A stranded run ends after dawn, since its truck comes back on the road too far away.
 data Run { id: Int, trip: Trip, pool: Pool, hives: Int, is_stranded: Bool }
 
@@ -286,13 +289,36 @@ pub fn Fleet.book(edit self, season: Season, haul: Haul, offer: Offer) -> Ticket
 
 // Takes these hives off the ticket's run, and drops the run if that empties it. That may strand
 // others.
-pub fn Fleet.cancel(edit self, season: Season, ticket: Ticket, hives: Int) {
+fn Fleet.cancel(edit self, season: Season, ticket: Ticket, hives: Int) {
   position = @position_of(ticket)
   edit runs = @schedules[ticket.truck]
   runs[position].hives -= hives
   if runs[position].hives > 0 { return }
   _ = runs.remove(position)
   @retime_from(season, ticket.truck, position)
+}
+
+// The fleet as it would be if this many hives gave up these tickets.
+pub fn Fleet.without(self, season: Season, tickets: [Ticket], hives: Int) -> Fleet {
+  var fleet = copy self
+  for ticket in tickets { fleet.cancel(season, ticket, hives) }
+  fleet
+}
+
+// The fleet with a reservation in this gap. Its run is scheduled like any other, so hives can join
+// it, and the truck's later runs set out from where it ends.
+pub fn Fleet.with_reservation(self, season: Season, haul: Haul, gap: Gap) -> (Fleet, Reservation)? {
+  require haul.hives == 0
+
+  offer = try @offer_in(season, haul, [], gap)
+  var fleet = copy self
+  ticket = fleet.book(season, haul, offer)
+  (fleet, Reservation { ticket })
+}
+
+// Drops the reserved run unless hives have joined it, since no plan has a trip with no hives.
+pub fn Fleet.release(edit self, season: Season, reservation: Reservation) {
+  @cancel(season, reservation.ticket, 0)
 }
 
 // A fleet may have stranded runs while hives are being rerouted, but not once they have been.
