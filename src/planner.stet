@@ -1,9 +1,37 @@
-// Decides which hives serve which contracts.
+// Decides the order in which contracts pick their hives, and what to try when one is short.
+//
+// Contracts are taken up by priority, and each first picks from the hives that those before it
+// left. If that doesn't cover it, these are tried in turn:
+//
+// 1. `retry` starts again in other orders. That helps if a more important contract took hives or
+//    trucks that it could have done without.
+// 2. `rescue` offers the leftover hives to all the short contracts at once. That helps if hives can
+//    only serve one bloom on their way to another.
+// 3. `go_back_for` returns to how things stood when the contract turned out short. That helps if it
+//    needs a lesser one, and those between them have since taken the hives, the trucks or that
+//    one's places. It tries the lesser ones as stopovers (`by_way_of`), and then lets the latest
+//    pick first (`helped_by`).
+//
+// The first is only tried once. The others are tried again after each lesser contract.
 import ./draft { Draft }
 import ./exits
 import ./first_draft
 import ./picking
 import ./season { ContractId, Season }
+
+// The budgets are counts and not times, so that the same files always give the same plan. The more
+// important contracts spend them first, and in a large season the lesser ones get none.
+
+// A retry costs one for each contract that picks its hives again.
+const retry_effort = 3000
+
+// After each contract, a rescue costs the number of short contracts times the number taken up,
+// since each short one looks through hives that all the others have split into groups. That lasts
+// for about 20 contracts if they're all short. Once it's spent, the search doesn't go back either.
+const rescue_effort = 3000
+
+// Going back costs one whenever it covers the contract, and so has to plan the lesser ones again.
+const most_returns = 20
 
 // Choices that only matter in a season with quarantines.
 data Tactics { prefers_quarantined: Bool = true, spares_trucks: Bool = false }
@@ -17,73 +45,92 @@ data Attempt {
   stopovers: Map<ContractId, List<ContractId>> = Map(),
 }
 
-fn Attempt.new(take draft: Draft, tactics: Tactics) -> Attempt {
-  if tactics.spares_trucks { draft.spare_trucks() }
-  Attempt { tactics, draft }
-}
-
-// The retries of one run take up no more than this many contracts in all, and so do the rescues.
-// It's a count and not a time, so that the same files always give the same plan. The more important
-// contracts spend it first, and in a large season the lesser ones get none.
-const effort = 3000
-
-// How often one run may go back to a short contract and plan the lesser ones again.
-const most_returns = 20
-
-// How things stand once some of the contracts have been taken up.
+// How things stand once some of the contracts have been taken up. Going back to it also gives back
+// what was spent of these two budgets since.
 data Progress {
   best: Attempt,
   short: List<ContractId> = [],
-  retry_budget: Int = effort,
-  rescue_budget: Int = effort,
+  retry_budget: Int = retry_effort,
+  rescue_budget: Int = rescue_effort,
 }
 
-// `setbacks` has how things stood just after each contract that turned out short, in order.
-data Planner {
-  season: read Season,
-  start: read Draft,
-  now: Progress,
-  setbacks: Map<ContractId, Progress> = Map(),
-  returns_left: Int = most_returns,
-}
+// One line of the search. `setbacks` has how things stood just after each contract that turned out
+// short.
+data Line { now: Progress, setbacks: Map<ContractId, Progress> = Map() }
+
+// What every line shares.
+data Planner { season: read Season, start: read Draft, returns_left: Int = most_returns }
 
 // Finishes with each contract before it looks at a lesser one, and only gives up one that it has
 // covered to cover a more important one. So lesser contracts have no say in whether that one is
 // covered, unless it needs their help.
 pub fn plan(season: Season) -> Draft {
   start = first_draft.make(season)
-  var planner = Planner { season, start, now: Progress { best: Attempt(start, Tactics {}) } }
-  for contract in season.contract_ids() { planner.take_up(contract) }
-  finished(planner.now.best.draft, season)
+  var planner = Planner { season, start }
+  var line = Line { now: Progress { best: Attempt(start, Tactics {}) } }
+  for contract in season.contract_ids() { planner.take_up(edit line, contract) }
+  finished(line.now.best.draft, season)
 }
 
-fn Planner.take_up(edit self, contract: ContractId) {
+fn Planner.take_up(edit self, edit line: Line, contract: ContractId) {
   if @season.has_begun(@season.contracts[contract]) or @start.shortfall(contract) == 0 { return }
-
-  edit now = @now
-  if not now.best.add(@season, contract) {
-    if retry(@season, @start, now.best, contract, edit now.retry_budget) is some(rival) {
-      now.best = rival
-    } else {
-      now.short.push(contract)
-    }
+  edit now = line.now
+  if not now.best.add(@season, contract) and not now.retry(@season, @start, contract) {
+    now.short.push(contract)
   }
 
-  // Each short contract looks through hives that all the others have split into groups.
   now.rescue_budget -= now.short.size * (now.best.order.size + now.short.size)
   if now.rescue_budget < 0 { return }
   now.best.rescue(@season, edit now.short)
-  if @now.short.has(contract) { @setbacks[contract] = @now }
-  for short in copy @now.short {
-    if @go_back_for(short, contract) { return }
+  if line.now.short.has(contract) { line.setbacks[contract] = line.now }
+  for short in copy line.now.short {
+    if @go_back_for(edit line, short, contract) { return }
   }
 }
 
-// The latest contract might help to cover a short one, if those between them hadn't taken the
-// hives, the trucks or that contract's places. So this goes back to before they did, and then takes
-// them up again. Returns whether that covered it.
-fn Planner.go_back_for(edit self, short: ContractId, latest: ContractId) -> Bool {
-  before = @setbacks.get(short) else return false
+// Starts again in other orders, to cover this contract as well as all that are covered now. Returns
+// whether it could.
+fn Progress.retry(edit self, season: Season, start: Draft, contract: ContractId) -> Bool {
+  if is_outnumbered(season, @best.order, contract) { return false }
+  last_pick = @best.order + [contract]
+  by_date = last_pick.sorted_by(id => season.contracts[id].days.first)
+  first_pick = [contract] + @best.order
+  var tried = Set.of([(last_pick, @best.tactics)])
+  for (order, tactics) in with_each_tactic(season, [last_pick, by_date, first_pick]) {
+    if @retry_budget < order.size or not tried.add((order, tactics)) { continue }
+    var rival = Attempt(start, tactics)
+    rival.stopovers = @best.stopovers
+    for id in order {
+      @retry_budget -= 1
+      if not rival.add(season, id) { break }
+    }
+
+    if rival.order == order {
+      @best = rival
+      return true
+    }
+  }
+
+  false
+}
+
+// If the leftovers would cover some short contracts, they're sent before a lesser one can take
+// them.
+fn Attempt.rescue(edit self, season: Season, edit short: List<ContractId>) {
+  if short.is_empty() { return }
+  trial = picking.with_leftovers(@draft, season, short)
+  rescued = short.filter(id => trial.shortfall(id) == 0)
+  if rescued.is_empty() { return }
+  short.retain(id => not rescued.has(id))
+  @order += rescued
+  @draft = trial
+}
+
+// Covers `short` from its setback, with the help of contracts as far down as `latest`, and then
+// takes those up again in a rival line. Returns whether that line was better, and replaced this
+// one.
+fn Planner.go_back_for(edit self, edit line: Line, short: ContractId, latest: ContractId) -> Bool {
+  before = line.setbacks.get(short) else return false
   if @returns_left == 0 or is_outnumbered(@season, before.best.order, short) { return false }
 
   // No hive can serve two blooms that overlap.
@@ -93,23 +140,24 @@ fn Planner.go_back_for(edit self, short: ContractId, latest: ContractId) -> Bool
   best = before.best.by_way_of(@season, short, so_far)
     else before.best.helped_by(@season, short, latest)
     else return false
-  var progress = Progress { ..before, best, short: before.short.filter(id => id != short) }
-  progress.best.rescue(@season, edit progress.short)
 
   @returns_left -= 1
-  var rival = Planner { ..self, now: progress }
+  now = Progress { ..before, best, short: before.short.filter(id => id != short) }
+  var rival = Line { now, setbacks: line.setbacks }
   rival.setbacks.retain((id, _) => Int(id) < Int(short))
-  for contract in so_far[Int(short) + 1..] { rival.take_up(contract) }
-  @returns_left = rival.returns_left
+  rival.now.best.rescue(@season, edit rival.now.short)
+  for contract in so_far[Int(short) + 1..] { @take_up(edit rival, contract) }
 
-  // One that's more important still may have been rescued since, and not this time.
-  if so_far.map(id => rival.now.short.has(id)) >= so_far.map(id => @now.short.has(id)) {
-    return false
-  }
-
-  @now = rival.now
-  @setbacks = rival.setbacks
+  // One that's more important still may have been rescued since the setback, and not in the rival.
+  if not rival.now.is_better_than(line.now, so_far) { return false }
+  line = rival
   true
+}
+
+// The most important contract that only one of the two covers decides between them.
+fn Progress.is_better_than(self, other: Progress, by_priority: [ContractId]) -> Bool {
+  deciding = by_priority.first_where(id => @short.has(id) != other.short.has(id)) else return false
+  other.short.has(deciding)
 }
 
 // Covers the contract with hives that serve some of these others on their way there or home.
@@ -128,25 +176,9 @@ fn Attempt.helped_by(self, season: Season, contract: ContractId, lesser: Contrac
   if short.has(contract) { none } else { trial }
 }
 
-// Rerouting hives can open a way out for some that are late, and the other way around.
-fn finished(take draft: Draft, season: Season) -> Draft {
-  _ = exits.hasten(edit draft, season)
-  loop {
-    draft = picking.with_leftovers(draft, season, season.contract_ids())
-    if not exits.hasten(edit draft, season) { return draft }
-  }
-}
-
-// Hives may only be able to serve one bloom on their way to another. If the leftovers would now
-// cover a short contract, they're sent before a lesser one can take them.
-fn Attempt.rescue(edit self, season: Season, edit short: List<ContractId>) {
-  if short.is_empty() { return }
-  trial = picking.with_leftovers(@draft, season, short)
-  rescued = short.filter(id => trial.shortfall(id) == 0)
-  if rescued.is_empty() { return }
-  short.retain(id => not rescued.has(id))
-  @order += rescued
-  @draft = trial
+fn Attempt.new(take draft: Draft, tactics: Tactics) -> Attempt {
+  if tactics.spares_trucks { draft.spare_trucks() }
+  Attempt { tactics, draft }
 }
 
 // Returns whether it could cover the contract.
@@ -155,34 +187,6 @@ fn Attempt.add(edit self, season: Season, contract: ContractId) -> Bool {
   is_covered = picking.cover(edit @draft, season, contract, @tactics.prefers_quarantined, stopovers)
   if is_covered { @order.push_unique(contract) }
   is_covered
-}
-
-// Starts again in other orders, to cover this contract as well as all that `best` does.
-fn retry(
-  season: Season,
-  start: Draft,
-  best: Attempt,
-  contract: ContractId,
-  edit budget: Int,
-) -> Attempt? {
-  if is_outnumbered(season, best.order, contract) { return none }
-  last_pick = best.order + [contract]
-  by_date = last_pick.sorted_by(id => season.contracts[id].days.first)
-  first_pick = [contract] + best.order
-  var tried = Set.of([(last_pick, best.tactics)])
-  for (order, tactics) in with_each_tactic(season, [last_pick, by_date, first_pick]) {
-    if budget < order.size or not tried.add((order, tactics)) { continue }
-    var rival = Attempt(start, tactics)
-    rival.stopovers = best.stopovers
-    for id in order {
-      budget -= 1
-      if not rival.add(season, id) { break }
-    }
-
-    if rival.order == order { return rival }
-  }
-
-  none
 }
 
 // Sparing trucks comes last, since it makes for more driving and longer nights.
@@ -210,4 +214,13 @@ fn is_outnumbered(season: Season, covered: [ContractId], contract: ContractId) -
     in_bloom = rivals.filter(other => other.days.has(starting.days.first))
     in_bloom.sum(other => Int(other.hives)) > season.hive_count()
   })
+}
+
+// Rerouting hives can open a way out for some that are late, and the other way around.
+fn finished(take draft: Draft, season: Season) -> Draft {
+  _ = exits.hasten(edit draft, season)
+  loop {
+    draft = picking.with_leftovers(draft, season, season.contract_ids())
+    if not exits.hasten(edit draft, season) { return draft }
+  }
 }
