@@ -5,6 +5,7 @@ import ./booking { Booker, Booking }
 import ./fleet { Fleet }
 import ./groups { Group }
 import ./occupancy { Occupancy }
+import ./plan { Trip }
 import ./routes { Journey }
 import ./season { ContractId, Season }
 
@@ -35,6 +36,18 @@ pub fn Draft.spare_trucks(edit self) { @fleet.spare_trucks() }
 
 // How many more hives the contract needs.
 pub fn Draft.shortfall(self, contract: ContractId) -> Int { @shortfalls[contract] }
+
+// All that decides a draft's later steps. It has trips in place of tickets, since a run that's
+// canceled and booked again gets new tickets.
+pub type Snapshot { groups: List<(Group, List<Trip>)> }
+
+pub fn Draft.snapshot(self) -> Snapshot {
+  groups = @groups.map(group => {
+    (Group { ..group, tickets: [] }, group.tickets.map(ticket => @fleet.trip_of(ticket)))
+  })
+
+  Snapshot { groups }
+}
 
 // Sends as many of a group's hives as the contract needs and one truck can take, and returns
 // whether any went. Their whole season is routed afresh, by way of some of `stopovers` if there's

@@ -48,8 +48,8 @@ pub fn is_held_up(season: Season, draft: Draft, group: Group) -> Bool {
 }
 
 // Moves hives out sooner, if other changes to the draft now let them go. Returns whether any went.
-pub fn hasten(edit draft: Draft, season: Season) -> Bool {
-  has_evicted = evict_after_all(edit draft, season)
+pub fn hasten(edit draft: Draft, season: Season, may_evict: Bool = true) -> Bool {
+  has_evicted = may_evict and evict_after_all(edit draft, season)
   var troubles = Troubles {}
   _ = troubles.note(season, draft)
   book_ways_out(edit draft, season, troubles, troubles.parties()) or has_evicted

@@ -13,7 +13,7 @@
 //    pick first (`helped_by`).
 //
 // The first is only tried once. The others are tried again after each lesser contract.
-import ./draft { Draft }
+import ./draft { Draft, Snapshot }
 import ./exits
 import ./first_draft
 import ./picking
@@ -216,11 +216,18 @@ fn is_outnumbered(season: Season, covered: [ContractId], contract: ContractId) -
   })
 }
 
-// Rerouting hives can open a way out for some that are late, and the other way around.
+// Sending the leftovers can open a way out for late hives, and the other way around, so the two
+// take turns until no hives can leave sooner.
+//
+// They can also undo each other, if hives that are evicted after all can then be sent back to their
+// bloom. A draft that's seen twice would come round for ever, so from then on none are evicted. The
+// turns then end, since contracts only gain hives, and when they don't, hives only leave sooner.
 fn finished(take draft: Draft, season: Season) -> Draft {
   _ = exits.hasten(edit draft, season)
+  var seen = Set<Snapshot>(), may_evict = true
   loop {
     draft = picking.with_leftovers(draft, season, season.contract_ids())
-    if not exits.hasten(edit draft, season) { return draft }
+    if not seen.add(draft.snapshot()) { may_evict = false }
+    if not exits.hasten(edit draft, season, may_evict) { return draft }
   }
 }

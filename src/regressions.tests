@@ -347,3 +347,108 @@ test "a way out through a contract isn't asked of hives that only overstay befor
     """)
   expect_sound(world, is_strict: true)
 }
+
+// In each of the rest, hives were once evicted and then sent back to their bloom, for ever.
+test "a replan ends when two groups take turns to be evicted and sent back" {
+  world = worlds.parse("""
+    yards        6 0 7
+    quarantines  S2 15-21; S0 10-10; S2 7-8; S2 11-11
+    contracts    S3 5-10 6 2; S4 2-7 2 0; S3 8-12 6 2
+    trucks       2 S0 0 5
+    travel       S0 S1 19; S1 S2 42; S2 S3 149; S3 S4 157; S4 S5 149; S5 S6 150
+    nights       11
+    limits       3 6 0 1
+    moves        0 T0 S0 S2 5; 1 T0 S2 S4 6,7; 3 T0 S2 S4 8,9; 4 T0 S2 S3 5,10; 4 T0 S2 S3 11,12
+    moves        7 T0 S4 S3 8,9; 7 T0 S4 S3 6,7
+    from         8
+    """)
+  expect_sound(world)
+}
+
+test "a replan ends when hives are evicted and sent back in an orchard with seven blooms" {
+  world = worlds.parse("""
+    yards        2 8 11
+    quarantines  S2 34-53; S1 24-40; S0 23-32; S2 10-12; S2 5-7; S1 7-8; S1 6-9; S2 7-7; S2 10-10
+    contracts    S3 8-12 12 2; S3 5-10 1 1; S3 3-6 1 2; S3 4-7 5 1; S3 8-13 4 0; S3 2-6 5 0
+    contracts    S3 7-12 6 1
+    trucks       4 S2 66 5
+    travel       S0 S1 49; S1 S2 44; S2 S3 158; S3 S4 130; S4 S5 138; S5 S6 148
+    nights       4
+    limits       1 7 3 2
+    moves        0 T0 S2 S3 10,11,12,13; 1 T0 S2 S3 14,15,16,17; 1 T0 S2 S3 18,19; 6 T0 S1 S3 7,8,9
+    from         7
+    """)
+  expect_sound(world)
+}
+
+test "late hives still leave as soon as they can, once a replan has stopped evicting" {
+  world = worlds.parse("""
+    yards        7 7 11
+    quarantines  S1 29-44; S0 14-28; S0 15-; S2 24-26; S2 16-19; S1 24-25; S1 16-18; S2 22-23
+    contracts    S6 21-25 3 2; S5 6-14 6 1; S4 15-15 5 1; S3 29-32 11 2; S3 3-7 7 0
+    trucks       1 S0 50 5
+    downtime     T0 0-3; T0 21-26; T0 15-16; T0 16-17
+    travel       S5 S1 101; S1 S4 24; S4 S2 19; S2 S6 25; S6 S0 71; S0 S3 150
+    nights       50
+    limits       1 5 3 2
+    moves        5 T0 S2 S5 20; 6 T0 S0 S3 0,1,2,3; 8 T0 S2 S1 14,15,16,18,19,21,22,23
+    moves        12 T0 S2 S0 17,24; 14 T0 S5 S4 20; 14 T0 S1 S4 7,10,11,12,13,14,16,18,19,21
+    moves        15 T0 S4 S6 10,13,14,18,19,20,21
+    from         16
+    """)
+  expect_sound(world)
+}
+
+test "a replan ends when hives are evicted and sent back, with all three yards quarantined" {
+  world = worlds.parse("""
+    yards        3 8 1
+    quarantines  S1 1-4; S0 6-6; S0 6-6; S1 1-4; S1 8-8; S2 6-8
+    contracts    S3 11-17 12 0; S3 2-7 4 0; S3 2-3 3 0; S3 8-14 11 1; S3 4-9 4 0
+    trucks       1 S2 81 41; 2 S0 38 50
+    downtime     T1 3-4
+    travel       S3 S1 28; S1 S3 30; S3 S6 55; S2 S1 7; S3 S7 14; S7 S4 29; S4 S7 306; S7 S8 12
+    travel       S8 S7 120; S9 S6 11; S9 S4 15; S2 S4 6; S0 S9 3; S1 S7 17; S7 S1 208; S0 S6 9
+    travel       S6 S3 54; S4 S5 45; S5 S4 324
+    nights       27
+    limits       3 6 3 2
+    moves        0 T1 S1 S3 3,4; 0 T1 S1 S3 5,6; 1 T0 S2 S3 11; 1 T1 S0 S3 0,1; 1 T1 S1 S3 7,8
+    moves        1 T1 S1 S3 9,10
+    from         3
+    """)
+  expect_sound(world)
+}
+
+test "a replan ends when hives are evicted and sent back, with one of two trucks off" {
+  world = worlds.parse("""
+    yards        8 7 1
+    quarantines  S0 2-16; S0 7-; S2 8-8; S2 1-3; S1 5-7
+    contracts    S3 12-14 4 2; S3 1-5 3 1; S3 1-3 8 2; S3 8-12 5 2; S3 4-9 6 0
+    trucks       1 S0 51 5; 3 S1 69 5
+    downtime     T0 3-4
+    travel       S0 S1 29; S1 S2 47; S2 S3 134; S3 S4 135; S4 S5 114; S5 S6 158
+    nights       7
+    limits       4 5 3 0
+    moves        0 T0 S1 S3 11; 0 T0 S2 S3 15; 0 T1 S1 S3 8,9,10
+    from         3
+    """)
+  expect_sound(world)
+}
+
+test "a replan ends when hives are evicted and sent back, with the only truck off" {
+  world = worlds.parse("""
+    yards        8 9 10
+    quarantines  S2 13-14; S1 8-10; S0 16-19; S1 14-16
+    contracts    S3 4-9 12 2; S3 9-10 6 1; S3 10-16 5 1; S3 11-16 2 1; S3 9-17 10 1; S3 5-7 10 2
+    trucks       3 S2 14 5
+    downtime     T0 8-9
+    travel       S5 S6 64; S6 S3 4; S3 S2 181; S2 S1 34; S1 S4 150; S4 S0 24
+    nights       21
+    limits       1 3 3 2
+    moves        0 T0 S1 S2 8; 0 T0 S1 S2 9,10,11; 0 T0 S1 S3 12,13; 0 T0 S0 S3 1,3,4,5,6,7
+    moves        1 T0 S2 S3 17,18,19; 1 T0 S3 S6 1,3,4,5,6,7,12; 2 T0 S1 S3 14,15,16
+    moves        3 T0 S2 S3 8,20; 3 T0 S2 S3 21,22,23; 4 T0 S2 S3 9,10,11; 4 T0 S2 S3 24,25,26
+    moves        6 T0 S3 S1 10,11,13,14,17,23,25,26
+    from         8
+    """)
+  expect_sound(world)
+}
