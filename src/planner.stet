@@ -227,7 +227,7 @@ fn finished(take draft: Draft, season: Season) -> Draft {
   var seen = Set<Snapshot>(), may_evict = true
   loop {
     draft = picking.with_leftovers(draft, season, season.contract_ids())
-    if not seen.add(draft.snapshot()) { may_evict = false }
     if not exits.hasten(edit draft, season, may_evict) { return draft }
+    if not seen.add(draft.snapshot()) { may_evict = false }
   }
 }
