@@ -12,7 +12,14 @@ data Orchard { season: read Season, evicted: read Set<Party>, groups: List<Group
 // Spreading the contracts gives the most hives a reason to be there. Packing them covers more.
 type Choice = spread | packed
 
-type Rank = (Bool, Int, Bool, Bool, Int)
+// A group that's free to count toward a contract.
+data Candidate {
+  position: Size,
+  stay: Span,
+  has_work: Bool,        // another of its contracts ends during that stay
+  would_overstay: Bool,  // it would still be resting when this contract's welcome ends
+  can_move: Bool,
+}
 
 // Finding the best count is a hard problem, so it's only tried for this many contracts that are
 // linked by their overlaps. README.md gives the limit.
@@ -45,29 +52,59 @@ pub fn in_place(season: Season, idle: [Group], evicted: Set<Party>) -> List<Grou
 
 // Blooms that have begun come first, since no other hives can join them. Of those, the ones that
 // can be covered come before the short ones, and then it goes by priority.
+//
+// There are three ways to cover one, and each is only tried if those before it fail:
+//
+// 1. `cover_with_free_hives` changes nothing for the contracts that are covered already.
+// 2. `cover_by_packing` counts them all again, greedily. It's quick, but can miss a way.
+// 3. `recount` counts them all again, exactly.
+//
+// The third doesn't replace the second. It gives up on more than `most_linked` contracts, or when
+// it takes too long, and packing may still cover those. Where both work they can choose different
+// hives, so their order also decides which hives a replan keeps and which it sends home.
 fn Orchard.share_out(edit self, contracts: [ContractId]) {
   unshared = copy self
   var covered = List<ContractId>(), short = List<ContractId>(), due = List<ContractId>()
   for id in contracts {
     if not @season.has_begun(@season.contracts[id]) {
       due.push(id)
-    } else if @can_cover(id) {
-      @credit(id, :spread)
-      covered.push(id)
-    } else if unshared.can_cover(id) and unshared.packed_with(covered, id) is some(groups) {
-      @groups = groups
-      covered.push(id)
-    } else if @recount(id, @season.contracts[id].hives) {
-      covered.push(id)
-    } else {
-      short.push(id)
+      continue
     }
+
+    is_covered = @cover_with_free_hives(id)
+      or @cover_by_packing(unshared, covered, id)
+      or @recount(id, @season.contracts[id].hives)
+    if is_covered { covered.push(id) } else { short.push(id) }
   }
 
   for id in short + due {
     @credit(id, :spread)
     @top_up(id)
   }
+}
+
+fn Orchard.cover_with_free_hives(edit self, id: ContractId) -> Bool {
+  if not @can_cover(id) { return false }
+  @credit(id, :spread)
+  true
+}
+
+// Starts again from `unshared`, and takes the covered contracts and one more in order of date.
+fn Orchard.cover_by_packing(
+  edit self,
+  unshared: Orchard,
+  covered: [ContractId],
+  extra: ContractId,
+) -> Bool {
+  if not unshared.can_cover(extra) { return false }
+  var trial = unshared
+  for id in (covered + [extra]).sorted_by(each => @season.contracts[each].days.first) {
+    if not trial.can_cover(id) { return false }
+    trial.credit(id, :packed)
+  }
+
+  @groups = trial.groups
+  true
 }
 
 // Gives the contract as many hives as it can have, if the others keep their numbers.
@@ -147,17 +184,6 @@ fn Orchard.supply(self, contracts: [ContractId]) -> Map<List<ContractId>, Int> {
   supply
 }
 
-// The groups, if one more contract can be covered too by taking them all in order of date.
-fn Orchard.packed_with(self, covered: [ContractId], extra: ContractId) -> List<Group>? {
-  var trial = copy self
-  for id in (covered + [extra]).sorted_by(each => @season.contracts[each].days.first) {
-    if not trial.can_cover(id) { return none }
-    trial.credit(id, :packed)
-  }
-
-  trial.groups
-}
-
 fn Orchard.can_cover(self, id: ContractId) -> Bool {
   hives = @groups.sum(group => if @free_stay(group, id) is none { 0 } else { group.hives })
   hives >= @season.contracts[id].hives
@@ -175,15 +201,23 @@ fn Orchard.credit_some(
   choice: Choice,
   is_wanted: fn(Span) -> Bool,
 ) {
-  var ranked = List<(Rank, Size)>()
+  var candidates = List<Candidate>()
   for position, group in @groups {
     stay = @free_stay(group, id) else continue
-    if is_wanted(stay) { ranked.push((@rank(group, id, stay, choice), position)) }
+    if is_wanted(stay) { candidates.push(@candidate(position, id, stay)) }
+  }
+
+  // Spreading takes hives with no other work, and the longest stays. Packing takes the stays that
+  // end soonest, which saves the longer ones for later blooms.
+  match choice {
+    :spread => candidates.sort_by(each => (each.has_work, -each.stay.last, each.tie_break()))
+    :packed => candidates.sort_by(each => (each.stay.last, each.tie_break()))
   }
 
   var needed = hives
-  for (_, position) in ranked.sorted() {
+  for candidate in candidates {
     if needed == 0 { break }
+    position = candidate.position
     group = @groups[position]
     credited = Group {
       ..group,
@@ -199,19 +233,23 @@ fn Orchard.credit_some(
   @groups.retain(group => group.hives > 0)
 }
 
-// Hives that are left over have to leave, so those that would find it hardest rank first. But those
-// that would still be resting when this welcome ends are kept for a longer one.
-fn Orchard.rank(self, group: Group, id: ContractId, stay: Span, choice: Choice) -> Rank {
+fn Orchard.candidate(self, position: Size, id: ContractId, stay: Span) -> Candidate {
+  group = @groups[position]
   cohort = @season.cohorts[group.cohort]
-  can_move = cohort.past.size < @season.limits.max_moves
   welcome = @season.welcome_nights(@season.contracts[id])
-  would_overstay = cohort.rested_on(@season.limits.rest_nights) > welcome.last
-  has_work = group.contracts.any(own => stay.has(@season.contracts[own].days.last))
-  match choice {
-    :spread => (has_work, -stay.last, would_overstay, can_move, -stay.first)
-    :packed => (false, stay.last, would_overstay, can_move, -stay.first)
+  Candidate {
+    position,
+    stay,
+    has_work: group.contracts.any(own => stay.has(@season.contracts[own].days.last)),
+    would_overstay: cohort.rested_on(@season.limits.rest_nights) > welcome.last,
+    can_move: cohort.past.size < @season.limits.max_moves,
   }
 }
+
+// Hives that would overstay this welcome are kept for a longer one. Otherwise, since those that are
+// left over have to leave, the ones that would find it hardest come first: those with no moves
+// left, and then those that came last.
+fn Candidate.tie_break(self) -> (Bool, Bool, Int) { (@would_overstay, @can_move, -@stay.first) }
 
 // The nights of the group's stay that spans the bloom, if it has one and no other work then.
 fn Orchard.free_stay(self, group: Group, id: ContractId) -> Span? {

@@ -159,6 +159,21 @@ test "a bloom that's short anyway still gets every hive that it could" {
     == ["A: 20 from 1", "AC: 20 from 61", "B: 40 from 21"]
 }
 
+// The long bloom links them all. Spreading gives the first of the others the only hives that stayed
+// for the long one.
+test "packing covers an orchard with too many linked contracts to count exactly" {
+  var blooms: List<Bloom> = [Bloom { days: Span { first: 2, last: 39 }, hives: 10, priority: 2 }]
+  for day in 4..4 + most_linked {
+    blooms.push(Bloom { days: Span.only(day), hives: 10, priority: 1 })
+  }
+
+  visits: List<Visit> = [
+    Visit { nights: Span { first: 1, last: 39 }, hives: 10 },
+    Visit { nights: Span { first: 2, last: 38 }, hives: 10 },
+  ]
+  expect_all_covered(visited(blooms, visits))
+}
+
 fn rows_of_numbers(text: Str) -> List<List<Int>> {
   text.split_in(ascii_set(";\n")).map(row => row.words().filter_map(word => word.to_int()))
 }
