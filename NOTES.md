@@ -22,6 +22,7 @@
 - A truck's last load before its downtime may be what leaves it near enough to a later one. Those hives are only rerouted, even if they're late, if their new trips do that too, and late ones take another yard for that. No hives are moved just to leave a truck in a better place.
 
 ### Priorities and shortfalls
+- When a contract is short, it and the more important ones are tried in other orders. In a season with quarantines, they're then tried with each load on a truck that's already out that night, to leave a truck for the hives that must be kept apart.
 - Contracts that can be covered come first. The short ones then get the hives that are left, in order of priority. They get them sooner if that covers one of them after all.
 - A contract's hives may serve lesser ones on their way there or home, even ones that stay short. They then take those places ahead of other hives, and a contract that ranks between may lose its cover.
 - A shortfall gives one reason for each hive that doesn't serve the contract. A hive with other work during the bloom is listed under the earliest such contract. Any other gets the first of these that would stop it, going alone: no road to the orchard, too early a bloom, a bloom that it has already missed part of, no truck, no road from a truck's base, the night's length, rest_nights, max_moves, a quarantine at a site, the trucks' room and time, and a quarantine on the trucks that have both. Other hives keep their trucks and nights.
@@ -39,7 +40,7 @@
 - A bloom has begun if its first day is the `--from` date or earlier. It's due if its first day is at most days_early after that date.
 - If hives in place could count toward either of two blooms, one that has begun comes before one that's due. One that's short anyway still gets as many as it can, if those before it keep their numbers. Hives beyond a contract's need have no contract to serve.
 - Hives that would break a quarantine get the trucks before hives that would overstay. Hives that can't leave until a bloom is over count toward it.
-- A way out through one or more contracts, even ones that stay short, is taken if it gets hives out in time, or sooner when they're late, and no other way does. It goes through the most important contracts that will do, and hives with no other way out have the first pick of them. It never displaces hives that already stand in the orchard for a bloom that's due.
+- A way out through one or more contracts that still need hives, even ones that stay short, comes before sending any others there. It's taken if it gets hives out in time, or sooner when they're late, and no other way does. It goes through the most important contracts that will do, and hives with no other way out have the first pick of them. It never displaces hives that already stand in the orchard for a bloom that's due.
 - Quarantined hives that are found with others leave in mid-bloom, even if that can't shorten the breach and costs their contract, so long as they can go before the quarantine has stopped binding. That goes hive by hive, so part of a load may leave while the rest stays.
 - Hives that can't leave an orchard until their quarantine has stopped binding are treated like any others in place, so they stay for their blooms. A later quarantine only sends them away if they'd break it by staying. They still get the alert, with the night when they do leave.
 - Hives that can't leave another yard until the quarantine has stopped binding are still taken away, as soon as they can be.
@@ -50,7 +51,7 @@
 
 ### The files
 - No name is both a yard and an orchard. Numbers may be as large as a billion.
-- Downtime may lie before the season, after it or before the `--from` night, and its rows are checked all the same. A downtime.csv that's there but can't be read, or has no first line, is refused.
+- A row of downtime.csv is refused if it names a truck that isn't in trucks.csv, or ends before it begins. Downtime may lie before the season, after it or before the `--from` night, and its rows are checked all the same. A downtime.csv that's there but can't be read, or has no first line, is refused.
 - A row of moves.csv that's dated on or after the `--from` night may name anything, but it still needs a date and the right number of cells.
 - A name from travel.csv that's in a row of moves.csv that counts is an orchard, so it gets no warning as a dead end.
 - `--csv` writes the rows that count with their names spelled as in the other files, and their hives in order. Its exit code and its alerts are the report's.
