@@ -109,7 +109,8 @@ pub fn Booker.with_reserved_delivery(self, journey: Journey) -> Booking? {
 // What came of looking for a route and booking it.
 type Outcome = booked(Booking) | unbookable(Route) | no_route
 
-// For exactly this many hives. Each further try rules out one more site, so they come to an end.
+// For exactly this many hives. If their new trips have to bring a truck and the best route can't be
+// booked, its first stop is ruled out and the next best is tried, until no route is left.
 fn Booker.book(self, wanted: Journey, hives: Int) -> Booking? {
   stopovers = wanted.stopovers.filter(id => @shortfalls[id] >= hives)
   var journey = Journey { ..wanted, hives, stopovers }

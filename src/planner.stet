@@ -114,8 +114,7 @@ fn Progress.retry(edit self, season: Season, start: Draft, contract: ContractId)
   false
 }
 
-// If the leftovers would cover some short contracts, they're sent before a lesser one can take
-// them.
+// Sends the leftovers now if that covers a short contract, before a lesser one can take them.
 fn Attempt.rescue(edit self, season: Season, edit short: List<ContractId>) {
   if short.is_empty() { return }
   trial = picking.with_leftovers(@draft, season, short)
@@ -127,8 +126,7 @@ fn Attempt.rescue(edit self, season: Season, edit short: List<ContractId>) {
 }
 
 // Covers `short` from its setback, with the help of contracts as far down as `latest`, and then
-// takes those up again in a rival line. Returns whether that line was better, and replaced this
-// one.
+// takes those up again in a rival line. Returns whether the rival was better, and so was kept.
 fn Planner.go_back_for(edit self, edit line: Line, short: ContractId, latest: ContractId) -> Bool {
   before = line.setbacks.get(short) else return false
   if @returns_left == 0 or is_outnumbered(@season, before.best.order, short) { return false }

@@ -83,8 +83,7 @@ fn Search.yard_stops(self) -> List<Stop> {
   stops
 }
 
-// The stop that serves a contract, or none if a quarantine shuts the hives out of some of its
-// bloom.
+// The stop for a contract, or none if a quarantine shuts the hives out of some of its bloom.
 fn Search.bloom_stop(self, id: ContractId) -> Stop? {
   contract = @season.contracts[id]
   bloom = contract.days.touching_nights()
