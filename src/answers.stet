@@ -10,13 +10,16 @@ pub type Form = report | moves_csv
 
 pub data Answer { output: Text, alerts: List<Text>, is_all_covered: Bool }
 
-pub fn answer(season: Season, form: Form) -> Answer {
+pub fn answer(take season: Season, form: Form) -> Answer {
   draft = planner.plan(season)
-  approved =
-    rules.approve(season, numbering.plan(season, draft)) else panic("the planner broke a rule")
-  short = season.contract_ids().filter(id => approved.shortfall(id) > 0)
+  plan = numbering.plan(season, draft)
+  approved = rules.approve(season, plan) else panic("the planner broke a rule")
+  short = approved.season.contract_ids().filter(id => approved.shortfall(id) > 0)
   output = match form {
-    :report => report.text(approved, Map.of(short, id => (id, blockers.explain(season, draft, id))))
+    :report => {
+      shortfalls = Map.of(short, id => (id, blockers.explain(approved.season, draft, id)))
+      report.text(approved, shortfalls)
+    }
     :moves_csv => report.moves_csv(approved)
   }
 
